@@ -1,0 +1,143 @@
+// Polynomials in any number of letters, with exact coefficients.
+import ./fraction { Fraction }
+
+// Each letter of a term with its exponent, which is at least 1, in the letters' order.
+type Powers = List<(Text, Int)>
+
+// No coefficient is 0, so two polynomials are the same function exactly when they're `==`.
+pub type Polynomial { terms: Map<Powers, Fraction> = Map() }
+pub Polynomial is Equal
+
+// A short line such as (a+b+c+d)^999 has an enormous expansion, so all work is paid for from a
+// budget. It counts terms and not time, so that a step gets the same verdict on every machine.
+pub type Budget { left: Int = 100_000 }
+pub data TooLarge {}
+
+pub const max_exponent = 1_000
+const max_coefficient_bits = 1_024
+
+pub fn Budget.new() -> Budget { Budget {} }
+
+fn Budget.pay_for(edit self, powers: Powers, coefficient: Fraction) {
+  bits = coefficient.bit_length()
+  if bits > max_coefficient_bits or powers.any(((_, exponent)) => exponent > max_exponent) {
+    fail TooLarge {}
+  }
+
+  // Reducing a fraction takes far longer than multiplying whole numbers does.
+  cost = 2 + powers.size + if coefficient.is_whole() { bits / 128 } else { bits / 4 }
+  if cost > @left { fail TooLarge {} }
+  @left -= cost
+}
+
+pub fn Polynomial.zero() -> Polynomial { Polynomial {} }
+
+pub fn Polynomial.constant(take value: Fraction) -> Polynomial {
+  var constant = Polynomial {}
+  if not value.is_zero() { constant.terms[[]] = value }
+  constant
+}
+
+pub fn Polynomial.letter(name: Str) -> Polynomial {
+  var letter = Polynomial {}
+  letter.terms[[(name, 1)]] = Fraction.from_int(1)
+  letter
+}
+
+pub fn Polynomial.is_zero(self) -> Bool { @terms.is_empty() }
+
+// Returns none if it has a letter.
+pub fn Polynomial.as_constant(self) -> Fraction? {
+  if @terms.any((powers, _) => not powers.is_empty()) { return none }
+  @terms.values().first() else Fraction.from_int(0)
+}
+
+fn Polynomial.add_term(edit self, take powers: Powers, coefficient: Fraction, edit budget: Budget) {
+  total = if @terms.get(powers) is some(earlier) { earlier.add(coefficient) } else { coefficient }
+  budget.pay_for(powers, coefficient)
+  budget.pay_for(powers, total)
+  if total.is_zero() { _ = @terms.swap_remove(powers) } else { @terms[powers] = total }
+}
+
+pub fn Polynomial.plus(take self, other: Polynomial, edit budget: Budget) -> Polynomial {
+  var sum = self
+  for powers, coefficient in other.terms { sum.add_term(powers, coefficient, edit budget) }
+  sum
+}
+
+pub fn Polynomial.minus(take self, other: Polynomial, edit budget: Budget) -> Polynomial {
+  var rest = self
+  for powers, coefficient in other.terms { rest.add_term(powers, coefficient.neg(), edit budget) }
+  rest
+}
+
+pub fn Polynomial.times(self, other: Polynomial, edit budget: Budget) -> Polynomial {
+  var product = Polynomial {}
+  for left_powers, left in @terms {
+    for right_powers, right in other.terms {
+      product.add_term(multiply_powers(left_powers, right_powers), left.mul(right), edit budget)
+    }
+  }
+
+  product
+}
+
+fn multiply_powers(left: Powers, right: Powers) -> Powers {
+  var product = copy left
+  for (letter, exponent) in right {
+    at = product.partition_point(((other, _)) => other < letter)
+    if at < product.size and product[at].0 == letter {
+      product[at].1 += exponent
+    } else {
+      product.insert(at, (letter, exponent))
+    }
+  }
+
+  product
+}
+
+pub fn Polynomial.to_the(self, exponent: Int, edit budget: Budget) -> Polynomial {
+  require exponent >= 0
+
+  if exponent == 0 { return Polynomial.constant(Fraction.from_int(1)) }
+  if exponent == 1 { return copy self }
+  half = @to_the(exponent / 2, edit budget)
+  square = half.times(half, edit budget)
+  if exponent % 2 == 0 { square } else { square.times(self, edit budget) }
+}
+
+// Written out as in "3/2*x^2*y - x + 1", with the highest degree first.
+pub Polynomial is Shown {
+  fn text(self) -> Text {
+    if @is_zero() { return "0" }
+    var terms = @terms.map((powers, coefficient) => (powers, coefficient)), text = ""
+    terms.sort_by(((powers, _)) => {
+      (-powers.sum(power => power.1), powers.map(((letter, exponent)) => (letter, -exponent)))
+    })
+
+    for (powers, coefficient) in terms {
+      is_negative = coefficient.is_negative()
+      if not text.is_empty() {
+        text.add(if is_negative { " - " } else { " + " })
+      } else if is_negative {
+        text.add("-")
+      }
+
+      text.add(term_text(powers, if is_negative { coefficient.neg() } else { coefficient }))
+    }
+
+    text
+  }
+}
+
+fn term_text(powers: Powers, coefficient: Fraction) -> Text {
+  var factors = powers.map(((letter, exponent)) => {
+    if exponent == 1 { "{letter}" } else { "{letter}^{exponent}" }
+  })
+
+  if factors.is_empty() or coefficient != Fraction.from_int(1) {
+    factors.insert(0, "{coefficient}")
+  }
+
+  factors.join("*")
+}
