@@ -1,0 +1,167 @@
+// Reads an expression as a tutor types it, such as "3x^2 - (x + 1)(x - 1)/2". Where the notation
+// could mean two things, it gives up and doesn't guess.
+import big { Integer }
+import scan { Scanner }
+import ./fraction { Fraction }
+import ./polynomial { Budget, Polynomial, TooLarge }
+
+// The text may be good mathematics, but it isn't a polynomial that this module can read.
+pub data Unreadable { reason: Text }
+pub data DivisionByZero {}
+
+const digits = ascii_set("0123456789")
+const not_letters = ascii_set_where(byte => not byte.is_letter())
+const max_subscript_digits = 3
+
+// Without these, "sin(x)" would be the product of s, i, n and x. Any longer run is a word too.
+const short_words: List<Text> = [
+  "abs", "arg", "cos", "cot", "csc", "det", "erf", "exp", "gcd", "inf", "int", "lcm", "lg", "lim",
+  "ln", "log", "max", "min", "mod", "pi", "sec", "sgn", "sin", "sum", "tan",
+]
+
+pub fn read_polynomial(text: Str, edit budget: Budget) -> Polynomial {
+  if text.split_in(not_letters).first_where(is_word) is some(word) {
+    fail Unreadable { reason: "'{word}' looks like a function or a word, and not a product" }
+  }
+
+  var input = scan.new(text)
+  value = read_sum(edit input, edit budget) catch TooDeep {} { fail TooLarge {} }
+  if input.skip_to_token() is not none { fail unreadable(input, "expected an operator") }
+  value
+}
+
+fn is_word(run: Str) -> Bool {
+  run.size > 3 or short_words.any(word => run.lower_ascii().contains(word))
+}
+
+// Whether the text is one variable, such as "x", "θ" or "v_0".
+pub fn is_letter(text: Str) -> Bool {
+  var input = scan.new(text)
+  eat_letter(edit input) is not none and input.is_at_end()
+}
+
+fn starts_letter(char: Char) -> Bool { char is 'a'..='z' | 'A'..='Z' | 'α'..='ω' }
+
+fn eat_letter(edit input: Scanner) -> Text? {
+  first = try input.peek()
+  if not starts_letter(first) { return none }
+  _ = input.eat("{first}")
+  if not input.eat("_") { return "{first}" }
+  subscript = input.eat_while(digits)
+  if 1 <= subscript.size <= max_subscript_digits { "{first}_{subscript}" } else { none }
+}
+
+fn unreadable(input: Scanner, problem: Str) -> Unreadable {
+  Unreadable { reason: "{problem} at column {scan.position(input.text, input.offset()).column}" }
+}
+
+fn eat_minus(edit input: Scanner) -> Bool { input.eat_token("-") or input.eat_token("−") }
+
+fn read_sum(edit input: Scanner, edit budget: Budget) -> Polynomial {
+  var sum = read_product(edit input, edit budget)
+  loop {
+    if input.eat_token("+") {
+      term = read_product(edit input, edit budget)
+      sum = sum.plus(term, edit budget)
+    } else if eat_minus(edit input) {
+      term = read_product(edit input, edit budget)
+      sum = sum.minus(term, edit budget)
+    } else {
+      return sum
+    }
+  }
+}
+
+fn read_product(edit input: Scanner, edit budget: Budget) -> Polynomial {
+  var product = read_factor(edit input, edit budget)
+  loop {
+    if input.eat_token("/") {
+      factor = read_divisor(edit input, edit budget)
+      product = product.times(factor, edit budget)
+    } else if ["*", "×", "·"].any(sign => input.eat_token(sign)) or starts_factor(input) {
+      factor = read_factor(edit input, edit budget)
+      product = product.times(factor, edit budget)
+    } else {
+      return product
+    }
+  }
+}
+
+// Whether a factor with no * comes next. A number can't be one, since "x2" may be a subscript.
+fn starts_factor(input: Scanner) -> Bool {
+  input.peek() is some(next) and (starts_letter(next) or next is '(' | '[')
+}
+
+// Returns the divisor's reciprocal.
+fn read_divisor(edit input: Scanner, edit budget: Budget) -> Polynomial {
+  divisor = read_factor(edit input, edit budget)
+  if starts_factor(input) and not input.text_since(0).ends_with(" ") {
+    fail unreadable(input, "a/bc could be (a/b)c or a/(bc), so it needs brackets")
+  }
+
+  reciprocal(divisor)
+}
+
+fn reciprocal(divisor: Polynomial) -> Polynomial {
+  number = divisor.as_constant() else fail Unreadable { reason: "it divides by a variable" }
+  Polynomial.constant(number.reciprocal() else fail DivisionByZero {})
+}
+
+// Reads a power with its sign, so -x^2 is -(x^2), and 2^3^2 is 2^9.
+fn read_factor(edit input: Scanner, edit budget: Budget) -> Polynomial {
+  max_depth 64
+
+  if input.eat_token("+") { return read_factor(edit input, edit budget) }
+  if eat_minus(edit input) {
+    negated = read_factor(edit input, edit budget)
+    return Polynomial.zero().minus(negated, edit budget)
+  }
+
+  base = read_atom(edit input, edit budget)
+  if not input.eat_token("^") { return base }
+  exponent = read_factor(edit input, edit budget)
+  raise(base, exponent, edit budget)
+}
+
+fn raise(base: Polynomial, exponent: Polynomial, edit budget: Budget) -> Polynomial {
+  number = exponent.as_constant() else fail Unreadable { reason: "an exponent has a variable" }
+  if not number.is_whole() {
+    fail Unreadable { reason: "an exponent isn't a whole number" }
+  }
+
+  if base.is_zero() and number.is_zero() { fail Unreadable { reason: "0^0 has no agreed value" } }
+  count = number.numerator.abs().to_int() else fail TooLarge {}
+  if number.is_negative() {
+    reciprocal(base).to_the(count, edit budget)
+  } else {
+    base.to_the(count, edit budget)
+  }
+}
+
+fn read_atom(edit input: Scanner, edit budget: Budget) -> Polynomial {
+  for (opening, closing) in [("(", ")"), ("[", "]")] {
+    if input.eat_token(opening) {
+      inner = read_sum(edit input, edit budget)
+      if not input.eat_token(closing) { fail unreadable(input, "expected {closing}") }
+      return inner
+    }
+  }
+
+  if input.peek() is some('0'..='9') { return Polynomial.constant(read_number(edit input)) }
+  letter = eat_letter(edit input) else fail unreadable(input, "expected a number, a letter or (")
+  Polynomial.letter(letter)
+}
+
+// A decimal is exact, so 0.333 isn't 1/3.
+fn read_number(edit input: Scanner) -> Fraction {
+  whole = input.eat_while(digits)
+  has_point = input.eat(".")
+  places = input.eat_while(digits)
+  if has_point and places.is_empty() { fail unreadable(input, "expected a digit") }
+  if input.rest.bytes is ['e' | 'E', '+' | '-', '0'..='9', ..] {
+    fail unreadable(input, "this could be a power of ten or the letter e")
+  }
+
+  numerator = Integer.parse_decimal("{whole}{places}") else fail TooLarge {}
+  Fraction(numerator, Integer.from_int(10).pow(places.size))
+}
