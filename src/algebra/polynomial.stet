@@ -106,6 +106,72 @@ pub fn Polynomial.to_the(self, exponent: Int, edit budget: Budget) -> Polynomial
   if exponent % 2 == 0 { square } else { square.times(self, edit budget) }
 }
 
+pub fn Polynomial.has_letter(self, letter: Str) -> Bool {
+  @terms.any((powers, _) => exponent_of(powers, letter) > 0)
+}
+
+fn exponent_of(powers: Powers, letter: Str) -> Int {
+  powers.first_where(((other, _)) => other == letter)?.1 else 0
+}
+
+fn with_exponent(powers: Powers, letter: Str, exponent: Int) -> Powers {
+  others = powers.filter(((other, _)) => other != letter)
+  if exponent == 0 { others } else { multiply_powers(others, [(letter, exponent)]) }
+}
+
+// Replaces all of the letters at once, so x and y can be swapped.
+pub fn Polynomial.substituted(
+  self,
+  values: Map<Text, Polynomial>,
+  edit budget: Budget,
+) -> Polynomial {
+  var total = Polynomial {}
+  for powers, coefficient in @terms {
+    var term = Polynomial {}
+    term.add_term(powers.filter(((letter, _)) => not values.has(letter)), coefficient, edit budget)
+    for (letter, exponent) in powers {
+      value = values.get(letter) else continue
+      power = value.to_the(exponent, edit budget)
+      term = term.times(power, edit budget)
+    }
+
+    total = total.plus(term, edit budget)
+  }
+
+  total
+}
+
+pub fn Polynomial.derivative(self, letter: Str, edit budget: Budget) -> Polynomial {
+  var derivative = Polynomial {}
+  for powers, coefficient in @terms {
+    exponent = exponent_of(powers, letter)
+    if exponent == 0 { continue }
+    scaled = coefficient.mul(Fraction.from_int(exponent))
+    derivative.add_term(with_exponent(powers, letter, exponent - 1), scaled, edit budget)
+  }
+
+  derivative
+}
+
+// The antiderivative that has the letter in every term.
+pub fn Polynomial.integral(self, letter: Str, edit budget: Budget) -> Polynomial {
+  var integral = Polynomial {}
+  for powers, coefficient in @terms {
+    exponent = exponent_of(powers, letter) + 1
+    share = Fraction.from_int(exponent).reciprocal() else panic("an exponent is negative")
+    integral.add_term(with_exponent(powers, letter, exponent), coefficient.mul(share), edit budget)
+  }
+
+  integral
+}
+
+// The terms that have the letter. The others are an antiderivative's constant.
+pub fn Polynomial.terms_with(self, letter: Str) -> Polynomial {
+  var terms = copy @terms
+  terms.retain((powers, _) => exponent_of(powers, letter) > 0)
+  Polynomial { terms }
+}
+
 // Written out as in "3/2*x^2*y - x + 1", with the highest degree first.
 pub Polynomial is Shown {
   fn text(self) -> Text {
