@@ -2,7 +2,8 @@
 import json { Json }
 import server/http { Created, Reply, Request, Response, Staff }
 import server/verbs { Verbs }
-import ./state { Course, Title, database }
+import ./solution { Title }
+import ./state { Course, database }
 
 pub fn add_routes(edit router: http.Router<Text>) { router.write("POST /courses", open) }
 

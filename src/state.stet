@@ -1,8 +1,7 @@
 // The stored data, and the rules that every change to it has to follow.
 import server/saved_state { Tx }
 import server/store
-
-pub type Title = Text where not it.is_blank() and it.size <= 200, "must have 1 to 200 bytes of text"
+import ./solution { Title }
 
 pub data Course { title: Title }
 

@@ -1,0 +1,49 @@
+// A worked solution, as a tutor writes it.
+import json { Json }
+import ./algebra/notation
+
+pub type Title = Text where not it.is_blank() and it.size <= 200, "must have 1 to 200 bytes of text"
+pub type Prose = Text where it.size <= 4_000
+
+pub type Expression = Text
+  where not it.is_blank() and it.size <= 500, "must have 1 to 500 bytes of text"
+
+pub type Letter = Text where notation.is_letter(it), "must be one letter, such as x or v_0"
+
+// How a line comes from the one above it.
+pub type Step =
+  | start
+  | rearrange
+  | substitute(Substitution)
+  | differentiate(Differentiation)
+  | integrate(Integration)
+
+pub Step is Json { tag = :member("type") }
+
+pub type Values = Map<Letter, Expression> where 1 <= it.size <= 10, "must have 1 to 10 letters"
+
+pub data Substitution { values: Values }
+pub data Differentiation { variable: Letter }
+pub data Integration { variable: Letter, limits: Limits? = none }
+pub data Limits { from: Expression, to: Expression }
+
+// A line that `is_hint` is released with the hints, ahead of the rest.
+pub data Line is Json {
+  step: Step,
+  expression: Expression,
+  note: Prose = "",
+  is_hint: Bool = false,
+}
+
+pub type Lines = List<Line>
+  where is_chain(it), "must be 2 to 100 lines, of which just the first is a start"
+
+fn is_chain(lines: [Line]) -> Bool {
+  2 <= lines.size <= 100
+    and lines[0].step is :start
+    and lines[1..].all(line => line.step is not :start)
+}
+
+pub type Hints = List<Prose> where it.size <= 20, "must be at most 20 hints"
+
+pub data Solution is Json { title: Title, problem: Prose = "", hints: Hints = [], lines: Lines }

@@ -1,0 +1,139 @@
+// Judges each step against the line above it as that's written, whether or not it's right.
+import ./algebra/notation { DivisionByZero, Unreadable }
+import ./algebra/polynomial { Budget, Polynomial, TooLarge }
+import ./solution { Line, Step }
+
+pub type Outcome = given | follows | wrong(Slip) | unknown(reason: Text)
+
+// `expected` is what the step should have given, where that's known.
+pub data Slip { reason: Text, expected: Polynomial? = none }
+
+// A step whose own expressions have been read.
+type Operation =
+  | keep
+  | substitute(values: Map<Text, Polynomial>)
+  | differentiate(letter: Text)
+  | integrate(letter: Text)
+  | integrate_between(letter: Text, from: Polynomial, to: Polynomial)
+
+fn read_operation(step: Step, edit budget: Budget) -> Operation {
+  match step {
+    :start | :rearrange => :keep
+    :substitute(substitution) => {
+      var values = Map<Text, Polynomial>()
+      for letter, text in substitution.values {
+        values[letter] = notation.read_polynomial(text, edit budget)
+      }
+
+      :substitute(values)
+    }
+    :differentiate(differentiation) => :differentiate(differentiation.variable)
+    :integrate(integration) => {
+      limits = integration.limits else return :integrate(integration.variable)
+      from = notation.read_polynomial(limits.from, edit budget)
+      to = notation.read_polynomial(limits.to, edit budget)
+      :integrate_between(integration.variable, from, to)
+    }
+  }
+}
+
+fn Operation.apply(self, to: Polynomial, edit budget: Budget) -> Polynomial {
+  match self {
+    :keep => to
+    :substitute(values) => to.substituted(values, edit budget)
+    :differentiate(letter) => to.derivative(letter, edit budget)
+    :integrate(letter) => to.integral(letter, edit budget)
+    :integrate_between(letter, lower, upper) => {
+      integral = to.integral(letter, edit budget)
+      at_upper = integral.substituted(Map.of_pairs([(letter, upper)]), edit budget)
+      at_lower = integral.substituted(Map.of_pairs([(letter, lower)]), edit budget)
+      at_upper.minus(at_lower, edit budget)
+    }
+  }
+}
+
+type Attempt<T> = done(T) | stuck(reason: Text) | undefined
+
+// Each piece of work has its own budget, so a heavy line can't stop another from being checked.
+fn attempt<T: Owned>(
+  work: fn(edit Budget) -> T fails Unreadable | TooLarge | DivisionByZero,
+) -> Attempt<T> {
+  var budget = Budget()
+  :done(work(edit budget) catch failure {
+    return match failure {
+      Unreadable(unreadable) => :stuck(unreadable.reason)
+      TooLarge(_) => :stuck("it's too large to work out")
+      DivisionByZero(_) => :undefined
+    }
+  })
+}
+
+// What a line is worth. If it couldn't be read, then that's worked out from the last one that
+// could, which is `read_at`.
+data Known { value: Polynomial, read_at: Int }
+
+// The lines that have been judged so far.
+pub type Chain { size: Int = 0, last: Known? = none }
+
+pub fn Chain.new() -> Chain { Chain {} }
+
+pub fn Chain.judge(edit self, line: Line) -> Outcome {
+  @size += 1
+  above = @last.take()
+  reading = attempt(budget => notation.read_polynomial(line.expression, edit budget))
+  if reading is :done(value) { @last = Known { value, read_at: @size } }
+
+  operation = match attempt(budget => read_operation(line.step, edit budget)) {
+    :done(operation) => operation
+    :stuck(reason) if reading is not :undefined =>
+      return :unknown("the step can't be read: {reason}")
+    else => return division_by_zero()
+  }
+
+  match reading {
+    :undefined => division_by_zero()
+    _ if line.step is :start => :given
+    :stuck(reason) => {
+      if above is some(known) { @last = known.carried_through(operation) }
+      :unknown("this line can't be read: {reason}")
+    }
+    :done(written) => judge_step(above else return above_is_unread(), operation, written, @size)
+  }
+}
+
+fn division_by_zero() -> Outcome { :wrong(Slip { reason: "it divides by zero" }) }
+
+fn above_is_unread() -> Outcome { :unknown("the line above can't be read") }
+
+// Works out what a line that can't be read should be worth, so that it can't hide a mistake.
+fn Known.carried_through(self, operation: Operation) -> Known? {
+  if operation is :integrate(_) { return none }  // Its constant could be anything.
+  :done(value) = attempt(budget => operation.apply(@value, edit budget)) else return none
+  Known { value, read_at: @read_at }
+}
+
+fn judge_step(above: Known, operation: Operation, written: Polynomial, number: Int) -> Outcome {
+  worked = attempt(budget => operation.apply(above.value, edit budget))
+  :done(expected) = worked else return :unknown("the step is too large to work out")
+  found = if operation is :integrate(letter) { written.terms_with(letter) } else { written }
+  compare(found, expected, above.read_at, number)
+}
+
+// Compares line `number` with what the steps since line `from` should have given.
+fn compare(found: Polynomial, expected: Polynomial, from: Int, number: Int) -> Outcome {
+  claim (result is :wrong(_)) == (found != expected)
+  claim (result is :follows) == (found == expected and from == number - 1)
+
+  is_next = from == number - 1
+  if found == expected {
+    return if is_next { :follows } else { above_is_unread() }
+  }
+
+  reason = if is_next {
+    "it doesn't follow from line {from}"
+  } else {
+    "it doesn't follow from line {from}, so this step or an unchecked one between them is wrong"
+  }
+
+  :wrong(Slip { reason, expected })
+}
