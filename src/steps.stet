@@ -72,8 +72,9 @@ fn attempt<T: Owned>(
 // could, which is `read_at`.
 data Known { value: Polynomial, read_at: Int }
 
-// The lines that have been judged so far.
-pub type Chain { size: Int = 0, last: Known? = none }
+// The lines that have been judged so far. `names` are the letters that a substitution brought in to
+// stand for an expression, as u = x + 1 does in going from (x + 1)^2 to u^2.
+pub type Chain { size: Int = 0, last: Known? = none, names: Set<Text> = Set() }
 
 pub fn Chain.new() -> Chain { Chain {} }
 
@@ -82,6 +83,9 @@ pub fn Chain.judge(edit self, line: Line) -> Outcome {
   above = @last.take()
   reading = attempt(budget => notation.read_polynomial(line.expression, edit budget))
   if reading is :done(value) { @last = Known { value, read_at: @size } }
+
+  new_names = names_brought_in(line.step, above, reading)
+  @names.extend(new_names)
 
   operation = match attempt(budget => read_operation(line.step, edit budget)) {
     :done(operation) => operation
@@ -93,17 +97,54 @@ pub fn Chain.judge(edit self, line: Line) -> Outcome {
   match reading {
     :undefined => division_by_zero()
     _ if line.step is :start => :given
+    _ if above is some(known) and @may_reach_inside_name(known.value, line.step) =>
+      :unknown("the line above has a letter that stands for an expression, so put that back first")
     :stuck(reason) => {
-      if above is some(known) { @last = known.carried_through(operation) }
+      if above is some(known) and new_names.is_empty() { @last = known.carried_through(operation) }
       :unknown("this line can't be read: {reason}")
     }
-    :done(written) => judge_step(above else return above_is_unread(), operation, written, @size)
+    :done(written) => {
+      known = above else return above_is_unread()
+      if new_names.is_empty() {
+        judge_step(known, operation, written, @size)
+      } else {
+        judge_naming(known, line.step, operation, written, @size)
+      }
+    }
   }
+}
+
+// The letters that a step replaces, or differentiates or integrates by.
+fn letters_acted_on(step: Step) -> List<Text> {
+  match step {
+    :start | :rearrange => []
+    :substitute(substitution) => substitution.values.map((letter, _) => "{letter}")
+    :differentiate(differentiation) => [differentiation.variable]
+    :integrate(integration) => [integration.variable]
+  }
+}
+
+// A line that can't be read may have any letter.
+fn names_brought_in(step: Step, above: Known?, reading: Attempt<Polynomial>) -> List<Text> {
+  if step is not :substitute(_) { return [] }
+  letters_acted_on(step).filter(letter => {
+    was_there = above is some(known) and known.value.has_letter(letter)
+    is_absent = reading is :done(written) and not written.has_letter(letter)
+    not was_there and not is_absent
+  })
+}
+
+// If u stands for x + 1, then the derivative of u^2 by x isn't 0, though u^2 has no x.
+fn Chain.may_reach_inside_name(self, above: Polynomial, step: Step) -> Bool {
+  letters = letters_acted_on(step)
+  not letters.is_empty() and @names.any(name => above.has_letter(name) and not letters.has(name))
 }
 
 fn division_by_zero() -> Outcome { :wrong(Slip { reason: "it divides by zero" }) }
 
 fn above_is_unread() -> Outcome { :unknown("the line above can't be read") }
+
+fn too_large() -> Outcome { :unknown("the step is too large to work out") }
 
 // Works out what a line that can't be read should be worth, so that it can't hide a mistake.
 fn Known.carried_through(self, operation: Operation) -> Known? {
@@ -114,9 +155,26 @@ fn Known.carried_through(self, operation: Operation) -> Known? {
 
 fn judge_step(above: Known, operation: Operation, written: Polynomial, number: Int) -> Outcome {
   worked = attempt(budget => operation.apply(above.value, edit budget))
-  :done(expected) = worked else return :unknown("the step is too large to work out")
+  :done(expected) = worked else return too_large()
   found = if operation is :integrate(letter) { written.terms_with(letter) } else { written }
   compare(found, expected, above.read_at, number)
+}
+
+// A step that brings in names is right if putting their values back gives the line above.
+fn judge_naming(
+  above: Known,
+  step: Step,
+  operation: Operation,
+  written: Polynomial,
+  number: Int,
+) -> Outcome {
+  if letters_acted_on(step).any(letter => above.value.has_letter(letter)) {
+    return :unknown("the step replaces one letter and brings in another, so make it two steps")
+  }
+
+  worked = attempt(budget => operation.apply(written, edit budget))
+  :done(restored) = worked else return too_large()
+  compare(restored, above.value, above.read_at, number)
 }
 
 // Compares line `number` with what the steps since line `from` should have given.

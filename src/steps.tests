@@ -59,3 +59,28 @@ test "a step that's too large is unknown, and the next is still checked" {
   expect judged("x^900", [substituted([("x", "a + b + c")], "1"), rearranged("2")])
     == "unknown, not 1"
 }
+
+test "a substitution may name part of a line, and put it back later" {
+  named = substituted([("u", "x + 1")], "u^2 + u")
+  restored = substituted([("u", "x + 1")], "2(x + 1) + 1")
+  expect judged("(x + 1)^2 + x + 1", [named, differentiated("u", "2u + 1"), restored])
+    == "follows, follows, follows"
+  expect judged("(x + 1)^2 + x", [named]) == "not x^2 + 3*x + 1"
+  expect judged("x + y", [substituted([("u", "x"), ("y", "2")], "u + 2")]) == "unknown"
+}
+
+test "a name isn't taken for a constant" {
+  later = each(differentiated("x", "0"), differentiated("x", "2u"), substituted([("x", "2")], "9"))
+  expect judged("(x + 1)^2", [substituted([("u", "x + 1")], "u^2"), later]) == "follows, unknown"
+  expect judged("sin(x)^2", [substituted([("u", "sin(x)")], "u^2"), later]) == "unknown, unknown"
+}
+
+expect judged("(x + 1)^2", [substituted([("u", "x + 1")], "u^3/u"), rearranged("u^2")])
+  == "unknown, unknown"
+
+expect judged("x^2", [substituted([("y", "2")], "4")]) == "not x^2"
+
+test "nor is a name for another name" {
+  (u, v) = (substituted([("u", "x + 1")], "2u"), substituted([("v", "2u")], "v"))
+  expect judged("2x + 2", [u, v, differentiated("u", "0")]).ends_with("unknown")
+}
