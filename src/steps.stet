@@ -5,8 +5,9 @@ import ./solution { Line, Step }
 
 pub type Outcome = given | follows | wrong(Slip) | unknown(reason: Text)
 
-// `expected` is what the step should have given, where that's known.
-pub data Slip { reason: Text, expected: Polynomial? = none }
+// Where they're known, `expected` is what the step should have given, and `error` is how far from
+// that the line is.
+pub data Slip { reason: Text, expected: Polynomial? = none, error: Polynomial? = none }
 
 // A step whose own expressions have been read.
 type Operation =
@@ -74,12 +75,18 @@ data Known { value: Polynomial, read_at: Int }
 
 // The lines that have been judged so far. `names` are the letters that a substitution brought in to
 // stand for an expression, as u = x + 1 does in going from (x + 1)^2 to u^2.
-pub type Chain { size: Int = 0, last: Known? = none, names: Set<Text> = Set() }
+pub type Chain {
+  size: Int = 0,
+  last: Known? = none,
+  names: Set<Text> = Set(),
+  last_operation: Operation? = none,  // none if there's no telling what it does to an error
+}
 
 pub fn Chain.new() -> Chain { Chain {} }
 
 pub fn Chain.judge(edit self, line: Line) -> Outcome {
   @size += 1
+  @last_operation = none
   above = @last.take()
   reading = attempt(budget => notation.read_polynomial(line.expression, edit budget))
   if reading is :done(value) { @last = Known { value, read_at: @size } }
@@ -94,10 +101,13 @@ pub fn Chain.judge(edit self, line: Line) -> Outcome {
     else => return division_by_zero()
   }
 
+  reaches_inside_name = above is some(known) and @may_reach_inside_name(known.value, line.step)
+  if new_names.is_empty() and not reaches_inside_name { @last_operation = operation }
+
   match reading {
     :undefined => division_by_zero()
     _ if line.step is :start => :given
-    _ if above is some(known) and @may_reach_inside_name(known.value, line.step) =>
+    _ if reaches_inside_name =>
       :unknown("the line above has a letter that stands for an expression, so put that back first")
     :stuck(reason) => {
       if above is some(known) and new_names.is_empty() { @last = known.carried_through(operation) }
@@ -112,6 +122,13 @@ pub fn Chain.judge(edit self, line: Line) -> Outcome {
       }
     }
   }
+}
+
+// What an error in the line above has become in the line that was just judged, if that can be told.
+// Every operation is linear, so it acts on each error separately from the rest of the line.
+pub fn Chain.carry_error(self, error: Polynomial, edit budget: Budget) -> Polynomial? {
+  operation = try @last_operation
+  operation.apply(error, edit budget) catch TooLarge {} { return none }
 }
 
 // The letters that a step replaces, or differentiates or integrates by.
@@ -174,7 +191,11 @@ fn judge_naming(
 
   worked = attempt(budget => operation.apply(written, edit budget))
   :done(restored) = worked else return too_large()
-  compare(restored, above.value, above.read_at, number)
+  match compare(restored, above.value, above.read_at, number) {
+    // The error is in the old letters, which later steps won't act on.
+    :wrong(slip) => :wrong(Slip { reason: slip.reason })
+    outcome => outcome
+  }
 }
 
 // Compares line `number` with what the steps since line `from` should have given.
@@ -193,5 +214,10 @@ fn compare(found: Polynomial, expected: Polynomial, from: Int, number: Int) -> O
     "it doesn't follow from line {from}, so this step or an unchecked one between them is wrong"
   }
 
-  :wrong(Slip { reason, expected })
+  :wrong(Slip { reason, expected, error: difference(found, expected) })
+}
+
+fn difference(found: Polynomial, expected: Polynomial) -> Polynomial? {
+  var budget = Budget()
+  found.minus(expected, edit budget) catch TooLarge {} { return none }
 }

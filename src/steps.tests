@@ -65,7 +65,7 @@ test "a substitution may name part of a line, and put it back later" {
   restored = substituted([("u", "x + 1")], "2(x + 1) + 1")
   expect judged("(x + 1)^2 + x + 1", [named, differentiated("u", "2u + 1"), restored])
     == "follows, follows, follows"
-  expect judged("(x + 1)^2 + x", [named]) == "not x^2 + 3*x + 1"
+  expect judged("(x + 1)^2 + x", [named]) == "it doesn't follow from line 1"
   expect judged("x + y", [substituted([("u", "x"), ("y", "2")], "u + 2")]) == "unknown"
 }
 

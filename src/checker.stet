@@ -1,0 +1,106 @@
+// Gives each line of a solution its verdict, and follows each mistake down the lines after it.
+import json { Json }
+import server/store
+import ./algebra/polynomial { Budget, Polynomial, TooLarge }
+import ./solution { Line, Solution }
+import ./steps { Chain, Outcome }
+
+// A `mistake` doesn't follow from the line above. An `inherited` line does, but is still wrong.
+pub type Verdict = given | correct | mistake | inherited | unchecked
+
+pub data Finding is Json {
+  verdict: Verdict,
+  inherits: List<Int>,     // the numbers of the earlier mistakes that this line still has in it
+  reason: Text? = none,    // why it's a mistake, or unchecked
+  expected: Text? = none,  // what a mistaken step should have given
+}
+
+// A solution with a finding for each line. Only `check` makes one, so the two always go together.
+pub type Checked { pub readonly solution: Solution, pub readonly findings: List<Finding> }
+  claim @findings.size == @solution.lines.size
+
+pub Checked is store.Row, Equal
+
+pub fn check(solution: Solution) -> Checked {
+  claim result.solution == solution
+
+  var chain = Chain(), mistakes = List<Mistake>(), findings = List<Finding>()
+  for at, line in solution.lines {
+    invariant findings.size == at
+
+    outcome = chain.judge(line)
+    follow(edit mistakes, chain)
+    if outcome is :wrong(slip) { mistakes.push(Mistake { line: at + 1, error: slip.error }) }
+    if cancel_out(mistakes) { mistakes.clear() }
+    findings.push(finding(outcome, mistakes.map(each => each.line).filter(number => number <= at)))
+  }
+
+  Checked { solution, findings }
+}
+
+// The number of the first line with a mistake, counted from 1.
+pub fn Checked.first_mistake(self) -> Int? {
+  claim (result is none) == @findings.all(finding => finding.verdict is not :mistake)
+  claim if result is some(number) {
+    @findings[number - 1].verdict is :mistake
+      and every at in 0..number - 1 { @findings[at].verdict is not :mistake }
+  }
+
+  @findings.find_where(finding => finding.verdict is :mistake).map(at => at + 1)
+}
+
+// `error` is what the mistake adds to the current line. If that can't be told, it's none, and all
+// later lines are taken to inherit it.
+data Mistake { line: Int, error: Polynomial? }
+
+// Takes each mistake through the latest step, which may remove it, as differentiating does a
+// wrong constant.
+fn follow(edit mistakes: List<Mistake>, chain: Chain) {
+  var budget = Budget()
+  for edit mistake in mistakes {
+    error = mistake.error else continue
+    mistake.error = chain.carry_error(error, edit budget)
+  }
+
+  mistakes.retain(mistake => mistake.error != Polynomial.zero())
+}
+
+fn cancel_out(mistakes: [Mistake]) -> Bool {
+  var budget = Budget(), total = Polynomial.zero()
+  for mistake in mistakes {
+    error = mistake.error else return false
+    total = total.plus(error, edit budget) catch TooLarge {} { return false }
+  }
+
+  total.is_zero()
+}
+
+// An expansion that's longer than this is no help to a tutor.
+const max_expected_bytes = 1_000
+
+fn finding(outcome: Outcome, take inherits: List<Int>) -> Finding {
+  // Earlier mistakes never make a step a mistake, and never excuse one.
+  claim (result.verdict is :mistake) == (outcome is :wrong(_))
+  claim (result.verdict is :unchecked) == (outcome is :unknown(_))
+  claim (result.verdict is :correct) == (outcome is :follows and inherits.is_empty())
+
+  match outcome {
+    :given => Finding { verdict: :given, inherits }
+    :follows => Finding {
+      verdict: if inherits.is_empty() { :correct } else { :inherited },
+      inherits,
+    }
+    :unknown(reason) => Finding { verdict: :unchecked, inherits, reason }
+    :wrong(slip) => Finding {
+      verdict: :mistake,
+      inherits,
+      reason: slip.reason,
+      expected: shown(slip.expected),
+    }
+  }
+}
+
+fn shown(expected: Polynomial?) -> Text? {
+  text = "{try expected}"
+  if text.size <= max_expected_bytes { text } else { none }
+}
