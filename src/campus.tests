@@ -1,5 +1,6 @@
 // Helpers for the tests that run the real server on a simulated network, disk and clock.
-import server/scenarios { TestClient, anonymous, as_user }
+import json
+import server/scenarios { Reply, TestClient, anonymous, as_user }
 import ./main
 
 pub fn with_server(scene: fn()) {
@@ -13,4 +14,21 @@ pub fn sign_up(name: Str) -> TestClient {
 pub fn log_in(name: Str) -> TestClient {
   as_user(name)
     .with_login(anonymous().post("/login", "name={name}&password={name}+password", :form))
+}
+
+// A course, whose routes are under `path`, with one person in each role.
+pub data Class { path: Text, lecturer: TestClient, tutor: TestClient, student: TestClient }
+
+pub fn open_class(name: Str) -> Class {
+  lecturer = sign_up("{name}_lecturer")
+  body = json.object().put("title", "Calculus for {name}").put("lecturer", "{name}_lecturer")
+  id = log_in("dean").post("/courses", body.finish()).text_at("id")
+  (tutor, student) = (sign_up("{name}_tutor"), sign_up("{name}_student"))
+  class = Class { path: "/courses/{id}", lecturer, tutor, student }
+  for role in ["tutor", "student"] { expect class.enrol("{name}_{role}", role).status() == 200 }
+  class
+}
+
+pub fn Class.enrol(self, name: Str, role: Str) -> Reply {
+  @lecturer.post("{@path}/members", json.object().put("name", name).put("role", role).finish())
 }

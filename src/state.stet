@@ -4,24 +4,47 @@ import server/store
 import ./solution { Title }
 
 pub data Course { title: Title }
+pub type Role = student | tutor | lecturer
 
-pub type State { pub courses: store.Table<Text, Course> = store.Table() }
+pub data EnrolmentIndexes { member: store.Index<Text> }
+
+pub EnrolmentIndexes is store.Indexes<(Text, Text), Role> {
+  fn add_keys(edit self, key: (Text, Text), _role: Role) { @member.add(key.1) }
+}
+
+pub type State {
+  pub courses: store.Table<Text, Course> = store.Table(),
+
+  // by course and member
+  pub enrolments: store.Table<(Text, Text), Role, store.InMemory, EnrolmentIndexes> = store.Table(),
+}
+
 pub State is store.Tables
 
 pub const database = saved_state.Database<State>.new()
 pub const administrator_role = 1
+
+pub fn State.role(self, course: Str, member: Str) -> Role? { @enrolments.get((course, member)) }
 
 pub State is saved_state.Stored {
   keeps_members = true
 
   fn rules(before: State, after: State, edit tx: Tx) {
     // A new table won't compile until it's listed here.
-    State { courses } = after
+    State { courses, enrolments } = after
 
     by_administrator = courses.all_changes(before.courses, (_, was, _) => {
       was is none and tx.role >= administrator_role
     })
 
     tx.guard_rule("only an administrator opens a course, and it stays open", by_administrator)
+
+    // Nobody changes their own role, so a course always has a lecturer.
+    enrolled_by_lecturer = enrolments.all_changes(before.enrolments, ((course, member), _, _) => {
+      is_opening = courses.has(course) and not before.courses.has(course)
+      is_opening or (before.role(course, tx.user_id) == :lecturer and member != tx.user_id)
+    })
+
+    tx.guard_rule("only another of its lecturers changes who is in a course", enrolled_by_lecturer)
   }
 }

@@ -1,0 +1,33 @@
+// These tests break each rule in `State.rules` on purpose. The routes never do, so nothing else
+// would notice if a rule were weakened or removed.
+
+// Course "c" has one member in each role, whose id is that role's name.
+fn one_course() -> State {
+  var state = State {}
+  state.courses.insert("c", Course { title: "Calculus" })
+  for role in Role.all { state.enrolments.insert(("c", role.name), role) }
+  state
+}
+
+fn is_allowed(before: State, member: Str, change: fn(edit State)) -> Bool {
+  var after = copy before, tx = saved_state.fake_tx(member, Moment.epoch())
+  change(edit after)
+  saved_state.run_rules(before, after, edit tx)
+  tx.broken_rule is none
+}
+
+test "a lecturer can't open or remove a course" {
+  expect not is_allowed(one_course(), "lecturer", state => state.courses.put("d", Course {
+    title: "D",
+  }))
+
+  expect not is_allowed(one_course(), "lecturer", state => state.courses.remove("c"))
+}
+
+test "only another of its lecturers changes who is in a course" {
+  before = one_course()
+  expect is_allowed(before, "lecturer", state => state.enrolments.put(("c", "bo"), :tutor))
+  expect not is_allowed(before, "tutor", state => state.enrolments.put(("c", "bo"), :tutor))
+  expect not is_allowed(before, "lecturer", state => state.enrolments.put(("d", "bo"), :tutor))
+  expect not is_allowed(before, "lecturer", state => state.enrolments.remove(("c", "lecturer")))
+}
