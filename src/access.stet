@@ -1,9 +1,11 @@
 // Who may do what in a course. Handlers don't test the caller's role themselves.
 import error
+import server/private_rows { Private, Reader }
+import ./draft { Draft }
 import ./state { Role, State }
 
-// A member of a course. Only this module can make one, or see its role.
-pub check Viewer { pub readonly course: Text, role: Role }
+// A member of a course. Only this module can make one, see its role, or read rows with it.
+pub check Viewer { pub readonly course: Text, role: Role, reader: Reader }
 
 // A course that the member isn't in gets 404, as if it didn't exist.
 pub fn viewer_for(state: State, member: Str, course: Str) -> Viewer {
@@ -11,18 +13,35 @@ pub fn viewer_for(state: State, member: Str, course: Str) -> Viewer {
     result.course == course and state.role(course, member) == result.role
   }
 
-  Viewer { course, role: error.found(state.role(course, member)) }
+  role = error.found(state.role(course, member))
+  Viewer { course, role, reader: private_rows.read_as(course) }
 }
 
 pub fn Viewer.key(self, id: Str) -> (Text, Text) { (@course, id) }
 
-pub type Action = enrol
+pub type Action = draft | enrol
 
 table may(role: Role, action: Action) -> Bool {
-  :lecturer | _ => true
-  _         | _ => false
+  :lecturer | _      => true
+  :tutor    | :draft => true
+  _         | _      => false
 }
 
 pub fn Viewer.permit(self, action: Action) {
   if not may(@role, action) { fail error.forbidden(code: "not_allowed") }
+}
+
+// Returns none if the viewer may not see it.
+pub fn read_draft(viewer: Viewer, stored: Private<Draft>) -> Draft? {
+  claim if result is not none {
+    viewer.role is not :student and stored.owner == viewer.reader.owner
+  }
+
+  if may(viewer.role, :draft) { stored.read(viewer.reader) } else { none }
+}
+
+pub fn draft(state: State, viewer: Viewer, id: Str, action: Action) -> Draft {
+  viewer.permit(action)
+  stored = error.found(state.drafts.get(viewer.key(id)))
+  error.found(read_draft(viewer, stored))
 }

@@ -1,7 +1,9 @@
 // Helpers for the tests that run the real server on a simulated network, disk and clock.
 import json
 import server/scenarios { Reply, TestClient, anonymous, as_user }
+import ./drafting { differentiated, given, rearranged }
 import ./main
+import ./solution { Line, Solution }
 
 pub fn with_server(scene: fn()) {
   scenarios.run(main.main, settings: ["ADMIN_NAME=dean", "ADMIN_PASSWORD=dean password"], scene)
@@ -31,4 +33,30 @@ pub fn open_class(name: Str) -> Class {
 
 pub fn Class.enrol(self, name: Str, role: Str) -> Reply {
   @lecturer.post("{@path}/members", json.object().put("name", name).put("role", role).finish())
+}
+
+// Its first line is a hint. It's right if `expansion` is x^2 - 6x + 9, and `slope` is 2x - 6.
+pub fn worked(expansion: Str = "x^2 - 6x + 9", slope: Str = "2x - 6") -> Solution {
+  Solution {
+    title: "Slope of a parabola",
+    problem: "Differentiate the square.",
+    hints: ["Expand it first."],
+    lines: [
+      Line { ..given("(x - 3)^2"), is_hint: true },
+      rearranged(expansion),
+      differentiated("x", slope),
+    ],
+  }
+}
+
+// Has the tutor write a draft, and returns its id.
+pub fn Class.write(self, solution: Solution) -> Text {
+  @tutor.post("{@path}/drafts", json.encode(solution)).text_at("id")
+}
+
+pub fn Class.revise(self, id: Str, revision: Int, solution: Solution) -> Reply {
+  @tutor.put(
+    "{@path}/drafts/{id}",
+    json.object().put("revision", revision).put("solution", solution).finish(),
+  )
 }

@@ -1,5 +1,4 @@
 // Gives each line of a solution its verdict, and follows each mistake down the lines after it.
-import json { Json }
 import server/store
 import ./algebra/polynomial { Budget, Polynomial, TooLarge }
 import ./solution { Line, Solution }
@@ -8,7 +7,7 @@ import ./steps { Chain, Outcome }
 // A `mistake` doesn't follow from the line above. An `inherited` line does, but is still wrong.
 pub type Verdict = given | correct | mistake | inherited | unchecked
 
-pub data Finding is Json {
+pub data Finding {
   verdict: Verdict,
   inherits: List<Int>,     // the numbers of the earlier mistakes that this line still has in it
   reason: Text? = none,    // why it's a mistake, or unchecked

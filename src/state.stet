@@ -1,6 +1,8 @@
 // The stored data, and the rules that every change to it has to follow.
+import server/private_rows { Private }
 import server/saved_state { Tx }
 import server/store
+import ./draft { Draft }
 import ./solution { Title }
 
 pub data Course { title: Title }
@@ -17,6 +19,9 @@ pub type State {
 
   // by course and member
   pub enrolments: store.Table<(Text, Text), Role, store.InMemory, EnrolmentIndexes> = store.Table(),
+
+  // by course and solution. Only access.stet can look inside a `Private` row.
+  pub drafts: store.Table<(Text, Text), Private<Draft>> = store.Table(),
 }
 
 pub State is store.Tables
@@ -31,7 +36,7 @@ pub State is saved_state.Stored {
 
   fn rules(before: State, after: State, edit tx: Tx) {
     // A new table won't compile until it's listed here.
-    State { courses, enrolments } = after
+    State { courses, enrolments, drafts } = after
 
     by_administrator = courses.all_changes(before.courses, (_, was, _) => {
       was is none and tx.role >= administrator_role
@@ -46,5 +51,11 @@ pub State is saved_state.Stored {
     })
 
     tx.guard_rule("only another of its lecturers changes who is in a course", enrolled_by_lecturer)
+
+    drafted_by_staff = drafts.all_changes(before.drafts, ((course, _), _, _) => {
+      before.role(course, tx.user_id) is some(:tutor | :lecturer)
+    })
+
+    tx.guard_rule("only a course's staff change its drafts", drafted_by_staff)
   }
 }

@@ -1,5 +1,8 @@
 // These tests break each rule in `State.rules` on purpose. The routes never do, so nothing else
 // would notice if a rule were weakened or removed.
+import ./checker
+import ./drafting { given, rearranged }
+import ./solution { Solution }
 
 // Course "c" has one member in each role, whose id is that role's name.
 fn one_course() -> State {
@@ -30,4 +33,15 @@ test "only another of its lecturers changes who is in a course" {
   expect not is_allowed(before, "tutor", state => state.enrolments.put(("c", "bo"), :tutor))
   expect not is_allowed(before, "lecturer", state => state.enrolments.put(("d", "bo"), :tutor))
   expect not is_allowed(before, "lecturer", state => state.enrolments.remove(("c", "lecturer")))
+}
+
+fn draft_of(answer: Str) -> Draft {
+  Draft(checker.check(Solution { title: "Test", lines: [given("x + x"), rearranged(answer)] }))
+}
+
+test "only a course's staff change its drafts" {
+  member = each("lecturer", "tutor", "student", "outsider")
+  row = Private("c", draft_of("2x"))
+  expect is_allowed(one_course(), member, state => state.drafts.put(("c", "s"), row))
+    == (member is "lecturer" | "tutor")
 }

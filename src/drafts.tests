@@ -1,0 +1,70 @@
+import tasks
+import server/scenarios
+import ./campus { open_class, with_server, worked }
+
+with scenarios
+
+test "a draft's report locates the first mistake, and the lines that inherit it" {
+  with_server(() => {
+    class = open_class("ann")
+    body = `
+      {"title":"Area","lines":[
+      {"step":{"type":"start"},"expression":"(t - 3)^2"},
+      {"step":{"type":"substitute","values":{"t":"2x"}},"expression":"4x^2 + 12x + 9"},
+      {"step":{"type":"integrate","variable":"x","limits":{"from":"0","to":"1"}},"expression":"49/3"},
+      {"step":{"type":"rearrange"},"expression":"16.33"}]}
+      `
+    report = class.tutor.post("{class.path}/drafts", body)
+    expect report.status() == 201 and report.int_at("first_mistake") == 2
+    expect report.text_at("findings.1.expected") == "4*x^2 - 12*x + 9"
+    expect report.json_at("findings.2") == `{"line":3,"verdict":"inherited","inherits":[2]}`
+    expect report.text_at("findings.3.verdict") == "mistake"
+    expect class.lecturer.get("{class.path}/drafts/{report.text_at("id")}").body == report.body
+    expect class.lecturer.get("{class.path}/drafts").int_at("items.0.first_mistake") == 2
+  })
+}
+
+test "a draft that isn't a chain of labeled steps is refused" {
+  with_server(() => {
+    class = open_class("ann")
+    start = `{"step":{"type":"start"},"expression":"x"}`
+    for steps in [
+      "",
+      ",{start}",
+      `,{"expression":"x"}`,
+      `,{"step":{"type":"guess"},"expression":"x"}`,
+      `,{"step":{"type":"differentiate","variable":"xy"},"expression":"1"}`,
+      `,{"step":{"type":"substitute","values":{}},"expression":"x"}`,
+      `,{"step":{"type":"rearrange"},"expression":"x"}`.repeat(100),
+    ] {
+      body = `{"title":"T","lines":[` + start + steps + "]}"
+      expect class.tutor.post("{class.path}/drafts", body).status() == 400
+    }
+  })
+}
+
+test "students and outsiders can't read or write drafts" {
+  with_server(() => {
+    (class, outsider) = (open_class("ann"), open_class("bo").lecturer)
+    path = "{class.path}/drafts/{class.write(worked())}"
+    for (client, status) in [(class.student, 403), (outsider, 404)] {
+      expect client.get(path).status() == status and client.delete(path).status() == status
+      expect client.get("{class.path}/drafts").status() == status
+      expect client.post("{class.path}/drafts", json.encode(worked())).status() == status
+    }
+
+    expect class.tutor.delete(path).status() == 204 and class.tutor.get(path).status() == 404
+  })
+}
+
+test "of two edits to one revision, one is saved and checked, and the other is refused" {
+  with_server(() => {
+    class = open_class("ann")
+    id = class.write(worked())
+    edits =
+      simulate(only: [], () => tasks.map_index(2, at => class.revise(id, 1, worked(slope: "{at}"))))
+    expect edits.map(reply => reply.status()).sorted() == [200, 409]
+    saved = class.tutor.get("{class.path}/drafts/{id}")
+    expect saved.int_at("first_mistake") == 3 and edits.any(reply => reply.body == saved.body)
+  })
+}
