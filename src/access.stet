@@ -19,7 +19,7 @@ pub fn viewer_for(state: State, member: Str, course: Str) -> Viewer {
 
 pub fn Viewer.key(self, id: Str) -> (Text, Text) { (@course, id) }
 
-pub type Action = draft | enrol
+pub type Action = draft | approve | enrol
 
 table may(role: Role, action: Action) -> Bool {
   :lecturer | _      => true

@@ -60,3 +60,8 @@ pub fn Class.revise(self, id: Str, revision: Int, solution: Solution) -> Reply {
     json.object().put("revision", revision).put("solution", solution).finish(),
   )
 }
+
+pub fn Class.approve(self, id: Str, revision: Int, line: Int) -> Reply {
+  body = json.object().put("revision", revision).put("line", line).finish()
+  @lecturer.post("{@path}/drafts/{id}/approvals", body)
+}

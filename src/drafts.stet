@@ -15,6 +15,7 @@ pub fn add_routes(edit router: http.Router<Text>) {
   router.read("GET /courses/:course/drafts", list)
   router.read("GET /courses/:course/drafts/:id", show)
   router.write("DELETE /courses/:course/drafts/:id", delete)
+  router.write("POST /courses/:course/drafts/:id/approvals", approve)
   router.with(http.Options { max_body: 256 << 10 }, group => {
     group.write("POST /courses/:course/drafts", create)
     group.write("PUT /courses/:course/drafts/:id", revise)
@@ -50,7 +51,14 @@ data Report is Json {
   solution: Solution,
 }
 
-data LineReport { line: Int, verdict: Verdict, inherits: List<Int>, reason: Text?, expected: Text? }
+data LineReport {
+  line: Int,
+  verdict: Verdict,
+  inherits: List<Int>,
+  reason: Text?,
+  expected: Text?,
+  is_approved: Bool?,  // only for an unchecked line
+}
 
 fn report(id: Str, draft: Draft) -> Report {
   checked = draft.checked
@@ -62,6 +70,7 @@ fn report(id: Str, draft: Draft) -> Report {
       inherits: finding.inherits,
       reason: finding.reason,
       expected: finding.expected,
+      is_approved: if finding.verdict is :unchecked { draft.approved.has(at + 1) } else { none },
     })
   }
 
@@ -119,6 +128,28 @@ fn revise(caller: SignedIn<Text>, request: Request, course: Str, id: Str, new: E
     var draft = access.draft(state, viewer, id, :draft)
     refuse_if_stale(draft, new.revision)
     draft.revise(checked)
+    state.drafts.put(viewer.key(id), Private(course, draft))
+    http.json_of(200, report(id, draft))
+  })
+}
+
+data Approval is Json { revision: Int, line: Int }
+
+fn approve(
+  caller: SignedIn<Text>,
+  request: Request,
+  course: Str,
+  id: Str,
+  approval: Approval,
+) -> Response {
+  database.write(request, caller, (state, tx) => {
+    viewer = access.viewer_for(state, tx.user_id, course)
+    var draft = access.draft(state, viewer, id, :approve)
+    refuse_if_stale(draft, approval.revision)
+    if not draft.approve(approval.line) {
+      fail error.conflict("only an unchecked line can be approved", code: "not_unchecked")
+    }
+
     state.drafts.put(viewer.key(id), Private(course, draft))
     http.json_of(200, report(id, draft))
   })

@@ -68,3 +68,18 @@ test "of two edits to one revision, one is saved and checked, and the other is r
     expect saved.int_at("first_mistake") == 3 and edits.any(reply => reply.body == saved.body)
   })
 }
+
+test "a lecturer approves an unchecked step of the revision that they read" {
+  with_server(() => {
+    class = open_class("ann")
+    id = class.write(worked(slope: "2(x - 3)^2/(x - 3)"))
+    path = "{class.path}/drafts/{id}"
+    expect class.tutor.get(path).text_at("findings.2.verdict") == "unchecked"
+    expect class.tutor.post("{path}/approvals", `{"revision":1,"line":3}`).status() == 403
+    expect class.approve(id, 1, 2).text_at("error") == "not_unchecked"
+    expect class.approve(id, 1, 3).json_at("findings.2.is_approved") == "true"
+
+    expect class.revise(id, 1, worked(slope: "sin(x)")).json_at("findings.2.is_approved") == "false"
+    expect class.approve(id, 1, 3).text_at("error") == "stale_revision"
+  })
+}

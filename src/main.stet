@@ -15,8 +15,8 @@ import ./courses
 import ./drafts
 import ./state { administrator_role, database }
 
-// A course's private rows are only opened for one of its members, and only by access.stet.
-claim never uses private_rows.read_as except [access.viewer_for]
+// A course's private rows are only opened for one of its members by access.stet, or for the rules.
+claim never uses private_rows.read_as except [access.viewer_for, state.State.rules]
 
 fn add_routes(edit router: http.Router<Text>) {
   accounts.add_routes(edit router)

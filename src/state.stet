@@ -1,5 +1,5 @@
 // The stored data, and the rules that every change to it has to follow.
-import server/private_rows { Private }
+import server/private_rows { Private, Reader }
 import server/saved_state { Tx }
 import server/store
 import ./draft { Draft }
@@ -57,5 +57,18 @@ pub State is saved_state.Stored {
     })
 
     tx.guard_rule("only a course's staff change its drafts", drafted_by_staff)
+
+    approved_by_lecturer = drafts.all_changes(before.drafts, ((course, _), was, now) => {
+      reader = private_rows.read_as(course)
+      before.role(course, tx.user_id) == :lecturer
+        or approvals(now, reader).all(line => approvals(was, reader).has(line))
+    })
+
+    tx.guard_rule("only a lecturer approves a step", approved_by_lecturer)
   }
+}
+
+fn approvals(row: Private<Draft>?, reader: Reader) -> List<Int> {
+  stored = row else return []
+  stored.read(reader)?.approved else []
 }

@@ -45,3 +45,12 @@ test "only a course's staff change its drafts" {
   expect is_allowed(one_course(), member, state => state.drafts.put(("c", "s"), row))
     == (member is "lecturer" | "tutor")
 }
+
+test "only a lecturer approves a step" {
+  var before = one_course(), draft = draft_of("2x^2/x")
+  before.drafts.put(("c", "s"), Private("c", draft))
+  expect draft.approve(2)
+  member = each("lecturer", "tutor")
+  expect is_allowed(before, member, state => state.drafts.put(("c", "s"), Private("c", draft)))
+    == (member == "lecturer")
+}

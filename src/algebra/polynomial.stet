@@ -96,8 +96,10 @@ fn multiply_powers(left: Powers, right: Powers) -> Powers {
   product
 }
 
+// allow(deep-input): the exponent is halved at each level
 pub fn Polynomial.to_the(self, exponent: Int, edit budget: Budget) -> Polynomial {
   require exponent >= 0
+  claim terminates
 
   if exponent == 0 { return Polynomial.constant(Fraction.from_int(1)) }
   if exponent == 1 { return copy self }
