@@ -2,6 +2,7 @@
 import error
 import server/private_rows { Private, Reader }
 import ./draft { Draft }
+import ./release { Release, Sheet }
 import ./state { Role, State }
 
 // A member of a course. Only this module can make one, see its role, or read rows with it.
@@ -19,7 +20,7 @@ pub fn viewer_for(state: State, member: Str, course: Str) -> Viewer {
 
 pub fn Viewer.key(self, id: Str) -> (Text, Text) { (@course, id) }
 
-pub type Action = draft | approve | enrol
+pub type Action = draft | approve | release | enrol
 
 table may(role: Role, action: Action) -> Bool {
   :lecturer | _      => true
@@ -44,4 +45,27 @@ pub fn draft(state: State, viewer: Viewer, id: Str, action: Action) -> Draft {
   viewer.permit(action)
   stored = error.found(state.drafts.get(viewer.key(id)))
   error.found(read_draft(viewer, stored))
+}
+
+// A whole Release can be asked for its sheet at any time, so only staff get one.
+pub fn release(state: State, viewer: Viewer, id: Str, action: Action) -> Release? {
+  claim if succeeds { viewer.role is not :student }
+
+  viewer.permit(action)
+  stored = try state.releases.get(viewer.key(id))
+  stored.read(viewer.reader)
+}
+
+// Returns none until the hints are out. This reads the clock itself, so no handler picks the time.
+pub fn read_sheet(viewer: Viewer, stored: Private<Release>) -> Sheet? {
+  claim before Release.sheet(_, now) { last Clock.now returned now }
+
+  released = try stored.read(viewer.reader)
+  released.sheet(Clock.now())
+}
+
+// A solution that isn't out yet gets 404, as if it didn't exist.
+pub fn sheet(state: State, viewer: Viewer, id: Str) -> Sheet {
+  stored = error.found(state.releases.get(viewer.key(id)))
+  error.found(read_sheet(viewer, stored))
 }

@@ -65,3 +65,23 @@ pub fn Class.approve(self, id: Str, revision: Int, line: Int) -> Reply {
   body = json.object().put("revision", revision).put("line", line).finish()
   @lecturer.post("{@path}/drafts/{id}/approvals", body)
 }
+
+// A scene starts on 1 March, just after 09:00, so these are just under one day and two days away.
+pub const hints_day = "2027-03-02T09:00:00Z"
+pub const solution_day = "2027-03-03T09:00:00Z"
+
+pub fn Class.release(
+  self,
+  id: Str,
+  revision: Int,
+  hints_at: Str = hints_day,
+  solution_at: Str = solution_day,
+) -> Reply {
+  body = json.object()
+    .put("revision", revision)
+    .put("hints_at", hints_at)
+    .put("solution_at", solution_at)
+  @lecturer.put("{@path}/drafts/{id}/release", body.finish())
+}
+
+pub fn Class.read(self, id: Str) -> Reply { @student.get("{@path}/solutions/{id}") }

@@ -159,6 +159,10 @@ fn delete(caller: SignedIn<Text>, request: Request, course: Str, id: Str) -> Res
   database.write(request, caller, (state, tx) => {
     viewer = access.viewer_for(state, tx.user_id, course)
     _ = access.draft(state, viewer, id, :draft)
+    if state.releases.has(viewer.key(id)) {
+      fail error.conflict("a draft that has a release can't be deleted", code: "has_release")
+    }
+
     state.drafts.remove(viewer.key(id))
     http.empty(204)
   })

@@ -13,6 +13,8 @@ import ./access
 import ./accounts
 import ./courses
 import ./drafts
+import ./releases
+import ./sheets
 import ./state { administrator_role, database }
 
 // A course's private rows are only opened for one of its members by access.stet, or for the rules.
@@ -22,6 +24,8 @@ fn add_routes(edit router: http.Router<Text>) {
   accounts.add_routes(edit router)
   courses.add_routes(edit router)
   drafts.add_routes(edit router)
+  releases.add_routes(edit router)
+  sheets.add_routes(edit router)
   router.health("/healthz", () => true)
 }
 

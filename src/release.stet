@@ -48,6 +48,7 @@ pub data Sheet is Json {
   problem: Text,
   hints: List<Text>,
   lines: List<SheetLine>,
+  solution_at: Moment,
   is_complete: Bool,
 }
 
@@ -105,6 +106,7 @@ pub fn Release.sheet(self, now: Moment) -> Sheet? {
     problem: solution.problem,
     hints: solution.hints.map(hint => "{hint}"),
     lines: due,
+    solution_at: @schedule.solution_at,
     is_complete,
   }
 }

@@ -3,6 +3,7 @@ import server/private_rows { Private, Reader }
 import server/saved_state { Tx }
 import server/store
 import ./draft { Draft }
+import ./release { Release }
 import ./solution { Title }
 
 pub data Course { title: Title }
@@ -22,6 +23,7 @@ pub type State {
 
   // by course and solution. Only access.stet can look inside a `Private` row.
   pub drafts: store.Table<(Text, Text), Private<Draft>> = store.Table(),
+  pub releases: store.Table<(Text, Text), Private<Release>> = store.Table(),
 }
 
 pub State is store.Tables
@@ -36,7 +38,7 @@ pub State is saved_state.Stored {
 
   fn rules(before: State, after: State, edit tx: Tx) {
     // A new table won't compile until it's listed here.
-    State { courses, enrolments, drafts } = after
+    State { courses, enrolments, drafts, releases } = after
 
     by_administrator = courses.all_changes(before.courses, (_, was, _) => {
       was is none and tx.role >= administrator_role
@@ -65,6 +67,12 @@ pub State is saved_state.Stored {
     })
 
     tx.guard_rule("only a lecturer approves a step", approved_by_lecturer)
+
+    released_by_lecturer = releases.all_changes(before.releases, ((course, _), _, _) => {
+      before.role(course, tx.user_id) == :lecturer
+    })
+
+    tx.guard_rule("only a lecturer changes a release", released_by_lecturer)
   }
 }
 

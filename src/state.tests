@@ -2,6 +2,7 @@
 // would notice if a rule were weakened or removed.
 import ./checker
 import ./drafting { given, rearranged }
+import ./schedule { Schedule }
 import ./solution { Solution }
 
 // Course "c" has one member in each role, whose id is that role's name.
@@ -52,5 +53,17 @@ test "only a lecturer approves a step" {
   expect draft.approve(2)
   member = each("lecturer", "tutor")
   expect is_allowed(before, member, state => state.drafts.put(("c", "s"), Private("c", draft)))
+    == (member == "lecturer")
+}
+
+// The tests' changes are made at the epoch, so hints are out if `hints_in` isn't positive.
+fn release_of(answer: Str, hints_in: Duration) -> Private<Release> {
+  times = Schedule { hints_at: Moment.epoch() + hints_in, solution_at: Moment.epoch() + 9h }
+  Private("c", Release(draft_of(answer), times))
+}
+
+test "only a lecturer changes a release" {
+  (member, row) = (each("lecturer", "tutor"), release_of("2x", 1h))
+  expect is_allowed(one_course(), member, state => state.releases.put(("c", "s"), row))
     == (member == "lecturer")
 }
