@@ -1,6 +1,7 @@
 // Who may do what in a course. Handlers don't test the caller's role themselves.
 import error
 import server/private_rows { Private, Reader }
+import ./correction { Correction, Notice }
 import ./draft { Draft }
 import ./release { Release, Sheet }
 import ./state { Role, State }
@@ -68,4 +69,13 @@ pub fn read_sheet(viewer: Viewer, stored: Private<Release>) -> Sheet? {
 pub fn sheet(state: State, viewer: Viewer, id: Str) -> Sheet {
   stored = error.found(state.releases.get(viewer.key(id)))
   error.found(read_sheet(viewer, stored))
+}
+
+pub fn read_notice(state: State, viewer: Viewer, id: Str, stored: Private<Correction>) -> Notice? {
+  claim before Correction.notice(_, _, now) { last Clock.now returned now }
+
+  corrected = try state.releases.get(viewer.key(id))
+  times = (try corrected.read(viewer.reader)).schedule
+  made = try stored.read(viewer.reader)
+  made.notice(times, Clock.now())
 }

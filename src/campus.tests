@@ -85,3 +85,10 @@ pub fn Class.release(
 }
 
 pub fn Class.read(self, id: Str) -> Reply { @student.get("{@path}/solutions/{id}") }
+
+pub fn Class.correct(self, id: Str, revision: Int, reason: Str = "Tidier") -> Reply {
+  body = json.object().put("revision", revision).put("reason", reason).finish()
+  @lecturer.post("{@path}/drafts/{id}/corrections", body)
+}
+
+pub fn Class.notices(self, id: Str) -> Reply { @student.get("{@path}/solutions/{id}/corrections") }

@@ -38,6 +38,8 @@ pub fn Release.new(take draft: Draft, schedule: Schedule) -> Release {
 
 pub fn Release.revision(self) -> Int { @draft.revision }
 
+pub fn Release.has_text_of(self, other: Release) -> Bool { @draft == other.draft }
+
 pub fn Release.reschedule(edit self, hints_at: Moment, solution_at: Moment, now: Moment) {
   @schedule = @schedule.moved(hints_at, solution_at, now)
 }

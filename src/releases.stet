@@ -1,4 +1,4 @@
-// The routes by which a lecturer releases a draft.
+// The routes by which a lecturer releases a draft, and later corrects it.
 import error
 import json { Json }
 import time
@@ -6,6 +6,7 @@ import server/http { Request, Response, SignedIn }
 import server/private_rows { Private }
 import server/verbs { Verbs }
 import ./access
+import ./correction { Correction }
 import ./drafts
 import ./release { Blocker, Release }
 import ./schedule { Refusal }
@@ -16,6 +17,7 @@ pub fn add_routes(edit router: http.Router<Text>) {
   router.write("PUT /courses/:course/drafts/:id/release", publish)
   router.write("PATCH /courses/:course/drafts/:id/release", reschedule)
   router.write("DELETE /courses/:course/drafts/:id/release", cancel)
+  router.write("POST /courses/:course/drafts/:id/corrections", correct)
 }
 
 // A time in a request, where none is "now".
@@ -121,4 +123,49 @@ fn cancel(caller: SignedIn<Text>, request: Request, course: Str, id: Str) -> Res
     state.releases.remove(viewer.key(id))
     http.empty(204)
   })
+}
+
+const max_corrections = 1_000
+
+type Reason = Text where not it.is_blank() and it.size <= 4_000, "must have 1 to 4000 bytes of text"
+
+data NewCorrection is Json { revision: Int, reason: Reason }
+data Corrected is Json { revision: Int, tells_students: Bool }
+
+// Puts the draft in place of a release that has begun, on the same schedule.
+fn correct(
+  caller: SignedIn<Text>,
+  request: Request,
+  course: Str,
+  id: Str,
+  new: NewCorrection,
+) -> Response {
+  database.write(request, caller, (state, tx) => {
+    viewer = access.viewer_for(state, tx.user_id, course)
+    draft = access.draft(state, viewer, id, :release)
+    drafts.refuse_if_stale(draft, new.revision)
+    earlier = access.release(state, viewer, id, :release) else fail not_out()
+    was = earlier.sheet(tx.now) else fail not_out()
+    release = Release(draft, earlier.schedule) catch blocker { fail blocked(blocker) }
+    now = release.sheet(tx.now) else panic("both releases have the same schedule")
+    state.releases.put(viewer.key(id), Private(course, release))
+
+    made = Correction.between(was, now, new.reason, tx.now)
+    if made is some(correction) {
+      if state.corrections.count_under((course, id)) >= max_corrections {
+        fail error.conflict(
+          "a solution has at most {max_corrections} corrections",
+          code: "too_many",
+        )
+      }
+
+      state.corrections.insert((course, id, tx.new_id()), Private(course, correction))
+    }
+
+    http.json_of(200, Corrected { revision: release.revision(), tells_students: made is not none })
+  })
+}
+
+fn not_out() -> error.Error {
+  error.conflict("students haven't seen this yet, so release it instead", code: "not_out")
 }

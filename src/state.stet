@@ -2,6 +2,8 @@
 import server/private_rows { Private, Reader }
 import server/saved_state { Tx }
 import server/store
+import ./changes
+import ./correction { Correction }
 import ./draft { Draft }
 import ./release { Release }
 import ./solution { Title }
@@ -24,6 +26,9 @@ pub type State {
   // by course and solution. Only access.stet can look inside a `Private` row.
   pub drafts: store.Table<(Text, Text), Private<Draft>> = store.Table(),
   pub releases: store.Table<(Text, Text), Private<Release>> = store.Table(),
+
+  // by course, solution and id
+  pub corrections: store.Table<(Text, Text, Text), Private<Correction>> = store.Table(),
 }
 
 pub State is store.Tables
@@ -38,7 +43,7 @@ pub State is saved_state.Stored {
 
   fn rules(before: State, after: State, edit tx: Tx) {
     // A new table won't compile until it's listed here.
-    State { courses, enrolments, drafts, releases } = after
+    State { courses, enrolments, drafts, releases, corrections } = after
 
     by_administrator = courses.all_changes(before.courses, (_, was, _) => {
       was is none and tx.role >= administrator_role
@@ -73,10 +78,46 @@ pub State is saved_state.Stored {
     })
 
     tx.guard_rule("only a lecturer changes a release", released_by_lecturer)
+
+    no_silent_change = releases.all_changes(before.releases, (key, was, now) => {
+      corrections.count_under(key) > before.corrections.count_under(key)
+        or keeps_what_is_out(was, now, private_rows.read_as(key.0), tx.now)
+    })
+
+    tx.guard_rule("what students have seen changes only by a correction", no_silent_change)
+
+    corrected_by_lecturer = corrections.all_changes(
+      before.corrections,
+      ((course, _, _), was, _) => { was is none and before.role(course, tx.user_id) == :lecturer },
+    )
+
+    tx.guard_rule(
+      "only a lecturer adds a correction, and nobody removes one",
+      corrected_by_lecturer,
+    )
   }
 }
 
 fn approvals(row: Private<Draft>?, reader: Reader) -> List<Int> {
   stored = row else return []
   stored.read(reader)?.approved else []
+}
+
+// Bringing the solution's date forward adds lines to the sheet, but doesn't change the release's
+// text.
+fn keeps_what_is_out(
+  was: Private<Release>?,
+  now: Private<Release>?,
+  reader: Reader,
+  at: Moment,
+) -> Bool {
+  earlier = was?.read(reader) else return true
+  seen = earlier.sheet(at) else return true
+  later = now?.read(reader) else return false
+  shown = later.sheet(at) else return false
+  if seen.is_complete != shown.is_complete {
+    return shown.is_complete and later.has_text_of(earlier)
+  }
+
+  changes.between(seen, shown).is_empty()
 }

@@ -2,6 +2,7 @@
 // would notice if a rule were weakened or removed.
 import ./checker
 import ./drafting { given, rearranged }
+import ./release { Sheet }
 import ./schedule { Schedule }
 import ./solution { Solution }
 
@@ -56,9 +57,9 @@ test "only a lecturer approves a step" {
     == (member == "lecturer")
 }
 
-// The tests' changes are made at the epoch, so hints are out if `hints_in` isn't positive.
-fn release_of(answer: Str, hints_in: Duration) -> Private<Release> {
-  times = Schedule { hints_at: Moment.epoch() + hints_in, solution_at: Moment.epoch() + 9h }
+// The tests' changes are made at the epoch, so it's out if `delay` is 0.
+fn release_of(answer: Str, delay: Duration) -> Private<Release> {
+  times = Schedule { hints_at: Moment.epoch() + delay, solution_at: Moment.epoch() + delay }
   Private("c", Release(draft_of(answer), times))
 }
 
@@ -66,4 +67,37 @@ test "only a lecturer changes a release" {
   (member, row) = (each("lecturer", "tutor"), release_of("2x", 1h))
   expect is_allowed(one_course(), member, state => state.releases.put(("c", "s"), row))
     == (member == "lecturer")
+}
+
+test "what students have seen changes only by a correction" {
+  key = ("c", "s")
+  row = release_of("2*x", 0s)
+  var before = one_course()
+  before.releases.put(key, release_of("2x", 1h))
+  expect is_allowed(before, "lecturer", state => state.releases.put(key, row))
+
+  before.releases.put(key, release_of("2x", 0s))
+  expect not is_allowed(before, "lecturer", state => state.releases.put(key, row))
+  expect not is_allowed(before, "lecturer", state => state.releases.put(key, release_of("2x", 1h)))
+  expect not is_allowed(before, "lecturer", state => state.releases.remove(key))
+  expect is_allowed(before, "lecturer", state => {
+    state.releases.put(key, row)
+    state.corrections.put(("c", "s", "1"), some_correction())
+  })
+}
+
+fn some_correction() -> Private<Correction> {
+  now = Moment.epoch()
+  sheet = Release(draft_of("2x"), schedule.plan(now, now, now)).sheet(now) else panic("it's out")
+  made = Correction.between(Sheet { ..sheet, title: "Old" }, sheet, "A better title", now)
+  Private("c", made else panic("the titles differ"))
+}
+
+test "only a lecturer adds a correction, and nobody removes one" {
+  key = ("c", "s", "1")
+  row = some_correction()
+  var before = one_course()
+  expect not is_allowed(before, "tutor", state => state.corrections.put(key, row))
+  before.corrections.put(key, row)
+  expect not is_allowed(before, "lecturer", state => state.corrections.remove(key))
 }
