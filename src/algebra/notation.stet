@@ -92,10 +92,14 @@ fn starts_factor(input: Scanner) -> Bool {
   input.peek() is some(next) and (starts_letter(next) or next is '(' | '[')
 }
 
+fn touches_factor(input: Scanner) -> Bool {
+  starts_factor(input) and not input.text_since(0).ends_with(" ")
+}
+
 // Returns the divisor's reciprocal.
 fn read_divisor(edit input: Scanner, edit budget: Budget) -> Polynomial {
   divisor = read_factor(edit input, edit budget)
-  if starts_factor(input) and not input.text_since(0).ends_with(" ") {
+  if touches_factor(input) {
     fail unreadable(input, "a/bc could be (a/b)c or a/(bc), so it needs brackets")
   }
 
@@ -120,6 +124,11 @@ fn read_factor(edit input: Scanner, edit budget: Budget) -> Polynomial {
   base = read_atom(edit input, edit budget)
   if not input.eat_token("^") { return base }
   exponent = read_factor(edit input, edit budget)
+  may_be_exponential = base.as_constant() is not none or base == Polynomial.letter("e")
+  if may_be_exponential and touches_factor(input) {
+    fail unreadable(input, "e^2x could be (e^2)x or e^(2x), so it needs brackets")
+  }
+
   raise(base, exponent, edit budget)
 }
 

@@ -25,6 +25,8 @@ test "what isn't a polynomial, or could mean two things, isn't guessed at" {
     "x^-1",
     "x^(1/2)",
     "e^x",
+    "e^2x",
+    "3^2x",
     "0^0",
     "1/2x",
     "6/2(1 + 2)",
