@@ -1,0 +1,98 @@
+// Takes the largest solutions through the built server, and through a kill.
+//
+// This runs in an empty folder, with the program's path in PROGRAM and its address in URL.
+import exec
+import json { Json }
+import settings
+import web
+
+data Step is Json { type: Text }
+data Line is Json { step: Step, expression: Text, note: Text }
+data Solution is Json { title: Text, lines: List<Line> }
+
+data Session is Json { token: Text }
+data Made is Json { id: Text }
+data Finding is Json { verdict: Text }
+data Report is Json { id: Text, findings: List<Finding> }
+data Sheet is Json { lines: List<Line> }
+
+const most_lines = 100
+const longest_expression = 500
+const login = `{"name":"dean","password":"a long password"}`
+
+fn start() -> exec.Child {
+  program = settings.program("PROGRAM") else panic("PROGRAM isn't set")
+  options = exec.Start {
+    output: :pipe,
+    error: :inherit,
+    env: [
+      exec.Variable { name: "ADMIN_NAME", value: "dean" },
+      exec.Variable { name: "ADMIN_PASSWORD", value: "a long password" },
+    ],
+    overrides: exec.any_environment(),
+  }
+
+  :started(server) = exec.start(program, options) else panic("the server didn't start")
+  if Exec.stream(server, :output)?.next() is none { panic("the server didn't start") }
+  server
+}
+
+// With its notes, this nearly fills the largest body.
+fn largest(expression: fn(Int) -> Text) -> Text {
+  lines = List.filled_by(most_lines, at => Line {
+    step: Step { type: if at == 0 { "start" } else { "rearrange" } },
+    expression: expression(at).pad_end(longest_expression),
+    note: "n".repeat(2_000),
+  })
+
+  json.encode(Solution { title: "Largest", lines })
+}
+
+fn expect_verdicts(report: Report, verdict: Str) {
+  if report.findings.count(finding => finding.verdict == verdict) != most_lines - 1 {
+    panic("a step has the wrong verdict")
+  }
+}
+
+fn put(api: web.Client, path: Url, body: Str) {
+  _ = api.request(path, web.Request { method: "PUT", body: :bytes("application/json", body) })
+}
+
+fn main() {
+  url = settings.url("URL") else panic("URL isn't set")
+  var api = web.Client { site: web.site(url) }, server = start()
+  token = api.post_json<Session>("/login", login).token
+  api.auth = web.bearer_from_secret(copy token, url)
+  course = api.post_json<Made>("/courses", `{"title":"Calculus","lecturer":"dean"}`).id
+  drafts: Url = "/courses/{course}/drafts"
+
+  // The slowest that we've found: wide terms, each line using most of its budget, and all wrong.
+  letters = List.filled_by(70, at => "x_{at}").join("*")
+  expect_verdicts(
+    api.post_json<Report>(drafts, largest(at => "{letters}(a+b+c+{at})^9")),
+    "mistake",
+  )
+  expect_verdicts(api.post_json<Report>(drafts, largest(_ => "(a+b+c+d)^999")), "unchecked")
+
+  report = api.post_json<Report>(drafts, largest(_ => "(x + 1)^100"))
+  expect_verdicts(report, "correct")
+  draft: Url = "{drafts}/{report.id}"
+  put(api, "{draft}/release", `{"revision":1,"hints_at":"now","solution_at":"now"}`)
+  put(api, draft, `{"revision":1,"solution":` + largest(_ => "(1 + x)^100") + "}")
+  _ = api.post_json<json.Tree>("{draft}/corrections", `{"revision":2,"reason":"Reordered"}`)
+
+  _ = exec.stop(server, :kill, 0s)
+  server = start()
+  solution: Url = "/courses/{course}/solutions/{report.id}"
+  sheet = api.get_json<Sheet>(solution)
+  if sheet.lines.count(line => line.expression.starts_with("(1 + x)")) != most_lines {
+    panic("the corrected solution is lost")
+  }
+
+  notices = api.get_json<json.Tree>("{solution}/corrections")
+  if notices.at("items").item(0).at("changes").at("lines").items().count() != most_lines {
+    panic("the correction is lost")
+  }
+
+  if exec.stop(server, :term, 10s) is not :exited(0) { panic("the server didn't stop cleanly") }
+}
