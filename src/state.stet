@@ -49,7 +49,9 @@ pub State is saved_state.Stored {
       was is none and tx.role >= administrator_role
     })
 
-    tx.guard_rule("only an administrator opens a course, and it stays open", by_administrator)
+    kept_by_administrator =
+      tx.keeps_rule("only an administrator opens a course, and it stays open", by_administrator)
+    proved require kept_by_administrator
 
     // Nobody changes their own role, so a course always has a lecturer.
     enrolled_by_lecturer = enrolments.all_changes(before.enrolments, ((course, member), _, _) => {
@@ -57,13 +59,19 @@ pub State is saved_state.Stored {
       is_opening or (before.role(course, tx.user_id) == :lecturer and member != tx.user_id)
     })
 
-    tx.guard_rule("only another of its lecturers changes who is in a course", enrolled_by_lecturer)
+    kept_enrolled_by_lecturer = tx.keeps_rule(
+      "only another of its lecturers changes who is in a course",
+      enrolled_by_lecturer,
+    )
+    proved require kept_enrolled_by_lecturer
 
     drafted_by_staff = drafts.all_changes(before.drafts, ((course, _), _, _) => {
       before.role(course, tx.user_id) is some(:tutor | :lecturer)
     })
 
-    tx.guard_rule("only a course's staff change its drafts", drafted_by_staff)
+    kept_drafted_by_staff =
+      tx.keeps_rule("only a course's staff change its drafts", drafted_by_staff)
+    proved require kept_drafted_by_staff
 
     approved_by_lecturer = drafts.all_changes(before.drafts, ((course, _), was, now) => {
       reader = private_rows.read_as(course)
@@ -71,13 +79,17 @@ pub State is saved_state.Stored {
         or approvals(now, reader).all(line => approvals(was, reader).has(line))
     })
 
-    tx.guard_rule("only a lecturer approves a step", approved_by_lecturer)
+    kept_approved_by_lecturer =
+      tx.keeps_rule("only a lecturer approves a step", approved_by_lecturer)
+    proved require kept_approved_by_lecturer
 
     released_by_lecturer = releases.all_changes(before.releases, ((course, _), _, _) => {
       before.role(course, tx.user_id) == :lecturer
     })
 
-    tx.guard_rule("only a lecturer changes a release", released_by_lecturer)
+    kept_released_by_lecturer =
+      tx.keeps_rule("only a lecturer changes a release", released_by_lecturer)
+    proved require kept_released_by_lecturer
 
     no_silent_change = releases.all_changes(before.releases, (key, was, now) => {
       corrections.count_under(key) > before.corrections.count_under(key)
@@ -91,10 +103,11 @@ pub State is saved_state.Stored {
       ((course, _, _), was, _) => { was is none and before.role(course, tx.user_id) == :lecturer },
     )
 
-    tx.guard_rule(
+    kept_corrected_by_lecturer = tx.keeps_rule(
       "only a lecturer adds a correction, and nobody removes one",
       corrected_by_lecturer,
     )
+    proved require kept_corrected_by_lecturer
   }
 }
 
