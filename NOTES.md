@@ -5,7 +5,11 @@
   that's marked to come out on the hints' date.
 - **Must an integral have "+ C"?** Here any antiderivative is right, with a constant or without.
 - **Who makes someone a lecturer?** Here an administrator opens a course and names its lecturer, who
-  enrols everyone else.
+  enrols everyone else. Anyone can sign up under any free name, so a lecturer has to get each name
+  from its owner. There's no password reset, since the service sends no mail.
+- **Can the server's clock be trusted?** It's taken to be right. If it's set back past a release time,
+  those lines are held back again, and if that's the hints' time, a lecturer can meanwhile replace
+  or cancel the release with no correction.
 
 ## Rules that must always hold
 1. A solution with a step that's known to be wrong never reaches students, even as a correction.
@@ -16,3 +20,39 @@
 5. Correct work on a wrong line is never blamed as a fresh mistake.
 6. What students have been shown changes only by a correction that says exactly which lines changed.
 7. Only a course's lecturers approve, release and correct, and outsiders see nothing of the course.
+
+## Other rules
+Checking
+- Letters are independent variables, so `i^2` isn't -1, and `f(x)` is f times x. A line has no `dx`.
+- Decimals are exact, so 0.333 in place of 1/3 is a mistake. So is dividing by zero.
+- A line with a typing error, or with notation that could mean two things (`1/2x`, `e^2x`, `1e-3`),
+  makes the steps to it and from it unchecked. `1/2 x` and `1/2*x` are half of x.
+- Four or more letters in a row, or a run that contains a name such as `ln` or `pi`, is a word and
+  not a product. Write `a*b*c*d`.
+- A step is unchecked if it needs an exponent over 1,000, a number over 1,024 bits, 64 levels of
+  nesting, or more work than about `(x + 1)^200` does.
+- The checker works on past a line that it can't read. If the next one that it can read is wrong,
+  that's a mistake, though the fault may be in an unchecked step between.
+- While a line has a letter that a substitution brought in, a step that acts on a different letter
+  is unchecked. So is one substitution that both replaces a letter and brings one in.
+- Two mistakes that cancel both block release. A line stops inheriting a mistake once its effect has
+  gone, and is taken to inherit it wherever that can't be told.
+- `expected` is left out if it's over 1,000 bytes. For an antiderivative, it has no constant.
+
+Releasing
+- A release is a copy, so later edits to the draft reach students only by a new release or a
+  correction. Students see nothing of a solution, even its title, until its hints are out.
+- Hints may come out with the solution, but not after it. A time in the past is refused, and one that
+  has come can't be moved.
+- Until its hints are out, a release can be replaced or canceled. After that it can only be corrected.
+- A correction lists changes only to what was out when it was made, and if there are none, students
+  aren't told. A line that was only renumbered isn't listed.
+- A draft that has a release can't be deleted.
+- A lecturer may approve a step that they wrote, and approvals stand after that lecturer has left.
+- Only another lecturer can change a lecturer's role or remove them. The administrator sees inside
+  a course only if they're enrolled.
+
+Sizes
+- A solution has 2 to 100 lines, expressions of up to 500 bytes, 20 hints, 10 letters in a
+  substitution, and 256 KiB in all. A course has up to 10,000 members and 1,000 solutions, and a
+  solution up to 1,000 corrections. A page has up to 100 items, or 10 corrections.
