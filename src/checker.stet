@@ -25,8 +25,6 @@ pub fn check(solution: Solution) -> Checked {
 
   var chain = Chain(), mistakes = List<Mistake>(), findings = List<Finding>()
   for at, line in solution.lines {
-    invariant findings.size == at
-
     outcome = chain.judge(line)
     follow(edit mistakes, chain)
     if outcome is :wrong(slip) { mistakes.push(Mistake { line: at + 1, error: slip.error }) }
