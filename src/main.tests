@@ -71,6 +71,7 @@ test "each route keeps courses and roles apart" {
 }
 
 test "no sequence of requests breaks a rule" (seed: request_search.Seed) {
+  set_time_limit(5m)
   request_search.run(with_server, seed, set_up_course)
 }
 
