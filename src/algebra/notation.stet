@@ -10,7 +10,6 @@ pub data Unreadable { reason: Text }
 pub data DivisionByZero {}
 
 const digits = ascii_set("0123456789")
-const not_letters = ascii_set_where(byte => not byte.is_letter())
 const max_subscript_digits = 3
 
 // Without these, "sin(x)" would be the product of s, i, n and x. Any longer run is a word too.
@@ -20,7 +19,7 @@ const short_words: List<Text> = [
 ]
 
 pub fn read_polynomial(text: Str, edit budget: Budget) -> Polynomial {
-  if text.split_in(not_letters).first_where(is_word) is some(word) {
+  if first_word(text) is some(word) {
     fail Unreadable { reason: "'{word}' looks like a function or a word, and not a product" }
   }
 
@@ -30,8 +29,19 @@ pub fn read_polynomial(text: Str, edit budget: Budget) -> Polynomial {
   value
 }
 
+fn first_word(text: Str) -> Str? {
+  var input = scan.new(text)
+  while not input.is_at_end() {
+    _ = input.eat_chars_while(char => not starts_letter(char))
+    run = input.eat_chars_while(starts_letter)
+    if is_word(run) { return run }
+  }
+
+  none
+}
+
 fn is_word(run: Str) -> Bool {
-  run.size > 3 or short_words.any(word => run.lower_ascii().contains(word))
+  run.char_count() > 3 or short_words.any(word => run.lower_ascii().contains(word))
 }
 
 // Whether the text is one variable, such as "x", "θ" or "v_0".
@@ -167,10 +177,18 @@ fn read_number(edit input: Scanner) -> Fraction {
   has_point = input.eat(".")
   places = input.eat_while(digits)
   if has_point and places.is_empty() { fail unreadable(input, "expected a digit") }
-  if input.rest.bytes is ['e' | 'E', '+' | '-', '0'..='9', ..] {
+  if starts_power_of_ten(input) {
     fail unreadable(input, "this could be a power of ten or the letter e")
   }
 
   numerator = Integer.parse_decimal("{whole}{places}") else fail TooLarge {}
   Fraction(numerator, Integer.from_int(10).pow(places.size))
+}
+
+// Whether what comes next is like the end of 1e-3.
+fn starts_power_of_ten(input: Scanner) -> Bool {
+  var ahead = copy input
+  (ahead.eat("e") or ahead.eat("E"))
+    and ["+", "-", "−"].any(sign => ahead.eat(sign))
+    and ahead.peek() is some('0'..='9')
 }

@@ -68,3 +68,97 @@ test "what's read from any run of tokens is written so that it reads back" (toke
   written = expanded(tokens.map(token => spellings[Int(token)]).join("")) catch _ { return }
   expect expanded(written) == written
 }
+
+expect expanded("2πrh") == "2*h*r*π"
+expect expanded("rωt") == "r*t*ω"
+expect expanded("a×b·c×d") == "a*b*c*d"
+expect expanded("(x−1)^2") == "x^2 - 2*x + 1"
+
+test "a Greek letter counts as one letter of a word, and − is a sign in a power of ten" {
+  expect expanded(each("2πrhω", "αβγδ", "sinθ", "ρcosφ", "a×ln", "1e−3", "1E−3")) fails Unreadable {
+    ..,
+  }
+}
+
+// The test below types a sum of products in each of the ways that a tutor may, and builds the same
+// sum without reading anything.
+table Atom  | typed: Str {
+  x         | "x"
+  r         | "r"
+  capital   | "R"
+  alpha     | "α"
+  pi        | "π"
+  omega     | "ω"
+  subscript | "θ_0"
+  decimal   | "(1.5)"
+  bracket   | "(x−ω)"
+  square    | "[r·π]"
+}
+
+table Times | typed: Str {
+  touching  | ""
+  space     | " "
+  star      | "*"
+  cross     | "×"
+  dot       | "·"
+}
+
+table Sign | typed: Str {
+  plus     | "+"
+  hyphen   | "-"
+  minus    | "−"
+}
+
+data Factor { times: Times, atom: Atom, is_squared: Bool }
+data Term { sign: Sign, is_spaced: Bool, first: Atom, rest: List<Factor> }
+
+fn Atom.value(self, edit budget: Budget) -> Polynomial {
+  match self {
+    :x | :r | :capital | :alpha | :pi | :omega | :subscript => Polynomial.letter(@typed)
+    :decimal => Polynomial.constant(Fraction(Integer.from_int(3), Integer.from_int(2)))
+    :bracket => Polynomial.letter("x").minus(Polynomial.letter("ω"), edit budget)
+    :square => Polynomial.letter("r").times(Polynomial.letter("π"), edit budget)
+  }
+}
+
+fn has_four_letters_in_a_row(text: Str) -> Bool {
+  var run = 0
+  for char in text.chars {
+    run = if "xrRαπωθ".contains("{char}") { run + 1 } else { 0 }
+    if run == 4 { return true }
+  }
+
+  false
+}
+
+test "letters and signs are read however they're put together, unless they make a word" (
+  terms: List<Term>,
+) {
+  var text = "0", sum = Polynomial.zero(), budget = Budget()
+  for term in terms.first_items(4) {
+    gap = if term.is_spaced { " " } else { "" }
+    text.add("{gap}{term.sign.typed}{gap}{term.first.typed}")
+    var product = term.first.value(edit budget)
+    for factor in term.rest.first_items(5) {
+      // A power of a number that touches the next factor, as in 3^2x, is ambiguous.
+      is_squared = factor.is_squared and factor.atom is not :decimal
+      text.add("{factor.times.typed}{factor.atom.typed}{if is_squared { "^2" } else { "" }}")
+      value = factor.atom.value(edit budget)
+      product = product.times(value, edit budget)
+      if is_squared { product = product.times(value, edit budget) }
+    }
+
+    sum = if term.sign is :plus {
+      sum.plus(product, edit budget)
+    } else {
+      sum.minus(product, edit budget)
+    }
+
+    if has_four_letters_in_a_row(text) {
+      expect expanded(text) fails Unreadable { .. }
+      return
+    }
+
+    expect expanded(text) == "{sum}"
+  }
+}
