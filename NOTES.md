@@ -35,6 +35,9 @@ Checking
   that's a mistake, though the fault may be in an unchecked step between.
 - While a line has a letter that a substitution brought in, a step that acts on a different letter
   is unchecked. So is one substitution that both replaces a letter and brings one in.
+- After `u = x + 1` brings in u, calculus by u is unchecked on a line that still has x. So is an
+  antiderivative by either that has the other, which wouldn't be a constant.
+- A rearrangement can't use what a letter stands for, so `u(x + 1)` to `u^2` is a mistake.
 - Two mistakes that cancel both block release. A line stops inheriting a mistake once its effect has
   gone, and is taken to inherit it wherever that can't be told.
 - `expected` is left out if it's over 1,000 bytes. For an antiderivative, it has no constant.

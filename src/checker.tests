@@ -54,6 +54,15 @@ test "a mistake is followed through integrals, names and unchecked lines" {
     == "mistake, unchecked 2, unchecked 2, inherited 2"
 }
 
+test "a name in a mistake isn't taken for a constant, even if the line has lost it" {
+  lines: List<Line> = [
+    substituted([("u", "x + 1")], "u"),
+    rearranged("1"),
+    differentiated("x", "0"),
+  ]
+  expect verdicts("x + 1", lines) == "correct, mistake, inherited 3"
+}
+
 expect verdicts("x/0", [rearranged("x"), rearranged("x")]) == "unchecked 1, inherited 1"
 
 // The model keeps a polynomial in x as its list of coefficients. It works the solution as the tutor

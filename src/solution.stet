@@ -20,6 +20,16 @@ pub type Step =
 
 pub Step is Json { tag = :member("type") }
 
+// The letters that it replaces, or differentiates or integrates by.
+pub fn Step.letters(self) -> List<Text> {
+  match self {
+    :start | :rearrange => []
+    :substitute(substitution) => substitution.values.map((letter, _) => "{letter}")
+    :differentiate(differentiation) => [differentiation.variable]
+    :integrate(integration) => [integration.variable]
+  }
+}
+
 pub type Values = Map<Letter, Expression> where 1 <= it.size <= 10, "must have 1 to 10 letters"
 
 pub data Substitution { values: Values }

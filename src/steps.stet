@@ -1,6 +1,7 @@
 // Judges each step against the line above it as that's written, whether or not it's right.
 import ./algebra/notation { DivisionByZero, Unreadable }
 import ./algebra/polynomial { Budget, Polynomial, TooLarge }
+import ./names { Names }
 import ./solution { Line, Step }
 
 pub type Outcome = given | follows | wrong(Slip) | unknown(reason: Text)
@@ -73,12 +74,12 @@ fn attempt<T: Owned>(
 // could, which is `read_at`.
 data Known { value: Polynomial, read_at: Int }
 
-// The lines that have been judged so far. `names` are the letters that a substitution brought in to
-// stand for an expression, as u = x + 1 does in going from (x + 1)^2 to u^2.
+// The lines that have been judged so far.
 pub type Chain {
   size: Int = 0,
   last: Known? = none,
-  names: Set<Text> = Set(),
+  names: Names = Names(),
+  last_step: Step = :start,
   last_operation: Operation? = none,  // none if there's no telling what it does to an error
 }
 
@@ -86,13 +87,14 @@ pub fn Chain.new() -> Chain { Chain {} }
 
 pub fn Chain.judge(edit self, line: Line) -> Outcome {
   @size += 1
+  @last_step = line.step
   @last_operation = none
   above = @last.take()
   reading = attempt(budget => notation.read_polynomial(line.expression, edit budget))
   if reading is :done(value) { @last = Known { value, read_at: @size } }
 
   new_names = names_brought_in(line.step, above, reading)
-  @names.extend(new_names)
+  @names.add(new_names, line.step)
 
   operation = match attempt(budget => read_operation(line.step, edit budget)) {
     :done(operation) => operation
@@ -101,14 +103,15 @@ pub fn Chain.judge(edit self, line: Line) -> Outcome {
     else => return division_by_zero()
   }
 
-  reaches_inside_name = above is some(known) and @may_reach_inside_name(known.value, line.step)
-  if new_names.is_empty() and not reaches_inside_name { @last_operation = operation }
+  is_confused = above is some(known) and @names.confuse(line.step, known.value)
+  if new_names.is_empty() and not is_confused { @last_operation = operation }
 
   match reading {
     :undefined => division_by_zero()
     _ if line.step is :start => :given
-    _ if reaches_inside_name =>
-      :unknown("the line above has a letter that stands for an expression, so put that back first")
+    _ if is_confused => depends_on_name("the line above")
+    :done(written) if operation is :integrate(_) and @names.confuse(line.step, written) =>
+      depends_on_name("this line")
     :stuck(reason) => {
       if above is some(known) and new_names.is_empty() { @last = known.carried_through(operation) }
       :unknown("this line can't be read: {reason}")
@@ -128,38 +131,27 @@ pub fn Chain.judge(edit self, line: Line) -> Outcome {
 // Every operation is linear, so it acts on each error separately from the rest of the line.
 pub fn Chain.carry_error(self, error: Polynomial, edit budget: Budget) -> Polynomial? {
   operation = try @last_operation
+  if @names.confuse(@last_step, error) { return none }
   operation.apply(error, edit budget) catch TooLarge {} { return none }
-}
-
-// The letters that a step replaces, or differentiates or integrates by.
-fn letters_acted_on(step: Step) -> List<Text> {
-  match step {
-    :start | :rearrange => []
-    :substitute(substitution) => substitution.values.map((letter, _) => "{letter}")
-    :differentiate(differentiation) => [differentiation.variable]
-    :integrate(integration) => [integration.variable]
-  }
 }
 
 // A line that can't be read may have any letter.
 fn names_brought_in(step: Step, above: Known?, reading: Attempt<Polynomial>) -> List<Text> {
   if step is not :substitute(_) { return [] }
-  letters_acted_on(step).filter(letter => {
+  step.letters().filter(letter => {
     was_there = above is some(known) and known.value.has_letter(letter)
     is_absent = reading is :done(written) and not written.has_letter(letter)
     not was_there and not is_absent
   })
 }
 
-// If u stands for x + 1, then the derivative of u^2 by x isn't 0, though u^2 has no x.
-fn Chain.may_reach_inside_name(self, above: Polynomial, step: Step) -> Bool {
-  letters = letters_acted_on(step)
-  not letters.is_empty() and @names.any(name => above.has_letter(name) and not letters.has(name))
-}
-
 fn division_by_zero() -> Outcome { :wrong(Slip { reason: "it divides by zero" }) }
 
 fn above_is_unread() -> Outcome { :unknown("the line above can't be read") }
+
+fn depends_on_name(which: Str) -> Outcome {
+  :unknown("{which} has a letter that a substitution ties to another, so put that back first")
+}
 
 fn too_large() -> Outcome { :unknown("the step is too large to work out") }
 
@@ -185,7 +177,7 @@ fn judge_naming(
   written: Polynomial,
   number: Int,
 ) -> Outcome {
-  if letters_acted_on(step).any(letter => above.value.has_letter(letter)) {
+  if step.letters().any(letter => above.value.has_letter(letter)) {
     return :unknown("the step replaces one letter and brings in another, so make it two steps")
   }
 

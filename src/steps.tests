@@ -1,4 +1,5 @@
 import ./drafting { differentiated, given, integrated, integrated_between, rearranged, substituted }
+import ./paper { Letter, Ratio, Term }
 
 // Each step's outcome, with what was expected of a wrong one.
 fn judged(first: Str, rest: [Line]) -> Text {
@@ -83,4 +84,56 @@ expect judged("x^2", [substituted([("y", "2")], "4")]) == "not x^2"
 test "nor is a name for another name" {
   (u, v) = (substituted([("u", "x + 1")], "2u"), substituted([("v", "2u")], "v"))
   expect judged("2x + 2", [u, v, differentiated("u", "0")]).ends_with("unknown")
+}
+
+test "nor is what a name stands for taken for a constant" {
+  named = substituted([("u", "x^2 + 1")], "2xu^3")
+  later = each(integrated("u", "xu^4/2"), differentiated("u", "6xu^2"))
+  expect judged("2x(x^2 + 1)^3", [named, later]) == "follows, unknown"
+  expect judged("x sin(x)", [substituted([("u", "sin(x)")], "xu"), differentiated("u", "x")])
+    == "unknown, unknown"
+  expect judged("a(x + 1)^2", [substituted([("u", "x + 1")], "au^2"), differentiated("u", "2au")])
+    == "follows, follows"
+}
+
+test "nor is either taken for a constant of integration" {
+  (named, restored) = (substituted([("u", "x + 1")], "2u"), substituted([("u", "x + 1")], "2x + 2"))
+  expect judged("2x + 2", [named, integrated("u", "u^2 + x")]) == "follows, unknown"
+  expect judged("2x + 2", [named, integrated("u", "u^2 + C")]) == "follows, follows"
+  expect judged("2x + 2", [named, restored, integrated("x", "x^2 + 2x + u")])
+    == "follows, follows, unknown"
+}
+
+// This doesn't know the checker's rules on names. It puts u back, and does the calculus in x.
+test "calculus that follows after a naming is true of what the name stands for" (
+  offset: Ratio,
+  terms: [Term; 2],
+  extra: Term,
+  is_by_name: Bool,
+  is_integral: Bool,
+) {
+  meaning = Letter.x.sum().plus(paper.constant(offset.value()))
+  values = [(Letter.u, meaning)]
+  named = paper.sum_of(terms)
+  letter: Letter = if is_by_name { :u } else { :x }
+  above = named.replaced(values)
+  if not named.has(:u) { return }
+
+  written = if is_integral {
+    named.integral(letter).plus(extra.sum())
+  } else {
+    named.derivative(letter)
+  }
+
+  line = if is_integral {
+    integrated(letter.typed, written.typed())
+  } else {
+    differentiated(letter.typed, written.typed())
+  }
+
+  outcomes = judged(above.typed(), [substituted([("u", meaning.typed())], named.typed()), line])
+  if outcomes != "follows, follows" { return }
+
+  below = written.replaced(values)
+  expect if is_integral { below.derivative(:x) == above } else { below == above.derivative(:x) }
 }

@@ -50,6 +50,17 @@ pub fn is_letter(text: Str) -> Bool {
   eat_letter(edit input) is not none and input.is_at_end()
 }
 
+// Every letter in the text, whether or not it's a polynomial.
+pub fn letters_in(text: Str) -> List<Text> {
+  var input = scan.new(text), letters = List<Text>()
+  while not input.is_at_end() {
+    _ = input.eat_chars_while(char => not starts_letter(char))
+    if eat_letter(edit input) is some(letter) { letters.push(letter) }
+  }
+
+  letters
+}
+
 fn starts_letter(char: Char) -> Bool { char is 'a'..='z' | 'A'..='Z' | 'α'..='ω' }
 
 fn eat_letter(edit input: Scanner) -> Text? {

@@ -60,6 +60,7 @@ expect expanded("-".repeat(400)) fails TooLarge {}
 
 expect ["x", "θ", "C_12"].all(is_letter)
 expect not ["", "xy", "x_", "x_1234", " x", "2"].any(is_letter)
+expect letters_in("2θ/v_0 − ln(x_)") == ["θ", "v_0", "l", "n"]
 
 type Token = x | y | two | zero | point | plus | minus | times | over | power | open | close | space
 

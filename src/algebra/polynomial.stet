@@ -112,6 +112,10 @@ pub fn Polynomial.has_letter(self, letter: Str) -> Bool {
   @terms.any((powers, _) => exponent_of(powers, letter) > 0)
 }
 
+pub fn Polynomial.any_letter(self, is_wanted: fn(Str) -> Bool) -> Bool {
+  @terms.any((powers, _) => powers.any(((letter, _)) => is_wanted(letter)))
+}
+
 fn exponent_of(powers: Powers, letter: Str) -> Int {
   powers.first_where(((other, _)) => other == letter)?.1 else 0
 }
