@@ -129,13 +129,22 @@ type Method =
   | integrate_between(Letter, Linear, Linear)
   | substitute(Letter, Linear)
   | swap_x_and_theta
+  | name_as_u(Letter, offset: Ratio, is_partial: Bool)
 
 // What a substitution replaces.
 fn Method.values(self) -> List<(Letter, Sum)> {
   match self {
     :substitute(letter, value) => [(letter, value.sum())]
+    :name_as_u(letter, offset, _) => [(Letter.u, letter.sum().plus(constant(offset.value())))]
     :swap_x_and_theta => [(Letter.x, Letter.theta.sum()), (Letter.theta, Letter.x.sum())]
     else => []
+  }
+}
+
+fn Method.letters(self) -> List<Letter> {
+  match self {
+    :differentiate(letter) | :integrate(letter) | :integrate_between(letter, _, _) => [letter]
+    else => @values().map(pair => pair.0)
   }
 }
 
@@ -148,7 +157,7 @@ fn Method.applied_to(self, above: Sum) -> Sum {
       integral = above.integral(letter)
       integral.replaced([(letter, to.sum())]).minus(integral.replaced([(letter, from.sum())]))
     }
-    :substitute(_, _) | :swap_x_and_theta => above.replaced(@values())
+    else => above.replaced(@values())
   }
 }
 
@@ -159,9 +168,18 @@ fn Method.line(self, expression: Str) -> Line {
     :integrate(letter) => integrated(letter.typed, expression)
     :integrate_between(letter, from, to) =>
       integrated_between(letter.typed, from.sum().typed(), to.sum().typed(), expression)
-    :substitute(_, _) | :swap_x_and_theta =>
+    else =>
       substituted(@values().map(((letter, value)) => ("{letter.typed}", value.typed())), expression)
   }
+}
+
+// What a tutor writes who makes no mistake.
+fn Method.done_well(self, above: Sum) -> Sum {
+  :name_as_u(letter, offset, is_partial) = self else return @applied_to(above)
+  if above.has(:u) { return @applied_to(above) }
+  left = if is_partial { above.replaced([(Letter.theta, Sum {})]) } else { Sum {} }
+  in_u = Letter.u.sum().minus(constant(offset.value()))
+  above.minus(left).replaced([(letter, in_u)]).plus(left)
 }
 
 // What `written` should have been. An antiderivative keeps whichever constant the tutor chose.
@@ -175,43 +193,128 @@ fn Method.mended(self, above: Sum, written: Sum) -> Sum {
 }
 
 type Lapse = extra(Term) | tiny(Term) | wrong_sign | undo_latest_mistake
-data Stroke { method: Method, lapse: Lapse? }
+type Unreadable = line | step
+data Stroke { method: Method, lapse: Lapse?, unreadable: Unreadable?? }
 
-// The current line, as it would be if the mistake on line `number` hadn't been made.
-data Twin { number: Int, line: Sum }
+// `unreadable` is optional twice over, so that most drawn lines can be read.
+fn Stroke.hides(self, part: Unreadable) -> Bool {
+  @unreadable == some(some(part)) and (part is :line or @method is :substitute(_, _))
+}
 
-data Working { line: Sum, size: Int = 1, twins: List<Twin> = [] }
+fn Stroke.line(self, written: Sum) -> Line {
+  if @hides(:step) and @method is :substitute(letter, value) {
+    return substituted([("{letter.typed}", "({value.sum().typed()})ln(e)")], written.typed())
+  }
+
+  @method.line(if @hides(:line) { "({written.typed()})ln(e)" } else { written.typed() })
+}
+
+// The current line, as it would be if the mistake on line `number` hadn't been made. It's none
+// where NOTES.md says that this can't be told.
+data Twin { number: Int, line: Sum? }
+
+data Working {
+  line: Sum,    // what the tutor means, whether or not it can be read
+  known: Sum?,  // the same, or if it can't be read, what the last line that can should have led to
+  is_read: Bool = true,
+  size: Int = 1,
+  twins: List<Twin> = [],
+  names: List<Letter> = [],
+  parts: List<Letter> = [],
+}
 
 fn Working.next_line(self, stroke: Stroke) -> Sum {
-  sound = stroke.method.applied_to(@line)
+  sound = stroke.method.done_well(@line)
   match stroke.lapse else return sound {
     :extra(term) => sound.plus(term.sum())
     :tiny(term) => sound.plus(term.sum().times(constant(paper.ratio(1, 1 << 62))))
     :wrong_sign => Sum {}.minus(sound)
-    :undo_latest_mistake => stroke.method.applied_to(@twins.last()?.line else @line)
+    :undo_latest_mistake => stroke.method.done_well(@twins.last()?.line else @line)
   }
 }
 
-// Returns the verdict that the line should get, and the mistakes that it inherits.
-fn Working.write(edit self, method: Method, written: Sum) -> (Verdict, List<Int>) {
-  @size += 1
-  added = written.minus(method.applied_to(@line))
-  for edit twin in @twins { twin.line = method.applied_to(twin.line).plus(added) }
-  @twins.retain(twin => twin.line != written)
+// Returns whether the step brings in a letter.
+fn Working.learn_names(edit self, stroke: Stroke, written: Sum) -> Bool {
+  var is_naming = false
+  for (letter, value) in stroke.method.values() {
+    if @known?.has(letter) == true or not (stroke.hides(:line) or written.has(letter)) { continue }
+    is_naming = true
+    @names.push(letter)
+    @parts.extend(Letter.all.filter(part => value.has(part)))
+  }
 
-  mended = method.mended(@line, written)
-  if written != mended { @twins.push(Twin { number: @size, line: mended }) }
-  @line = written
-  if @without_mistakes() == written { @twins.clear() }
-
-  inherits = @twins.map(twin => twin.number).filter(number => number < @size)
-  if written != mended { return (:mistake, inherits) }
-  (if inherits.is_empty() { :correct } else { :inherited }, inherits)
+  is_naming
 }
 
-fn Working.without_mistakes(self) -> Sum {
+fn Working.is_tied(self, method: Method, line: Sum) -> Bool {
+  acted_on = method.letters()
+  is_calculus_by_name = method.values().is_empty() and acted_on.any(letter => @names.has(letter))
+  not acted_on.is_empty() and Letter.all.any(letter => {
+    line.has(letter)
+      and not acted_on.has(letter)
+      and (@names.has(letter) or (is_calculus_by_name and @parts.has(letter)))
+  })
+}
+
+// Returns the verdict that the line should get, and the mistakes that it inherits.
+fn Working.write(edit self, stroke: Stroke, written: Sum) -> (Verdict, List<Int>) {
+  method = stroke.method
+  is_naming = @learn_names(stroke, written)
+  is_murky = stroke.hides(:step) or (@known is some(known) and @is_tied(method, known))
+  @move_twins(method, written, can_tell: not is_naming and not is_murky)
+
+  @size += 1
+  verdict = if is_murky or stroke.hides(:line) {
+    :unchecked
+  } else {
+    @judge(method, written, is_naming)
+  }
+
+  @known = if not stroke.hides(:line) {
+    written
+  } else if is_naming or is_murky or method is :integrate(_) {
+    none
+  } else {
+    @known.map(known => method.applied_to(known))
+  }
+
+  (@line, @is_read) = (written, not stroke.hides(:line))
+  if @without_mistakes() == written { @twins.clear() }
+  inherits = @twins.map(twin => twin.number).filter(number => number < @size)
+  (if verdict is :correct and not inherits.is_empty() { :inherited } else { verdict }, inherits)
+}
+
+// Each twin takes the same step, and has the same thing added to it.
+fn Working.move_twins(edit self, method: Method, written: Sum, can_tell: Bool) {
+  added = written.minus(method.applied_to(@line))
+  @twins = @twins.map(twin => {
+    line = twin.line else return twin
+    is_told = can_tell and not @is_tied(method, line.minus(@line))
+    Twin { ..twin, line: if is_told { method.applied_to(line).plus(added) } else { none } }
+  })
+
+  @twins.retain(twin => twin.line != written)
+}
+
+// Judges a line that can be read, and gives it a twin if it's a mistake.
+fn Working.judge(edit self, method: Method, written: Sum, is_naming: Bool) -> Verdict {
+  above = @known else return :unchecked
+  if method is :integrate(_) and @is_tied(method, written) { return :unchecked }
+  if is_naming and method.letters().any(letter => above.has(letter)) { return :unchecked }
+
+  mended = method.mended(above, written)
+  follows = if is_naming { method.applied_to(written) == above } else { written == mended }
+  if follows {
+    return if @is_read { :correct } else { :unchecked }
+  }
+
+  @twins.push(Twin { number: @size, line: if is_naming { none } else { mended } })
+  :mistake
+}
+
+fn Working.without_mistakes(self) -> Sum? {
   var right = copy @line
-  for twin in @twins { right = right.plus(twin.line).minus(@line) }
+  for twin in @twins { right = right.plus(try twin.line).minus(@line) }
   right
 }
 
@@ -223,22 +326,48 @@ test "each line gets the model's verdict, and inherits just the mistakes that ch
   strokes: List<Stroke>,
 ) {
   first = paper.sum_of(start)
-  var working = Working { line: first }, lines = List<Line>(), wanted = List<(Verdict, List<Int>)>()
+  var working = Working { line: first, known: first }
+  var lines = List<Line>(), wanted = List<(Verdict, List<Int>)>()
   for stroke in strokes.first_items(12) {
     written = working.next_line(stroke)
     if not is_small(written) { continue }
-
-    // A letter that appears from nowhere in a substitution would be read as a name.
-    if stroke.method.values()
-        .any(((letter, _)) => written.has(letter) and not working.line.has(letter)) {
-      continue
-    }
-
-    lines.push(stroke.method.line(written.typed()))
-    wanted.push(working.write(stroke.method, written))
+    lines.push(stroke.line(written))
+    wanted.push(working.write(stroke, written))
   }
 
   if lines.is_empty() { return }
   findings = checked(first.typed(), lines).findings
   expect findings[1..].map(finding => (finding.verdict, finding.inherits)) == wanted
+}
+
+// This uses none of the model's rules. It only knows what the tutor did.
+test "good work is never blamed, and bad work is never passed" (
+  start: [Term; 3],
+  strokes: List<Stroke>,
+) {
+  first = paper.sum_of(start)
+  var above = copy first, lines = List<Line>(), is_good = List<Bool>()
+  for stroke in strokes.first_items(12) {
+    method = stroke.method
+    written = Working { line: above, known: none }.next_line(stroke)
+    if not is_small(written) { continue }
+    is_naming =
+      not method.values().is_empty() and not method.letters().any(letter => above.has(letter))
+    is_good.push(
+      written == method.mended(above, written)
+        or (is_naming and method.applied_to(written) == above)
+    )
+    lines.push(stroke.line(written))
+    above = written
+  }
+
+  if lines.is_empty() { return }
+  var has_unseen_fault = false
+  for at, finding in checked(first.typed(), lines).findings[1..] {
+    if finding.verdict is :correct | :inherited { expect is_good[at] }
+
+    // A fault in a line that can't be read is found at the next line that can.
+    if finding.verdict is :mistake { expect not is_good[at] or has_unseen_fault }
+    has_unseen_fault = lines[at].expression.contains("ln") and (has_unseen_fault or not is_good[at])
+  }
 }
