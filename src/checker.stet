@@ -2,7 +2,7 @@
 import server/store
 import ./algebra/polynomial { Budget, Polynomial, TooLarge }
 import ./solution { Line, Solution }
-import ./steps { Chain, Outcome }
+import ./steps { Chain, Outcome, can_be_read, divides_by_zero, is_right }
 
 // A `mistake` doesn't follow from the line above. An `inherited` line does, but is still wrong.
 pub type Verdict = given | correct | mistake | inherited | unchecked
@@ -20,11 +20,59 @@ pub type Checked { pub readonly solution: Solution, pub readonly findings: List<
 
 pub Checked is store.Row, Equal
 
+// Whether the step to `lines[at]` deserves the verdict.
+spec fn is_fair(verdict: Verdict, lines: [Line], at: Int) -> Bool {
+  if not (1 <= at < lines.size) { return false }
+  (above, line) = (lines[at - 1], lines[at])
+  match verdict {
+    :given => false
+
+    // A wrong step is never passed.
+    :correct | :inherited => is_right(above, line) == true
+
+    // Correct work is never blamed, however wrong the line above is.
+    :mistake => is_right(above, line) == false or divides_by_zero(line) or not can_be_read(above)
+
+    // Only a name, which takes a substitution, stops a step that can be worked out from being
+    // judged.
+    :unchecked => is_right(above, line) is none
+      or (line.step is not :rearrange
+        and any earlier in 0..=at { lines[earlier].step is :substitute(_) })
+  }
+}
+
 pub fn check(solution: Solution) -> Checked {
   claim result.solution == solution
+  claim every at in 1..solution.lines.size {
+    is_fair(result.findings[at].verdict, solution.lines, at)
+  }
+
+  // A line only inherits from a mistake above it.
+  claim every at, finding in result.findings {
+    every number in finding.inherits {
+      1 <= number <= at and result.findings[number - 1].verdict is :mistake
+    }
+  }
 
   var chain = Chain(), mistakes = List<Mistake>(), findings = List<Finding>()
   for at, line in solution.lines {
+    invariant findings.size == at
+    invariant if at > 0 { chain.ends_with(solution.lines[at - 1]) }
+    invariant if chain.has_names() {
+      any earlier in 0..at { solution.lines[earlier].step is :substitute(_) }
+    }
+
+    invariant every done in 1..at { is_fair(findings[done].verdict, solution.lines, done) }
+    invariant every mistake in mistakes {
+      1 <= mistake.line <= at and findings[mistake.line - 1].verdict is :mistake
+    }
+
+    invariant every done, earlier in findings {
+      every number in earlier.inherits {
+        1 <= number <= done and findings[number - 1].verdict is :mistake
+      }
+    }
+
     outcome = chain.judge(line)
     follow(edit mistakes, chain)
     if outcome is :wrong(slip) { mistakes.push(Mistake { line: at + 1, error: slip.error }) }
@@ -53,6 +101,8 @@ data Mistake { line: Int, error: Polynomial? }
 // Takes each mistake through the latest step, which may remove it, as differentiating does a
 // wrong constant.
 fn follow(edit mistakes: List<Mistake>, chain: Chain) {
+  claim every mistake in mistakes { (old mistakes).any(earlier => earlier.line == mistake.line) }
+
   var budget = Budget()
   for edit mistake in mistakes {
     error = mistake.error else continue
@@ -79,6 +129,8 @@ fn finding(outcome: Outcome, take inherits: List<Int>) -> Finding {
   // Earlier mistakes never make a step a mistake, and never excuse one.
   claim (result.verdict is :mistake) == (outcome is :wrong(_))
   claim (result.verdict is :unchecked) == (outcome is :unknown(_))
+  claim (result.verdict is :given) == (outcome is :given)
+  claim result.inherits == inherits
   claim (result.verdict is :correct) == (outcome is :follows and inherits.is_empty())
 
   match outcome {

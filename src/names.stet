@@ -9,6 +9,8 @@ pub type Names { names: Set<Text> = Set(), parts: Set<Text> = Set() }
 
 pub fn Names.new() -> Names { Names {} }
 
+pub spec fn Names.is_empty(self) -> Bool { @names.is_empty() }
+
 pub fn Names.add(edit self, new_names: [Text], step: Step) {
   :substitute(substitution) = step else return
   for name, meaning in substitution.values {

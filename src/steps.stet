@@ -70,6 +70,47 @@ fn attempt<T: Owned>(
   })
 }
 
+fn read_line(line: Line) -> Attempt<Polynomial> {
+  attempt(budget => notation.read_polynomial(line.expression, edit budget))
+}
+
+fn read_step(line: Line) -> Attempt<Operation> {
+  attempt(budget => read_operation(line.step, edit budget))
+}
+
+fn Operation.worked_on(self, value: Polynomial) -> Attempt<Polynomial> {
+  attempt(budget => @apply(value, edit budget))
+}
+
+// Whether `line` is what its step makes of `above`, with no regard to any other line. It's none if
+// something can't be read or worked out.
+pub spec fn is_right(above: Line, line: Line) -> Bool? {
+  :done(from) = read_line(above) else return none
+  :done(written) = read_line(line) else return none
+  :done(operation) = read_step(line) else return none
+  if line.step is :substitute(_) and brings_in_letter(line.step, from, written) {
+    :done(restored) = operation.worked_on(written) else return none
+    return restored == from
+  }
+
+  :done(expected) = operation.worked_on(from) else return none
+  if operation is :integrate(letter) {
+    written.terms_with(letter) == expected
+  } else {
+    written == expected
+  }
+}
+
+spec fn brings_in_letter(step: Step, from: Polynomial, written: Polynomial) -> Bool {
+  step.letters().any(letter => written.has_letter(letter) and not from.has_letter(letter))
+}
+
+pub spec fn can_be_read(line: Line) -> Bool { read_line(line) is :done(_) }
+
+pub spec fn divides_by_zero(line: Line) -> Bool {
+  read_line(line) is :undefined or read_step(line) is :undefined
+}
+
 // What a line is worth. If it couldn't be read, then that's worked out from the last one that
 // could, which is `read_at`.
 data Known { value: Polynomial, read_at: Int }
@@ -82,21 +123,50 @@ pub type Chain {
   last_step: Step = :start,
   last_operation: Operation? = none,  // none if there's no telling what it does to an error
 }
+  claim if @last is some(known) { known.read_at <= @size }
 
-pub fn Chain.new() -> Chain { Chain {} }
+pub fn Chain.new() -> Chain {
+  claim not result.has_names()
+
+  Chain {}
+}
+
+pub spec fn Chain.has_names(self) -> Bool { not @names.is_empty() }
+
+pub spec fn Chain.ends_with(self, line: Line) -> Bool {
+  match read_line(line) {
+    :done(value) =>
+      @last is some(known) and known.read_at == @size and identical(known.value, value)
+    else => @last is not some(known) or known.read_at < @size
+  }
+}
 
 pub fn Chain.judge(edit self, line: Line) -> Outcome {
+  claim @ends_with(line)
+  claim if @has_names() { (old self).has_names() or line.step is :substitute(_) }
+  claim if result is :given { line.step is :start }
+  claim every above: Line {
+    if (old self).ends_with(above) {
+      match result {
+        :given => true
+        :follows => is_right(above, line) == true
+        :wrong(_) => is_right(above, line) == false or divides_by_zero(line) or not can_be_read(above)
+        :unknown(_) => is_right(above, line) is none or line.step is :substitute(_) or (line.step is not :rearrange and @has_names())
+      }
+    }
+  }
+
   @size += 1
   @last_step = line.step
   @last_operation = none
   above = @last.take()
-  reading = attempt(budget => notation.read_polynomial(line.expression, edit budget))
+  reading = read_line(line)
   if reading is :done(value) { @last = Known { value, read_at: @size } }
 
   new_names = names_brought_in(line.step, above, reading)
   @names.add(new_names, line.step)
 
-  operation = match attempt(budget => read_operation(line.step, edit budget)) {
+  operation = match read_step(line) {
     :done(operation) => operation
     :stuck(reason) if reading is not :undefined =>
       return :unknown("the step can't be read: {reason}")
@@ -158,13 +228,12 @@ fn too_large() -> Outcome { :unknown("the step is too large to work out") }
 // Works out what a line that can't be read should be worth, so that it can't hide a mistake.
 fn Known.carried_through(self, operation: Operation) -> Known? {
   if operation is :integrate(_) { return none }  // Its constant could be anything.
-  :done(value) = attempt(budget => operation.apply(@value, edit budget)) else return none
+  :done(value) = operation.worked_on(@value) else return none
   Known { value, read_at: @read_at }
 }
 
 fn judge_step(above: Known, operation: Operation, written: Polynomial, number: Int) -> Outcome {
-  worked = attempt(budget => operation.apply(above.value, edit budget))
-  :done(expected) = worked else return too_large()
+  :done(expected) = operation.worked_on(above.value) else return too_large()
   found = if operation is :integrate(letter) { written.terms_with(letter) } else { written }
   compare(found, expected, above.read_at, number)
 }
@@ -181,8 +250,7 @@ fn judge_naming(
     return :unknown("the step replaces one letter and brings in another, so make it two steps")
   }
 
-  worked = attempt(budget => operation.apply(written, edit budget))
-  :done(restored) = worked else return too_large()
+  :done(restored) = operation.worked_on(written) else return too_large()
   match compare(restored, above.value, above.read_at, number) {
     // The error is in the old letters, which later steps won't act on.
     :wrong(slip) => :wrong(Slip { reason: slip.reason })
