@@ -16,6 +16,24 @@ pub data Hint { number: Int, text: Text }
 
 pub fn Changes.is_empty(self) -> Bool { self == Changes {} }
 
+// A line or a hint.
+trait Numbered {
+  place(self) -> Int
+  says_same(self, other: Self) -> Bool
+}
+
+Hint is Numbered {
+  fn place(self) -> Int { @number }
+  fn says_same(self, other: Hint) -> Bool { @text == other.text }
+}
+
+SheetLine is Numbered {
+  fn place(self) -> Int { @number }
+  fn says_same(self, other: SheetLine) -> Bool {
+    @step == other.step and @expression == other.expression and @note == other.note
+  }
+}
+
 // A line that has only been renumbered, by one that was added or removed above it, isn't listed.
 pub fn between(was: Sheet, now: Sheet) -> Changes {
   // A correction shows no line that isn't on one of the sheets.
@@ -24,69 +42,88 @@ pub fn between(was: Sheet, now: Sheet) -> Changes {
       and (if change.after is some(line) { now.lines.has(line) })
   }
 
-  hints = differences(was.hints, now.hints).map(change => Change {
-    before: change.before.map(at => Hint { number: at + 1, text: was.hints[at] }),
-    after: change.after.map(at => Hint { number: at + 1, text: now.hints[at] }),
-  })
-
-  lines = differences(unnumbered(was), unnumbered(now)).map(change => Change {
-    before: change.before.map(at => was.lines[at]),
-    after: change.after.map(at => now.lines[at]),
-  })
-
   Changes {
     title: reworded(was.title, now.title),
     problem: reworded(was.problem, now.problem),
-    hints,
-    lines,
+    hints: line_up(numbered(was.hints), numbered(now.hints)).filter(differs),
+    lines: line_up(was.lines, now.lines).filter(differs),
   }
 }
 
-fn unnumbered(sheet: Sheet) -> List<SheetLine> {
-  sheet.lines.map(line => SheetLine { ..line, number: 0 })
+fn numbered(hints: [Text]) -> List<Hint> {
+  List.filled_by(hints.size, at => Hint { number: at + 1, text: hints[at] })
 }
 
 fn reworded(was: Str, now: Str) -> Change<Text>? {
   if was == now { none } else { Change<Text> { before: was, after: now } }
 }
 
-// The positions of the items that differ. Where lines repeat, a diff may explain an edit in place
-// by a removal and an addition, so the plainer account wins if it's no longer.
-fn differences<T: Equal + Copy + Owned>(was: [T], now: [T]) -> List<Change<Int>> {
-  aligned = align(was, now)
-  if was.size != now.size { return aligned }
-  var in_place = List<Change<Int>>()
-  for at in 0..was.size {
-    if was[at] != now[at] { in_place.push(Change { before: at, after: at }) }
-  }
-
-  if in_place.size <= aligned.size { in_place } else { aligned }
+fn differs<T: Numbered>(row: Change<T>) -> Bool {
+  not (row.before is some(before) and row.after is some(after) and before.says_same(after))
 }
 
-fn align<T: Equal + Copy + Owned>(was: [T], now: [T]) -> List<Change<Int>> {
-  // A diff needs keys, so each item is known by the first that's equal to it.
-  items = copy was + copy now
-  keys = items.map(item => items.find(item) else panic("an item isn't equal to itself"))
+// Sets the two lists side by side, with a row for each item that was kept, edited, added or
+// removed.
+fn line_up<T: Numbered + Copy + Owned>(was: [T], now: [T]) -> List<Change<T>> {
+  (unmoved, common) = (unmoved_pairs(was, now), common_pairs(was, now))
+  (in_place, aligned) = (rows_around(unmoved, was, now), rows_around(common, was, now))
 
-  var changes = List<Change<Int>>(), removed = List<Int>(), added = List<Int>()
-  for step in diff.items(keys[..was.size], keys[was.size..]) {
-    match step {
-      :removed(at) => removed.push(at)
-      :added(at) => added.push(at)
-      :same(_, _) => changes.append(pair_up(replace(edit removed, []), replace(edit added, [])))
-    }
+  // Where lines repeat, a diff may explain an edit in place by a removal and an addition, so the
+  // plainer account wins if it's no longer.
+  has_same_places = was.map(item => item.place()) == now.map(item => item.place())
+  is_no_longer = if has_same_places {
+    in_place.count(differs) <= aligned.count(differs)
+  } else {
+    unmoved.size >= common.size
   }
 
-  changes + pair_up(removed, added)
+  if is_no_longer { in_place } else { aligned }
+}
+
+// The positions of the items that say the same under the same number.
+fn unmoved_pairs<T: Numbered>(was: [T], now: [T]) -> List<(Int, Int)> {
+  var pairs = List<(Int, Int)>()
+  for at, item in was {
+    other = now.find_where(each => each.place() == item.place()) else continue
+    if item.says_same(now[other]) { pairs.push((at, other)) }
+  }
+
+  pairs
+}
+
+// The positions of as many items as both lists have in the same order.
+fn common_pairs<T: Numbered + Copy + Owned>(was: [T], now: [T]) -> List<(Int, Int)> {
+  // A diff needs keys, so each item is known by the first that says the same.
+  items = copy was + copy now
+  keys = items.map(item => {
+    items.find_where(other => other.says_same(item)) else panic("an item differs from itself")
+  })
+
+  diff.items(keys[..was.size], keys[was.size..]).filter_map(step => {
+    :same(before, after) = step else return none
+    (Int(before), Int(after))
+  })
+}
+
+// Gives each pair of positions a row, and fills in the rows between them.
+fn rows_around<T: Copy + Owned>(pairs: [(Int, Int)], was: [T], now: [T]) -> List<Change<T>> {
+  var rows = List<Change<T>>(), was_done = 0, now_done = 0
+  for (before, after) in pairs {
+    rows.append(pair_up(was[was_done..before], now[now_done..after]))
+    rows.push(Change<T> { before: was[before], after: now[after] })
+    (was_done, now_done) = (before + 1, after + 1)
+  }
+
+  rows + pair_up(was[was_done..], now[now_done..])
 }
 
 // Items that give way to as many others were edited. Otherwise there's no telling which became
 // which.
-fn pair_up(removed: [Int], added: [Int]) -> List<Change<Int>> {
+fn pair_up<T: Copy + Owned>(removed: [T], added: [T]) -> List<Change<T>> {
   if removed.size == added.size {
-    return List.filled_by(added.size, at => Change<Int> { before: removed[at], after: added[at] })
+    return List.filled_by(added.size, at => Change<T> { before: removed[at], after: added[at] })
   }
 
-  removed.map(at => Change<Int> { before: at, after: none })
-    + added.map(at => Change<Int> { before: none, after: at })
+  removed.map(item => Change<T> { before: item, after: none })
+    + added.map(item => Change<T> { before: none, after: item })
 }

@@ -11,10 +11,16 @@ fn sheet_of(expressions: [Text]) -> Sheet {
   }
 }
 
-// Each letter is a line. Each change is given as the line's numbers before and after.
+// Each letter is a line, and each dot is one that's held back.
+fn drawn(letters: Str) -> Sheet {
+  var sheet = sheet_of(letters.char_list().map(c => "{c}"))
+  sheet.lines.retain(line => line.expression != ".")
+  sheet
+}
+
+// Each change is given as the line's numbers before and after.
 fn told(was: Str, now: Str) -> Text {
-  (earlier, later) = (was.char_list().map(c => "{c}"), now.char_list().map(c => "{c}"))
-  between(sheet_of(earlier), sheet_of(later)).lines
+  between(drawn(was), drawn(now)).lines
     .map(change => {
       "{change.before?.number else 0}>{change.after?.number else 0}"
     })
@@ -27,6 +33,11 @@ expect told("abc", "axbc") == "0>2"
 expect told("abcd", "acy") == "2>0 4>3"
 expect told("abcde", "bcdex") == "1>0 0>5"
 expect told("abcb", "acbb") == "2>2 3>3"
+
+expect told("a.b", "a..b") == ""
+expect told("a.b.", "a.x.") == "3>3"
+expect told(".ab.", "..bc") == "2>0 0>4"
+expect told(".aa", "..a") == "2>0"
 
 test "changes to a step, a note, a hint and the problem are told too" {
   was = Sheet { ..sheet_of(["a", "b", "c"]), hints: ["Expand.", "Collect."] }
@@ -60,4 +71,45 @@ test "a student who follows a correction ends up with the new solution" (
 
   expect mended == later
   expect changes.all(change => change.before?.expression != change.after?.expression)
+}
+
+// Every text of up to four of these characters.
+fn small_sheets() -> List<Text> {
+  var all: List<Text> = [""]
+  for size in 0..4 {
+    for stem in all.filter(text => text.size == size) {
+      for line in ["a", "b", "c", "."] { all.push(stem + line) }
+    }
+  }
+
+  all
+}
+
+// The most lines that two sheets have in common, in the same order.
+fn most_in_common(was: [SheetLine], now: [SheetLine]) -> Int {
+  if was.is_empty() or now.is_empty() { return 0 }
+  if was[0].expression == now[0].expression { return 1 + most_in_common(was[1..], now[1..]) }
+  max(most_in_common(was[1..], now), most_in_common(was, now[1..]))
+}
+
+test "with lines held back or not, a correction lists those that changed and no others" {
+  set_time_limit(120s)
+  sheets = small_sheets().map(letters => drawn(letters))
+  for was in sheets {
+    for now in sheets {
+      changes = between(was, now).lines
+      kept = was.lines.filter(line => changes.all(change => change.before != line))
+      still_there = now.lines.filter(line => changes.all(change => change.after != line))
+      expect kept.map(line => line.expression) == still_there.map(line => line.expression)
+
+      // It keeps as many lines as it can, or else says that lines were edited where they stand.
+      most = most_in_common(was.lines, now.lines)
+      is_in_place = changes.all(change => change.before?.number == change.after?.number)
+      expect kept.size == most or (is_in_place and changes.size <= 2 * (was.lines.size - most))
+
+      // A line that hasn't moved is only listed if more of the others can be kept that way.
+      unmoved = was.lines.filter(line => now.lines.has(line))
+      expect kept == unmoved or kept.size > unmoved.size
+    }
+  }
 }
