@@ -34,6 +34,29 @@ SheetLine is Numbered {
   }
 }
 
+// Whether the rows have each item of `was` once on their left, and each of `now` once on their
+// right, in order.
+spec fn is_side_by_side<T: Copy + Owned>(rows: [Change<T>], was: [T], now: [T]) -> Bool {
+  identical(rows.flat_map(row => listed(row.before)), was)
+    and identical(rows.flat_map(row => listed(row.after)), now)
+}
+
+spec fn listed<T: Copy + Owned>(item: T?) -> [T] {
+  if item is some(value) { [value] } else { [] }
+}
+
+spec fn is_same_line(was: SheetLine?, now: SheetLine?) -> Bool {
+  was is some(a)
+    and now is some(b)
+    and a.step == b.step
+    and a.expression == b.expression
+    and a.note == b.note
+}
+
+spec fn is_same_hint(was: Hint?, now: Hint?) -> Bool {
+  was is some(a) and now is some(b) and a.text == b.text
+}
+
 // A line that has only been renumbered, by one that was added or removed above it, isn't listed.
 pub fn between(was: Sheet, now: Sheet) -> Changes {
   // A correction shows no line that isn't on one of the sheets.
@@ -42,15 +65,40 @@ pub fn between(was: Sheet, now: Sheet) -> Changes {
       and (if change.after is some(line) { now.lines.has(line) })
   }
 
+  // It lists every line that changed: set side by side, the sheets differ in just its rows.
+  claim any rows: List<Change<SheetLine>> {
+    is_side_by_side(rows, was.lines, now.lines)
+      and identical(result.lines, rows.filter(row => not is_same_line(row.before, row.after)))
+  }
+
+  claim any rows: List<Change<Hint>> {
+    is_side_by_side(rows, numbered(was.hints), numbered(now.hints))
+      and identical(result.hints, rows.filter(row => not is_same_hint(row.before, row.after)))
+  }
+
+  claim (result.title is none) == (was.title == now.title)
+  claim (result.problem is none) == (was.problem == now.problem)
+
+  // If it lists none, a student's copy is still right, line for line.
+  claim if result.lines.is_empty() {
+    was.lines.size == now.lines.size
+      and every at, line in was.lines { is_same_line(line, now.lines[at]) }
+  }
+
+  hints = line_up(numbered(was.hints), numbered(now.hints))
+  lines = line_up(was.lines, now.lines)
   Changes {
     title: reworded(was.title, now.title),
     problem: reworded(was.problem, now.problem),
-    hints: line_up(numbered(was.hints), numbered(now.hints)).filter(differs),
-    lines: line_up(was.lines, now.lines).filter(differs),
+    hints: hints.filter(differs),
+    lines: lines.filter(differs),
   }
 }
 
 fn numbered(hints: [Text]) -> List<Hint> {
+  claim result.size == hints.size
+  claim every at, hint in result { hint.number == at + 1 and hint.text == hints[at] }
+
   List.filled_by(hints.size, at => Hint { number: at + 1, text: hints[at] })
 }
 
@@ -65,6 +113,8 @@ fn differs<T: Numbered>(row: Change<T>) -> Bool {
 // Sets the two lists side by side, with a row for each item that was kept, edited, added or
 // removed.
 fn line_up<T: Numbered + Copy + Owned>(was: [T], now: [T]) -> List<Change<T>> {
+  claim is_side_by_side(result, was, now)
+
   (unmoved, common) = (unmoved_pairs(was, now), common_pairs(was, now))
   (in_place, aligned) = (rows_around(unmoved, was, now), rows_around(common, was, now))
 
@@ -107,8 +157,13 @@ fn common_pairs<T: Numbered + Copy + Owned>(was: [T], now: [T]) -> List<(Int, In
 
 // Gives each pair of positions a row, and fills in the rows between them.
 fn rows_around<T: Copy + Owned>(pairs: [(Int, Int)], was: [T], now: [T]) -> List<Change<T>> {
+  claim is_side_by_side(result, was, now)
+
   var rows = List<Change<T>>(), was_done = 0, now_done = 0
   for (before, after) in pairs {
+    invariant 0 <= was_done <= was.size and 0 <= now_done <= now.size
+    invariant is_side_by_side(rows, was[..was_done], now[..now_done])
+
     rows.append(pair_up(was[was_done..before], now[now_done..after]))
     rows.push(Change<T> { before: was[before], after: now[after] })
     (was_done, now_done) = (before + 1, after + 1)
@@ -120,6 +175,8 @@ fn rows_around<T: Copy + Owned>(pairs: [(Int, Int)], was: [T], now: [T]) -> List
 // Items that give way to as many others were edited. Otherwise there's no telling which became
 // which.
 fn pair_up<T: Copy + Owned>(removed: [T], added: [T]) -> List<Change<T>> {
+  claim is_side_by_side(result, removed, added)
+
   if removed.size == added.size {
     return List.filled_by(added.size, at => Change<T> { before: removed[at], after: added[at] })
   }

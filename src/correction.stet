@@ -11,6 +11,11 @@ pub Correction is store.Row, Equal
 
 // Returns none if students would see no difference.
 pub fn Correction.between(was: Sheet, now: Sheet, reason: Str, made_at: Moment) -> Correction? {
+  claim (result is none) == changes.between(was, now).is_empty()
+  claim if result is some(made) {
+    identical(made.changes, changes.between(was, now)) and made.made_at == made_at
+  }
+
   found = changes.between(was, now)
   if found.is_empty() { none } else { Correction { made_at, reason, changes: found } }
 }
@@ -25,6 +30,9 @@ pub fn Correction.notice(self, schedule: Schedule, now: Moment) -> Notice? {
 
   // The lecturer's own words could give away any line.
   claim if result?.reason is not none { now >= schedule.solution_at }
+
+  // Nothing that it lists is left out.
+  claim if result is some(notice) { identical(notice.changes, @changes) }
 
   if now < @made_at { return none }
   reason: Text? = if schedule.is_complete(now) { @reason } else { none }
