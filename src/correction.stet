@@ -1,6 +1,7 @@
 // A change to a solution that students have already seen some of.
 import json { Json }
 import server/store
+import ./audit
 import ./changes { Changes }
 import ./release { Sheet }
 import ./schedule { Schedule }
@@ -18,6 +19,11 @@ pub fn Correction.between(was: Sheet, now: Sheet, reason: Str, made_at: Moment) 
 
   found = changes.between(was, now)
   if found.is_empty() { none } else { Correction { made_at, reason, changes: found } }
+}
+
+// Whether it's a true account of how the sheet changed at that moment.
+pub fn Correction.explains(self, was: Sheet, now: Sheet, at: Moment) -> Bool {
+  @made_at == at and not @changes.is_empty() and audit.explains(@changes, was, now)
 }
 
 // A correction, as students are told of it.

@@ -4,7 +4,11 @@ import big { Integer }
 import ./algebra/fraction { Fraction }
 
 // With only three, steps often act on the same letter.
-pub table Letter | typed: Str { x | "x"; theta | "θ"; u | "u" }
+pub table Letter | typed: Str {
+  x              | "x"
+  theta          | "θ"
+  u              | "u"
+}
 
 pub type Numerator = Int where -2 <= it <= 2
 pub type Denominator = Int where 1 <= it <= 3
@@ -54,7 +58,9 @@ pub fn Sum.times(self, other: Sum) -> Sum {
   product
 }
 
-pub fn Sum.has(self, letter: Letter) -> Bool { @terms.any((exponents, _) => exponents[Int(letter)] > 0) }
+pub fn Sum.has(self, letter: Letter) -> Bool {
+  @terms.any((exponents, _) => exponents[Int(letter)] > 0)
+}
 
 pub fn Sum.degree(self) -> Int { @terms.map((exponents, _) => exponents.sum()).max() else 0 }
 

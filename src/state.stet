@@ -2,10 +2,11 @@
 import server/private_rows { Private, Reader }
 import server/saved_state { Tx }
 import server/store
-import ./changes
+import ./audit
+import ./changes { Changes }
 import ./correction { Correction }
 import ./draft { Draft }
-import ./release { Release }
+import ./release { Release, Sheet }
 import ./solution { Title }
 
 pub data Course { title: Title }
@@ -108,12 +109,26 @@ pub State is saved_state.Stored {
       corrected_by_lecturer,
     )
     proved require kept_corrected_by_lecturer
+
+    is_exact = corrections.all_changes(before.corrections, ((course, id, _), _, now) => {
+      reader = private_rows.read_as(course)
+      made = now?.read(reader) else return false
+      seen = sheet_in(before.releases.get((course, id)), reader, tx.now) else return false
+      shown = sheet_in(releases.get((course, id)), reader, tx.now) else return false
+      made.explains(seen, shown, tx.now)
+    })
+
+    tx.guard_rule("a correction says just what changed for students", is_exact)
   }
 }
 
 fn approvals(row: Private<Draft>?, reader: Reader) -> List<Int> {
   stored = row else return []
   stored.read(reader)?.approved else []
+}
+
+fn sheet_in(row: Private<Release>?, reader: Reader, at: Moment) -> Sheet? {
+  row?.read(reader)?.sheet(at)
 }
 
 // Bringing the solution's date forward adds lines to the sheet, but doesn't change the release's
@@ -132,5 +147,5 @@ fn keeps_what_is_out(
     return shown.is_complete and later.has_text_of(earlier)
   }
 
-  changes.between(seen, shown).is_empty()
+  audit.explains(Changes {}, seen, shown)
 }

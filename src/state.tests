@@ -15,10 +15,15 @@ fn one_course() -> State {
 }
 
 fn is_allowed(before: State, member: Str, change: fn(edit State)) -> Bool {
+  broken_rule(before, member, change) is none
+}
+
+// The first rule that the change breaks.
+fn broken_rule(before: State, member: Str, change: fn(edit State)) -> Text? {
   var after = copy before, tx = saved_state.fake_tx(member, Moment.epoch())
   change(edit after)
   saved_state.run_rules(before, after, edit tx)
-  tx.broken_rule is none
+  tx.broken_rule.map(name => "{name}")
 }
 
 test "a lecturer can't open or remove a course" {
@@ -82,22 +87,68 @@ test "what students have seen changes only by a correction" {
   expect not is_allowed(before, "lecturer", state => state.releases.remove(key))
   expect is_allowed(before, "lecturer", state => {
     state.releases.put(key, row)
-    state.corrections.put(("c", "s", "1"), some_correction())
+    state.corrections.put(("c", "s", "1"), correction_of("2x", "2*x"))
   })
 }
 
-fn some_correction() -> Private<Correction> {
+fn sheet_of(answer: Str) -> Sheet {
   now = Moment.epoch()
-  sheet = Release(draft_of("2x"), schedule.plan(now, now, now)).sheet(now) else panic("it's out")
-  made = Correction.between(Sheet { ..sheet, title: "Old" }, sheet, "A better title", now)
-  Private("c", made else panic("the titles differ"))
+  Release(draft_of(answer), schedule.plan(now, now, now)).sheet(now) else panic("it's out")
+}
+
+fn correction_of(was: Str, now: Str, made_at: Moment = Moment.epoch()) -> Private<Correction> {
+  made = Correction.between(sheet_of(was), sheet_of(now), "Tidier", made_at)
+  Private("c", made else panic("the answers differ"))
+}
+
+test "a correction says just what changed for students" {
+  key = ("c", "s")
+  first = ("c", "s", "1")
+  var before = one_course()
+  before.releases.put(key, release_of("2x", 0s))
+  expect not is_allowed(
+    before,
+    "lecturer",
+    state => state.corrections.put(first, correction_of("2x", "2*x")),
+  )
+
+  untrue = each(
+    correction_of("2x", "x*2"),
+    correction_of("x*2", "2*x"),
+    correction_of("2x", "2*x", made_at: Moment.epoch() + 1h),
+  )
+  expect not is_allowed(before, "lecturer", state => {
+    state.releases.put(key, release_of("2*x", 0s))
+    state.corrections.put(first, untrue)
+  })
+}
+
+test "a correction can't quote a line that's held back" {
+  times = Schedule { hints_at: Moment.epoch(), solution_at: Moment.epoch() + 1h }
+  var before = one_course()
+  before.releases.put(("c", "s"), Private("c", Release(draft_of("2x"), times)))
+  expect not is_allowed(before, "lecturer", state => {
+    state.releases.put(("c", "s"), Private("c", Release(draft_of("2*x"), times)))
+    state.corrections.put(("c", "s", "1"), correction_of("2x", "2*x"))
+  })
+}
+
+test "bringing the solution forward is no cover for changing it" {
+  times = Schedule { hints_at: Moment.epoch(), solution_at: Moment.epoch() + 1h }
+  var before = one_course()
+  before.releases.put(("c", "s"), Private("c", Release(draft_of("2x"), times)))
+  answer = each("2x", "2*x")
+  row = release_of(answer, 0s)
+  expect is_allowed(before, "lecturer", state => state.releases.put(("c", "s"), row))
+    == (answer == "2x")
 }
 
 test "only a lecturer adds a correction, and nobody removes one" {
   key = ("c", "s", "1")
-  row = some_correction()
+  row = correction_of("2x", "2*x")
   var before = one_course()
-  expect not is_allowed(before, "tutor", state => state.corrections.put(key, row))
+  rule = "only a lecturer adds a correction, and nobody removes one"
+  expect broken_rule(before, "tutor", state => state.corrections.put(key, row)) == rule
   before.corrections.put(key, row)
-  expect not is_allowed(before, "lecturer", state => state.corrections.remove(key))
+  expect broken_rule(before, "lecturer", state => state.corrections.remove(key)) == rule
 }

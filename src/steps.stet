@@ -150,8 +150,11 @@ pub fn Chain.judge(edit self, line: Line) -> Outcome {
       match result {
         :given => true
         :follows => is_right(above, line) == true
-        :wrong(_) => is_right(above, line) == false or divides_by_zero(line) or not can_be_read(above)
-        :unknown(_) => is_right(above, line) is none or line.step is :substitute(_) or (line.step is not :rearrange and @has_names())
+        :wrong(_) =>
+          is_right(above, line) == false or divides_by_zero(line) or not can_be_read(above)
+        :unknown(_) => is_right(above, line) is none
+          or line.step is :substitute(_)
+          or (line.step is not :rearrange and @has_names())
       }
     }
   }
