@@ -1,10 +1,11 @@
 // Tests of the whole server. Those that use `set_up_course` find each route by themselves.
+import json
 import tasks
 import server/access_test { Customer }
 import server/request_search
 import server/scenarios { Reply, day, power_loss, start, wait }
 import server/two_worlds
-import ./campus { Class, log_in, open_class, sign_up, with_server, worked }
+import ./campus { Class, hints_day, log_in, open_class, sign_up, with_server, worked }
 import ./drafting { differentiated, given, integrated, integrated_between, rearranged, substituted }
 import ./solution { Solution }
 
@@ -93,6 +94,78 @@ test "a student can't tell anything about lines that aren't out" {
     _ = class.student.delete("{class.path}/drafts/{id}/release")
     _ = class.student.post("{class.path}/drafts/{id}/approvals", `{"revision":2,"line":3}`)
   })
+}
+
+const far_off = "2030-01-01T00:00:00Z"
+
+// It has the same hint as `worked()`, and more lines after it, of which the last is unchecked.
+fn longer() -> Solution {
+  short = worked("(x - 3)(x - 3)", "2(x - 3)")
+  Solution {
+    ..short,
+    lines: short.lines + [substituted([("x", "1")], "-4"), rearranged("-4ln(e)")],
+  }
+}
+
+test "a student can't tell that a solution exists before its hints are out" {
+  set_time_limit(5m)
+  two_worlds.run(with_server, worlds => {
+    class = open_class("ann")
+    _ = class.release(class.write(worked()), 1, "now", "now")
+    later = class.write(worked())
+    hidden = worlds.secretly(owner: class.lecturer, outsiders: [class.student], () => {
+      report = class.tutor.post("{class.path}/drafts", json.encode(longer()))
+      id = report.text_at("id")
+      expect class.approve(id, 1, 5).status() == 200
+      expect class.release(id, 1, far_off, far_off).status() == 200
+      report
+    })
+
+    // A page may end just before the hidden one, or have to pass over it.
+    _ = class.student.get("{class.path}/solutions?limit=1")
+    _ = class.release(later, 1, "now")
+    _ = class.student.get("{class.path}/solutions?limit=2")
+    _ = class.release(class.write(worked()), 1, "now")
+    worlds.also_get(["{class.path}/solutions?limit=2"])
+    try_staff_routes(class, hidden.text_at("id"))
+  })
+}
+
+test "a student can't tell how many lines are still to come after the hints" {
+  set_time_limit(5m)
+  is_corrected = each(false, true)
+  two_worlds.run(with_server, worlds => {
+    class = open_class("ann")
+    id = class.write(worked())
+    _ = class.release(id, 1, if is_corrected { "now" } else { hints_day }, far_off)
+    _ = worlds.secretly_either(
+      owner: class.lecturer,
+      outsiders: [class.student],
+      () => {
+        expect class.revise(id, 1, longer()).status() == 200
+        expect class.approve(id, 2, 5).status() == 200
+        if is_corrected { class.correct(id, 2) } else { class.release(id, 2, hints_day, far_off) }
+      },
+      () => class.tutor.get("{class.path}/drafts/{id}"),
+    )
+
+    wait(day)
+    expect class.read(id).int_at("lines.size") == 1
+    try_staff_routes(class, id)
+  })
+}
+
+// A refusal mustn't depend on whether the revision or the line is there.
+fn try_staff_routes(class: Class, id: Str) {
+  as_student = Class { ..class, lecturer: class.student, tutor: class.student }
+  for revision in [1, 2] {
+    _ = as_student.revise(id, revision, worked())
+    _ = as_student.approve(id, revision, 5)
+    _ = as_student.release(id, revision, "now", "now")
+    _ = as_student.correct(id, revision)
+  }
+
+  _ = class.student.delete("{class.path}/drafts/{id}/release")
 }
 
 fn correct_to(class: Class, id: Str, solution: Solution, reason: Str) -> Reply {
