@@ -1,5 +1,7 @@
 // The copy of a solution that's for students. Its lines are private to this module, and the only
 // way to them is `sheet`, which gives those that are due.
+part secrecy
+
 import json { Json }
 import server/store
 import ./draft { Draft }
@@ -62,7 +64,15 @@ spec fn is_due(line: Line, schedule: Schedule, now: Moment) -> Bool {
 }
 
 spec fn is_copy_of(shown: SheetLine, line: Line) -> Bool {
-  shown.step == line.step and shown.expression == line.expression and shown.note == line.note
+  identical(shown.step, line.step)
+    and shown.expression == line.expression
+    and shown.note == line.note
+}
+
+spec fn is_in_order(lines: [SheetLine]) -> Bool {
+  every later in 0..lines.size {
+    every earlier in 0..later { lines[earlier].number < lines[later].number }
+  }
 }
 
 pub fn Release.sheet(self, now: Moment) -> Sheet? {
@@ -72,7 +82,9 @@ pub fn Release.sheet(self, now: Moment) -> Sheet? {
   // No line is shown early, and none is held back once it's due.
   claim if result is some(sheet) {
     every shown in sheet.lines {
-      is_copy_of(shown, lines[shown.number - 1]) and is_due(lines[shown.number - 1], @schedule, now)
+      1 <= shown.number <= lines.size
+        and is_copy_of(shown, lines[shown.number - 1])
+        and is_due(lines[shown.number - 1], @schedule, now)
     }
   }
 
@@ -80,6 +92,19 @@ pub fn Release.sheet(self, now: Moment) -> Sheet? {
     every at, line in lines {
       if is_due(line, @schedule, now) { sheet.lines.any(shown => shown.number == at + 1) }
     }
+  }
+
+  // Each is there once, in order.
+  claim if result is some(sheet) { is_in_order(sheet.lines) }
+
+  // Nothing else on the sheet comes from the lines.
+  spec written = @draft.checked.solution
+  claim if result is some(sheet) {
+    sheet.title == written.title
+      and sheet.problem == written.problem
+      and sheet.hints == written.hints
+      and sheet.solution_at == @schedule.solution_at
+      and sheet.is_complete == (now >= @schedule.solution_at)
   }
 
   if not @schedule.has_begun(now) { return none }
@@ -92,6 +117,8 @@ pub fn Release.sheet(self, now: Moment) -> Sheet? {
         and is_copy_of(shown, lines[shown.number - 1])
         and is_due(lines[shown.number - 1], @schedule, now)
     }
+
+    invariant is_in_order(due)
 
     if is_complete or line.is_hint {
       due.push(SheetLine {
