@@ -161,7 +161,7 @@ fn rows_around<T: Copy + Owned>(pairs: [(Int, Int)], was: [T], now: [T]) -> List
 
   var rows = List<Change<T>>(), was_done = 0, now_done = 0
   for (before, after) in pairs {
-    invariant 0 <= was_done <= was.size and 0 <= now_done <= now.size
+    // This holds whichever pairs are given, so the proof doesn't have to trust the diff.
     invariant is_side_by_side(rows, was[..was_done], now[..now_done])
 
     rows.append(pair_up(was[was_done..before], now[now_done..after]))

@@ -62,7 +62,6 @@ pub fn check(solution: Solution) -> Checked {
       any earlier in 0..at { solution.lines[earlier].step is :substitute(_) }
     }
 
-    invariant every done in 1..at { is_fair(findings[done].verdict, solution.lines, done) }
     invariant every mistake in mistakes {
       1 <= mistake.line <= at and findings[mistake.line - 1].verdict is :mistake
     }

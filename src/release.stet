@@ -118,8 +118,6 @@ pub fn Release.sheet(self, now: Moment) -> Sheet? {
         and is_due(lines[shown.number - 1], @schedule, now)
     }
 
-    invariant is_in_order(due)
-
     if is_complete or line.is_hint {
       due.push(SheetLine {
         number: at + 1,

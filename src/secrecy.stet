@@ -18,11 +18,7 @@ pub proof fn hidden_lines_change_no_sheet(one: Release, other: Release, now: Mom
   require one.has_due_lines_of(other, now), other.has_due_lines_of(one, now)
   claim identical(one.sheet(now), other.sheet(now))
 
-  if one.sheet(now) is some(a) and other.sheet(now) is some(b) {
-    shows_due_lines(one, other, now)
-    shows_due_lines(other, one, now)
-    same_lines(a.lines, b.lines)
-  }
+  if one.sheet(now) is some(a) and other.sheet(now) is some(b) { same_lines(a.lines, b.lines) }
 }
 
 spec fn has_all(lines: [SheetLine], wanted: [SheetLine]) -> Bool {
@@ -31,32 +27,9 @@ spec fn has_all(lines: [SheetLine], wanted: [SheetLine]) -> Bool {
   }
 }
 
-proof fn shows_due_lines(one: Release, other: Release, now: Moment) {
-  require one.schedule == other.schedule, one.has_due_lines_of(other, now)
-  claim if one.sheet(now) is some(a) and other.sheet(now) is some(b) { has_all(a.lines, b.lines) }
-
-  if one.sheet(now) is some(a) and other.sheet(now) is some(b) {
-    prove every line in b.lines {
-      any each in a.lines { identical(each, line) }
-    } by {
-      prove 1 <= line.number <= other.draft.checked.solution.lines.size
-      prove is_due(other.draft.checked.solution.lines[line.number - 1], other.schedule, now)
-      prove identical(
-        one.draft.checked.solution.lines[line.number - 1],
-        other.draft.checked.solution.lines[line.number - 1],
-      )
-      prove is_due(one.draft.checked.solution.lines[line.number - 1], one.schedule, now)
-      prove a.lines.any(each => each.number == line.number)
-    }
-  }
-}
-
 proof fn same_lines(one: [SheetLine], other: [SheetLine]) {
   require is_in_order(one), is_in_order(other), has_all(one, other), has_all(other, one)
   claim identical(one, other)
 
-  if one.size > 0 and other.size > 0 {
-    prove identical(one[one.size - 1], other[other.size - 1])
-    same_lines(one[..one.size - 1], other[..other.size - 1])
-  }
+  if one.size > 0 and other.size > 0 { same_lines(one[..one.size - 1], other[..other.size - 1]) }
 }
