@@ -3,6 +3,11 @@
 ## Open questions
 - **What is a hint?** The spec doesn't say. Here it's a sentence of advice, or a line of the solution
   that's marked to come out on the hints' date.
+- **May a hint show its line's number?** Here it does, so students can tell how many hidden lines
+  are above it, though not what they say or how many follow.
+- **Does a substitution tie the steps after it?** Here only one that brings in a letter does, by the
+  rules below. Putting `u = x - 1` back after naming `u = x + 1` is a correct substitution, and after
+  `x = 2t`, the derivative of `4t^2` by x is 0.
 - **Must an integral have "+ C"?** Here any antiderivative is right, with a constant or without.
 - **Who makes someone a lecturer?** Here an administrator opens a course and names its lecturer, who
   enrols everyone else. Anyone can sign up under any free name, so a lecturer has to get each name
@@ -28,7 +33,7 @@ Checking
 - A line with a typing error, or with notation that could mean two things (`1/2x`, `e^2x`, `1e-3`),
   makes the steps to it and from it unchecked. `1/2 x` and `1/2*x` are half of x.
 - Four or more letters in a row, or a run that contains a name such as `ln` or `pi`, is a word and
-  not a product. Write `a*b*c*d`.
+  not a product. Write `a*b*c*d`. Greek letters count too, so `πrhω` is a word.
 - A step is unchecked if it needs an exponent over 1,000, a number over 1,024 bits, 64 levels of
   nesting, or more work than about `(x + 1)^200` does.
 - The checker works on past a line that it can't read. If the next one that it can read is wrong,
@@ -39,7 +44,9 @@ Checking
   antiderivative by either that has the other, which wouldn't be a constant.
 - A rearrangement can't use what a letter stands for, so `u(x + 1)` to `u^2` is a mistake.
 - Two mistakes that cancel both block release. A line stops inheriting a mistake once its effect has
-  gone, and is taken to inherit it wherever that can't be told.
+  gone, or all the mistakes so far have canceled out. It's taken to inherit it wherever that can't
+  be told: after a naming, a step that can't be read, or one that acts on letters tied by a name.
+- A draft is checked when it's saved, and keeps those findings until it's saved again.
 - `expected` is left out if it's over 1,000 bytes. For an antiderivative, it has no constant.
 
 Releasing

@@ -45,7 +45,8 @@ a `note`. With `"is_hint": true`, it comes out with the hints. Its `step` is one
 | `{"type": "integrate", "variable": "x"}` | an antiderivative of it, or with `"limits": {"from": "0", "to": "1"}`, its definite integral |
 
 Expressions have numbers, letters such as `x`, `θ` and `v_0`, `+ - * / ^`, and brackets, and may
-leave out `*`. A step with anything else, such as `sin(x)` or `1/x`, is unchecked.
+leave out `*`. `×`, `·` and `−` work too. A step with anything else, such as `sin(x)` or `1/x`, is
+unchecked.
 
 ## Routes
 Bodies are JSON. `POST /join` and `POST /login` take `{name, password}` and return a bearer `token`,
@@ -72,24 +73,45 @@ which `POST /logout` ends. A list is `{items, next}`, and takes `?limit=` and `?
 
 ## What's proved, and what's tested
 Proved, taking the server library on trust:
-- No release, first or corrected, has a line marked as a mistake, or an unchecked line without an
-  approval. Any other draft is fit for release. That the marks are right is only tested.
-- An edit drops the approval of a line if its expression or step changes, or that of a line above.
-- The sheet that's made for students at a given time has exactly the lines that are due by then. A
-  correction quotes only lines from the two sheets that it compares, and its reason is held back
-  until the whole solution is out. That the routes send these and nothing more is only tested.
-- The functions that hand out a draft or a whole release never do so for a student.
-- By any route, only a course's staff change its drafts, and only its lecturers enrol people (after
-  the first lecturer), approve, release and correct. No correction is ever edited or removed.
-- Adding, multiplying, negating and inverting fractions is exact. That a common factor really
-  divides is checked on every call, and that fractions end up in lowest terms is only tested.
+- **Verdicts.** A line is marked correct or inherited only if the algebra gets it from the line
+  above by its step. It's marked a mistake only if the algebra doesn't, or it divides by zero, or
+  the line above can't be read. So good work on a wrong line that can be read is never blamed.
+  A step that the algebra can work out is never left unchecked, unless there's a substitution at or
+  above it. A line inherits only from mistakes above it. The proof stops at the algebra: reading
+  expressions and working with polynomials are only tested, and so are the rules on letters that a
+  substitution brings in.
+- **Fractions.** Adding, multiplying, negating and inverting them is exact. That they end up in
+  lowest terms is only tested.
+- **Releases.** No release, first or corrected, has a line marked as a mistake, or an unchecked line
+  without an approval. Any other draft is fit for release. An edit drops the approval of a line if
+  its expression or step changes, or that of a line above.
+- **Hidden lines.** The sheet that's made for students at a given time has exactly the lines that
+  are due by then, in order. It's the same whatever the other lines say, and however many follow the
+  last one shown. The functions that hand out a draft or a whole release never do so for a student.
+  That the routes send nothing more is only tested.
+- **Corrections.** A correction lists every line and hint that differs between the two sheets that
+  it compares, and says whether the title or the problem did. It quotes only lines from those
+  sheets, and its reason is held back until the whole solution is out. That it lists no more than it
+  needs to is only tested.
+- **Roles.** By any route, only a course's staff change its drafts, and only its lecturers enrol
+  people (after the first lecturer), approve, release and correct. No correction is ever edited or
+  removed.
 
-Checked on every save: what students can see doesn't change unless a correction is saved with it.
+Checked as the server runs:
+- On every save, what students can see doesn't change, apart from its numbering and dates, unless a
+  correction is saved with it. That correction has to account for all of the change, and quote only
+  what was or is now out. This audit shares no comparison with the code that makes corrections.
+- On every call, a fraction's common factor really divides.
 
 Only tested:
-- Reading expressions, polynomial arithmetic and calculus, against a model that evaluates them.
-- Each step's verdict and the lines that inherit a mistake, by examples and against a model that
-  works each solution twice.
-- That following a correction turns the old solution into the new one.
+- Reading expressions, with Greek letters and each way to type a sign, and polynomial arithmetic and
+  calculus, against models.
+- Whole solutions, against a model with three letters, fractions, every kind of step, names and
+  unreadable lines. It reworks the solution without each mistake, to tell exactly which lines
+  inherit it. Steps that are too large to check are tested by examples.
+- That a correction lists no more lines than it needs to, for every pair of sheets of up to four
+  lines, with any of them held back.
+- That no route tells a student that a solution exists before its hints are out, or what its hidden
+  lines say, or how many follow the hints. How long a reply takes isn't compared.
 - Keeping courses apart, races, crashes and disk faults, in simulation, and the largest solutions,
   on the built server. The slowest that we found takes about 3 seconds to check.
