@@ -19,6 +19,8 @@ expect judged("(x - 1)^2", [rearranged("x^2 - 2x + 1")]) == "follows"
 expect judged("(x - 1)^2", [rearranged("x^2 + 2x + 1")]) == "not x^2 - 2*x + 1"
 expect judged("x/3", [rearranged("0.333333333333333333333333x")]) == "not 1/3*x"
 expect judged("x", [rearranged("x/0")]) == "it divides by zero"
+expect judged("1 + x", [rearranged("1/0! + x/1!")]) == "unknown"
+expect judged("2x", [rearranged("x/0,5")]) == "unknown"
 
 expect judged("x^2 + y", [substituted([("x", "t + 1")], "t^2 + 2t + 1 + y")]) == "follows"
 expect judged("x^2 - y", [substituted([("x", "y"), ("y", "x")], "y^2 - x")]) == "follows"
