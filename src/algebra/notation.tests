@@ -58,6 +58,26 @@ expect expanded("9^9^9^9") fails TooLarge {}
 expect expanded("(".repeat(400)) fails TooLarge {}
 expect expanded("-".repeat(400)) fails TooLarge {}
 
+fn is_readable(text: Str) -> Bool {
+  _ = expanded(text) catch _ { return false }
+  true
+}
+
+test "a zero is a divisor only where another number would be, whichever mark follows it" {
+  marks = List.filled_by(95, at => "{Char(u8(at + 32))}") + ["⁰", "°", "′", "÷", "×", "·", "−", "θ"]
+  for mark in marks {
+    for after in [mark, " {mark}"] {
+      forms = [("", ""), ("", "5"), ("", " y"), ("(", ""), ("[", ""), ("", "y)"), ("", "y]")]
+      readable = forms.filter(((start, end)) => is_readable("{start}x/(2){after}{end}"))
+      for (start, end) in readable {
+        expect expanded("{start}x/(0){after}{end}") fails DivisionByZero {}
+      }
+
+      if readable.is_empty() { expect expanded("x/(0){after}") fails Unreadable { .. } }
+    }
+  }
+}
+
 expect ["x", "θ", "C_12"].all(is_letter)
 expect not ["", "xy", "x_", "x_1234", " x", "2"].any(is_letter)
 expect letters_in("2θ/v_0 − ln(x_)") == ["θ", "v_0", "l", "n"]
