@@ -117,6 +117,11 @@ fn touches_factor(input: Scanner) -> Bool {
   starts_factor(input) and not input.text_since(0).ends_with(" ")
 }
 
+fn ends_factor(input: Scanner) -> Bool {
+  input.peek() is none | some('+' | '-' | '−' | '*' | '×' | '·' | '/' | ')' | ']')
+    or starts_factor(input)
+}
+
 // Returns the divisor's reciprocal.
 fn read_divisor(edit input: Scanner, edit budget: Budget) -> Polynomial {
   divisor = read_factor(edit input, edit budget)
@@ -124,6 +129,8 @@ fn read_divisor(edit input: Scanner, edit budget: Budget) -> Polynomial {
     fail unreadable(input, "a/bc could be (a/b)c or a/(bc), so it needs brackets")
   }
 
+  // There may be more to the divisor than was read, as in 1/0! or 1/0,5.
+  if not ends_factor(input) { fail unreadable(input, "expected an operator") }
   reciprocal(divisor)
 }
 
