@@ -6,7 +6,7 @@ import json { Json }
 import settings
 import web
 
-data Step is Json { type: Text }
+data Step is Json { type: Text, values: Map<Text, Text>? = none }
 data Line is Json { step: Step, expression: Text, note: Text }
 data Solution is Json { title: Text, lines: List<Line> }
 
@@ -39,13 +39,22 @@ fn start() -> exec.Child {
 
 // With its notes, this nearly fills the largest body.
 fn largest(expression: fn(Int) -> Text) -> Text {
+  largest_by(Step { type: "rearrange" }, 2_000, expression)
+}
+
+fn largest_by(step: Step, note_size: Int, expression: fn(Int) -> Text) -> Text {
   lines = List.filled_by(most_lines, at => Line {
-    step: Step { type: if at == 0 { "start" } else { "rearrange" } },
+    step: if at == 0 { Step { type: "start" } } else { step },
     expression: expression(at).pad_end(longest_expression),
-    note: "n".repeat(2_000),
+    note: "n".repeat(note_size),
   })
 
   json.encode(Solution { title: "Largest", lines })
+}
+
+// As in "(x_0+x_1+x_2)".
+fn sum_of(letter: Str, count: Int) -> Text {
+  "(" + List.filled_by(count, at => "{letter}_{at}").join("+") + ")"
 }
 
 fn expect_verdicts(report: Report, verdict: Str) {
@@ -66,13 +75,26 @@ fn main() {
   course = api.post_json<Made>("/courses", `{"title":"Calculus","lecturer":"dean"}`).id
   drafts: Url = "/courses/{course}/drafts"
 
-  // The slowest that we've found: wide terms, each line using most of its budget, and all wrong.
+  // Wide terms, each line using most of its budget, and all wrong.
   letters = List.filled_by(70, at => "x_{at}").join("*")
   expect_verdicts(
     api.post_json<Report>(drafts, largest(at => "{letters}(a+b+c+{at})^9")),
     "mistake",
   )
   expect_verdicts(api.post_json<Report>(drafts, largest(_ => "(a+b+c+d)^999")), "unchecked")
+
+  // Each mistake has thousands of terms to be followed down the lines.
+  many_terms = largest(at => sum_of("x", 18) + sum_of("y", 18) + sum_of(["p", "q"][at % 2], 18))
+  expect_verdicts(api.post_json<Report>(drafts, many_terms), "mistake")
+
+  // Thousands of terms are each given a long value, after a 0 has wiped them out.
+  long = sum_of("p", 40) + sum_of("q", 40)
+  values: Map<Text, Text> = Map.of_pairs([("a", "0"), ("b", long), ("c", long), ("d", long)])
+  wiped_out = largest_by(Step { type: "substitute", values }, 0, _ => {
+    "a*b*c*d" + sum_of("x", 45) + sum_of("y", 45)
+  })
+
+  expect_verdicts(api.post_json<Report>(drafts, wiped_out), "mistake")
 
   report = api.post_json<Report>(drafts, largest(_ => "(x + 1)^100"))
   expect_verdicts(report, "correct")
