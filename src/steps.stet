@@ -203,6 +203,8 @@ pub fn Chain.judge(edit self, line: Line) -> Outcome {
 // What an error in the line above has become in the line that was just judged, if that can be told.
 // Every operation is linear, so it acts on each error separately from the rest of the line.
 pub fn Chain.carry_error(self, error: Polynomial, edit budget: Budget) -> Polynomial? {
+  claim if result is some(carried) { budget.has_paid_for(carried, old budget) }
+
   operation = try @last_operation
   if @names.confuse(@last_step, error) { return none }
   operation.apply(error, edit budget) catch TooLarge {} { return none }

@@ -18,6 +18,11 @@ const max_coefficient_bits = 1_024
 
 pub fn Budget.new() -> Budget { Budget {} }
 
+// Whether the budget has gone down since `earlier` by at least 1 for each term that was made.
+pub spec fn Budget.has_paid_for(self, made: Polynomial, earlier: Budget) -> Bool {
+  made.terms.size <= earlier.left - @left
+}
+
 fn Budget.pay_for(edit self, powers: Powers, coefficient: Fraction) {
   bits = coefficient.bit_length()
   if bits > max_coefficient_bits or powers.any(((_, exponent)) => exponent > max_exponent) {
@@ -72,6 +77,8 @@ pub fn Polynomial.minus(take self, other: Polynomial, edit budget: Budget) -> Po
 }
 
 pub fn Polynomial.times(self, other: Polynomial, edit budget: Budget) -> Polynomial {
+  claim if succeeds { budget.has_paid_for(result, old budget) }
+
   var product = Polynomial {}
   for left_powers, left in @terms {
     for right_powers, right in other.terms {
@@ -100,6 +107,8 @@ fn multiply_powers(left: Powers, right: Powers) -> Powers {
 pub fn Polynomial.to_the(self, exponent: Int, edit budget: Budget) -> Polynomial {
   require exponent >= 0
   claim terminates
+  claim if succeeds { budget.left <= old budget.left }
+  claim if succeeds and exponent > 0 { budget.has_paid_for(result, old budget) }
 
   if exponent == 0 { return Polynomial.constant(Fraction.from_int(1)) }
   if exponent == 1 { return copy self }
@@ -131,6 +140,8 @@ pub fn Polynomial.substituted(
   values: Map<Text, Polynomial>,
   edit budget: Budget,
 ) -> Polynomial {
+  claim if succeeds { budget.has_paid_for(result, old budget) }
+
   var total = Polynomial {}
   for powers, coefficient in @terms {
     var term = Polynomial {}
@@ -148,6 +159,8 @@ pub fn Polynomial.substituted(
 }
 
 pub fn Polynomial.derivative(self, letter: Str, edit budget: Budget) -> Polynomial {
+  claim if succeeds { budget.has_paid_for(result, old budget) }
+
   var derivative = Polynomial {}
   for powers, coefficient in @terms {
     exponent = exponent_of(powers, letter)
@@ -161,6 +174,8 @@ pub fn Polynomial.derivative(self, letter: Str, edit budget: Budget) -> Polynomi
 
 // The antiderivative that has the letter in every term.
 pub fn Polynomial.integral(self, letter: Str, edit budget: Budget) -> Polynomial {
+  claim if succeeds { budget.has_paid_for(result, old budget) }
+
   var integral = Polynomial {}
   for powers, coefficient in @terms {
     exponent = exponent_of(powers, letter) + 1
