@@ -207,7 +207,10 @@ pub fn Chain.carry_error(self, error: Polynomial, edit budget: Budget) -> Polyno
 
   operation = try @last_operation
   if @names.confuse(@last_step, error) { return none }
-  operation.apply(error, edit budget) catch TooLarge {} { return none }
+  match operation {
+    :keep => error.copied(edit budget)
+    else => operation.apply(error, edit budget)
+  } catch TooLarge {} { return none }
 }
 
 // A line that can't be read may have any letter.

@@ -94,7 +94,7 @@ fn main() {
     "a*b*c*d" + sum_of("x", 45) + sum_of("y", 45)
   })
 
-  expect_verdicts(api.post_json<Report>(drafts, wiped_out), "mistake")
+  expect_verdicts(api.post_json<Report>(drafts, wiped_out), "unchecked")
 
   report = api.post_json<Report>(drafts, largest(_ => "(x + 1)^100"))
   expect_verdicts(report, "correct")

@@ -70,6 +70,12 @@ pub fn Polynomial.plus(take self, other: Polynomial, edit budget: Budget) -> Pol
   sum
 }
 
+pub fn Polynomial.copied(self, edit budget: Budget) -> Polynomial {
+  claim if succeeds { budget.has_paid_for(result, old budget) }
+
+  Polynomial.zero().plus(self, edit budget)
+}
+
 pub fn Polynomial.minus(take self, other: Polynomial, edit budget: Budget) -> Polynomial {
   var rest = self
   for powers, coefficient in other.terms { rest.add_term(powers, coefficient.neg(), edit budget) }
@@ -111,7 +117,7 @@ pub fn Polynomial.to_the(self, exponent: Int, edit budget: Budget) -> Polynomial
   claim if succeeds and exponent > 0 { budget.has_paid_for(result, old budget) }
 
   if exponent == 0 { return Polynomial.constant(Fraction.from_int(1)) }
-  if exponent == 1 { return copy self }
+  if exponent == 1 { return @copied(edit budget) }
   half = @to_the(exponent / 2, edit budget)
   square = half.times(half, edit budget)
   if exponent % 2 == 0 { square } else { square.times(self, edit budget) }
