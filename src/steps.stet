@@ -210,7 +210,9 @@ pub fn Chain.carry_error(self, error: Polynomial, edit budget: Budget) -> Polyno
   match operation {
     :keep => error.copied(edit budget)
     else => operation.apply(error, edit budget)
-  } catch TooLarge {} { return none }
+  } catch TooLarge {} {
+    return none
+  }
 }
 
 // A line that can't be read may have any letter.

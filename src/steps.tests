@@ -139,3 +139,23 @@ test "calculus that follows after a naming is true of what the name stands for" 
   below = written.replaced(values)
   expect if is_integral { below.derivative(:x) == above } else { below == above.derivative(:x) }
 }
+
+test "a letter that was replaced isn't taken to be independent of its value" {
+  later = each(differentiated("x", "0"), differentiated("x", "4t"), integrated("x", "4xt^2"))
+  expect judged("x^2", [substituted([("x", "2t")], "4t^2"), later]) == "follows, unknown"
+  expect judged("x^2", [substituted([("x", "sqrt(t)")], "t"), later]) == "unknown, unknown"
+}
+
+test "calculus is still checked after a substitution that leaves no doubt" {
+  expect judged("ax^2", [substituted([("x", "2t")], "4at^2"), differentiated("t", "8at")])
+    == "follows, follows"
+  expect judged("x^2", [substituted([("x", "x + h")], "(x + h)^2"), differentiated("x", "2x + 2h")])
+    == "follows, follows"
+  expect judged("xy", [substituted([("y", "x^2")], "x^3"), differentiated("x", "3x^2")])
+    == "follows, follows"
+  expect judged("2x", [
+    substituted([("x", "t")], "2t"),
+    integrated_between("t", "0", "x", "x^2"),
+    differentiated("x", "2x"),
+  ]) == "follows, follows, follows"
+}
