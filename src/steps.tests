@@ -1,5 +1,5 @@
 import ./drafting { differentiated, given, integrated, integrated_between, rearranged, substituted }
-import ./paper { Letter, Ratio, Term }
+import ./paper { Letter, Ratio, Sum, Term }
 
 // Each step's outcome, with what was expected of a wrong one.
 fn judged(first: Str, rest: [Line]) -> Text {
@@ -158,4 +158,78 @@ test "calculus is still checked after a substitution that leaves no doubt" {
     integrated_between("t", "0", "x", "x^2"),
     differentiated("x", "2x"),
   ]) == "follows, follows, follows"
+}
+
+// The tests below know none of the checker's rules. Each letter is really x plus a number, and a
+// tutor moves a line from one letter to another, by giving a value for either of the two.
+data Shifts { theta: Ratio, u: Ratio }
+data Hop { to: Letter, is_naming: Bool }
+
+fn Shifts.of(self, letter: Letter) -> Sum {
+  match letter {
+    :x => Sum {}
+    :theta => paper.constant(@theta.value())
+    :u => paper.constant(@u.value())
+  }
+}
+
+fn Shifts.in_terms_of(self, letter: Letter, other: Letter) -> Sum {
+  other.sum().minus(@of(other)).plus(@of(letter))
+}
+
+fn Shifts.all_in(self, line: Sum, other: Letter) -> Sum {
+  line.replaced(Letter.all.map(letter => (letter, @in_terms_of(letter, other))))
+}
+
+const first_line = "x^2 + x"
+
+// The steps after `first_line`, and the letters that it has been written in, with the latest last.
+data Journey { line: Sum, steps: List<Line> = [], letters: List<Letter> = [:x] }
+
+fn Journey.new(shifts: Shifts, hops: [Hop]) -> Journey {
+  x = Letter.x.sum()
+  var journey = Journey { line: x.times(x).plus(x) }
+  for hop in hops.first_items(3) { journey.take_hop(hop, shifts) }
+  journey
+}
+
+fn Journey.letter(self) -> Letter { @letters[@letters.size - 1] }
+
+fn Journey.take_hop(edit self, hop: Hop, shifts: Shifts) {
+  from = @letter()
+  if hop.to == from { return }
+  (letter, other) = if hop.is_naming { (hop.to, from) } else { (from, hop.to) }
+  value = shifts.in_terms_of(letter, other).typed()
+  @line = shifts.all_in(@line, hop.to)
+  @steps.push(substituted([("{letter.typed}", value)], @line.typed()))
+  @letters.push(hop.to)
+}
+
+fn Journey.outcome_of(self, last: Line) -> Text {
+  judged(first_line, @steps + [last]).split_text(", ").last() else panic("there's a step")
+}
+
+test "however letters were tied, calculus by any of them only follows if it's true" (
+  shifts: Shifts,
+  hops: List<Hop>,
+) {
+  journey = Journey(shifts, hops)
+  above = shifts.all_in(journey.line, :x)
+  for letter in journey.letters {
+    slope = journey.line.derivative(letter)
+    if journey.outcome_of(differentiated(letter.typed, slope.typed())) == "follows" {
+      expect shifts.all_in(slope, :x) == above.derivative(:x)
+    }
+
+    for constant in journey.letters {
+      area = journey.line.integral(letter).plus(constant.sum())
+      if journey.outcome_of(integrated(letter.typed, area.typed())) == "follows" {
+        expect shifts.all_in(area, :x).derivative(:x) == above
+      }
+    }
+
+    // Nor is the true derivative ever blamed.
+    true_slope = journey.line.derivative(journey.letter()).typed()
+    expect journey.outcome_of(differentiated(letter.typed, true_slope)) is "follows" | "unknown"
+  }
 }
