@@ -5,9 +5,8 @@
   that's marked to come out on the hints' date.
 - **May a hint show its line's number?** Here it does, so students can tell how many hidden lines
   are above it, though not what they say or how many follow.
-- **Does a substitution tie the steps after it?** Here only one that brings in a letter does, by the
-  rules below. Putting `u = x - 1` back after naming `u = x + 1` is a correct substitution, and after
-  `x = 2t`, the derivative of `4t^2` by x is 0.
+- **Does a substitution tie the steps after it?** Here it does, by the rules below. Putting
+  `u = x - 1` back after naming `u = x + 1` is a correct substitution.
 - **Must an integral have "+ C"?** Here any antiderivative is right, with a constant or without.
 - **Who makes someone a lecturer?** Here an administrator opens a course and names its lecturer, who
   enrols everyone else. Anyone can sign up under any free name, so a lecturer has to get each name
@@ -40,8 +39,10 @@ Checking
   that's a mistake, though the fault may be in an unchecked step between.
 - While a line has a letter that a substitution brought in, a step that acts on a different letter
   is unchecked. So is one substitution that both replaces a letter and brings one in.
-- After `u = x + 1` brings in u, calculus by u is unchecked on a line that still has x. So is an
-  antiderivative by either that has the other, which wouldn't be a constant.
+- `u = x + 1` and `x = 2t` tie their letters together for the rest of the solution. `x = 2`,
+  `x = x + h` and a swap don't. Calculus by one such letter is unchecked on a line that has the other,
+  and so is an antiderivative by either that has the other, which wouldn't be a constant. After
+  several substitutions, a letter of one may be taken to be tied to a letter of another.
 - A rearrangement can't use what a letter stands for, so `u(x + 1)` to `u^2` is a mistake.
 - Two mistakes that cancel both block release. A line stops inheriting a mistake once its effect has
   gone, or all the mistakes so far have canceled out. It's taken to inherit it wherever that can't

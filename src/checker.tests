@@ -220,6 +220,7 @@ data Working {
   size: Int = 1,
   twins: List<Twin> = [],
   names: List<Letter> = [],
+  dependents: List<Letter> = [],
   parts: List<Letter> = [],
 }
 
@@ -237,10 +238,21 @@ fn Working.next_line(self, stroke: Stroke) -> Sum {
 fn Working.learn_names(edit self, stroke: Stroke, written: Sum) -> Bool {
   var is_naming = false
   for (letter, value) in stroke.method.values() {
-    if @known?.has(letter) == true or not (stroke.hides(:line) or written.has(letter)) { continue }
-    is_naming = true
-    @names.push(letter)
-    @parts.extend(Letter.all.filter(part => value.has(part)))
+    parts = Letter.all.filter(part => value.has(part))
+    if @known?.has(letter) != true and (stroke.hides(:line) or written.has(letter)) {
+      is_naming = true
+      @names.push(letter)
+    } else {
+      // A value that can't be read may have other letters.
+      has_letters = stroke.hides(:step) or not parts.is_empty()
+      if not has_letters or stroke.method.letters().any(other => value.has(other)) { continue }
+      if @dependents.has(letter) {
+        @dependents.extend(parts.filter(part => not @parts.has(part)))
+      }
+    }
+
+    @dependents.push(letter)
+    @parts.extend(parts)
   }
 
   is_naming
@@ -248,12 +260,17 @@ fn Working.learn_names(edit self, stroke: Stroke, written: Sum) -> Bool {
 
 fn Working.is_tied(self, method: Method, line: Sum) -> Bool {
   acted_on = method.letters()
-  is_calculus_by_name = method.values().is_empty() and acted_on.any(letter => @names.has(letter))
+  is_calculus = method.values().is_empty()
   not acted_on.is_empty() and Letter.all.any(letter => {
     line.has(letter)
       and not acted_on.has(letter)
-      and (@names.has(letter) or (is_calculus_by_name and @parts.has(letter)))
+      and (@names.has(letter) or (is_calculus and @may_vary_together(letter, acted_on[0])))
   })
+}
+
+fn Working.may_vary_together(self, one: Letter, other: Letter) -> Bool {
+  [one, other].all(letter => @dependents.has(letter) or @parts.has(letter))
+    and [one, other].any(letter => @dependents.has(letter))
 }
 
 // Returns the verdict that the line should get, and the mistakes that it inherits.

@@ -1,22 +1,35 @@
-// The letters that a substitution brought in to stand for an expression, as u = x + 1 does in going
-// from (x + 1)^2 to u^2. The algebra takes all letters to be independent, and these aren't.
+// The letters that substitutions have tied together. One may bring in a name, as u = x + 1 does in
+// going from (x + 1)^2 to u^2, or replace a letter, as x = 2t does in going from x^2 to 4t^2. The
+// algebra takes all letters to be independent, and these aren't.
 import ./algebra/notation
 import ./algebra/polynomial { Polynomial }
 import ./solution { Step }
 
-// `parts` are the letters in what they stand for.
-pub type Names { names: Set<Text> = Set(), parts: Set<Text> = Set() }
+pub type Names {
+  names: Set<Text> = Set(),
+  dependents: Set<Text> = Set(),  // the names, and the other letters that stand for something
+  parts: Set<Text> = Set(),       // the letters in what they stand for
+}
 
 pub fn Names.new() -> Names { Names {} }
 
-pub spec fn Names.is_empty(self) -> Bool { @names.is_empty() }
+pub spec fn Names.is_empty(self) -> Bool { @names.is_empty() and @dependents.is_empty() }
 
 pub fn Names.add(edit self, new_names: [Text], step: Step) {
   :substitute(substitution) = step else return
-  for name, meaning in substitution.values {
-    if not new_names.has(name) { continue }
-    _ = @names.add(name)
-    @parts.extend(notation.letters_in(meaning))
+  for letter, meaning in substitution.values {
+    parts = notation.letters_in(meaning)
+    if new_names.has(letter) {
+      _ = @names.add(letter)
+    } else if parts.is_empty() or parts.any(part => substitution.values.has(part)) {
+      continue  // x = 2, x = x + h and a swap tie no two letters together.
+    } else if @dependents.has(letter) {
+      // After u = x + 1, u = 2t makes t stand for (x + 1)/2.
+      @dependents.extend(parts.filter(part => not @parts.has(part)))
+    }
+
+    _ = @dependents.add(letter)
+    @parts.extend(parts)
   }
 }
 
@@ -26,8 +39,12 @@ pub fn Names.confuse(self, step: Step, value: Polynomial) -> Bool {
   letters = step.letters()
   if letters.is_empty() { return false }
   if has_other(value, @names, letters) { return true }
-  step is not :substitute(_) and @names.has(letters[0]) and has_other(value, @parts, letters)
+  if step is :substitute(_) { return false }
+  (@dependents.has(letters[0]) and has_other(value, @parts, letters))
+    or (@is_tied(letters[0]) and has_other(value, @dependents, letters))
 }
+
+fn Names.is_tied(self, letter: Str) -> Bool { @dependents.has(letter) or @parts.has(letter) }
 
 fn has_other(value: Polynomial, among: Set<Text>, than: [Text]) -> Bool {
   value.any_letter(letter => among.has(letter) and not than.has(letter))

@@ -221,8 +221,8 @@ test "however letters were tied, calculus by any of them only follows if it's tr
       expect shifts.all_in(slope, :x) == above.derivative(:x)
     }
 
-    for constant in journey.letters {
-      area = journey.line.integral(letter).plus(constant.sum())
+    for constant in journey.letters.map(other => other.sum()) + [Sum {}] {
+      area = journey.line.integral(letter).plus(constant)
       if journey.outcome_of(integrated(letter.typed, area.typed())) == "follows" {
         expect shifts.all_in(area, :x).derivative(:x) == above
       }
