@@ -160,6 +160,32 @@ test "calculus is still checked after a substitution that leaves no doubt" {
   ]) == "follows, follows, follows"
 }
 
+test "a letter isn't put back with a different value than it was given" {
+  tying = each(substituted([("u", "x + 1")], "u^2"), substituted([("x", "u - 1")], "u^2"))
+  back =
+    each(substituted([("u", "x - 1")], "(x - 1)^2"), substituted([("x", "u + 1")], "(x - 1)^2"))
+  expect judged("(x + 1)^2", [tying, back]) == "follows, unknown"
+
+  both = substituted([("u", "5"), ("x", "2")], "10")
+  expect judged("x(x + 1)", [substituted([("u", "x + 1")], "xu"), both]) == "follows, unknown"
+  expect judged("4", [substituted([("u", "2")], "u^2"), substituted([("u", "3")], "9")])
+    == "follows, unknown"
+}
+
+test "a name may still be evaluated, put back through another, or used again" {
+  named = substituted([("u", "x + 1")], "u^2")
+  expect judged("(x + 1)^2", [named, substituted([("u", "3")], "9")]) == "follows, follows"
+  expect judged("(x + 1)^2", [named, substituted([("u", "x - 1")], "x^2")])
+    == "follows, not x^2 - 2*x + 1"
+  expect judged("(x + 1)^2", [
+    named,
+    substituted([("u", "2t")], "4t^2"),
+    substituted([("t", "(x + 1)/2")], "(x + 1)^2"),
+    substituted([("u", "(x + 1)^2")], "u"),
+    substituted([("u", "x^2 + 2x + 1")], "(x + 1)^2"),
+  ]) == "follows, follows, follows, follows, follows"
+}
+
 // The tests below know none of the checker's rules. Each letter is really x plus a number, and a
 // tutor moves a line from one letter to another, by giving a value for either of the two.
 data Shifts { theta: Ratio, u: Ratio }
