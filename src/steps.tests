@@ -188,16 +188,14 @@ test "a name may still be evaluated, put back through another, or used again" {
 
 // The tests below know none of the checker's rules. Each letter is really x plus a number, and a
 // tutor moves a line from one letter to another, by giving a value for either of the two.
-data Shifts { theta: Ratio, u: Ratio }
+data Shifts { numbers: List<Sum> }
 data Hop { to: Letter, is_naming: Bool }
 
-fn Shifts.of(self, letter: Letter) -> Sum {
-  match letter {
-    :x => Sum {}
-    :theta => paper.constant(@theta.value())
-    :u => paper.constant(@u.value())
-  }
+fn Shifts.new(drawn: [Ratio; 2]) -> Shifts {
+  Shifts { numbers: [Sum {}, paper.constant(drawn[0].value()), paper.constant(drawn[1].value())] }
 }
+
+fn Shifts.of(self, letter: Letter) -> Sum { @numbers[Int(letter)] }
 
 fn Shifts.in_terms_of(self, letter: Letter, other: Letter) -> Sum {
   other.sum().minus(@of(other)).plus(@of(letter))
@@ -210,7 +208,12 @@ fn Shifts.all_in(self, line: Sum, other: Letter) -> Sum {
 const first_line = "x^2 + x"
 
 // The steps after `first_line`, and the letters that it has been written in, with the latest last.
-data Journey { line: Sum, steps: List<Line> = [], letters: List<Letter> = [:x] }
+data Journey {
+  line: Sum,
+  steps: List<Line> = [],
+  letters: List<Letter> = [:x],
+  names: List<Letter> = [],
+}
 
 fn Journey.new(shifts: Shifts, hops: [Hop]) -> Journey {
   x = Letter.x.sum()
@@ -229,6 +232,7 @@ fn Journey.take_hop(edit self, hop: Hop, shifts: Shifts) {
   @line = shifts.all_in(@line, hop.to)
   @steps.push(substituted([("{letter.typed}", value)], @line.typed()))
   @letters.push(hop.to)
+  if hop.is_naming { @names.push(hop.to) }
 }
 
 fn Journey.outcome_of(self, last: Line) -> Text {
@@ -236,9 +240,10 @@ fn Journey.outcome_of(self, last: Line) -> Text {
 }
 
 test "however letters were tied, calculus by any of them only follows if it's true" (
-  shifts: Shifts,
+  drawn: [Ratio; 2],
   hops: List<Hop>,
 ) {
+  shifts = Shifts(drawn)
   journey = Journey(shifts, hops)
   above = shifts.all_in(journey.line, :x)
   for letter in journey.letters {
@@ -257,5 +262,33 @@ test "however letters were tied, calculus by any of them only follows if it's tr
     // Nor is the true derivative ever blamed.
     true_slope = journey.line.derivative(journey.letter()).typed()
     expect journey.outcome_of(differentiated(letter.typed, true_slope)) is "follows" | "unknown"
+  }
+}
+
+test "a substitution that goes back to an earlier letter only follows if it keeps the line's value" (
+  drawn: [Ratio; 2],
+  hops: List<Hop>,
+  last: Hop,
+  slip: Ratio,
+) {
+  shifts = Shifts(drawn)
+  journey = Journey(shifts, hops)
+  if last.to == journey.letter() or not journey.letters.has(last.to) { return }
+
+  // A tutor may use a name again for something else.
+  if last.is_naming and journey.names.has(last.to) { return }
+
+  // The tutor misremembers what the current letter stands for, and works on without a fault.
+  var recalled = copy shifts, next = copy journey
+  recalled.numbers[Int(journey.letter())] =
+    shifts.of(journey.letter()).plus(paper.constant(slip.value()))
+  next.take_hop(last, recalled)
+  outcome = journey.outcome_of(next.steps[journey.steps.size])
+  if not slip.value().is_zero() {
+    expect outcome == "unknown"
+  } else if Set.of(journey.letters).size == journey.letters.size {
+    expect outcome == "follows"
+  } else {
+    expect outcome is "follows" | "unknown"  // A letter that came back may have a new meaning.
   }
 }
