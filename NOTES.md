@@ -5,8 +5,7 @@
   that's marked to come out on the hints' date.
 - **May a hint show its line's number?** Here it does, so students can tell how many hidden lines
   are above it, though not what they say or how many follow.
-- **Does a substitution tie the steps after it?** Here it does, by the rules below. Putting
-  `u = x - 1` back after naming `u = x + 1` is a correct substitution.
+- **Does a substitution tie the steps after it?** Here it does, by the rules below.
 - **Must an integral have "+ C"?** Here any antiderivative is right, with a constant or without.
 - **Who makes someone a lecturer?** Here an administrator opens a course and names its lecturer, who
   enrols everyone else. Anyone can sign up under any free name, so a lecturer has to get each name
@@ -43,6 +42,9 @@ Checking
   `x = x + h` and a swap don't. Calculus by one such letter is unchecked on a line that has the other,
   and so is an antiderivative by either that has the other, which wouldn't be a constant. After
   several substitutions, a letter of one may be taken to be tied to a letter of another.
+- A substitution that's right by itself is unchecked if it may go against an earlier one. After
+  `u = x + 1`, that's `u = x - 1`, or `u = 3` on a line that still has x. A name may be brought in
+  again for something else.
 - A rearrangement can't use what a letter stands for, so `u(x + 1)` to `u^2` is a mistake.
 - Two mistakes that cancel both block release. A line stops inheriting a mistake once its effect has
   gone, or all the mistakes so far have canceled out. It's taken to inherit it wherever that can't

@@ -222,6 +222,7 @@ data Working {
   names: List<Letter> = [],
   dependents: List<Letter> = [],
   parts: List<Letter> = [],
+  meanings: List<(Letter, Sum)> = [],
 }
 
 fn Working.next_line(self, stroke: Stroke) -> Sum {
@@ -234,14 +235,19 @@ fn Working.next_line(self, stroke: Stroke) -> Sum {
   }
 }
 
+fn Working.brings_in(self, letter: Letter, stroke: Stroke, written: Sum) -> Bool {
+  @known?.has(letter) != true and (stroke.hides(:line) or written.has(letter))
+}
+
 // Returns whether the step brings in a letter.
 fn Working.learn_names(edit self, stroke: Stroke, written: Sum) -> Bool {
   var is_naming = false
   for (letter, value) in stroke.method.values() {
     parts = Letter.all.filter(part => value.has(part))
-    if @known?.has(letter) != true and (stroke.hides(:line) or written.has(letter)) {
+    if @brings_in(letter, stroke, written) {
       is_naming = true
       @names.push(letter)
+      @meanings.retain(((other, meaning)) => other != letter and not meaning.has(letter))
     } else {
       // A value that can't be read may have other letters.
       has_letters = stroke.hides(:step) or not parts.is_empty()
@@ -256,6 +262,43 @@ fn Working.learn_names(edit self, stroke: Stroke, written: Sum) -> Bool {
   }
 
   is_naming
+}
+
+// Every value is linear, so an equation can be solved for any letter that it has.
+fn Working.learn_meanings(edit self, stroke: Stroke, written: Sum) {
+  for (letter, value) in stroke.method.values() {
+    is_tie = @brings_in(letter, stroke, written) or value.degree() > 0
+    if not is_tie or stroke.method.letters().any(other => value.has(other)) { continue }
+    gap = letter.sum().minus(value).replaced(@meanings)
+    unknowns = Letter.all.filter(other => gap.has(other) and (other == letter or value.has(other)))
+    unknown = if gap.has(letter) { letter } else { unknowns.first() else continue }
+    scale = gap.derivative(unknown).terms[[0, 0, 0]].reciprocal() else panic("it has the letter")
+    solved = [(unknown, unknown.sum().minus(gap.times(constant(scale))))]
+    @meanings =
+      @meanings.map(((other, meaning)) => (other, meaning.replaced(solved))) + copy solved[..]
+  }
+}
+
+fn Working.clashes(self, stroke: Stroke, written: Sum) -> Bool {
+  above = @known else return false
+  values = stroke.method.values().filter(((letter, _)) => {
+    above.has(letter) or (@brings_in(letter, stroke, written) and not @names.has(letter))
+  })
+
+  tied = @dependents + @parts
+  involved = Letter.all.filter(letter => {
+    above.has(letter) or values.any(((key, value)) => key == letter or value.has(letter))
+  })
+
+  has_pair =
+    involved.any(one => involved.any(other => one != other and @may_vary_together(one, other)))
+  values.any(((letter, value)) => {
+    is_number = @names.has(letter)
+      and not @meanings.any(((other, meaning)) => other == letter and meaning.degree() > 0)
+    tied.has(letter)
+      and letter.sum().replaced(@meanings) != value.replaced(@meanings)
+      and (has_pair or is_number)
+  })
 }
 
 fn Working.is_tied(self, method: Method, line: Sum) -> Bool {
@@ -276,6 +319,7 @@ fn Working.may_vary_together(self, one: Letter, other: Letter) -> Bool {
 // Returns the verdict that the line should get, and the mistakes that it inherits.
 fn Working.write(edit self, stroke: Stroke, written: Sum) -> (Verdict, List<Int>) {
   method = stroke.method
+  clashes = @clashes(stroke, written)
   is_naming = @learn_names(stroke, written)
   is_murky = stroke.hides(:step) or (@known is some(known) and @is_tied(method, known))
   @move_twins(method, written, can_tell: not is_naming and not is_murky)
@@ -284,9 +328,10 @@ fn Working.write(edit self, stroke: Stroke, written: Sum) -> (Verdict, List<Int>
   verdict = if is_murky or stroke.hides(:line) {
     :unchecked
   } else {
-    @judge(method, written, is_naming)
+    @judge(method, written, is_naming, clashes)
   }
 
+  if not clashes and not stroke.hides(:step) { @learn_meanings(stroke, written) }
   @known = if not stroke.hides(:line) {
     written
   } else if is_naming or is_murky or method is :integrate(_) {
@@ -314,7 +359,13 @@ fn Working.move_twins(edit self, method: Method, written: Sum, can_tell: Bool) {
 }
 
 // Judges a line that can be read, and gives it a twin if it's a mistake.
-fn Working.judge(edit self, method: Method, written: Sum, is_naming: Bool) -> Verdict {
+fn Working.judge(
+  edit self,
+  method: Method,
+  written: Sum,
+  is_naming: Bool,
+  clashes: Bool,
+) -> Verdict {
   above = @known else return :unchecked
   if method is :integrate(_) and @is_tied(method, written) { return :unchecked }
   if is_naming and method.letters().any(letter => above.has(letter)) { return :unchecked }
@@ -322,7 +373,7 @@ fn Working.judge(edit self, method: Method, written: Sum, is_naming: Bool) -> Ve
   mended = method.mended(above, written)
   follows = if is_naming { method.applied_to(written) == above } else { written == mended }
   if follows {
-    return if @is_read { :correct } else { :unchecked }
+    return if @is_read and not clashes { :correct } else { :unchecked }
   }
 
   @twins.push(Twin { number: @size, line: if is_naming { none } else { mended } })

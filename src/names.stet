@@ -2,13 +2,15 @@
 // going from (x + 1)^2 to u^2, or replace a letter, as x = 2t does in going from x^2 to 4t^2. The
 // algebra takes all letters to be independent, and these aren't.
 import ./algebra/notation
-import ./algebra/polynomial { Polynomial }
+import ./algebra/polynomial { Budget, Polynomial }
+import ./meanings { Meanings }
 import ./solution { Step }
 
 pub type Names {
   names: Set<Text> = Set(),
   dependents: Set<Text> = Set(),  // the names, and the other letters that stand for something
   parts: Set<Text> = Set(),       // the letters in what they stand for
+  meanings: Meanings = Meanings(),
 }
 
 pub fn Names.new() -> Names { Names {} }
@@ -21,6 +23,7 @@ pub fn Names.add(edit self, new_names: [Text], step: Step) {
     parts = notation.letters_in(meaning)
     if new_names.has(letter) {
       _ = @names.add(letter)
+      @meanings.forget(letter)
     } else if parts.is_empty() or parts.any(part => substitution.values.has(part)) {
       continue  // x = 2, x = x + h and a swap tie no two letters together.
     } else if @dependents.has(letter) {
@@ -31,6 +34,45 @@ pub fn Names.add(edit self, new_names: [Text], step: Step) {
     _ = @dependents.add(letter)
     @parts.extend(parts)
   }
+}
+
+// Notes what the letters that `add` tied together stand for.
+pub fn Names.learn(edit self, new_names: [Text], values: Map<Text, Polynomial>) {
+  var budget = Budget()
+  for letter, value in values {
+    if value.any_letter(part => values.has(part)) { continue }
+    if new_names.has(letter) or value.as_constant() is none {
+      @meanings.learn(letter, value, edit budget)
+    }
+  }
+}
+
+// Whether substituting the values in `above` may go against an earlier substitution, as u = x - 1
+// does after u = x + 1. Then u = 3 or u = 2t wouldn't, on a line that has no x. A name that's
+// brought in again starts afresh.
+pub fn Names.clash(
+  self,
+  new_names: [Text],
+  values: Map<Text, Polynomial>,
+  above: Polynomial,
+) -> Bool {
+  var budget = Budget(), involved = above.letters(), says_more = false
+  for letter, value in values {
+    if not (if new_names.has(letter) { not @names.has(letter) } else { above.has_letter(letter) }) {
+      continue
+    }
+
+    _ = involved.add(letter)
+    involved.add_all(value.letters())
+    if @is_tied(letter) and not @meanings.equate(Polynomial.letter(letter), value, edit budget) {
+      if @names.has(letter) and not @meanings.varies(letter) { return true }
+      says_more = true
+    }
+  }
+
+  says_more
+    and involved.count(letter => @is_tied(letter)) > 1
+    and involved.any(letter => @dependents.has(letter))
 }
 
 // Whether the step would take a letter in `value` for a constant, when it may not be one. If u

@@ -167,9 +167,13 @@ pub fn Chain.judge(edit self, line: Line) -> Outcome {
   if reading is :done(value) { @last = Known { value, read_at: @size } }
 
   new_names = names_brought_in(line.step, above, reading)
+  step_reading = read_step(line)
+  clashes = step_reading is :done(:substitute(values))
+    and above is some(known)
+    and @names.clash(new_names, values, known.value)
   @names.add(new_names, line.step)
 
-  operation = match read_step(line) {
+  operation = match step_reading {
     :done(operation) => operation
     :stuck(reason) if reading is not :undefined =>
       return :unknown("the step can't be read: {reason}")
@@ -179,7 +183,7 @@ pub fn Chain.judge(edit self, line: Line) -> Outcome {
   is_confused = above is some(known) and @names.confuse(line.step, known.value)
   if new_names.is_empty() and not is_confused { @last_operation = operation }
 
-  match reading {
+  outcome = match reading {
     :undefined => division_by_zero()
     _ if line.step is :start => :given
     _ if is_confused => depends_on_name("the line above")
@@ -189,15 +193,19 @@ pub fn Chain.judge(edit self, line: Line) -> Outcome {
       if above is some(known) and new_names.is_empty() { @last = known.carried_through(operation) }
       :unknown("this line can't be read: {reason}")
     }
-    :done(written) => {
-      known = above else return above_is_unread()
-      if new_names.is_empty() {
-        judge_step(known, operation, written, @size)
-      } else {
-        judge_naming(known, line.step, operation, written, @size)
-      }
+    :done(written) => match above {
+      none => above_is_unread()
+      some(known) if new_names.is_empty() => judge_step(known, operation, written, @size)
+      some(known) => judge_naming(known, line.step, operation, written, @size)
     }
   }
+
+  if clashes and outcome is :follows {
+    return :unknown("the values may not agree with an earlier substitution")
+  }
+
+  if not clashes and operation is :substitute(values) { @names.learn(new_names, values) }
+  outcome
 }
 
 // What an error in the line above has become in the line that was just judged, if that can be told.

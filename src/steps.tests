@@ -284,11 +284,13 @@ test "a substitution that goes back to an earlier letter only follows if it keep
     shifts.of(journey.letter()).plus(paper.constant(slip.value()))
   next.take_hop(last, recalled)
   outcome = journey.outcome_of(next.steps[journey.steps.size])
+
+  // A letter that came back may have a new meaning, and naming on top of a name is never checked.
+  is_doubtful = Set.of(journey.letters).size < journey.letters.size
+    or (last.is_naming and journey.names.has(journey.letter()))
   if not slip.value().is_zero() {
     expect outcome == "unknown"
-  } else if Set.of(journey.letters).size == journey.letters.size {
-    expect outcome == "follows"
   } else {
-    expect outcome is "follows" | "unknown"  // A letter that came back may have a new meaning.
+    expect outcome == "follows" or (is_doubtful and outcome == "unknown")
   }
 }

@@ -127,6 +127,15 @@ pub fn Polynomial.has_letter(self, letter: Str) -> Bool {
   @terms.any((powers, _) => exponent_of(powers, letter) > 0)
 }
 
+pub fn Polynomial.letters(self) -> Set<Text> {
+  var letters = Set<Text>()
+  for powers, _ in @terms {
+    for (letter, _) in powers { _ = letters.add(letter) }
+  }
+
+  letters
+}
+
 pub fn Polynomial.any_letter(self, is_wanted: fn(Str) -> Bool) -> Bool {
   @terms.any((powers, _) => powers.any(((letter, _)) => is_wanted(letter)))
 }

@@ -1,0 +1,51 @@
+// What letters stand for, as far as the substitutions so far have said and it can be worked out.
+import ./algebra/polynomial { Budget, Polynomial, TooLarge }
+
+// Each meaning is in terms of letters that have none.
+pub type Meanings { by_letter: Map<Text, Polynomial> = Map() }
+
+pub fn Meanings.new() -> Meanings { Meanings {} }
+
+// Whether the two are the same once each letter's meaning is put in. It's false if that's too much
+// to work out.
+pub fn Meanings.equate(self, one: Polynomial, other: Polynomial, edit budget: Budget) -> Bool {
+  gap = @gap_between(one, other, edit budget) catch TooLarge {} { return false }
+  gap.is_zero()
+}
+
+fn Meanings.gap_between(
+  self,
+  one: Polynomial,
+  other: Polynomial,
+  edit budget: Budget,
+) -> Polynomial {
+  one.minus(other, edit budget).substituted(@by_letter, edit budget)
+}
+
+// Whether it's known to stand for something that isn't a number.
+pub fn Meanings.varies(self, letter: Str) -> Bool {
+  @by_letter.get(letter) is some(meaning) and meaning.as_constant() is none
+}
+
+pub fn Meanings.forget(edit self, letter: Str) {
+  @by_letter.retain((other, meaning) => other != letter and not meaning.has_letter(letter))
+}
+
+// All that's kept is paid for again each time, so meanings can't pile up in memory.
+pub fn Meanings.learn(edit self, letter: Str, value: Polynomial, edit budget: Budget) {
+  @solve(letter, value, edit budget) catch TooLarge {} { @by_letter.clear() }
+}
+
+// If `letter` has a meaning already, this solves for one in `value`.
+fn Meanings.solve(edit self, letter: Str, value: Polynomial, edit budget: Budget) {
+  gap = @gap_between(Polynomial.letter(letter), value, edit budget)
+  for unknown in ["{letter}"] + value.letters().keys().sorted() {
+    slope = gap.derivative(unknown, edit budget).as_constant() else continue
+    scale = Polynomial.constant(slope.reciprocal() else continue)
+    meaning = Polynomial.letter(unknown).minus(gap.times(scale, edit budget), edit budget)
+    solved = Map.of_pairs([(unknown, meaning)])
+    for _, edit earlier in @by_letter { earlier = earlier.substituted(solved, edit budget) }
+    @by_letter[unknown] = meaning
+    return
+  }
+}
