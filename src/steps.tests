@@ -186,6 +186,14 @@ test "a name may still be evaluated, put back through another, or used again" {
   ]) == "follows, follows, follows, follows, follows"
 }
 
+test "using what a name stands for isn't a mistake, but misusing it is" {
+  named = substituted([("u", "x + 1")], "u(x + 1)")
+  right = each(rearranged("u^2"), substituted([("u", "x + 1")], "u^2"))
+  expect judged("(x + 1)^2", [named, right]) == "follows, unknown"
+  expect judged("(x + 1)^2", [named, rearranged("u^2 + 1")]) == "follows, not u*x + u"
+  expect judged("x^2", [substituted([("x", "2t")], "x^2")]) == "not 4*t^2"
+}
+
 // The tests below know none of the checker's rules. Each letter is really x plus a number, and a
 // tutor moves a line from one letter to another, by giving a value for either of the two.
 data Shifts { numbers: List<Sum> }
