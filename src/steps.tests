@@ -302,3 +302,20 @@ test "a substitution that goes back to an earlier letter only follows if it keep
     expect outcome == "follows" or (is_doubtful and outcome == "unknown")
   }
 }
+
+test "a line that's rewritten in tied letters is a mistake just if its value changes" (
+  drawn: [Ratio; 2],
+  hops: List<Hop>,
+  slip: Term,
+) {
+  shifts = Shifts(drawn)
+  journey = Journey(shifts, hops)
+  if Set.of(journey.letters).size < journey.letters.size { return }
+  for letter in journey.letters {
+    written = shifts.all_in(journey.line, letter)
+    expect journey.outcome_of(rearranged(written.typed())) is "follows" | "unknown"
+    if slip.sum() != Sum {} {
+      expect journey.outcome_of(rearranged(written.plus(slip.sum()).typed())).starts_with("not ")
+    }
+  }
+}
