@@ -45,7 +45,8 @@ Checking
 - A substitution that's right by itself is unchecked if it may go against an earlier one. After
   `u = x + 1`, that's `u = x - 1`, or `u = 3` on a line that still has x. A name may be brought in
   again for something else.
-- A rearrangement can't use what a letter stands for, so `u(x + 1)` to `u^2` is a mistake.
+- A step that only follows by what a letter stands for, such as `u(x + 1)` to `u^2`, is unchecked.
+  If that meaning can't be read, as in `u = sqrt(2)`, it's a mistake.
 - Two mistakes that cancel both block release. A line stops inheriting a mistake once its effect has
   gone, or all the mistakes so far have canceled out. It's taken to inherit it wherever that can't
   be told: after a naming, a step that can't be read, or one that acts on letters tied by a name.

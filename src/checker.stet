@@ -33,10 +33,10 @@ spec fn is_fair(verdict: Verdict, lines: [Line], at: Int) -> Bool {
     // Correct work is never blamed, however wrong the line above is.
     :mistake => is_right(above, line) == false or divides_by_zero(line) or not can_be_read(above)
 
-    // Only a name, which takes a substitution, stops a step that can be worked out from being
-    // judged.
+    // Only letters that a substitution has tied together stop a step that can be worked out from
+    // being judged, and they never hold up a right rearrangement.
     :unchecked => is_right(above, line) is none
-      or (line.step is not :rearrange
+      or ((line.step is not :rearrange or is_right(above, line) == false)
         and any earlier in 0..=at { lines[earlier].step is :substitute(_) })
   }
 }

@@ -376,6 +376,9 @@ fn Working.judge(
     return if @is_read and not clashes { :correct } else { :unchecked }
   }
 
+  gap = if is_naming { method.applied_to(written).minus(above) } else { written.minus(mended) }
+  if gap.replaced(@meanings) == Sum {} { return :unchecked }
+
   @twins.push(Twin { number: @size, line: if is_naming { none } else { mended } })
   :mistake
 }

@@ -47,6 +47,14 @@ pub fn Names.learn(edit self, new_names: [Text], values: Map<Text, Polynomial>) 
   }
 }
 
+// Whether two lines that differ are the same, given what their letters stand for.
+pub fn Names.equate(self, one: Polynomial, other: Polynomial) -> Bool {
+  claim if result { not @is_empty() }
+
+  var budget = Budget()
+  not @dependents.is_empty() and @meanings.equate(one, other, edit budget)
+}
+
 // Whether substituting the values in `above` may go against an earlier substitution, as u = x - 1
 // does after u = x + 1. Then u = 3 or u = 2t wouldn't, on a line that has no x. A name that's
 // brought in again starts afresh.

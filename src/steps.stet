@@ -154,7 +154,7 @@ pub fn Chain.judge(edit self, line: Line) -> Outcome {
           is_right(above, line) == false or divides_by_zero(line) or not can_be_read(above)
         :unknown(_) => is_right(above, line) is none
           or line.step is :substitute(_)
-          or (line.step is not :rearrange and @has_names())
+          or (@has_names() and (line.step is not :rearrange or is_right(above, line) == false))
       }
     }
   }
@@ -195,8 +195,8 @@ pub fn Chain.judge(edit self, line: Line) -> Outcome {
     }
     :done(written) => match above {
       none => above_is_unread()
-      some(known) if new_names.is_empty() => judge_step(known, operation, written, @size)
-      some(known) => judge_naming(known, line.step, operation, written, @size)
+      some(known) if new_names.is_empty() => judge_step(known, operation, written, @size, @names)
+      some(known) => judge_naming(known, line.step, operation, written, @size, @names)
     }
   }
 
@@ -250,10 +250,10 @@ fn Known.carried_through(self, operation: Operation) -> Known? {
   Known { value, read_at: @read_at }
 }
 
-fn judge_step(above: Known, operation: Operation, written: Polynomial, number: Int) -> Outcome {
+fn judge_step(above: Known, operation: Operation, written: Polynomial, number: Int, names: Names) -> Outcome {
   :done(expected) = operation.worked_on(above.value) else return too_large()
   found = if operation is :integrate(letter) { written.terms_with(letter) } else { written }
-  compare(found, expected, above.read_at, number)
+  compare(found, expected, above.read_at, number, names)
 }
 
 // A step that brings in names is right if putting their values back gives the line above.
@@ -263,13 +263,14 @@ fn judge_naming(
   operation: Operation,
   written: Polynomial,
   number: Int,
+  names: Names,
 ) -> Outcome {
   if step.letters().any(letter => above.value.has_letter(letter)) {
     return :unknown("the step replaces one letter and brings in another, so make it two steps")
   }
 
   :done(restored) = operation.worked_on(written) else return too_large()
-  match compare(restored, above.value, above.read_at, number) {
+  match compare(restored, above.value, above.read_at, number, names) {
     // The error is in the old letters, which later steps won't act on.
     :wrong(slip) => :wrong(Slip { reason: slip.reason })
     outcome => outcome
@@ -277,13 +278,17 @@ fn judge_naming(
 }
 
 // Compares line `number` with what the steps since line `from` should have given.
-fn compare(found: Polynomial, expected: Polynomial, from: Int, number: Int) -> Outcome {
-  claim (result is :wrong(_)) == (found != expected)
+fn compare(found: Polynomial, expected: Polynomial, from: Int, number: Int, names: Names) -> Outcome {
+  claim (result is :wrong(_)) == (found != expected and not names.equate(found, expected))
   claim (result is :follows) == (found == expected and from == number - 1)
 
   is_next = from == number - 1
   if found == expected {
     return if is_next { :follows } else { above_is_unread() }
+  }
+
+  if names.equate(found, expected) {
+    return :unknown("it only follows by what a letter stands for, so put that back first")
   }
 
   reason = if is_next {
