@@ -1,5 +1,5 @@
 import tasks
-import server/scenarios { day, hour, move_clock, wait }
+import server/scenarios { day, hour, move_clock, set_disk_fault, wait }
 import ./campus { open_class, with_server, worked }
 
 with scenarios
@@ -136,5 +136,26 @@ test "a correction gives away no line that's still held back" {
     expect class.notices(id).int_at("items.0.changes.lines.size") == 2
     move_clock(-day)
     expect not class.read(id).contains("2x") and not class.notices(id).contains("2x")
+  })
+}
+
+test "a release that's canceled just before its time is never seen, even while the disk is slow" {
+  with_server(() => {
+    class = open_class("ann")
+    id = class.write(worked())
+    time = Clock.now() + 1h
+    expect class.release(id, 1, "{time}", "{time}").status() == 200
+    wait(time - Clock.now() - 1s)
+    set_disk_fault(:slow(2s), optional: true)
+    replies = tasks.map_index(2, at => {
+      if at == 0 {
+        return class.lecturer.delete("{class.path}/drafts/{id}/release")
+      }
+
+      _ = tasks.sleep(1_500ms)
+      class.read(id)
+    })
+
+    expect replies[0].status() != 204 or replies[1].status() == 404
   })
 }
