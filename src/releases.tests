@@ -159,3 +159,47 @@ test "a release that's canceled just before its time is never seen, even while t
     expect replies[0].status() != 204 or replies[1].status() == 404
   })
 }
+
+type LateChange = cancel | replace | postpone | correct
+
+test "whatever is changed as a time comes, what a student has read stays, or they're told" {
+  change = each(LateChange.all)
+  is_hints_time = each(true, false)
+  lead = each(1s, 1m)
+  with_server(() => {
+    class = open_class("ann")
+    id = class.write(worked())
+    path = "{class.path}/drafts/{id}/release"
+    (time, later) = (Clock.now() + 1h, "2030-01-01T00:00:00Z")
+    expect class.release(id, 1, if is_hints_time { "{time}" } else { "now" }, "{time}").status()
+      == 200
+    expect class.revise(id, 1, worked(slope: "2(x - 3)")).status() == 200
+    wait(time - Clock.now() - lead)
+    set_disk_fault(:slow(2s), optional: true)
+
+    // There are several readers, since one that shares the writer's core has to wait for it.
+    replies = tasks.map_index(4, at => {
+      if at > 0 {
+        _ = tasks.sleep(1_500ms)
+        return class.read(id)
+      }
+
+      match change {
+        :cancel => class.lecturer.delete(path)
+        :replace => class.release(id, 2, "{time}", "{time}")
+        :postpone => class.lecturer.patch(path, json.object().put("solution_at", later).finish())
+        :correct => class.correct(id, 2)
+      }
+    })
+
+    set_disk_fault(:ok)
+    wait(1h)
+    if replies[1..].any(reply => reply.contains("2x - 6")) {
+      expect class.read(id).contains("2x - 6") or class.notices(id).contains("2x - 6")
+    }
+
+    // A change that's made in good time is saved.
+    is_possible = change is :postpone or is_hints_time == (change is not :correct)
+    if lead == 1m and is_possible { expect replies[0].status() is 200 | 204 }
+  })
+}
