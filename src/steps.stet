@@ -250,7 +250,13 @@ fn Known.carried_through(self, operation: Operation) -> Known? {
   Known { value, read_at: @read_at }
 }
 
-fn judge_step(above: Known, operation: Operation, written: Polynomial, number: Int, names: Names) -> Outcome {
+fn judge_step(
+  above: Known,
+  operation: Operation,
+  written: Polynomial,
+  number: Int,
+  names: Names,
+) -> Outcome {
   :done(expected) = operation.worked_on(above.value) else return too_large()
   found = if operation is :integrate(letter) { written.terms_with(letter) } else { written }
   compare(found, expected, above.read_at, number, names)
@@ -278,7 +284,13 @@ fn judge_naming(
 }
 
 // Compares line `number` with what the steps since line `from` should have given.
-fn compare(found: Polynomial, expected: Polynomial, from: Int, number: Int, names: Names) -> Outcome {
+fn compare(
+  found: Polynomial,
+  expected: Polynomial,
+  from: Int,
+  number: Int,
+  names: Names,
+) -> Outcome {
   claim (result is :wrong(_)) == (found != expected and not names.equate(found, expected))
   claim (result is :follows) == (found == expected and from == number - 1)
 
