@@ -139,7 +139,7 @@ test "a correction gives away no line that's still held back" {
   })
 }
 
-test "a release that's canceled just before its time is never seen, even while the disk is slow" {
+test "a release can't be canceled so late that a student may read it during the save" {
   with_server(() => {
     class = open_class("ann")
     id = class.write(worked())
@@ -156,7 +156,7 @@ test "a release that's canceled just before its time is never seen, even while t
       class.read(id)
     })
 
-    expect replies[0].status() != 204 or replies[1].status() == 404
+    expect replies[0].status() == 409 and replies[1].status() == 200
   })
 }
 

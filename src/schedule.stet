@@ -6,6 +6,14 @@ pub fn Schedule.has_begun(self, now: Moment) -> Bool { @hints_at <= now }
 
 pub fn Schedule.is_complete(self, now: Moment) -> Bool { @solution_at <= now }
 
+// Students read the old release until a change to it is on disk, which is taken to be this soon.
+const longest_save = 10s
+
+// Whether more may come out while a change that starts now is being saved.
+pub fn Schedule.is_imminent(self, now: Moment) -> Bool {
+  [@hints_at, @solution_at].any(time => now < time <= now + longest_save)
+}
+
 // A release can't be taken back. So a time in the past, which is likelier to be a slip in the date
 // than a wish to release at once, is refused.
 pub type Refusal = out_of_order | in_the_past | already_out

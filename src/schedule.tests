@@ -13,3 +13,9 @@ test "only a time that's still to come can be moved" {
   expect schedule.moved(at(10), at(14), now: at(15)) fails :in_the_past
   expect schedule.moved(at(21), at(20), now: at(0)) fails :out_of_order
 }
+
+test "a time is imminent for the 10 seconds before it" {
+  schedule = plan(at(20), at(40), now: at(0))
+  expect schedule.is_imminent(each(at(10), at(20) - 1us, at(30), at(40) - 1us))
+  expect not schedule.is_imminent(each(at(10) - 1us, at(20), at(30) - 1us, at(40)))
+}

@@ -99,6 +99,16 @@ pub State is saved_state.Stored {
 
     tx.guard_rule("what students have seen changes only by a correction", no_silent_change)
 
+    in_good_time = releases.all_changes(before.releases, ((course, _), was, _) => {
+      was?.read(private_rows.read_as(course))?.schedule.is_imminent(tx.now) != true
+    })
+
+    tx.guard_rule(
+      "a release doesn't change while students may be getting more of it",
+      in_good_time,
+      "a release time is seconds away, so try again once it has passed",
+    )
+
     corrected_by_lecturer = corrections.all_changes(
       before.corrections,
       ((course, _, _), was, _) => { was is none and before.role(course, tx.user_id) == :lecturer },
