@@ -1,5 +1,12 @@
+import server/private_rows { Private }
+import server/rules
+import server/saved_state
+import server/scenarios { kill, main_host, start }
+import ./campus { open_class, with_server, worked }
+import ./draft { Draft }
 import ./drafting { differentiated, given, integrated, integrated_between, rearranged, substituted }
 import ./paper { Letter, Ratio, Sum, Term, constant }
+import ./state { database }
 
 fn checked(first: Str, rest: List<Line>) -> Checked {
   check(Solution { title: "Test", lines: [given(first)] + rest })
@@ -441,4 +448,53 @@ test "good work is never blamed, and bad work is never passed" (
     if finding.verdict is :mistake { expect not is_good[at] or has_unseen_fault }
     has_unseen_fault = lines[at].expression.contains("ln") and (has_unseen_fault or not is_good[at])
   }
+}
+
+// With the server stopped, this gives a draft the verdicts of an earlier build that passed every
+// step.
+fn save_as_all_correct(id: Str, solution: Solution) {
+  findings = List.filled_by(solution.lines.size, at => Finding {
+    verdict: if at == 0 { :given } else { :correct },
+    inherits: [],
+  })
+
+  store = database.open_in("data")
+  operator = store.operator()
+  with saved_state.Store = take store {
+    database.change(rules.no_caller(), (state, tx) => {
+      (course, tutor) = state.enrolments.all()
+          .keys()
+          .first_where(key => { state.enrolments.get(key) == :tutor })
+        else panic("the class has a tutor")
+      tx.act_for(operator, tutor)
+      state.drafts.put((course, id), Private(course, Draft(Checked { solution, findings })))
+    })
+
+    database.close()
+  }
+}
+
+test "a step that an earlier build passed doesn't reach students on its word" with scenarios {
+  (slope, refusal) = each(("2x + 6", "has_mistake"), ("sin(x)", "needs_approval"))
+  is_correction = each(false, true)
+  with_server(() => {
+    class = open_class("ann")
+    id = class.write(worked())
+    if is_correction { expect class.release(id, 1, "now", "now").status() == 200 }
+    kill()
+    main_host().run_function(() => save_as_all_correct(id, worked(slope: slope)))
+    start([])
+    expect class.tutor.get("{class.path}/drafts/{id}").text_at("findings.2.verdict") == "correct"
+
+    for (revision, error) in [(1, "outdated_findings"), (2, refusal)] {
+      reply = if is_correction {
+        class.correct(id, revision)
+      } else {
+        class.release(id, revision, "now", "now")
+      }
+
+      expect not class.read(id).contains(slope) and reply.text_at("error") == error
+      expect class.revise(id, revision, worked(slope: slope)).status() == 200
+    }
+  })
 }
