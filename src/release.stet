@@ -7,6 +7,7 @@ import server/store
 import ./draft { Draft }
 import ./schedule { Schedule }
 import ./solution { Line, Step }
+import ./steps { is_right }
 
 pub type Release { draft: Draft, pub readonly schedule: Schedule }
   // allow(slow-guard): a solution has at most 100 lines
@@ -27,6 +28,14 @@ fn is_fit(draft: Draft) -> Bool {
 pub fn Release.new(take draft: Draft, schedule: Schedule) -> Release {
   claim succeeds == is_fit(draft)
   claim if succeeds { result.draft == draft and result.schedule == schedule }
+
+  // Whatever the findings say, each step is right, or a lecturer has approved it.
+  spec lines = (old draft).checked.solution.lines
+  claim if succeeds {
+    every at in 1..lines.size {
+      is_right(lines[at - 1], lines[at]) == true or draft.approved.has(at + 1)
+    }
+  }
 
   if draft.checked.first_mistake() is some(line) { fail Blocker.mistake(line) }
   for at, finding in draft.checked.findings {
