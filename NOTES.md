@@ -50,7 +50,8 @@ Checking
 - Two mistakes that cancel both block release. A line stops inheriting a mistake once its effect has
   gone, or all the mistakes so far have canceled out. It's taken to inherit it wherever that can't
   be told: after a naming, a step that can't be read, or one that acts on letters tied by a name.
-- A draft is checked when it's saved, and keeps those findings until it's saved again.
+- A draft is checked when it's saved, and again when it's released or put out as a correction. If the
+  checker has changed so that the findings differ, that gets 409 until the draft is saved again.
 - `expected` is left out if it's over 1,000 bytes. For an antiderivative, it has no constant.
 
 Releasing

@@ -21,7 +21,7 @@ pub type Checked { pub readonly solution: Solution, pub readonly findings: List<
 pub Checked is store.Row, Equal
 
 // Whether the step to `lines[at]` deserves the verdict.
-spec fn is_fair(verdict: Verdict, lines: [Line], at: Int) -> Bool {
+pub spec fn is_fair(verdict: Verdict, lines: [Line], at: Int) -> Bool {
   if not (1 <= at < lines.size) { return false }
   (above, line) = (lines[at - 1], lines[at])
   match verdict {
@@ -81,6 +81,15 @@ pub fn check(solution: Solution) -> Checked {
 
   Checked { solution, findings }
 }
+
+// What this build finds. A `Checked` may have been saved by one with other rules, but this can't
+// be.
+pub type Rechecked { pub readonly checked: Checked }
+  claim every at in 1..@checked.solution.lines.size {
+    is_fair(@checked.findings[at].verdict, @checked.solution.lines, at)
+  }
+
+pub fn recheck(solution: Solution) -> Rechecked { Rechecked { checked: check(solution) } }
 
 // The number of the first line with a mistake, counted from 1.
 pub fn Checked.first_mistake(self) -> Int? {

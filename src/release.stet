@@ -4,6 +4,7 @@ part secrecy
 
 import json { Json }
 import server/store
+import ./checker { Rechecked }
 import ./draft { Draft }
 import ./schedule { Schedule }
 import ./solution { Line, Step }
@@ -15,7 +16,7 @@ pub type Release { draft: Draft, pub readonly schedule: Schedule }
 
 pub Release is store.Row, Equal
 
-pub type Blocker = mistake(line: Int) | unapproved(line: Int)
+pub type Blocker = outdated | mistake(line: Int) | unapproved(line: Int)
 
 // No step is known to be wrong, and each unchecked one has been approved.
 fn is_fit(draft: Draft) -> Bool {
@@ -25,18 +26,19 @@ fn is_fit(draft: Draft) -> Bool {
   }
 }
 
-pub fn Release.new(take draft: Draft, schedule: Schedule) -> Release {
-  claim succeeds == is_fit(draft)
+pub fn Release.new(take draft: Draft, fresh: Rechecked, schedule: Schedule) -> Release {
+  claim succeeds == (draft.checked == fresh.checked and is_fit(draft))
   claim if succeeds { result.draft == draft and result.schedule == schedule }
 
   // Whatever the findings say, each step is right, or a lecturer has approved it.
-  spec lines = (old draft).checked.solution.lines
+  spec lines = fresh.checked.solution.lines
   claim if succeeds {
     every at in 1..lines.size {
       is_right(lines[at - 1], lines[at]) == true or draft.approved.has(at + 1)
     }
   }
 
+  if draft.checked != fresh.checked { fail Blocker.outdated }
   if draft.checked.first_mistake() is some(line) { fail Blocker.mistake(line) }
   for at, finding in draft.checked.findings {
     if finding.verdict is :unchecked and not draft.approved.has(at + 1) {

@@ -7,7 +7,10 @@ fn at(seconds: Int) -> Moment { Moment.from_seconds(seconds) }
 fn draft_of(lines: List<Line>) -> Draft { Draft(checker.check(Solution { title: "Test", lines })) }
 
 fn released(draft: Draft) -> Release {
-  Release(draft, Schedule { hints_at: at(10), solution_at: at(20) })
+  Release(draft, checker.recheck(draft.checked.solution), Schedule {
+    hints_at: at(10),
+    solution_at: at(20),
+  })
 }
 
 test "a mistake blocks release, even if the answer comes out right" {

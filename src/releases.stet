@@ -6,6 +6,7 @@ import server/http { Request, Response, SignedIn }
 import server/private_rows { Private }
 import server/verbs { Verbs }
 import ./access
+import ./checker { Rechecked }
 import ./correction { Correction }
 import ./drafts
 import ./release { Blocker, Release }
@@ -55,6 +56,10 @@ fn show(caller: SignedIn<Text>, course: Str, id: Str) -> ReleaseReply {
 
 fn blocked(blocker: Blocker) -> error.Error {
   match blocker {
+    :outdated => error.conflict(
+      "the checker has changed since the draft was saved, so save it again",
+      code: "outdated_findings",
+    )
     :mistake(line) => error.conflict("line {line} has a mistake", code: "has_mistake")
     :unapproved(line) =>
       error.conflict("line {line} is unchecked, and hasn't been approved", code: "needs_approval")
@@ -69,6 +74,13 @@ fn refused(refusal: Refusal) -> error.Error {
   }
 }
 
+// The algebra is done before the change, so that other writers don't wait for it.
+fn recheck(caller: SignedIn<Text>, request: Request, course: Str, id: Str) -> Rechecked {
+  state = database.state()
+  draft = access.draft(state, access.viewer_for(state, caller.id, course), id, :release)
+  request.compute(() => checker.recheck(draft.checked.solution))
+}
+
 data NewRelease is Json { revision: Int, hints_at: When, solution_at: When }
 
 // This may replace an earlier release, as long as students haven't seen any of that.
@@ -79,6 +91,7 @@ fn publish(
   id: Str,
   new: NewRelease,
 ) -> Response {
+  fresh = recheck(caller, request, course, id)
   database.write(request, caller, (state, tx) => {
     viewer = access.viewer_for(state, tx.user_id, course)
     draft = access.draft(state, viewer, id, :release)
@@ -89,7 +102,7 @@ fn publish(
 
     (hints_at, solution_at) = (new.hints_at.resolve(tx.now), new.solution_at.resolve(tx.now))
     times = schedule.plan(hints_at, solution_at, tx.now) catch refusal { fail refused(refusal) }
-    release = Release(draft, times) catch blocker { fail blocked(blocker) }
+    release = Release(draft, fresh, times) catch blocker { fail blocked(blocker) }
     state.releases.put(viewer.key(id), Private(course, release))
     http.json_of(200, reply(release))
   })
@@ -140,13 +153,14 @@ fn correct(
   id: Str,
   new: NewCorrection,
 ) -> Response {
+  fresh = recheck(caller, request, course, id)
   database.write(request, caller, (state, tx) => {
     viewer = access.viewer_for(state, tx.user_id, course)
     draft = access.draft(state, viewer, id, :release)
     drafts.refuse_if_stale(draft, new.revision)
     earlier = access.release(state, viewer, id, :release) else fail not_out()
     was = earlier.sheet(tx.now) else fail not_out()
-    release = Release(draft, earlier.schedule) catch blocker { fail blocked(blocker) }
+    release = Release(draft, fresh, earlier.schedule) catch blocker { fail blocked(blocker) }
     now = release.sheet(tx.now) else panic("both releases have the same schedule")
     state.releases.put(viewer.key(id), Private(course, release))
 

@@ -62,10 +62,15 @@ test "only a lecturer approves a step" {
     == (member == "lecturer")
 }
 
+fn released(answer: Str, times: Schedule) -> Release {
+  draft = draft_of(answer)
+  Release(draft, checker.recheck(draft.checked.solution), times)
+}
+
 // The tests' changes are made at the epoch, so it's out if `delay` is 0.
 fn release_of(answer: Str, delay: Duration) -> Private<Release> {
   times = Schedule { hints_at: Moment.epoch() + delay, solution_at: Moment.epoch() + delay }
-  Private("c", Release(draft_of(answer), times))
+  Private("c", released(answer, times))
 }
 
 test "only a lecturer changes a release" {
@@ -93,7 +98,7 @@ test "what students have seen changes only by a correction" {
 
 fn sheet_of(answer: Str) -> Sheet {
   now = Moment.epoch()
-  Release(draft_of(answer), schedule.plan(now, now, now)).sheet(now) else panic("it's out")
+  released(answer, schedule.plan(now, now, now)).sheet(now) else panic("it's out")
 }
 
 fn correction_of(was: Str, now: Str, made_at: Moment = Moment.epoch()) -> Private<Correction> {
@@ -126,9 +131,9 @@ test "a correction says just what changed for students" {
 test "a correction can't quote a line that's held back" {
   times = Schedule { hints_at: Moment.epoch(), solution_at: Moment.epoch() + 1h }
   var before = one_course()
-  before.releases.put(("c", "s"), Private("c", Release(draft_of("2x"), times)))
+  before.releases.put(("c", "s"), Private("c", released("2x", times)))
   expect not is_allowed(before, "lecturer", state => {
-    state.releases.put(("c", "s"), Private("c", Release(draft_of("2*x"), times)))
+    state.releases.put(("c", "s"), Private("c", released("2*x", times)))
     state.corrections.put(("c", "s", "1"), correction_of("2x", "2*x"))
   })
 }
@@ -136,7 +141,7 @@ test "a correction can't quote a line that's held back" {
 test "bringing the solution forward is no cover for changing it" {
   times = Schedule { hints_at: Moment.epoch(), solution_at: Moment.epoch() + 1h }
   var before = one_course()
-  before.releases.put(("c", "s"), Private("c", Release(draft_of("2x"), times)))
+  before.releases.put(("c", "s"), Private("c", released("2x", times)))
   answer = each("2x", "2*x")
   row = release_of(answer, 0s)
   expect is_allowed(before, "lecturer", state => state.releases.put(("c", "s"), row))
