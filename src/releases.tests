@@ -203,3 +203,21 @@ test "whatever is changed as a time comes, what a student has read stays, or the
     if lead == 1m and is_possible { expect replies[0].status() is 200 | 204 }
   })
 }
+
+test "a correction made under a fast clock doesn't give away a solution that's then postponed" {
+  with_server(() => {
+    class = open_class("ann")
+    id = class.write(worked())
+    expect class.release(id, 1).status() == 200
+    move_clock(3 * day)
+    expect class.revise(id, 1, worked(slope: "2(x - 3)")).status() == 200
+    expect class.correct(id, 2).status() == 200
+    move_clock(-3 * day)
+    _ = class.lecturer.patch(
+      "{class.path}/drafts/{id}/release",
+      `{"solution_at":"2030-01-01T00:00:00Z"}`,
+    )
+    wait(4 * day)
+    expect class.notices(id).contains("2(x - 3)") == class.read(id).contains("2(x - 3)")
+  })
+}
