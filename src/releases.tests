@@ -221,3 +221,37 @@ test "a correction made under a fast clock doesn't give away a solution that's t
     expect class.notices(id).contains("2(x - 3)") == class.read(id).contains("2(x - 3)")
   })
 }
+
+type Retraction = cancel | replace | postpone
+
+test "whatever is done after the clock is put back, a correction quotes no line that's held back" {
+  retraction = each(Retraction.all)
+  lead = each(30 * hour, 3 * day)  // when just the hints are out, and when all of it is
+  with_server(() => {
+    class = open_class("ann")
+    id = class.write(worked())
+    (path, later) = ("{class.path}/drafts/{id}/release", "2030-01-01T00:00:00Z")
+    expect class.release(id, 1).status() == 200
+    move_clock(lead)
+    var reworded = worked(slope: "2(x - 3)")
+    reworded.lines[0].expression = "(3 - x)^2"
+    expect class.revise(id, 1, reworded).status() == 200 and class.correct(id, 2).status() == 200
+    move_clock(-lead)
+
+    reworded.lines[0].is_hint = false
+    expect class.revise(id, 2, reworded).status() == 200
+    if retraction is :cancel { _ = class.lecturer.delete(path) }
+    reply = match retraction {
+      :cancel | :replace => class.release(id, 3, solution_at: later)
+      :postpone => class.lecturer.patch(path, json.object().put("solution_at", later).finish())
+    }
+
+    wait(4 * day)
+    for line in ["(3 - x)^2", "2(x - 3)"] {
+      if class.notices(id).contains(line) { expect class.read(id).contains(line) }
+    }
+
+    // Only a solution that hadn't been out can still be held back.
+    expect reply.status() == if retraction is :postpone and lead < 2 * day { 200 } else { 409 }
+  })
+}
