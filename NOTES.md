@@ -11,8 +11,9 @@
   enrols everyone else. Anyone can sign up under any free name, so a lecturer has to get each name
   from its owner. There's no password reset, since the service sends no mail.
 - **Can the server's clock be trusted?** It's taken to be right. If it's set back past a release time,
-  those lines are held back again, and if that's the hints' time, a lecturer can meanwhile replace
-  or cancel the release with no correction.
+  those lines are held back again, and a lecturer can meanwhile change or postpone them with no
+  correction. Reads aren't recorded, so the service only knows better if a correction was made while
+  they were out, and then it refuses with 409.
 
 ## Rules that must always hold
 1. A solution with a step that's known to be wrong never reaches students, even as a correction.

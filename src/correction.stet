@@ -21,6 +21,8 @@ pub fn Correction.between(was: Sheet, now: Sheet, reason: Str, made_at: Moment) 
   if found.is_empty() { none } else { Correction { made_at, reason, changes: found } }
 }
 
+pub fn Correction.time(self) -> Moment { @made_at }
+
 // Whether it's a true account of how the sheet changed at that moment.
 pub fn Correction.explains(self, was: Sheet, now: Sheet, at: Moment) -> Bool {
   @made_at == at and not @changes.is_empty() and audit.explains(@changes, was, now)

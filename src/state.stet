@@ -99,6 +99,21 @@ pub State is saved_state.Stored {
 
     tx.guard_rule("what students have seen changes only by a correction", no_silent_change)
 
+    // If the clock has gone back, a correction still shows how much had come out.
+    outlasts_clock = releases.all_changes(before.releases, (key, was, now) => {
+      reader = private_rows.read_as(key.0)
+      corrected_at = before.last_corrected_at(key, reader) else return true
+      corrected_at <= tx.now
+        or corrections.count_under(key) > before.corrections.count_under(key)
+        or keeps_what_is_out(was, now, reader, corrected_at)
+    })
+
+    tx.guard_rule(
+      "what was out at a correction isn't taken back",
+      outlasts_clock,
+      "students saw this before the server's clock was set back",
+    )
+
     in_good_time = releases.all_changes(before.releases, ((course, _), was, _) => {
       was?.read(private_rows.read_as(course))?.schedule.is_imminent(tx.now) != true
     })
@@ -130,6 +145,15 @@ pub State is saved_state.Stored {
 
     tx.guard_rule("a correction says just what changed for students", is_exact)
   }
+}
+
+fn State.last_corrected_at(self, key: (Text, Text), reader: Reader) -> Moment? {
+  var times = List<Moment>()
+  for row in @corrections.all().under(key) {
+    if row.value().read(reader) is some(made) { times.push(made.time()) }
+  }
+
+  times.max()
 }
 
 fn approvals(row: Private<Draft>?, reader: Reader) -> List<Int> {
