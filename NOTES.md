@@ -1,11 +1,23 @@
 # Notes
 
 ## Open questions
+- **How should integration by substitution be written?** A line has no `dx`, so each step is judged
+  as it's labeled. `(2x + 1)^2`, `u^2`, `u^3/3`, `(2x + 1)^3/3` is all correct, though as an integral
+  by x it lacks a half. And going from `2x(x^2 + 1)^3` to `u^3` is a mistake. It would take a new
+  kind of step to check these. Until then, integrating by a name could always be left unchecked.
+- **Do any letters have a fixed meaning?** Here none does. So `f(x + y)` to `f(x) + f(y)` is correct,
+  while `(1 + i)^2` to `2i` is a mistake, and so is `x^2 dx` to `x^3/3`. Lines with `f(`, `i` or `dx`
+  could be unchecked instead, and so would lines that use them as ordinary letters.
+- **Who is blamed for a fault in a line that can't be read?** Here it's the next line that can be,
+  even if that's good work, which is an exception to rule 5. Otherwise a lecturer could approve a
+  chain that's known to be wrong.
+- **Should a release be looked at again when the checker changes?** Here it isn't, even if its time
+  hasn't come. Releasing it again checks it afresh, and so does a correction.
 - **What is a hint?** The spec doesn't say. Here it's a sentence of advice, or a line of the solution
   that's marked to come out on the hints' date.
 - **May a hint show its line's number?** Here it does, so students can tell how many hidden lines
-  are above it, though not what they say or how many follow.
-- **Does a substitution tie the steps after it?** Here it does, by the rules below.
+  are above it, though not what they say or how many follow. If a correction only changes that
+  number, they aren't told.
 - **Must an integral have "+ C"?** Here any antiderivative is right, with a constant or without.
 - **Who makes someone a lecturer?** Here an administrator opens a course and names its lecturer, who
   enrols everyone else. Anyone can sign up under any free name, so a lecturer has to get each name
@@ -27,14 +39,15 @@
 
 ## Other rules
 Checking
-- Letters are independent variables, so `i^2` isn't -1, and `f(x)` is f times x. A line has no `dx`.
+- Letters are independent variables, unless a substitution ties them. `x^2n` is `x^2` times n, and
+  `x^1/2` is half of x.
 - Decimals are exact, so 0.333 in place of 1/3 is a mistake. So is dividing by zero.
 - A line with a typing error, or with notation that could mean two things (`1/2x`, `e^2x`, `1e-3`),
   makes the steps to it and from it unchecked. `1/2 x` and `1/2*x` are half of x.
 - Four or more letters in a row, or a run that contains a name such as `ln` or `pi`, is a word and
   not a product. Write `a*b*c*d`. Greek letters count too, so `πrhω` is a word.
-- A step is unchecked if it needs an exponent over 1,000, a number over 1,024 bits, 64 levels of
-  nesting, or more work than about `(x + 1)^200` does.
+- A step is unchecked if working it out makes an exponent over 1,000 or a number over 1,024 bits, or
+  takes 64 levels of nesting, or more work than about `(x + 1)^200` does.
 - The checker works on past a line that it can't read. If the next one that it can read is wrong,
   that's a mistake, though the fault may be in an unchecked step between.
 - While a line has a letter that a substitution brought in, a step that acts on a different letter
@@ -50,7 +63,8 @@ Checking
   If that meaning can't be read, as in `u = sqrt(2)`, it's a mistake.
 - Two mistakes that cancel both block release. A line stops inheriting a mistake once its effect has
   gone, or all the mistakes so far have canceled out. It's taken to inherit it wherever that can't
-  be told: after a naming, a step that can't be read, or one that acts on letters tied by a name.
+  be told: after a naming, a step that can't be read, or one that acts on tied letters, and
+  once the mistakes have thousands of terms between them.
 - A draft is checked when it's saved, and again when it's released or put out as a correction. If the
   checker has changed so that the findings differ, that gets 409 until the draft is saved again.
 - `expected` is left out if it's over 1,000 bytes. For an antiderivative, it has no constant.

@@ -79,12 +79,15 @@ Proved, taking the server library on trust:
   A step that the algebra can work out is never left unchecked, unless there's a substitution at or
   above it. A line inherits only from mistakes above it. The proof stops at the algebra: reading
   expressions and working with polynomials are only tested, and so are the rules on letters that a
-  substitution brings in.
+  substitution ties together. The proof judges each step by itself, so that a step agrees with an
+  earlier substitution is only tested.
 - **Fractions.** Adding, multiplying, negating and inverting them is exact. That they end up in
   lowest terms is only tested.
 - **Releases.** No release, first or corrected, has a line marked as a mistake, or an unchecked line
-  without an approval. Any other draft is fit for release. An edit drops the approval of a line if
-  its expression or step changes, or that of a line above.
+  without an approval. When it's made, the algebra gets each of its lines from the one above, or that
+  line is approved, whichever build saved the draft. Any other draft is fit for release, unless its
+  findings are out of date. An edit drops the approval of a line if its expression or step changes,
+  or that of a line above.
 - **Hidden lines.** The sheet that's made for students at a given time has exactly the lines that
   are due by then, in order. It's the same whatever the other lines say, and however many follow the
   last one shown. The functions that hand out a draft or a whole release never do so for a student.
@@ -101,6 +104,8 @@ Checked as the server runs:
 - On every save, what students can see doesn't change, apart from its numbering and dates, unless a
   correction is saved with it. That correction has to account for all of the change, and quote only
   what was or is now out. This audit shares no comparison with the code that makes corrections.
+- On every save, a release doesn't change in the 10 seconds before one of its times, and what was out
+  at a correction isn't taken back after the clock is set back.
 - On every call, a fraction's common factor really divides.
 
 Only tested:
@@ -109,9 +114,11 @@ Only tested:
 - Whole solutions, against a model with three letters, fractions, every kind of step, names and
   unreadable lines. It reworks the solution without each mistake, to tell exactly which lines
   inherit it. Steps that are too large to check are tested by examples.
+- Chains of substitutions, against what their letters really stand for.
 - That a correction lists no more lines than it needs to, for every pair of sheets of up to four
   lines, with any of them held back.
 - That no route tells a student that a solution exists before its hints are out, or what its hidden
   lines say, or how many follow the hints. How long a reply takes isn't compared.
-- Keeping courses apart, races, crashes and disk faults, in simulation, and the largest solutions,
-  on the built server. The slowest that we found takes about 3 seconds to check.
+- Keeping courses apart, races, crashes, disk faults and a clock that's set back, in simulation, and
+  the largest solutions, on the built server. The slowest that we found takes about 4 seconds to
+  check, and a release or a correction checks its solution again.
