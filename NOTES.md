@@ -76,7 +76,7 @@ Releasing
   has come can't be moved.
 - Until its hints are out, a release can be replaced or canceled. After that it can only be corrected.
 - In the 10 seconds before either of its times, a change to a release gets 409, since students could
-  get the old one while the change was being saved. A disk that stalls for longer could still let them.
+  get the old one while the change was being saved. A longer disk stall could still let them.
 - A correction lists changes only to what was out when it was made, and if there are none, students
   aren't told. A line that was only renumbered isn't listed.
 - A draft that has a release can't be deleted.
