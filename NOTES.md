@@ -8,24 +8,6 @@
 - **Do any letters have a fixed meaning?** Here none does. So `f(x + y)` to `f(x) + f(y)` is correct,
   while `(1 + i)^2` to `2i` is a mistake, and so is `x^2 dx` to `x^3/3`. Lines with `f(`, `i` or `dx`
   could be unchecked instead, and so would lines that use them as ordinary letters.
-- **Who is blamed for a fault in a line that can't be read?** Here it's the next line that can be,
-  even if that's good work, which is an exception to rule 5. Otherwise a lecturer could approve a
-  chain that's known to be wrong.
-- **Should a release be looked at again when the checker changes?** Here it isn't, even if its time
-  hasn't come. Releasing it again checks it afresh, and so does a correction.
-- **What is a hint?** The spec doesn't say. Here it's a sentence of advice, or a line of the solution
-  that's marked to come out on the hints' date.
-- **May a hint show its line's number?** Here it does, so students can tell how many hidden lines
-  are above it, though not what they say or how many follow. If a correction only changes that
-  number, they aren't told.
-- **Must an integral have "+ C"?** Here any antiderivative is right, with a constant or without.
-- **Who makes someone a lecturer?** Here an administrator opens a course and names its lecturer, who
-  enrols everyone else. Anyone can sign up under any free name, so a lecturer has to get each name
-  from its owner. There's no password reset, since the service sends no mail.
-- **Can the server's clock be trusted?** It's taken to be right. If it's set back past a release time,
-  those lines are held back again, and a lecturer can meanwhile change or postpone them with no
-  correction. Reads aren't recorded, so the service only knows better if a correction was made while
-  they were out, and then it refuses with 409.
 
 ## Rules that must always hold
 1. A solution with a step that's known to be wrong never reaches students, even as a correction.
@@ -33,7 +15,7 @@
    lecturer has approved that very step.
 3. A student can't fetch a solution line before its release time, by any route.
 4. Algebra is exact: a wrong step is never called correct, however small the error.
-5. Correct work on a wrong line is never blamed as a fresh mistake.
+5. Correct work on a wrong line is never blamed as a fresh mistake, unless that line can't be read.
 6. What students have been shown changes only by a correction that says exactly which lines changed.
 7. Only a course's lecturers approve, release and correct, and outsiders see nothing of the course.
 
@@ -48,8 +30,9 @@ Checking
   not a product. Write `a*b*c*d`. Greek letters count too, so `πrhω` is a word.
 - A step is unchecked if working it out makes an exponent over 1,000 or a number over 1,024 bits, or
   takes 64 levels of nesting, or more work than about `(x + 1)^200` does.
-- The checker works on past a line that it can't read. If the next one that it can read is wrong,
-  that's a mistake, though the fault may be in an unchecked step between.
+- The checker works on past a line that it can't read. A fault in that line is blamed on the next
+  one that it can read, even if that's good work.
+- Any antiderivative is right, with "+ C" or without.
 - While a line has a letter that a substitution brought in, a step that acts on a different letter
   is unchecked. So is one substitution that both replaces a letter and brings one in.
 - `u = x + 1` and `x = 2t` tie their letters together for the rest of the solution. `x = 2`,
@@ -70,6 +53,9 @@ Checking
 - `expected` is left out if it's over 1,000 bytes. For an antiderivative, it has no constant.
 
 Releasing
+- A hint is a sentence of advice, or a line that's marked to come out on the hints' date. Such a line
+  shows its number, so students can tell how many hidden lines are above it.
+- A release isn't looked at again when the checker changes, even if its time hasn't come.
 - A release is a copy, so later edits to the draft reach students only by a new release or a
   correction. Students see nothing of a solution, even its title, until its hints are out.
 - Hints may come out with the solution, but not after it. A time in the past is refused, and one that
@@ -77,10 +63,17 @@ Releasing
 - Until its hints are out, a release can be replaced or canceled. After that it can only be corrected.
 - In the 10 seconds before either of its times, a change to a release gets 409, since students could
   get the old one while the change was being saved. A longer disk stall could still let them.
+- The server's clock is trusted. If it's set back past a release time, those lines are held back
+  again, and a lecturer can change or postpone them with no correction. That gets 409 only if a
+  correction was made while they were out.
 - A correction lists changes only to what was out when it was made, and if there are none, students
   aren't told. A line that was only renumbered isn't listed.
 - A draft that has a release can't be deleted.
 - A lecturer may approve a step that they wrote, and approvals stand after that lecturer has left.
+
+People
+- An administrator opens a course and names its lecturer, who enrols everyone else. Anyone can sign
+  up under any free name, and there's no password reset.
 - Only another lecturer can change a lecturer's role or remove them. The administrator sees inside
   a course only if they're enrolled.
 
