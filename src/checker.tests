@@ -72,6 +72,32 @@ test "a name in a mistake isn't taken for a constant, even if the line has lost 
 
 expect verdicts("x/0", [rearranged("x"), rearranged("x")]) == "unchecked 1, inherited 1"
 
+test "an integration by a name is unchecked if it's right as written, and otherwise a mistake" {
+  named = substituted([("u", "2x+1")], "u^2")
+  restored = substituted([("u", "2x+1")], "(2x+1)^3/3 + C")
+  expect verdicts("(2x+1)^2", [named, integrated("u", "u^3/3 + C"), restored])
+    == "correct, unchecked, correct"
+  expect verdicts("(2x+1)^2", [named, integrated("u", "u^3/2")]) == "correct, mistake"
+  expect verdicts("(2x+1)^2", [named, integrated_between("u", "1", "3", "26/3")])
+    == "correct, unchecked"
+  expect verdicts("(2x+1)^2", [named, integrated_between("u", "1", "3", "13/3")])
+    == "correct, mistake"
+}
+
+test "a name needn't be written until the integration by it" {
+  expect verdicts("3", [substituted([("u", "2x+1")], "3"), integrated("u", "3u")])
+    == "correct, unchecked"
+}
+
+test "an integration by a letter that isn't a name is judged as it's written" {
+  expect verdicts("v", [substituted([("v", "3t^2")], "3t^2"), integrated("t", "t^3 + C")])
+    == "correct, correct"
+  expect verdicts("x^2", [substituted([("x", "2t")], "4t^2"), integrated("t", "4t^3/3")])
+    == "correct, correct"
+  expect verdicts("3", [substituted([("x", each("1", "x + h"))], "3"), integrated("x", "3x")])
+    == "correct, correct"
+}
+
 // The model keeps a polynomial in x as its list of coefficients. It works the solution as the tutor
 // wrote it, and beside it as it should have been.
 type Coefficient = Int where -2 <= it <= 2

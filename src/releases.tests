@@ -1,6 +1,8 @@
 import tasks
 import server/scenarios { day, hour, move_clock, set_disk_fault, wait }
 import ./campus { open_class, with_server, worked }
+import ./drafting { given, integrated, substituted }
+import ./solution { Solution }
 
 with scenarios
 
@@ -42,6 +44,25 @@ test "a mistake, an unapproved step or an unread edit blocks release" {
     expect class.release(id, 2, solution_at: "now").text_at("error") == "out_of_order"
     expect class.release(id, 2, "now", "now").status() == 200
     expect class.read(id).int_at("lines.size") == 3
+  })
+}
+
+test "an integral that lacks its half isn't released without an approval" {
+  with_server(() => {
+    class = open_class("ann")
+    id = class.write(Solution {
+      title: "Integral",
+      lines: [
+        given("(2x+1)^2"),
+        substituted([("u", "2x+1")], "u^2"),
+        integrated("u", "u^3/3 + C"),
+        substituted([("u", "2x+1")], "(2x+1)^3/3 + C"),
+      ],
+    })
+
+    refusal = class.release(id, 1, "now", "now")
+    expect refusal.status() == 409 and refusal.text_at("error") == "needs_approval"
+    expect class.tutor.get("{class.path}/drafts/{id}").text_at("findings.2.reason").contains("du")
   })
 }
 
