@@ -2,7 +2,7 @@
 import server/store
 import ./algebra/polynomial { Budget, Polynomial, TooLarge }
 import ./solution { Line, Solution }
-import ./steps { Chain, Outcome, can_be_read, divides_by_zero, is_right }
+import ./steps { Chain, Outcome, can_be_read, divides_by_zero, integrates_by_name, is_right }
 
 // A `mistake` doesn't follow from the line above. An `inherited` line does, but is still wrong.
 pub type Verdict = given | correct | mistake | inherited | unchecked
@@ -27,8 +27,8 @@ pub spec fn is_fair(verdict: Verdict, lines: [Line], at: Int) -> Bool {
   match verdict {
     :given => false
 
-    // A wrong step is never passed.
-    :correct | :inherited => is_right(above, line) == true
+    // A wrong step is never passed, and nor is an integration by a name.
+    :correct | :inherited => is_right(above, line) == true and not integrates_by_name(lines, at)
 
     // Correct work is never blamed, however wrong the line above is.
     :mistake => is_right(above, line) == false or divides_by_zero(line) or not can_be_read(above)

@@ -8,7 +8,7 @@ import ./checker { Rechecked }
 import ./draft { Draft }
 import ./schedule { Schedule }
 import ./solution { Line, Step }
-import ./steps { is_right }
+import ./steps { integrates_by_name, is_right }
 
 pub type Release { draft: Draft, pub readonly schedule: Schedule }
   // allow(slow-guard): a solution has at most 100 lines
@@ -35,6 +35,13 @@ pub fn Release.new(take draft: Draft, fresh: Rechecked, schedule: Schedule) -> R
   claim if succeeds {
     every at in 1..lines.size {
       is_right(lines[at - 1], lines[at]) == true or draft.approved.has(at + 1)
+    }
+  }
+
+  // An integration by a name never reaches students without an approval.
+  claim if succeeds {
+    every at in 1..lines.size {
+      if integrates_by_name(lines, at) { draft.approved.has(at + 1) }
     }
   }
 

@@ -105,6 +105,22 @@ spec fn brings_in_letter(step: Step, from: Polynomial, written: Polynomial) -> B
   step.letters().any(letter => written.has_letter(letter) and not from.has_letter(letter))
 }
 
+// Whether the step to `line` makes the letter a name.
+pub spec fn brings_in(above: Line, line: Line, letter: Str) -> Bool {
+  :substitute(substitution) = line.step else return false
+  :done(from) = read_line(above) else return false
+  :done(written) = read_line(line) else return false
+  substitution.values.has(letter) and written.has_letter(letter) and not from.has_letter(letter)
+}
+
+pub spec fn integrates_by_name(lines: [Line], at: Int) -> Bool {
+  if not (0 <= at < lines.size) { return false }
+  :integrate(integration) = lines[at].step else return false
+  any earlier in 1..at {
+    brings_in(lines[earlier - 1], lines[earlier], integration.variable)
+  }
+}
+
 pub spec fn can_be_read(line: Line) -> Bool { read_line(line) is :done(_) }
 
 pub spec fn divides_by_zero(line: Line) -> Bool {

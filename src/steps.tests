@@ -140,6 +140,29 @@ test "calculus that follows after a naming is true of what the name stands for" 
   expect if is_integral { below.derivative(:x) == above } else { below == above.derivative(:x) }
 }
 
+// This knows none of those rules either. A tutor works in u, and then puts it back.
+test "an integral that follows by way of a name is the first line's integral" (
+  meaning: [Term; 2],
+  terms: [Term; 2],
+  is_by_name: Bool,
+) {
+  value = paper.sum_of(meaning).replaced([(Letter.u, Letter.x.sum())])
+  (values, typed) = ([(Letter.u, value)], value.typed())
+  named = paper.sum_of(terms)
+  letter: Letter = if is_by_name { :u } else { :x }
+  area = named.integral(letter)
+  (first, last) = (named.replaced(values), area.replaced(values))
+  outcomes = judged(first.typed(), [
+    substituted([("u", typed)], named.typed()),
+    integrated(letter.typed, area.typed()),
+    substituted([("u", typed)], last.typed()),
+  ])
+
+  if outcomes == "follows, follows, follows" and value.has(:x) {
+    expect last.derivative(:x) == first
+  }
+}
+
 test "a letter that was replaced isn't taken to be independent of its value" {
   later = each(differentiated("x", "0"), differentiated("x", "4t"), integrated("x", "4xt^2"))
   expect judged("x^2", [substituted([("x", "2t")], "4t^2"), later]) == "follows, unknown"
