@@ -1,10 +1,9 @@
 # Notes
 
 ## Open questions
-- **How should integration by substitution be written?** A line has no `dx`, so each step is judged
-  as it's labeled. `(2x + 1)^2`, `u^2`, `u^3/3`, `(2x + 1)^3/3` is all correct, though as an integral
-  by x it lacks a half. And going from `2x(x^2 + 1)^3` to `u^3` is a mistake. It would take a new
-  kind of step to check these. Until then, integrating by a name could always be left unchecked.
+- **Is a letter a name if its own line doesn't have it?** Here it is, if the line above lacks it too
+  and the substitution ties it to other letters. Otherwise `3`, then `3` with `u = 2x + 1`, then `3u`
+  would be released without its half.
 - **Do any letters have a fixed meaning?** Here none does. So `f(x + y)` to `f(x) + f(y)` is correct,
   while `(1 + i)^2` to `2i` is a mistake, and so is `x^2 dx` to `x^3/3`. Lines with `f(`, `i` or `dx`
   could be unchecked instead, and so would lines that use them as ordinary letters.
@@ -18,6 +17,8 @@
 5. Correct work on a wrong line is never blamed as a fresh mistake, unless that line can't be read.
 6. What students have been shown changes only by a correction that says exactly which lines changed.
 7. Only a course's lecturers approve, release and correct, and outsiders see nothing of the course.
+8. An integration by a name, which is a letter that a substitution brings in, is never released
+   without a lecturer's approval.
 
 ## Other rules
 Checking

@@ -2,7 +2,9 @@
 import server/store
 import ./algebra/polynomial { Budget, Polynomial, TooLarge }
 import ./solution { Line, Solution }
-import ./steps { Chain, Outcome, can_be_read, divides_by_zero, integrates_by_name, is_right }
+import ./steps {
+  Chain, Outcome, brings_in, can_be_read, divides_by_zero, integrates_by_name, is_right,
+}
 
 // A `mistake` doesn't follow from the line above. An `inherited` line does, but is still wrong.
 pub type Verdict = given | correct | mistake | inherited | unchecked
@@ -60,6 +62,14 @@ pub fn check(solution: Solution) -> Checked {
     invariant if at > 0 { chain.ends_with(solution.lines[at - 1]) }
     invariant if chain.has_names() {
       any earlier in 0..at { solution.lines[earlier].step is :substitute(_) }
+    }
+
+    invariant every earlier in 1..at {
+      every letter: Text {
+        if brings_in(solution.lines[earlier - 1], solution.lines[earlier], letter) {
+          chain.has_name(letter)
+        }
+      }
     }
 
     invariant every mistake in mistakes {

@@ -253,6 +253,7 @@ data Working {
   size: Int = 1,
   twins: List<Twin> = [],
   names: List<Letter> = [],
+  unwritten_names: List<Letter> = [],
   dependents: List<Letter> = [],
   parts: List<Letter> = [],
   meanings: List<(Letter, Sum)> = [],
@@ -272,6 +273,8 @@ fn Working.brings_in(self, letter: Letter, stroke: Stroke, written: Sum) -> Bool
   @known?.has(letter) != true and (stroke.hides(:line) or written.has(letter))
 }
 
+fn Working.is_name(self, letter: Letter) -> Bool { (@names + @unwritten_names).has(letter) }
+
 // Returns whether the step brings in a letter.
 fn Working.learn_names(edit self, stroke: Stroke, written: Sum) -> Bool {
   var is_naming = false
@@ -285,6 +288,7 @@ fn Working.learn_names(edit self, stroke: Stroke, written: Sum) -> Bool {
       // A value that can't be read may have other letters.
       has_letters = stroke.hides(:step) or not parts.is_empty()
       if not has_letters or stroke.method.letters().any(other => value.has(other)) { continue }
+      if @known?.has(letter) != true { @unwritten_names.push(letter) }
       if @dependents.has(letter) {
         @dependents.extend(parts.filter(part => not @parts.has(part)))
       }
@@ -406,7 +410,10 @@ fn Working.judge(
   mended = method.mended(above, written)
   follows = if is_naming { method.applied_to(written) == above } else { written == mended }
   if follows {
-    return if @is_read and not clashes { :correct } else { :unchecked }
+    is_by_name = method.values().is_empty()
+      and method is not :differentiate(_)
+      and method.letters().any(letter => @is_name(letter))
+    return if @is_read and not clashes and not is_by_name { :correct } else { :unchecked }
   }
 
   gap = if is_naming { method.applied_to(written).minus(above) } else { written.minus(mended) }

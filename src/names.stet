@@ -8,6 +8,7 @@ import ./solution { Step }
 
 pub type Names {
   names: Set<Text> = Set(),
+  unwritten: Set<Text> = Set(),   // names that weren't on their line, as from 2x to 1 by u = x^2
   dependents: Set<Text> = Set(),  // the names, and the other letters that stand for something
   parts: Set<Text> = Set(),       // the letters in what they stand for
   meanings: Meanings = Meanings(),
@@ -15,20 +16,42 @@ pub type Names {
 
 pub fn Names.new() -> Names { Names {} }
 
-pub spec fn Names.is_empty(self) -> Bool { @names.is_empty() and @dependents.is_empty() }
+pub spec fn Names.is_empty(self) -> Bool {
+  @names.is_empty() and @unwritten.is_empty() and @dependents.is_empty()
+}
 
-pub fn Names.add(edit self, new_names: [Text], step: Step) {
+pub fn Names.has(self, letter: Str) -> Bool { @names.has(letter) or @unwritten.has(letter) }
+
+// `new_letters` are the step's letters that the line above lacks, and `new_names` are those of them
+// that its own line has.
+pub fn Names.add(edit self, new_letters: [Text], new_names: [Text], step: Step) {
+  claim every letter: Text {
+    if (old self).has(letter) { @has(letter) }
+  }
+
+  claim every letter in new_names {
+    if step is :substitute(substitution) and substitution.values.has(letter) { @has(letter) }
+  }
+
   :substitute(substitution) = step else return
   for letter, meaning in substitution.values {
+    invariant every name in new_names {
+      if substitution.values.has(name) and not _rest.has(name) { @names.has(name) }
+    }
+
     parts = notation.letters_in(meaning)
     if new_names.has(letter) {
       _ = @names.add(letter)
       @meanings.forget(letter)
     } else if parts.is_empty() or parts.any(part => substitution.values.has(part)) {
       continue  // x = 2, x = x + h and a swap tie no two letters together.
-    } else if @dependents.has(letter) {
+    } else {
+      if new_letters.has(letter) { _ = @unwritten.add(letter) }
+
       // After u = x + 1, u = 2t makes t stand for (x + 1)/2.
-      @dependents.extend(parts.filter(part => not @parts.has(part)))
+      if @dependents.has(letter) {
+        @dependents.extend(parts.filter(part => not @parts.has(part)))
+      }
     }
 
     _ = @dependents.add(letter)

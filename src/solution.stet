@@ -22,6 +22,10 @@ pub Step is Json { tag = :member("type") }
 
 // The letters that it replaces, or differentiates or integrates by.
 pub fn Step.letters(self) -> List<Text> {
+  claim if self is :substitute(substitution) {
+    every letter: Text { result.has(letter) == substitution.values.has(letter) }
+  }
+
   match self {
     :start | :rearrange => []
     :substitute(substitution) => substitution.values.map((letter, _) => "{letter}")

@@ -149,6 +149,8 @@ pub fn Chain.new() -> Chain {
 
 pub spec fn Chain.has_names(self) -> Bool { not @names.is_empty() }
 
+pub spec fn Chain.has_name(self, letter: Str) -> Bool { @names.has(letter) }
+
 pub spec fn Chain.ends_with(self, line: Line) -> Bool {
   match read_line(line) {
     :done(value) =>
@@ -161,6 +163,17 @@ pub fn Chain.judge(edit self, line: Line) -> Outcome {
   claim @ends_with(line)
   claim if @has_names() { (old self).has_names() or line.step is :substitute(_) }
   claim if result is :given { line.step is :start }
+
+  // A name stays one, and an integration by it never follows.
+  claim every letter: Text {
+    if (old self).has_name(letter) { @has_name(letter) }
+  }
+
+  claim every above: Line, letter: Text {
+    if (old self).ends_with(above) and brings_in(above, line, letter) { @has_name(letter) }
+  }
+
+  claim if result is :follows and line.step is :integrate(by) { not @has_name(by.variable) }
   claim every above: Line {
     if (old self).ends_with(above) {
       match result {
@@ -182,12 +195,13 @@ pub fn Chain.judge(edit self, line: Line) -> Outcome {
   reading = read_line(line)
   if reading is :done(value) { @last = Known { value, read_at: @size } }
 
+  new_letters = line.step.letters().filter(letter => not was_there(letter, above))
   new_names = names_brought_in(line.step, above, reading)
   step_reading = read_step(line)
   clashes = step_reading is :done(:substitute(values))
     and above is some(known)
     and @names.clash(new_names, values, known.value)
-  @names.add(new_names, line.step)
+  @names.add(new_letters, new_names, line.step)
 
   operation = match step_reading {
     :done(operation) => operation
@@ -220,6 +234,10 @@ pub fn Chain.judge(edit self, line: Line) -> Outcome {
     return :unknown("the values may not agree with an earlier substitution")
   }
 
+  if outcome is :follows and line.step is :integrate(by) and @names.has(by.variable) {
+    return by_name(by.variable)
+  }
+
   if not clashes and operation is :substitute(values) { @names.learn(new_names, values) }
   outcome
 }
@@ -241,12 +259,25 @@ pub fn Chain.carry_error(self, error: Polynomial, edit budget: Budget) -> Polyno
 
 // A line that can't be read may have any letter.
 fn names_brought_in(step: Step, above: Known?, reading: Attempt<Polynomial>) -> List<Text> {
+  claim if step is not :substitute(_) { result.is_empty() }
+  claim if step is :substitute(substitution)
+      and above is some(known)
+      and reading is :done(written) {
+    result.is_empty() != brings_in_letter(step, known.value, written)
+      and every letter, _ in substitution.values {
+        if written.has_letter(letter) and not known.value.has_letter(letter) { result.has(letter) }
+      }
+  }
+
   if step is not :substitute(_) { return [] }
   step.letters().filter(letter => {
-    was_there = above is some(known) and known.value.has_letter(letter)
     is_absent = reading is :done(written) and not written.has_letter(letter)
-    not was_there and not is_absent
+    not was_there(letter, above) and not is_absent
   })
+}
+
+fn was_there(letter: Str, above: Known?) -> Bool {
+  above is some(known) and known.value.has_letter(letter)
 }
 
 fn division_by_zero() -> Outcome { :wrong(Slip { reason: "it divides by zero" }) }
@@ -255,6 +286,11 @@ fn above_is_unread() -> Outcome { :unknown("the line above can't be read") }
 
 fn depends_on_name(which: Str) -> Outcome {
   :unknown("{which} has a letter that a substitution ties to another, so put that back first")
+}
+
+// A line has no dx, so nothing says whether the tutor allowed for the change of variable.
+fn by_name(name: Str) -> Outcome {
+  :unknown("it integrates by the name {name}, so check the factor for d{name}, and any limits")
 }
 
 fn too_large() -> Outcome { :unknown("the step is too large to work out") }

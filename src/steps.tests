@@ -101,7 +101,8 @@ test "nor is what a name stands for taken for a constant" {
 test "nor is either taken for a constant of integration" {
   (named, restored) = (substituted([("u", "x + 1")], "2u"), substituted([("u", "x + 1")], "2x + 2"))
   expect judged("2x + 2", [named, integrated("u", "u^2 + x")]) == "follows, unknown"
-  expect judged("2x + 2", [named, integrated("u", "u^2 + C")]) == "follows, follows"
+  expect judged("2x + 2", [named, restored, integrated("x", "x^2 + 2x + C")])
+    == "follows, follows, follows"
   expect judged("2x + 2", [named, restored, integrated("x", "x^2 + 2x + u")])
     == "follows, follows, unknown"
 }
