@@ -98,6 +98,36 @@ test "an integration by a letter that isn't a name is judged as it's written" {
     == "correct, correct"
 }
 
+test "a substitution that takes in its value's derivative is unchecked, and isn't inherited" {
+  expect verdicts("2x(x^2+1)^3", [
+    substituted([("u", "x^2+1")], "u^3"),
+    integrated("u", "u^4/4 + C"),
+    substituted([("u", "x^2+1")], "(x^2+1)^4/4 + C"),
+  ]) == "unchecked, unchecked, correct"
+  expect verdicts("(2x+1)^2", [
+    substituted([("u", "2x+1")], "u^2/2"),
+    integrated_between("u", "1", "3", "13/3"),
+  ]) == "unchecked, unchecked"
+  expect verdicts(each("a(ax+b)^2", "x(ax+b)^2"), [substituted([("u", "ax+b")], "u^2")])
+    == "unchecked"
+  expect verdicts("2x", [substituted([("u", "x^2+1")], "1"), integrated("u", "u")])
+    == "unchecked, unchecked"
+}
+
+test "any other wrong substitution is still a mistake" {
+  (above, line) = each(
+    ("(2x+1)^2", substituted([("u", "2x+1")], "2u^2")),
+    ("ax(ax+b)^2", substituted([("u", "ax+b")], "u^2")),
+    ("2x(x^2+1)^3y", substituted([("u", "x^2+1"), ("v", "y")], "u^3v")),
+    ("0", substituted([("u", "2")], "u")),
+    ("x^2", substituted([("x", "2t")], "x^2/2")),
+    ("2x", substituted([("x", "2t")], "x")),
+    ("3", substituted([("x", "3x")], "1")),
+  )
+
+  expect verdicts(above, [line]) == "mistake"
+}
+
 // The model keeps a polynomial in x as its list of coefficients. It works the solution as the tutor
 // wrote it, and beside it as it should have been.
 type Coefficient = Int where -2 <= it <= 2

@@ -66,6 +66,30 @@ test "an integral that lacks its half isn't released without an approval" {
   })
 }
 
+test "the textbook's substitution is released once both of its steps are approved" {
+  (first, second) = each((2, 3), (3, 2))
+  with_server(() => {
+    class = open_class("ann")
+    id = class.write(Solution {
+      title: "Integral",
+      lines: [
+        given("2x(x^2+1)^3"),
+        substituted([("u", "x^2+1")], "u^3"),
+        integrated("u", "u^4/4 + C"),
+        substituted([("u", "x^2+1")], "(x^2+1)^4/4 + C"),
+      ],
+    })
+
+    for line in [first, second] {
+      expect class.release(id, 1, "now", "now").text_at("error") == "needs_approval"
+      expect class.approve(id, 1, line).text_at("findings.1.reason").contains("du/dx")
+    }
+
+    expect class.release(id, 1, "now", "now").status() == 200
+    expect class.read(id).int_at("lines.size") == 4
+  })
+}
+
 test "a release can be moved, replaced or canceled only until it's out" {
   with_server(() => {
     class = open_class("ann")
