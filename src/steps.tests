@@ -164,6 +164,31 @@ test "an integral that follows by way of a name is the first line's integral" (
   }
 }
 
+test "a change of variable is blamed just if it's wrong both with its derivative and without" (
+  meaning: [Term; 2],
+  terms: [Term; 2],
+  by: Letter?,
+  slip: Term?,
+) {
+  value = paper.sum_of(meaning).replaced([(Letter.u, Letter.x.sum())])
+  named = paper.sum_of(terms)
+  restored = named.replaced([(Letter.u, value)])
+  sound = if by is some(letter) { restored.times(value.derivative(letter)) } else { restored }
+  first = sound.plus(slip?.sum().replaced([(Letter.u, Letter.theta.sum())]) else Sum {})
+  outcome = judged(first.typed(), [substituted([("u", value.typed())], named.typed())])
+
+  has_derivative = Letter.all.any(
+    letter => value.has(letter) and restored.times(value.derivative(letter)) == first
+  )
+  if first == restored {
+    expect outcome == "follows"
+  } else if has_derivative {
+    expect outcome == "unknown"
+  } else {
+    expect outcome is not "follows" | "unknown"
+  }
+}
+
 test "a letter that was replaced isn't taken to be independent of its value" {
   later = each(differentiated("x", "0"), differentiated("x", "4t"), integrated("x", "4xt^2"))
   expect judged("x^2", [substituted([("x", "2t")], "4t^2"), later]) == "follows, unknown"
