@@ -3,7 +3,7 @@
 ## Open questions
 - **Is a letter a name if its own line doesn't have it?** Here it is, if the line above lacks it too
   and the substitution ties it to other letters. Otherwise `3`, then `3` with `u = 2x + 1`, then `3u`
-  would be released without its half.
+  would be released without its half, and `2x` to `1` with `u = x^2` would be a mistake.
 - **Do any letters have a fixed meaning?** Here none does. So `f(x + y)` to `f(x) + f(y)` is correct,
   while `(1 + i)^2` to `2i` is a mistake, and so is `x^2 dx` to `x^3/3`. Lines with `f(`, `i` or `dx`
   could be unchecked instead, and so would lines that use them as ordinary letters.

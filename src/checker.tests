@@ -448,6 +448,12 @@ fn Working.judge(
 
   gap = if is_naming { method.applied_to(written).minus(above) } else { written.minus(mended) }
   if gap.replaced(@meanings) == Sum {} { return :unchecked }
+  if method.values() is [(name, value)] and @is_name(name) and not above.has(name) {
+    restored = method.applied_to(written)
+    if Letter.all.any(by => value.has(by) and restored.times(value.derivative(by)) == above) {
+      return :unchecked
+    }
+  }
 
   @twins.push(Twin { number: @size, line: if is_naming { none } else { mended } })
   :mistake

@@ -213,7 +213,7 @@ pub fn Chain.judge(edit self, line: Line) -> Outcome {
   is_confused = above is some(known) and @names.confuse(line.step, known.value)
   if new_names.is_empty() and not is_confused { @last_operation = operation }
 
-  outcome = match reading {
+  var outcome = match reading {
     :undefined => division_by_zero()
     _ if line.step is :start => :given
     _ if is_confused => depends_on_name("the line above")
@@ -227,6 +227,12 @@ pub fn Chain.judge(edit self, line: Line) -> Outcome {
       none => above_is_unread()
       some(known) if new_names.is_empty() => judge_step(known, operation, written, @size, @names)
       some(known) => judge_naming(known, line.step, operation, written, @size, @names)
+    }
+  }
+
+  if outcome is :wrong(_) and above is some(known) and reading is :done(written) {
+    if change_of_variable(known, operation, written, @names) is some(reason) {
+      outcome = :unknown(reason)
     }
   }
 
@@ -333,6 +339,32 @@ fn judge_naming(
     :wrong(slip) => :wrong(Slip { reason: slip.reason })
     outcome => outcome
   }
+}
+
+// In an integral, going from 2x(x^2 + 1)^3 to u^3 takes the 2x into du. If the step may be doing
+// that, this says what to look at. It's none if that's too much to work out.
+fn change_of_variable(
+  above: Known,
+  operation: Operation,
+  written: Polynomial,
+  names: Names,
+) -> Text? {
+  claim if result is not none { operation is :substitute(_) }
+
+  :substitute(values) = operation else return none
+  [name] = values.keys() else return none
+  if above.value.has_letter(name) or not names.has(name) { return none }
+  :done(restored) = operation.worked_on(written) else return none
+  var budget = Budget()
+  for letter in values[name].letters().keys().sorted() {
+    slope = values[name].derivative(letter, edit budget) catch TooLarge {} { continue }
+    product = restored.times(slope, edit budget) catch TooLarge {} { continue }
+    if product == above.value {
+      return "it only follows with a factor of d{name}/d{letter}, so check that it's part of an integral by {letter}"
+    }
+  }
+
+  none
 }
 
 // Compares line `number` with what the steps since line `from` should have given.
