@@ -128,6 +128,41 @@ test "any other wrong substitution is still a mistake" {
   expect verdicts(above, [line]) == "mistake"
 }
 
+test "a function or a differential isn't read as a product" {
+  expect verdicts("f(x+y)", [rearranged("f(x)+f(y)")]) == "unchecked"
+  expect verdicts("f(x+h) - f(x)", [rearranged("(x+h)^2 - x^2"), rearranged("h(2x+h)")])
+    == "unchecked, correct"
+  expect verdicts("x^2 dx", [integrated("x", "x^3/3")]) == "unchecked"
+}
+
+test "f, g and d are still letters anywhere else" {
+  (above, line) = each(
+    ("f*(x+y)", rearranged("fx+fy")),
+    ("mg(h+1)", rearranged("mgh + mg")),
+    ("(a+b)(c+d)", rearranged("ac+ad+bc+bd")),
+    ("d*x + πd^2/4", differentiated("x", "d")),
+    ("h(x) + xf(x)", rearranged("hx + fx^2")),
+  )
+
+  expect verdicts(above, [line]) == "correct"
+}
+
+test "the reason says how to write the product, wherever it's needed" {
+  (text, product) = each(("f(x+y)", "f*("), ("2g(y)", "g*("), ("x^2 dx", "d*x"), ("dθ_1", "d*θ_1"))
+  for (first, rest) in [
+    (text, [rearranged("x"), rearranged("x")]),
+    ("x", [rearranged(text), rearranged("x")]),
+    ("x", [substituted([("x", text)], "1"), integrated_between("x", "0", text, "1")]),
+  ] {
+    findings = checked(first, copy rest[..]).findings
+    expect findings[1].reason?.contains(product) == true
+    if first == "x" { expect findings[2].reason?.contains(product) == true }
+  }
+}
+
+// A draft whose findings change has to be saved again before it can be released.
+expect checked("sin(x)", [rearranged("x")]).findings[1].reason == "the line above can't be read"
+
 // The model keeps a polynomial in x as its list of coefficients. It works the solution as the tutor
 // wrote it, and beside it as it should have been.
 type Coefficient = Int where -2 <= it <= 2
