@@ -183,3 +183,28 @@ test "letters and signs are read however they're put together, unless they make 
     expect expanded(text) == "{sum}"
   }
 }
+
+// Whether these pieces have f or g alone before a round bracket, or d before a letter.
+fn has_function_or_differential(pieces: [Text]) -> Bool {
+  for at in 1..pieces.size {
+    (before, piece) = (pieces[at - 1], pieces[at])
+    is_joined = at > 1 and is_letter(pieces[at - 2])
+    if before is "f" | "g" and piece == "(x+f)" and not is_joined { return true }
+    if before == "d" and is_letter(piece) { return true }
+  }
+
+  false
+}
+
+test "f, g and d are read as other letters are, unless they may be a function or a differential" {
+  kinds: List<Text> = ["f", "g", "d", "F", "θ", "f_1", "d_1", "(x+f)", "[x]", "+2", "^2", " ", "*"]
+  start = [each(kinds), each(kinds)]
+  for third in kinds {
+    for fourth in kinds {
+      pieces = copy start[..] + [third, fourth]
+      text = pieces.join("")
+      plain = text.replace("f", "p").replace("g", "q").replace("d", "r")
+      expect is_readable(text) == (is_readable(plain) and not has_function_or_differential(pieces))
+    }
+  }
+}
