@@ -137,6 +137,7 @@ pub type Chain {
   last: Known? = none,
   names: Names = Names(),
   last_step: Step = :start,
+  last_expression: Text = "",
   last_operation: Operation? = none,  // none if there's no telling what it does to an error
 }
   claim if @last is some(known) { known.read_at <= @size }
@@ -191,6 +192,7 @@ pub fn Chain.judge(edit self, line: Line) -> Outcome {
   @size += 1
   @last_step = line.step
   @last_operation = none
+  text_above = replace(edit @last_expression, line.expression)
   above = @last.take()
   reading = read_line(line)
   if reading is :done(value) { @last = Known { value, read_at: @size } }
@@ -224,7 +226,7 @@ pub fn Chain.judge(edit self, line: Line) -> Outcome {
       :unknown("this line can't be read: {reason}")
     }
     :done(written) => match above {
-      none => above_is_unread()
+      none => above_is_unread(text_above)
       some(known) if new_names.is_empty() => judge_step(known, operation, written, @size, @names)
       some(known) => judge_naming(known, line.step, operation, written, @size, @names)
     }
@@ -235,6 +237,8 @@ pub fn Chain.judge(edit self, line: Line) -> Outcome {
       outcome = :unknown(reason)
     }
   }
+
+  if outcome is :follows and above?.read_at != @size - 1 { outcome = above_is_unread(text_above) }
 
   if clashes and outcome is :follows {
     return :unknown("the values may not agree with an earlier substitution")
@@ -288,7 +292,11 @@ fn was_there(letter: Str, above: Known?) -> Bool {
 
 fn division_by_zero() -> Outcome { :wrong(Slip { reason: "it divides by zero" }) }
 
-fn above_is_unread() -> Outcome { :unknown("the line above can't be read") }
+// The first line has no reason of its own, so this passes on how to write a product.
+fn above_is_unread(text: Str) -> Outcome {
+  advice = notation.doubtful_product(text) else return :unknown("the line above can't be read")
+  :unknown("the line above can't be read: {advice}")
+}
 
 fn depends_on_name(which: Str) -> Outcome {
   :unknown("{which} has a letter that a substitution ties to another, so put that back first")
@@ -376,18 +384,15 @@ fn compare(
   names: Names,
 ) -> Outcome {
   claim (result is :wrong(_)) == (found != expected and not names.equate(found, expected))
-  claim (result is :follows) == (found == expected and from == number - 1)
+  claim (result is :follows) == (found == expected)
 
-  is_next = from == number - 1
-  if found == expected {
-    return if is_next { :follows } else { above_is_unread() }
-  }
+  if found == expected { return :follows }
 
   if names.equate(found, expected) {
     return :unknown("it only follows by what a letter stands for, so put that back first")
   }
 
-  reason = if is_next {
+  reason = if from == number - 1 {
     "it doesn't follow from line {from}"
   } else {
     "it doesn't follow from line {from}, so this step or an unchecked one between them is wrong"

@@ -23,6 +23,8 @@ pub fn read_polynomial(text: Str, edit budget: Budget) -> Polynomial {
     fail Unreadable { reason: "'{word}' looks like a function or a word, and not a product" }
   }
 
+  if doubtful_product(text) is some(reason) { fail Unreadable { reason } }
+
   var input = scan.new(text)
   value = read_sum(edit input, edit budget) catch TooDeep {} { fail TooLarge {} }
   if input.skip_to_token() is not none { fail unreadable(input, "expected an operator") }
@@ -42,6 +44,30 @@ fn first_word(text: Str) -> Str? {
 
 fn is_word(run: Str) -> Bool {
   run.char_count() > 3 or short_words.any(word => run.lower_ascii().contains(word))
+}
+
+// If the text can't be read because it has something like f(x) or dx, this says how to write that
+// as a product. It doesn't take mg(h + 1) for a function, nor the word "radius" for a differential.
+pub fn doubtful_product(text: Str) -> Text? {
+  if first_word(text) is not none { return none }
+  var input = scan.new(text)
+  while not input.is_at_end() {
+    _ = input.eat_chars_while(char => not starts_letter(char))
+    var run = List<Text>()
+    while eat_letter(edit input) is some(letter) {
+      if run.last() == "d" {
+        return "'d{letter}' looks like a differential, so leave it out, or write a product as d*{letter}"
+      }
+
+      run.push(letter)
+    }
+
+    if run is [letter] and letter is "f" | "g" and input.peek() == '(' {
+      return "'{letter}(' looks like a function, so write a product as {letter}*(x+y)"
+    }
+  }
+
+  none
 }
 
 // Whether the text is one variable, such as "x", "θ" or "v_0".
