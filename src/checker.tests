@@ -163,6 +163,13 @@ test "the reason says how to write the product, wherever it's needed" {
 // A draft whose findings change has to be saved again before it can be released.
 expect checked("sin(x)", [rearranged("x")]).findings[1].reason == "the line above can't be read"
 
+test "a wrong rearrangement below a name is a mistake, even if the name is too large to put back" {
+  expect verdicts("(x+1)^2", [substituted([("u", "x+1")], "u^2"), rearranged("u^2 + 1")])
+    == "correct, mistake"
+  expect verdicts("x+y+z+1", [substituted([("u", "x+y+z+1")], "u"), rearranged("u^99")])
+    == "correct, mistake"
+}
+
 // The model keeps a polynomial in x as its list of coefficients. It works the solution as the tutor
 // wrote it, and beside it as it should have been.
 type Coefficient = Int where -2 <= it <= 2
