@@ -3,7 +3,7 @@ import server/store
 import ./algebra/polynomial { Budget, Polynomial, TooLarge }
 import ./solution { Line, Solution }
 import ./steps {
-  Chain, Outcome, brings_in, can_be_read, divides_by_zero, integrates_by_name, is_right,
+  Chain, Outcome, brings_in, can_be_read, chain_of, divides_by_zero, integrates_by_name, is_right,
 }
 
 // A `mistake` doesn't follow from the line above. An `inherited` line does, but is still wrong.
@@ -36,9 +36,12 @@ pub spec fn is_fair(verdict: Verdict, lines: [Line], at: Int) -> Bool {
     :mistake => is_right(above, line) == false or divides_by_zero(line) or not can_be_read(above)
 
     // Only letters that a substitution has tied together stop a step that can be worked out from
-    // being judged, and they never hold up a right rearrangement.
+    // being judged. They never hold up a right rearrangement, and a wrong one is a mistake unless
+    // what they stand for shows the two lines to be equal.
     :unchecked => is_right(above, line) is none
-      or ((line.step is not :rearrange or is_right(above, line) == false)
+      or ((line.step is not :rearrange
+          or (is_right(above, line) == false
+            and chain_of(lines, at)?.shows_equal(above, line) == true))
         and any earlier in 0..=at { lines[earlier].step is :substitute(_) })
   }
 }
@@ -59,6 +62,7 @@ pub fn check(solution: Solution) -> Checked {
   var chain = Chain(), mistakes = List<Mistake>(), findings = List<Finding>()
   for at, line in solution.lines {
     invariant findings.size == at
+    invariant chain_of(solution.lines, at) is some(so_far) and identical(so_far, chain)
     invariant if at > 0 { chain.ends_with(solution.lines[at - 1]) }
     invariant if chain.has_names() {
       any earlier in 0..at { solution.lines[earlier].step is :substitute(_) }

@@ -6,6 +6,16 @@ pub type Meanings { by_letter: Map<Text, Polynomial> = Map() }
 
 pub fn Meanings.new() -> Meanings { Meanings {} }
 
+// The gap between the two, with each letter's meaning put in, was worked out to the end, and is 0.
+pub spec fn Meanings.show_equal(self, one: Polynomial, other: Polynomial) -> Bool {
+  @gap_within_budget(one, other) is some(gap) and gap.is_zero()
+}
+
+fn Meanings.gap_within_budget(self, one: Polynomial, other: Polynomial) -> Polynomial? {
+  var budget = Budget()
+  @gap_between(one, other, edit budget) catch TooLarge {} { return none }
+}
+
 // Whether the two are the same once each letter's meaning is put in. It's false if that's too much
 // to work out.
 pub fn Meanings.equate(self, one: Polynomial, other: Polynomial, edit budget: Budget) -> Bool {

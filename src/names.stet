@@ -70,9 +70,13 @@ pub fn Names.learn(edit self, new_names: [Text], values: Map<Text, Polynomial>) 
   }
 }
 
+pub spec fn Names.show_equal(self, one: Polynomial, other: Polynomial) -> Bool {
+  @meanings.show_equal(one, other)
+}
+
 // Whether two lines that differ are the same, given what their letters stand for.
 pub fn Names.equate(self, one: Polynomial, other: Polynomial) -> Bool {
-  claim if result { not @is_empty() }
+  claim if result { not @is_empty() and @show_equal(one, other) }
 
   var budget = Budget()
   not @dependents.is_empty() and @meanings.equate(one, other, edit budget)

@@ -160,6 +160,25 @@ pub spec fn Chain.ends_with(self, line: Line) -> Bool {
   }
 }
 
+// Whether the two lines are shown to be equal by what the chain's letters stand for.
+pub spec fn Chain.shows_equal(self, above: Line, line: Line) -> Bool {
+  :done(from) = read_line(above) else return false
+  :done(written) = read_line(line) else return false
+  @names.show_equal(written, from)
+}
+
+// The chain of the first `count` lines.
+pub spec fn chain_of(lines: [Line], count: Int) -> Chain? {
+  if not (1 <= count <= lines.size) { return Chain() }
+  chain_of(lines, count - 1)?.followed_by(lines[count - 1])
+}
+
+fn Chain.followed_by(self, line: Line) -> Chain? {
+  var next = copy self
+  _ = next.judge(line)
+  next
+}
+
 pub fn Chain.judge(edit self, line: Line) -> Outcome {
   claim @ends_with(line)
   claim if @has_names() { (old self).has_names() or line.step is :substitute(_) }
@@ -184,7 +203,9 @@ pub fn Chain.judge(edit self, line: Line) -> Outcome {
           is_right(above, line) == false or divides_by_zero(line) or not can_be_read(above)
         :unknown(_) => is_right(above, line) is none
           or line.step is :substitute(_)
-          or (@has_names() and (line.step is not :rearrange or is_right(above, line) == false))
+          or (@has_names()
+            and (line.step is not :rearrange
+              or (is_right(above, line) == false and (old self).shows_equal(above, line))))
       }
     }
   }
