@@ -163,6 +163,33 @@ test "the reason says how to write the product, wherever it's needed" {
 // A draft whose findings change has to be saved again before it can be released.
 expect checked("sin(x)", [rearranged("x")]).findings[1].reason == "the line above can't be read"
 
+test "a step that needs complex numbers is unchecked, and isn't inherited" {
+  expect verdicts("(1+i)^2", [rearranged("1+2i+i^2"), rearranged("2i"), rearranged("i + i")])
+    == "correct, unchecked, correct"
+  expect verdicts("(1+i)^2", [substituted([("z", "1+i")], "z^2"), rearranged("2i")])
+    == "correct, unchecked"
+
+  (above, line) = each(
+    ("(3+4j)(3-4j)", rearranged("25")),
+    ("i^999 + j^2", rearranged("j^2 - i")),
+    ("x^2 + 4", substituted([("x", "2i")], "0")),
+    ("x^2 + 2jx - 1", substituted([("z", "x + j")], "z^2")),
+    ("(ix)^2", differentiated("x", "-2x")),
+    ("2(ix)^3", integrated("x", "-ix^4/2 + C")),
+    ("2x", integrated_between("x", "0", "j", "-1")),
+  )
+
+  expect verdicts(above, [line]) == "unchecked"
+  expect checked(above, [line]).findings[1].reason?.contains("is -1") == true
+}
+
+test "otherwise i and j are ordinary letters" {
+  expect verdicts("i^2 R", [differentiated("i", "2iR")]) == "correct"
+  (above, below) =
+    each(("(3+4j)(3-4j)", "-7"), ("i^2 + j^2", "-2"), ("ij", "-1"), ("i_1^2", "-1"), ("I^2", "-1"))
+  expect verdicts(above, [rearranged(below)]) == "mistake"
+}
+
 test "a wrong rearrangement below a name is a mistake, even if the name is too large to put back" {
   expect verdicts("(x+1)^2", [substituted([("u", "x+1")], "u^2"), rearranged("u^2 + 1")])
     == "correct, mistake"

@@ -1,6 +1,7 @@
 import tasks
 import server/scenarios
 import ./campus { open_class, with_server, worked }
+import ./drafting { given, rearranged }
 
 with scenarios
 
@@ -81,5 +82,19 @@ test "a lecturer approves an unchecked step of the revision that they read" {
 
     expect class.revise(id, 1, worked(slope: "sin(x)")).json_at("findings.2.is_approved") == "false"
     expect class.approve(id, 1, 3).text_at("error") == "stale_revision"
+  })
+}
+
+test "a lecturer can approve a right product of complex numbers, but not a wrong one" {
+  (product, status) = each(("25", 200), ("-7", 409))
+  with_server(() => {
+    class = open_class("ann")
+    id = class.write(Solution {
+      title: "Modulus",
+      lines: [given("(3+4j)(3-4j)"), rearranged(product)],
+    })
+
+    expect class.approve(id, 1, 2).status() == status
+    expect class.release(id, 1).status() == status
   })
 }
