@@ -1,3 +1,4 @@
+import json
 import server/private_rows { Private }
 import server/rules
 import server/saved_state
@@ -324,7 +325,7 @@ fn Method.mended(self, above: Sum, written: Sum) -> Sum {
   }
 }
 
-type Lapse = extra(Term) | tiny(Term) | wrong_sign | undo_latest_mistake
+type Lapse = extra(Term) | tiny(Term) | imaginary_zero(Term) | wrong_sign | undo_latest_mistake
 type Unreadable = line | step
 data Stroke { method: Method, lapse: Lapse?, unreadable: Unreadable?? }
 
@@ -346,8 +347,9 @@ fn Stroke.line(self, written: Sum) -> Line {
 data Twin { number: Int, line: Sum? }
 
 data Working {
-  line: Sum,    // what the tutor means, whether or not it can be read
+  line: Sum,  // what the tutor means, whether or not it can be read
   known: Sum?,  // the same, or if it can't be read, what the last line that can should have led to
+  is_complex: Bool = false,  // whether θ is typed as i or j
   is_read: Bool = true,
   size: Int = 1,
   twins: List<Twin> = [],
@@ -363,6 +365,10 @@ fn Working.next_line(self, stroke: Stroke) -> Sum {
   match stroke.lapse else return sound {
     :extra(term) => sound.plus(term.sum())
     :tiny(term) => sound.plus(term.sum().times(constant(paper.ratio(1, 1 << 62))))
+    :imaginary_zero(term) => {
+      square = Letter.theta.sum().times(Letter.theta.sum())
+      sound.plus(term.sum()).plus(term.sum().times(square))
+    }
     :wrong_sign => Sum {}.minus(sound)
     :undo_latest_mistake => stroke.method.done_well(@twins.last()?.line else @line)
   }
@@ -517,6 +523,11 @@ fn Working.judge(
 
   gap = if is_naming { method.applied_to(written).minus(above) } else { written.minus(mended) }
   if gap.replaced(@meanings) == Sum {} { return :unchecked }
+  if @is_complex
+      and gap.with_imaginary(:theta).replaced(@meanings).with_imaginary(:theta) == Sum {} {
+    return :unchecked
+  }
+
   if method.values() is [(name, value)] and @is_name(name) and not above.has(name) {
     restored = method.applied_to(written)
     if Letter.all.any(by => value.has(by) and restored.times(value.derivative(by)) == above) {
@@ -537,12 +548,16 @@ fn Working.without_mistakes(self) -> Sum? {
 // Within these sizes, no step is too large to check.
 fn is_small(line: Sum) -> Bool { line.degree() <= 5 and line.typed().size <= 450 }
 
+// A letter whose square may be -1.
+type Unit = i | j
+
 test "each line gets the model's verdict, and inherits just the mistakes that change it" (
   start: [Term; 3],
   strokes: List<Stroke>,
+  unit: Unit?,
 ) {
   first = paper.sum_of(start)
-  var working = Working { line: first, known: first }
+  var working = Working { line: first, known: first, is_complex: unit is not none }
   var lines = List<Line>(), wanted = List<(Verdict, List<Int>)>()
   for stroke in strokes.first_items(12) {
     written = working.next_line(stroke)
@@ -552,7 +567,8 @@ test "each line gets the model's verdict, and inherits just the mistakes that ch
   }
 
   if lines.is_empty() { return }
-  findings = checked(first.typed(), lines).findings
+  solution = json.encode(Solution { title: "Test", lines: [given(first.typed())] + lines })
+  findings = check(json.decode<Solution>(solution.replace("θ", unit?.name else "θ"))).findings
   expect findings[1..].map(finding => (finding.verdict, finding.inherits)) == wanted
 }
 

@@ -80,6 +80,22 @@ pub fn Sum.replaced(self, values: [(Letter, Sum)]) -> Sum {
   total
 }
 
+// Takes the letter's square for -1, one square at a time.
+pub fn Sum.with_imaginary(self, letter: Letter) -> Sum {
+  var sum = Sum {}
+  for exponents, coefficient in @terms {
+    var lower = copy exponents, signed = copy coefficient
+    while lower[Int(letter)] >= 2 {
+      lower[Int(letter)] -= 2
+      signed = signed.neg()
+    }
+
+    sum = sum.with_term(lower, signed)
+  }
+
+  sum
+}
+
 pub fn Sum.derivative(self, letter: Letter) -> Sum {
   var derivative = Sum {}
   for exponents, coefficient in @terms {
