@@ -4,9 +4,9 @@
 - **Is a letter a name if its own line doesn't have it?** Here it is, if the line above lacks it too
   and the substitution ties it to other letters. Otherwise `3`, then `3` with `u = 2x + 1`, then `3u`
   would be released without its half, and `2x` to `1` with `u = x^2` would be a mistake.
-- **Do any letters have a fixed meaning?** Here none does. So `f(x + y)` to `f(x) + f(y)` is correct,
-  while `(1 + i)^2` to `2i` is a mistake, and so is `x^2 dx` to `x^3/3`. Lines with `f(`, `i` or `dx`
-  could be unchecked instead, and so would lines that use them as ordinary letters.
+- **May a step need two readings at once?** Here what a letter stands for may be used with a square
+  that's -1, so after `z = 1 + i`, `z^2` to `2i` is unchecked. A step that needs the squares of both i
+  and j, or one of them and a factor of du/dx, is a mistake.
 
 ## Rules that must always hold
 1. A solution with a step that's known to be wrong never reaches students, even as a correction.

@@ -4,6 +4,7 @@ import ./algebra/polynomial { Budget, Polynomial, TooLarge }
 import ./solution { Line, Solution }
 import ./steps {
   Chain, Outcome, brings_in, can_be_read, chain_of, divides_by_zero, integrates_by_name, is_right,
+  needs_imaginary,
 }
 
 // A `mistake` doesn't follow from the line above. An `inherited` line does, but is still wrong.
@@ -35,13 +36,12 @@ pub spec fn is_fair(verdict: Verdict, lines: [Line], at: Int) -> Bool {
     // Correct work is never blamed, however wrong the line above is.
     :mistake => is_right(above, line) == false or divides_by_zero(line) or not can_be_read(above)
 
-    // Only letters that a substitution has tied together stop a step that can be worked out from
-    // being judged. They never hold up a right rearrangement, and a wrong one is a mistake unless
-    // what they stand for shows the two lines to be equal.
+    // Only complex numbers, and letters that a substitution has tied together, stop a step that can
+    // be worked out from being judged. They never hold up a right rearrangement, and a wrong one is
+    // a mistake unless they show the two lines to be equal.
     :unchecked => is_right(above, line) is none
-      or ((line.step is not :rearrange
-          or (is_right(above, line) == false
-            and chain_of(lines, at)?.shows_equal(above, line) == true))
+      or needs_imaginary(above, line)
+      or ((line.step is not :rearrange or chain_of(lines, at)?.needs_meanings(above, line) == true)
         and any earlier in 0..=at { lines[earlier].step is :substitute(_) })
   }
 }

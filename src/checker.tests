@@ -194,8 +194,10 @@ test "otherwise i and j are ordinary letters" {
 test "a wrong rearrangement below a name is a mistake, even if the name is too large to put back" {
   expect verdicts("(x+1)^2", [substituted([("u", "x+1")], "u^2"), rearranged("u^2 + 1")])
     == "correct, mistake"
-  expect verdicts("x+y+z+1", [substituted([("u", "x+y+z+1")], "u"), rearranged("u^99")])
-    == "correct, mistake"
+  expect verdicts("x+y+z+1", [
+    substituted([("u", "x+y+z+1")], "u"),
+    rearranged(each("u^99", "iu^99")),
+  ]) == "correct, mistake"
 }
 
 // The model keeps a polynomial in x as its list of coefficients. It works the solution as the tutor

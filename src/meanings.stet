@@ -6,16 +6,6 @@ pub type Meanings { by_letter: Map<Text, Polynomial> = Map() }
 
 pub fn Meanings.new() -> Meanings { Meanings {} }
 
-// The gap between the two, with each letter's meaning put in, was worked out to the end, and is 0.
-pub spec fn Meanings.show_equal(self, one: Polynomial, other: Polynomial) -> Bool {
-  @gap_within_budget(one, other) is some(gap) and gap.is_zero()
-}
-
-fn Meanings.gap_within_budget(self, one: Polynomial, other: Polynomial) -> Polynomial? {
-  var budget = Budget()
-  @gap_between(one, other, edit budget) catch TooLarge {} { return none }
-}
-
 // Whether the two are the same once each letter's meaning is put in. It's false if that's too much
 // to work out.
 pub fn Meanings.equate(self, one: Polynomial, other: Polynomial, edit budget: Budget) -> Bool {
@@ -30,6 +20,30 @@ fn Meanings.gap_between(
   edit budget: Budget,
 ) -> Polynomial {
   one.minus(other, edit budget).substituted(@by_letter, edit budget)
+}
+
+// The same as `equate`, if the square of the letter `unit` is -1.
+pub fn Meanings.equate_if_imaginary(self, unit: Str, one: Polynomial, other: Polynomial) -> Bool {
+  is_used = one.has_letter(unit)
+    or other.has_letter(unit)
+    or @by_letter.any((_, meaning) => meaning.has_letter(unit))
+  if not is_used { return false }
+  var budget = Budget()
+  gap = @complex_gap(unit, one, other, edit budget) catch TooLarge {} { return false }
+  gap.is_zero()
+}
+
+// Squares are taken out first, since `unit` may have a meaning, and again since meanings may have
+// it.
+fn Meanings.complex_gap(
+  self,
+  unit: Str,
+  one: Polynomial,
+  other: Polynomial,
+  edit budget: Budget,
+) -> Polynomial {
+  gap = one.minus(other, edit budget).with_imaginary(unit, edit budget)
+  gap.substituted(@by_letter, edit budget).with_imaginary(unit, edit budget)
 }
 
 // Whether it's known to stand for something that isn't a number.
@@ -58,4 +72,32 @@ fn Meanings.solve(edit self, letter: Str, value: Polynomial, edit budget: Budget
     @by_letter[unknown] = meaning
     return
   }
+}
+
+// The rest is for claims, which mustn't take the word of the functions that they judge.
+
+// The gap between the two, with each letter's meaning put in, was worked out to the end, and is 0.
+pub spec fn Meanings.show_equal(self, one: Polynomial, other: Polynomial) -> Bool {
+  @gap_within_budget(one, other) is some(gap) and gap.is_zero()
+}
+
+// The same, if the square of i is -1, or if that of j is.
+pub spec fn Meanings.show_equal_if_imaginary(self, one: Polynomial, other: Polynomial) -> Bool {
+  (@complex_gap_within_budget("i", one, other) is some(gap) and gap.is_zero())
+    or (@complex_gap_within_budget("j", one, other) is some(gap) and gap.is_zero())
+}
+
+fn Meanings.gap_within_budget(self, one: Polynomial, other: Polynomial) -> Polynomial? {
+  var budget = Budget()
+  @gap_between(one, other, edit budget) catch TooLarge {} { return none }
+}
+
+fn Meanings.complex_gap_within_budget(
+  self,
+  unit: Str,
+  one: Polynomial,
+  other: Polynomial,
+) -> Polynomial? {
+  var budget = Budget()
+  @complex_gap(unit, one, other, edit budget) catch TooLarge {} { return none }
 }

@@ -17,7 +17,10 @@ pub type Names {
 pub fn Names.new() -> Names { Names {} }
 
 pub spec fn Names.is_empty(self) -> Bool {
-  @names.is_empty() and @unwritten.is_empty() and @dependents.is_empty()
+  @names.is_empty()
+    and @unwritten.is_empty()
+    and @dependents.is_empty()
+    and identical(@meanings, Meanings())
 }
 
 pub fn Names.has(self, letter: Str) -> Bool { @names.has(letter) or @unwritten.has(letter) }
@@ -25,6 +28,7 @@ pub fn Names.has(self, letter: Str) -> Bool { @names.has(letter) or @unwritten.h
 // `new_letters` are the step's letters that the line above lacks, and `new_names` are those of them
 // that its own line has.
 pub fn Names.add(edit self, new_letters: [Text], new_names: [Text], step: Step) {
+  claim if step is not :substitute(_) { identical(self, old self) }
   claim every letter: Text {
     if (old self).has(letter) { @has(letter) }
   }
@@ -71,7 +75,13 @@ pub fn Names.learn(edit self, new_names: [Text], values: Map<Text, Polynomial>) 
 }
 
 pub spec fn Names.show_equal(self, one: Polynomial, other: Polynomial) -> Bool {
+  opaque
   @meanings.show_equal(one, other)
+}
+
+pub spec fn Names.show_equal_if_imaginary(self, one: Polynomial, other: Polynomial) -> Bool {
+  opaque
+  @meanings.show_equal_if_imaginary(one, other)
 }
 
 // Whether two lines that differ are the same, given what their letters stand for.
@@ -80,6 +90,15 @@ pub fn Names.equate(self, one: Polynomial, other: Polynomial) -> Bool {
 
   var budget = Budget()
   not @dependents.is_empty() and @meanings.equate(one, other, edit budget)
+}
+
+// The letter, i or j, whose square has to be -1 for two lines that differ to be the same.
+pub fn Names.imaginary_unit(self, one: Polynomial, other: Polynomial) -> Text? {
+  claim if result is not none { @show_equal_if_imaginary(one, other) }
+
+  if @meanings.equate_if_imaginary("i", one, other) { return "i" }
+  if @meanings.equate_if_imaginary("j", one, other) { return "j" }
+  none
 }
 
 // Whether substituting the values in `above` may go against an earlier substitution, as u = x - 1

@@ -75,6 +75,11 @@ fn read_line(line: Line) -> Attempt<Polynomial> {
 }
 
 fn read_step(line: Line) -> Attempt<Operation> {
+  claim if result is :done(operation) {
+    (operation is :substitute(_)) == (line.step is :substitute(_))
+      and (operation is :keep) == (line.step is :start | :rearrange)
+  }
+
   attempt(budget => read_operation(line.step, edit budget))
 }
 
@@ -82,23 +87,32 @@ fn Operation.worked_on(self, value: Polynomial) -> Attempt<Polynomial> {
   attempt(budget => @apply(value, edit budget))
 }
 
-// Whether `line` is what its step makes of `above`, with no regard to any other line. It's none if
-// something can't be read or worked out.
-pub spec fn is_right(above: Line, line: Line) -> Bool? {
+// What `line` has, and what its step says that it should have, with no regard to any other line.
+// It's none if something can't be read or worked out.
+spec fn sides(above: Line, line: Line) -> (Polynomial, Polynomial)? {
   :done(from) = read_line(above) else return none
   :done(written) = read_line(line) else return none
   :done(operation) = read_step(line) else return none
   if line.step is :substitute(_) and brings_in_letter(line.step, from, written) {
     :done(restored) = operation.worked_on(written) else return none
-    return restored == from
+    return (restored, from)
   }
 
   :done(expected) = operation.worked_on(from) else return none
-  if operation is :integrate(letter) {
-    written.terms_with(letter) == expected
-  } else {
-    written == expected
-  }
+  (if operation is :integrate(letter) { written.terms_with(letter) } else { written }, expected)
+}
+
+// Whether `line` is what its step makes of `above`.
+pub spec fn is_right(above: Line, line: Line) -> Bool? {
+  (found, expected) = sides(above, line) else return none
+  found == expected
+}
+
+// It's wrong as written, but shown to be right if the square of i is -1, or if that of j is.
+pub spec fn needs_imaginary(above: Line, line: Line) -> Bool {
+  opaque
+  (found, expected) = sides(above, line) else return false
+  found != expected and Names().show_equal_if_imaginary(found, expected)
 }
 
 spec fn brings_in_letter(step: Step, from: Polynomial, written: Polynomial) -> Bool {
@@ -160,11 +174,13 @@ pub spec fn Chain.ends_with(self, line: Line) -> Bool {
   }
 }
 
-// Whether the two lines are shown to be equal by what the chain's letters stand for.
-pub spec fn Chain.shows_equal(self, above: Line, line: Line) -> Bool {
-  :done(from) = read_line(above) else return false
-  :done(written) = read_line(line) else return false
-  @names.show_equal(written, from)
+// It's wrong as written, but shown to be right by what the chain's letters stand for, with or
+// without a square that's -1.
+pub spec fn Chain.needs_meanings(self, above: Line, line: Line) -> Bool {
+  opaque
+  (found, expected) = sides(above, line) else return false
+  found != expected
+    and (@names.show_equal(found, expected) or @names.show_equal_if_imaginary(found, expected))
 }
 
 // The chain of the first `count` lines.
@@ -202,10 +218,10 @@ pub fn Chain.judge(edit self, line: Line) -> Outcome {
         :wrong(_) =>
           is_right(above, line) == false or divides_by_zero(line) or not can_be_read(above)
         :unknown(_) => is_right(above, line) is none
+          or needs_imaginary(above, line)
           or line.step is :substitute(_)
           or (@has_names()
-            and (line.step is not :rearrange
-              or (is_right(above, line) == false and (old self).shows_equal(above, line))))
+            and (line.step is not :rearrange or (old self).needs_meanings(above, line)))
       }
     }
   }
@@ -315,6 +331,8 @@ fn division_by_zero() -> Outcome { :wrong(Slip { reason: "it divides by zero" })
 
 // The first line has no reason of its own, so this passes on how to write a product.
 fn above_is_unread(text: Str) -> Outcome {
+  claim result is :unknown(_)
+
   advice = notation.doubtful_product(text) else return :unknown("the line above can't be read")
   :unknown("the line above can't be read: {advice}")
 }
@@ -404,13 +422,27 @@ fn compare(
   number: Int,
   names: Names,
 ) -> Outcome {
-  claim (result is :wrong(_)) == (found != expected and not names.equate(found, expected))
+  claim result is not :given
   claim (result is :follows) == (found == expected)
+  claim if result is :unknown(_) {
+    (not names.is_empty() and names.show_equal(found, expected))
+      or names.show_equal_if_imaginary(found, expected)
+  }
+
+  claim if result is :wrong(_) {
+    not names.equate(found, expected) and names.imaginary_unit(found, expected) is none
+  }
 
   if found == expected { return :follows }
 
   if names.equate(found, expected) {
     return :unknown("it only follows by what a letter stands for, so put that back first")
+  }
+
+  if names.imaginary_unit(found, expected) is some(unit) {
+    return :unknown(
+      "it only follows if the square of {unit} is -1, so check that {unit} is imaginary"
+    )
   }
 
   reason = if from == number - 1 {

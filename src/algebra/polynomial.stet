@@ -173,6 +173,20 @@ pub fn Polynomial.substituted(
   total
 }
 
+// What it comes to if the letter's square is -1.
+pub fn Polynomial.with_imaginary(self, letter: Str, edit budget: Budget) -> Polynomial {
+  claim if succeeds { budget.has_paid_for(result, old budget) }
+
+  var reduced = Polynomial {}
+  for powers, coefficient in @terms {
+    exponent = exponent_of(powers, letter)
+    signed = if exponent % 4 < 2 { coefficient } else { coefficient.neg() }
+    reduced.add_term(with_exponent(powers, letter, exponent % 2), signed, edit budget)
+  }
+
+  reduced
+}
+
 pub fn Polynomial.derivative(self, letter: Str, edit budget: Budget) -> Polynomial {
   claim if succeeds { budget.has_paid_for(result, old budget) }
 
