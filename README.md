@@ -120,5 +120,5 @@ Only tested:
 - That no route tells a student that a solution exists before its hints are out, or what its hidden
   lines say, or how many follow the hints. How long a reply takes isn't compared.
 - Keeping courses apart, races, crashes, disk faults and a clock that's set back, in simulation, and
-  the largest solutions, on the built server. The slowest that we found takes about 4 seconds to
+  the largest solutions, on the built server. The slowest that we found takes about 7 seconds to
   check, and a release or a correction checks its solution again.

@@ -96,6 +96,15 @@ fn main() {
 
   expect_verdicts(api.post_json<Report>(drafts, wiped_out), "unchecked")
 
+  // Each mistake is tried with its name's derivative, and with both i and j, on thousands of terms.
+  wide = sum_of("a", 20) + sum_of("b", 20) + sum_of("c", 20)
+  renaming = Step { type: "substitute", values: Map.of_pairs([("u", wide)]) }
+  every_reading = largest_by(renaming, 0, at => {
+    "i+j+" + sum_of("x", 15) + sum_of("y", 15) + sum_of(["p", "q"][at % 2], 15)
+  })
+
+  expect_verdicts(api.post_json<Report>(drafts, every_reading), "mistake")
+
   report = api.post_json<Report>(drafts, largest(_ => "(x + 1)^100"))
   expect_verdicts(report, "correct")
   draft: Url = "{drafts}/{report.id}"
