@@ -7,6 +7,9 @@
 - **May a step need two readings at once?** Here what a letter stands for may be used with a square
   that's -1, so after `z = 1 + i`, `z^2` to `2i` is unchecked. A step that needs the squares of both i
   and j, or one of them and a factor of du/dx, is a mistake.
+- **Should releases that an earlier build scheduled be looked over?** They aren't checked again, so
+  one may still bring students an integration by a name that nobody approved. Releasing it again
+  before its hints are out checks it afresh.
 
 ## Rules that must always hold
 1. A solution with a step that's known to be wrong never reaches students, even as a correction.
@@ -19,6 +22,8 @@
 7. Only a course's lecturers approve, release and correct, and outsiders see nothing of the course.
 8. An integration by a name, which is a letter that a substitution brings in, is never released
    without a lecturer's approval.
+9. A step that's wrong on every reading in README.md blocks release, and can't be approved. Where
+   tied letters stop it from being judged at all (see below), it isn't known to be wrong.
 
 ## Other rules
 Checking
@@ -45,6 +50,9 @@ Checking
   again for something else.
 - A step that only follows by what a letter stands for, such as `u(x + 1)` to `u^2`, is unchecked.
   If that meaning can't be read, as in `u = sqrt(2)`, it's a mistake.
+- A step that's wrong as written stays a mistake if its other reading is too large to work out.
+- A letter's subscript is part of it, so `m_1g(h + 1)` and `d_1x` are products, and `i_1` is never
+  imaginary. `f (x)`, `f[x]` and `d x` are products too.
 - Two mistakes that cancel both block release. A line stops inheriting a mistake once its effect has
   gone, or all the mistakes so far have canceled out. It's taken to inherit it wherever that can't
   be told: after a naming, a step that can't be read, or one that acts on tied letters, and

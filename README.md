@@ -48,6 +48,21 @@ Expressions have numbers, letters such as `x`, `θ` and `v_0`, `+ - * / ^`, and 
 leave out `*`. `×`, `·` and `−` work too. A step with anything else, such as `sin(x)` or `1/x`, is
 unchecked.
 
+### Steps that can be read in two ways
+These are unchecked too, with a reason that tells the lecturer what to look at. A *name* is a letter
+that a substitution brings in, such as u in `u = 2x + 1`.
+
+| Step | Example |
+|-|-|
+| An integration by a name, with limits or without, that's right as written | `u^2` to `u^3/3` |
+| A substitution of one name that's wrong as written, but gives the line above once its value is put back and it's multiplied by the value's derivative by one of its letters | `2x(x^2 + 1)^3` to `u^3`, with `u = x^2 + 1` |
+| A step to, from or with an expression that has `f` or `g` straight before `(`, with no letter joined on before it, or `d` straight before another letter. For a product, write `f*(x + y)` or `d*x` | `f(x + y)`, `x^2 dx` |
+| A step that's wrong as written, but right if the square of i is -1, or if that of j is | `(1 + i)^2` to `2i` |
+
+No line inherits from these. They're simple rules, and don't catch every use: `h(x)` and `xf(x)` are
+still products, and after `x = 2t` an integration by t is judged as it's written. So is a derivative
+by a name, with no chain rule. Otherwise i and j are ordinary letters.
+
 ## Routes
 Bodies are JSON. `POST /join` and `POST /login` take `{name, password}` and return a bearer `token`,
 which `POST /logout` ends. A list is `{items, next}`, and takes `?limit=` and `?from=NEXT`. Below,
@@ -76,11 +91,19 @@ Proved, taking the server library on trust:
 - **Verdicts.** A line is marked correct or inherited only if the algebra gets it from the line
   above by its step. It's marked a mistake only if the algebra doesn't, or it divides by zero, or
   the line above can't be read. So good work on a wrong line that can be read is never blamed.
-  A step that the algebra can work out is never left unchecked, unless there's a substitution at or
-  above it. A line inherits only from mistakes above it. The proof stops at the algebra: reading
-  expressions and working with polynomials are only tested, and so are the rules on letters that a
-  substitution ties together. The proof judges each step by itself, so that a step agrees with an
-  earlier substitution is only tested.
+  A line inherits only from mistakes above it. The proof stops at the algebra: reading expressions
+  and working with polynomials are only tested, and so are the rules on letters that a substitution
+  ties together. The proof judges each step by itself, so that a step agrees with an earlier
+  substitution is only tested.
+- **Unchecked steps.** With no substitution at or above it, a step that the algebra can work out is
+  unchecked only if it's wrong as written, and shown to be right if the square of i or of j is -1.
+  Anywhere, a wrong rearrangement that can be worked out is a mistake, unless that square or what
+  its letters stand for shows the two lines to be equal. Work that was too large shows nothing.
+  Finding what the letters stand for is only tested. So is when any other kind of step is unchecked
+  at or below a substitution, and that a step with a second reading isn't blamed.
+- **Integration by a name** is never marked correct or inherited, and is never released without an
+  approval. That's proved for a name that's on its substitution's line, where that line and the one
+  above can be read. For other names, it's only tested.
 - **Fractions.** Adding, multiplying, negating and inverting them is exact. That they end up in
   lowest terms is only tested.
 - **Releases.** No release, first or corrected, has a line marked as a mistake, or an unchecked line
@@ -111,10 +134,12 @@ Checked as the server runs:
 Only tested:
 - Reading expressions, with Greek letters and each way to type a sign, and polynomial arithmetic and
   calculus, against models.
-- Whole solutions, against a model with three letters, fractions, every kind of step, names and
-  unreadable lines. It reworks the solution without each mistake, to tell exactly which lines
+- Whole solutions, against a model with three letters, fractions, every kind of step, names, i, j
+  and unreadable lines. It reworks the solution without each mistake, to tell exactly which lines
   inherit it. Steps that are too large to check are tested by examples.
-- Chains of substitutions, against what their letters really stand for.
+- Chains of substitutions, against what their letters really stand for, and integrals by
+  substitution, with the derivative and without.
+- Where `f`, `g` and `d` can't be read, for every run of four pieces of notation.
 - That a correction lists no more lines than it needs to, for every pair of sheets of up to four
   lines, with any of them held back.
 - That no route tells a student that a solution exists before its hints are out, or what its hidden
