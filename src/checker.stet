@@ -47,7 +47,7 @@ pub spec fn is_fair(verdict: Verdict, lines: [Line], at: Int) -> Bool {
 }
 
 pub fn check(solution: Solution) -> Checked {
-  claim result.solution == solution
+  claim identical(result.solution, solution)
   claim every at in 1..solution.lines.size {
     is_fair(result.findings[at].verdict, solution.lines, at)
   }

@@ -33,8 +33,7 @@ pub fn Meanings.equate_if_imaginary(self, unit: Str, one: Polynomial, other: Pol
   gap.is_zero()
 }
 
-// Squares are taken out first, since `unit` may have a meaning, and again since meanings may have
-// it.
+// Squares are taken out twice, since `unit` may have a meaning, or be part of one.
 fn Meanings.complex_gap(
   self,
   unit: Str,

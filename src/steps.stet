@@ -189,6 +189,7 @@ pub spec fn chain_of(lines: [Line], count: Int) -> Chain? {
   chain_of(lines, count - 1)?.followed_by(lines[count - 1])
 }
 
+// Only claims use this, since they can't edit a chain.
 fn Chain.followed_by(self, line: Line) -> Chain? {
   var next = copy self
   _ = next.judge(line)
