@@ -1,15 +1,11 @@
 # Notes
 
 ## Open questions
-- **Is a letter a name if its own line doesn't have it?** Here it is, if the line above lacks it too
-  and the substitution ties it to other letters. Otherwise `3`, then `3` with `u = 2x + 1`, then `3u`
-  would be released without its half, and `2x` to `1` with `u = x^2` would be a mistake.
-- **May a step need two readings at once?** Here what a letter stands for may be used with a square
-  that's -1, so after `z = 1 + i`, `z^2` to `2i` is unchecked. A step that needs the squares of both i
-  and j, or one of them and a factor of du/dx, is a mistake.
-- **Should releases that an earlier build scheduled be looked over?** They aren't checked again, so
-  one may still bring students an integration by a name that nobody approved. Releasing it again
-  before its hints are out checks it afresh.
+- **Should `reject` allow for i, j and names?** Here it doesn't, since the ticket gives it one test.
+  So `z^2 + 1 = 0` to `z = i` is a mistake, and the tutor has to write `z = ±i` first.
+- **May a rearrangement drop a root that a name can't take?** After `u = x^2`, `u^2 - 3u - 4 = 0` to
+  `u = 4` loses a root in u, but none in x. Here it's unchecked, as a step that only follows by what
+  a letter stands for.
 
 ## Rules that must always hold
 1. A solution with a step that's known to be wrong never reaches students, even as a correction.
@@ -24,6 +20,11 @@
    without a lecturer's approval.
 9. A step that's wrong on every reading in README.md blocks release, and can't be approved. Where
    tied letters stop it from being judged at all (see below), it isn't known to be wrong.
+10. A rearrangement between equations that's marked correct or inherited never loses or gains a real
+    root, however close the roots are.
+11. A `reject` step never reaches students without a lecturer's approval.
+12. Saved courses still open, and a solution with no equals sign, `equate` or `reject` keeps the
+    verdicts that it had before equations were checked.
 
 ## Other rules
 Checking
@@ -39,6 +40,8 @@ Checking
 - The checker works on past a line that it can't read. A fault in that line is blamed on the next
   one that it can read, even if that's good work.
 - Any antiderivative is right, with "+ C" or without.
+- A letter is a name even if its own line doesn't have it, if the line above lacks it too and the
+  substitution ties it to other letters. So `3`, then `3` with `u = 2x + 1`, then `3u` needs approval.
 - While a line has a letter that a substitution brought in, a step that acts on a different letter
   is unchecked. So is one substitution that both replaces a letter and brings one in.
 - `u = x + 1` and `x = 2t` tie their letters together for the rest of the solution. `x = 2`,
@@ -50,6 +53,9 @@ Checking
   again for something else.
 - A step that only follows by what a letter stands for, such as `u(x + 1)` to `u^2`, is unchecked.
   If that meaning can't be read, as in `u = sqrt(2)`, it's a mistake.
+- What a letter stands for may be used with a square that's -1, so after `z = 1 + i`, `z^2` to `2i` is
+  unchecked. A step between expressions that needs the squares of both i and j, or one of them and a
+  factor of du/dx, is a mistake.
 - A step that's wrong as written stays a mistake if its other reading is too large to work out.
 - A letter's subscript is part of it, so `m_1g(h + 1)` and `d_1x` are products, and `i_1` is never
   imaginary. `f (x)`, `f[x]` and `d x` are products too.
@@ -61,10 +67,32 @@ Checking
   checker has changed so that the findings differ, that gets 409 until the draft is saved again.
 - `expected` is left out if it's over 1,000 bytes. For an antiderivative, it has no constant.
 
+Equations
+- `or` joins equations only on a line that has an equals sign, and only as a word by itself. Each
+  alternative needs its own equals sign, so `x = 2 or 3` can't be read. Nor can two `±` in one
+  equation, a `±` in an expression, or a label with alternatives.
+- A line that starts with `=` can't be read below a `±` or `a = b = c`. As a first line, it's an
+  expression.
+- Two labels are the same if they're typed the same, apart from spaces and `′` for `'`. So `y'` and
+  `dy/dx` differ. `y'(2)` and `d/dx(x^2)` aren't labels, and can't be read.
+- A line has a letter only if its polynomial does, so `x + y = y + 1` has just x.
+- An equation with no letters is true or false, and any false one follows from any other.
+- If neither polynomial divides the other, a step in one letter is a mistake even if its roots are
+  too large to work out.
+- A step between equations that's a mistake as written is unchecked if it's correct once what its
+  letters stand for is put in.
+- The checker works on past an equation that it can't read, unless that's a `reject` or an
+  antiderivative. So `x^2 = 4`, `x = sqrt(4)`, `x = 2` has a mistake on line 3.
+- An equation also stops inheriting one of several mistakes once that one's effect has gone. It
+  can't be told whether it has after a `reject`, or a step on the wrong kind of line.
+- `expected` for an equation is solved for the line's left side if that's a letter and it can be, and
+  otherwise ends in `= 0`. It has no label, and there's none for a `reject`.
+
 Releasing
 - A hint is a sentence of advice, or a line that's marked to come out on the hints' date. Such a line
   shows its number, so students can tell how many hidden lines are above it.
-- A release isn't looked at again when the checker changes, even if its time hasn't come.
+- A release isn't looked at again when the checker changes, even if its time hasn't come. Releasing
+  it again before its hints are out checks it afresh.
 - A release is a copy, so later edits to the draft reach students only by a new release or a
   correction. Students see nothing of a solution, even its title, until its hints are out.
 - Hints may come out with the solution, but not after it. A time in the past is refused, and one that
