@@ -30,7 +30,10 @@ fn Budget.pay_for(edit self, powers: Powers, coefficient: Fraction) {
   }
 
   // Reducing a fraction takes far longer than multiplying whole numbers does.
-  cost = 2 + powers.size + if coefficient.is_whole() { bits / 128 } else { bits / 4 }
+  @pay(2 + powers.size + if coefficient.is_whole() { bits / 128 } else { bits / 4 })
+}
+
+fn Budget.pay(edit self, cost: Int) {
   if cost > @left { fail TooLarge {} }
   @left -= cost
 }
@@ -121,6 +124,73 @@ pub fn Polynomial.to_the(self, exponent: Int, edit budget: Budget) -> Polynomial
   half = @to_the(exponent / 2, edit budget)
   square = half.times(half, edit budget)
   if exponent % 2 == 0 { square } else { square.times(self, edit budget) }
+}
+
+// Whether it's a number other than 0 times the other.
+pub fn Polynomial.is_multiple_of(self, other: Polynomial) -> Bool {
+  if @terms.size != other.terms.size { return false }
+  var ratio: Fraction? = none
+  for powers, coefficient in @terms {
+    share = other.terms.get(powers)?.reciprocal() else return false
+    next = coefficient.mul(share)
+    if ratio is some(earlier) and earlier != next { return false }
+    ratio = next
+  }
+
+  true
+}
+
+pub data Division { quotient: Polynomial, remainder: Polynomial }
+
+// Long division, which stops at the first term that the divisor's leading term doesn't go into. The
+// remainder is 0 just if the divisor divides. In one letter, it has a lower degree than the
+// divisor, unless that's 0.
+pub fn Polynomial.divided_by(self, divisor: Polynomial, edit budget: Budget) -> Division {
+  var quotient = Polynomial {}, remainder = copy self
+  lead = divisor.leading_powers(edit budget) else return Division { quotient, remainder }
+  share = divisor.terms[lead].reciprocal() else panic("a coefficient is 0")
+  while remainder.leading_powers(edit budget) is some(highest) {
+    powers = divide_powers(highest, lead) else break
+    coefficient = remainder.terms[highest].mul(share)
+    for other_powers, other in divisor.terms {
+      taken = coefficient.mul(other).neg()
+      remainder.add_term(multiply_powers(powers, other_powers), taken, edit budget)
+    }
+
+    quotient.add_term(powers, coefficient, edit budget)
+  }
+
+  Division { quotient, remainder }
+}
+
+// The search is paid for, since a division makes one for each term of its quotient.
+fn Polynomial.leading_powers(self, edit budget: Budget) -> Powers? {
+  var lead: Powers? = none
+  for powers, _ in @terms {
+    budget.pay(powers.size)
+    if lead is not some(highest) or outranks(powers, highest) { lead = powers }
+  }
+
+  lead
+}
+
+// Terms rank by their power of the first letter, then of the second, and so on. Multiplying two
+// terms by a third keeps their order, which division needs.
+fn outranks(one: Powers, other: Powers) -> Bool {
+  for at, (letter, exponent) in one {
+    (other_letter, other_exponent) = other.get(at) else return true
+    if letter != other_letter { return letter < other_letter }
+    if exponent != other_exponent { return exponent > other_exponent }
+  }
+
+  false
+}
+
+fn divide_powers(powers: Powers, divisor: Powers) -> Powers? {
+  if divisor.any(((letter, exponent)) => exponent_of(powers, letter) < exponent) { return none }
+  powers
+    .map(((letter, exponent)) => ("{letter}", exponent - exponent_of(divisor, letter)))
+    .filter(((_, exponent)) => exponent > 0)
 }
 
 pub fn Polynomial.has_letter(self, letter: Str) -> Bool {

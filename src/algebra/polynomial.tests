@@ -162,3 +162,47 @@ test "equal polynomials are == however they were reached" (a: Expression, b: Exp
   factored = Expression.product(:sum(a, b), :difference(a, b)).expanded() else return
   expect factored == (Expression.difference(:power(a, 2), :power(b, 2)).expanded() else return)
 }
+
+fn parsed(text: Str) -> Polynomial {
+  var budget = Budget()
+  notation.read_polynomial(text, edit budget) catch _ { panic("it can't be read") }
+}
+
+fn divided(dividend: Str, divisor: Str) -> Text {
+  var budget = Budget()
+  division = parsed(dividend).divided_by(parsed(divisor), edit budget)
+  "{division.quotient}, {division.remainder}"
+}
+
+expect divided("x^3 - 8", "x - 2") == "x^2 + 2*x + 4, 0"
+expect divided("x^2 + 1", "2x + 2") == "1/2*x - 1/2, 2"
+expect divided("mgh - mv^2/2", "2gh - v^2") == "1/2*m, 0"
+expect divided("x", "0") == "0, x"
+expect divided("0", "x") == "0, 0"
+expect divided("x^1000 - 1", "x - 1").ends_with("x + 1, 0")
+expect divided("x^1000", "x - 3") fails TooLarge {}
+
+expect parsed("2x - 4y").is_multiple_of(parsed("y - x/2"))
+expect parsed("0").is_multiple_of(parsed("0"))
+
+test "a multiple has the same terms, all in one ratio" {
+  other = parsed(each("0", "1", "x", "x + y", "x - 2y + 1", "x - 2z", "x^2 - 2xy"))
+  expect not parsed("x - 2y").is_multiple_of(other) and not other.is_multiple_of(parsed("x - 2y"))
+}
+
+test "a product is divided exactly, and any other division adds up" (
+  a: Expression,
+  b: Expression,
+  x: Residue,
+  y: Residue,
+) {
+  var budget = Budget { left: 1 << 40 }
+  (factor, divisor) = (a.expanded() else return, b.expanded() else return)
+  product = Expression.product(a, b).expanded() else return
+  exact = product.divided_by(divisor, edit budget)
+  expect exact.remainder.is_zero() and (exact.quotient == factor or divisor.is_zero())
+
+  division = factor.divided_by(divisor, edit budget) catch TooLarge {} { return }
+  expect (division.quotient.at(x, y) * b.at(x, y).0 + division.remainder.at(x, y)) % prime
+    == a.at(x, y).0
+}
