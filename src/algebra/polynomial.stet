@@ -163,6 +163,14 @@ pub fn Polynomial.divided_by(self, divisor: Polynomial, edit budget: Budget) -> 
   Division { quotient, remainder }
 }
 
+pub data Lead { degree: Int, coefficient: Fraction }
+
+// In one letter, this is the term of the highest degree. It's none for 0.
+pub fn Polynomial.lead(self, edit budget: Budget) -> Lead? {
+  powers = try @leading_powers(edit budget)
+  Lead { degree: powers.sum(power => power.1), coefficient: @terms[powers] }
+}
+
 // The search is paid for, since a division makes one for each term of its quotient.
 fn Polynomial.leading_powers(self, edit budget: Budget) -> Powers? {
   var lead: Powers? = none
