@@ -87,6 +87,66 @@ pub fn letters_in(text: Str) -> List<Text> {
   letters
 }
 
+// The parts of the text on either side of each word "or".
+pub fn alternatives(text: Str) -> List<Str> {
+  var input = scan.new(text), parts = List<Str>(), start = 0
+  while not input.is_at_end() {
+    _ = input.eat_chars_while(char => not starts_letter(char))
+    before = input.text_since(start)
+    if input.eat_chars_while(starts_letter) == "or" {
+      parts.push(before)
+      start = input.offset()
+    }
+  }
+
+  parts.push(input.text_since(start))
+  parts
+}
+
+// If the text is a derivative such as dy/dx or y', or a value of f or g, this gives it in one
+// spelling.
+pub fn as_label(text: Str) -> Text? {
+  typed = text.trim().replace("′", "'")
+  compact = typed.words().list().join("")
+  if is_primed_letter(compact)
+      or is_quotient_of_differentials(compact)
+      or is_function_value(typed) {
+    compact
+  } else {
+    none
+  }
+}
+
+fn is_primed_letter(text: Str) -> Bool {
+  text.ends_with("'") and is_letter(text.trim_chars("'")) and not text.starts_with("'")
+}
+
+fn is_quotient_of_differentials(text: Str) -> Bool {
+  var input = scan.new(text)
+  if not input.eat("d") { return false }
+  power = if input.eat("^") { "^{input.eat_while(digits)}" } else { "" }
+  power != "^"
+    and eat_letter(edit input) is not none
+    and input.eat("/d")
+    and eat_letter(edit input) is not none
+    and input.rest == power
+}
+
+// The first bracket has to close at the end, unlike in f(x) + g(x).
+fn is_function_value(text: Str) -> Bool {
+  var input = scan.new(text), depth = 1
+  if not (input.eat("f") or input.eat("g")) { return false }
+  input.skip_while("'")
+  if not input.eat("(") or input.eat_token(")") { return false }
+  while depth > 0 {
+    char = input.next() else return false
+    if char == '(' { depth += 1 }
+    if char == ')' { depth -= 1 }
+  }
+
+  input.is_at_end()
+}
+
 fn starts_letter(char: Char) -> Bool { char is 'a'..='z' | 'A'..='Z' | 'α'..='ω' }
 
 fn eat_letter(edit input: Scanner) -> Text? {

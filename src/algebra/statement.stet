@@ -1,0 +1,107 @@
+// What a line says: an expression, which may have a label, or equations joined by "or".
+import ./notation { Unreadable }
+import ./polynomial { Budget, Polynomial }
+
+// For equations, `value` is left minus right, multiplied over the alternatives.
+pub data Statement { value: Polynomial, form: Form }
+
+pub type Form = expression | labeled(Text) | formula(Formula) | equation
+
+// One equation whose left side is a lone letter that isn't on its right.
+pub data Formula { letter: Text, right: Polynomial }
+
+pub fn Statement.is_equation(self) -> Bool { @form is :formula(_) | :equation }
+
+// A line's left side, whether or not the line can be read. It's unclear if there are several.
+pub type Left = absent | side(Text) | unclear
+
+pub fn left_of(text: Str, above: Left) -> Left {
+  if not text.has('=') { return :absent }
+  equations = equations_in(text) catch Unreadable { .. } { return :unclear }
+  [only] = equations else return :unclear
+  if only.left.is_empty() { above } else { :side(only.left) }
+}
+
+// `above` is the left side of the line above, which a line that starts with = keeps.
+pub fn read(text: Str, above: Left, edit budget: Budget) -> Statement {
+  if not text.has('=') {
+    return Statement { value: notation.read_polynomial(text, edit budget), form: :expression }
+  }
+
+  equations = equations_in(with_left_side(text, above))
+  if equations is [only] { return read_one(only, edit budget) }
+  if equations.any(each => notation.as_label(each.left) is not none) {
+    fail Unreadable { reason: "a line with a label can't have alternatives" }
+  }
+
+  var value = read_equation(equations[0], edit budget).value
+  for alternative in equations[1..] {
+    factor = read_equation(alternative, edit budget).value
+    value = value.times(factor, edit budget)
+  }
+
+  Statement { value, form: :equation }
+}
+
+fn with_left_side(text: Str, above: Left) -> Text {
+  if not text.trim_start().starts_with("=") { return text }
+  match above {
+    :absent => text
+    :side(left) => "{left} {text}"
+    :unclear => fail Unreadable {
+      reason: "it starts with =, but there's no one left side above it",
+    }
+  }
+}
+
+data Sides { left: Text, right: Text }
+
+fn equations_in(text: Str) -> List<Sides> {
+  var equations = List<Sides>()
+  for alternative in notation.alternatives(text) {
+    match alternative.count("±") {
+      0 => equations.push(sides_of(alternative))
+      1 => for sign in ["+", "-"] { equations.push(sides_of(alternative.replace("±", sign))) }
+      else => fail Unreadable { reason: "an equation has more than one ±" }
+    }
+  }
+
+  equations
+}
+
+fn sides_of(equation: Str) -> Sides {
+  [left, right] = equation.split('=').list()
+    else fail Unreadable { reason: "'{equation.trim()}' needs exactly one equals sign" }
+
+  Sides { left: left.trim(), right: right.trim() }
+}
+
+fn read_one(sides: Sides, edit budget: Budget) -> Statement {
+  form: Form = match notation.as_label(sides.left) {
+    some(label) => :labeled(label)
+    none if sides.left.is_empty() => :expression
+    none => return read_equation(sides, edit budget)
+  }
+
+  Statement { value: read_side(sides.right, edit budget), form }
+}
+
+fn read_equation(sides: Sides, edit budget: Budget) -> Statement {
+  left = read_side(sides.left, edit budget)
+  right = read_side(sides.right, edit budget)
+  value = left.minus(right, edit budget)
+  is_formula = notation.is_letter(sides.left) and not right.has_letter(sides.left)
+  form: Form = if is_formula { :formula(Formula { letter: sides.left, right }) } else { :equation }
+  Statement { value, form }
+}
+
+// A reason's column is counted within the side, so the reason quotes it.
+fn read_side(side: Str, edit budget: Budget) -> Polynomial {
+  if side.is_empty() {
+    fail Unreadable { reason: "an equals sign has nothing on one side" }
+  }
+
+  notation.read_polynomial(side, edit budget) catch Unreadable(unreadable) {
+    fail Unreadable { reason: "in '{side}', {unreadable.reason}" }
+  }
+}

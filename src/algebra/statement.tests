@@ -1,0 +1,113 @@
+import ./notation { DivisionByZero }
+
+// What the last of the lines says.
+fn said(lines: [Str]) -> Text {
+  var budget = Budget(), above = Left.absent
+  for text in lines[..lines.size - 1] { above = left_of(text, above) }
+  statement = read(lines[lines.size - 1], above, edit budget)
+  match statement.form {
+    :expression => "{statement.value}"
+    :labeled(label) => "{label}: {statement.value}"
+    :formula(formula) => "{formula.letter} is {formula.right}"
+    :equation => "{statement.value} = 0"
+  }
+}
+
+expect said(["x^2 = 5x - 6"]) == "x^2 - 5*x + 6 = 0"
+expect said([" v_0 = u + at"]) == "v_0 is a*t + u"
+expect said(["x = 2x - 1"]) == "-x + 1 = 0"
+expect said(["2y = x"]) == "-x + 2*y = 0"
+expect said(["x = 1/0"]) fails DivisionByZero {}
+
+test "alternatives are multiplied, and a ± makes two" {
+  text = each("x = 2 or x = 3", "x=2or x=3", "x = 5/2 ± 1/2", "x = (5±1)/2", "x ± 1/2 = 5/2")
+  expect said([text]) == "x^2 - 5*x + 6 = 0"
+  expect said(["x = ±1 or x = ±2"]) == "x^4 - 5*x^2 + 4 = 0"
+}
+
+test "o and r are still letters, except as a word among equations" {
+  expect said(["2 or - 3"]) == "2*o*r - 3"
+  expect said(["y = o*r + for"]) == "y is f*o*r + o*r"
+}
+
+test "what isn't a list of equations can't be read" {
+  text = each(
+    "2x < 6",
+    "2x <= 6",
+    "2x >= 6",
+    "x != 3",
+    "x == 3",
+    "x ≤ 3",
+    "=> x = 3",
+    "a = b = c",
+    "x =",
+    "=",
+    "x = 2 or -3",
+    "x = 2 or",
+    "x = 2 or = 3",
+    "x = 2, x = 3",
+    "x = ±1 ± 2",
+    "±x = ±1",
+    "±1",
+    "= ±1",
+    "= 2 or -3",
+    "x = ±sqrt(2)",
+    "dy/dx = ±2",
+    "f(x) = 1 or x = 2",
+    "2 = f(x)",
+  )
+
+  expect said([text]) fails Unreadable { .. }
+}
+
+expect said(["x = 1 or x = 2 +* 3"]) fails Unreadable {
+  reason: "in '2 +* 3', expected a number, a letter or ( at column 4",
+}
+
+test "a line that starts with = keeps the left side above, even of a line that can't be read" {
+  expect said([each("y = x", "y = sin(x)"), "= 1", " = 2x"]) == "y is 2*x"
+  expect said(["2y = x", "= ±2"]) == "4*y^2 - 4 = 0"
+  expect said(["f'(x) = x", "= 2x"]) == "f'(x): 2*x"
+  expect said(["y = x", "x", "= x", "= 2x"]) == "2*x"
+  expect said(["= 2x"]) == "2*x"
+}
+
+test "it can't be read below alternatives" {
+  above = each("x = 1 or x = 2", "x = ±1", "= ±1", "a = b = c")
+  expect said(["x = 1", above, "= 1"]) fails Unreadable { .. }
+  expect said(["x = 1", above, "= 1", "= 1"]) fails Unreadable { .. }
+}
+
+test "a line with a label is the expression on its right" {
+  label =
+    each("dy/dx", "d^2y/dx^2", "dθ_1/dt", "y'", "v_0''", "f(x)", "f'(2)", "g(f(x+1))", "g''(0)")
+  expect said(["{label} = 2x"]) == "{label}: 2*x"
+}
+
+expect said(["d^2 y / dx^2 = 1"]) == "d^2y/dx^2: 1"
+expect said(["f′(x + h) = 1"]) == "f'(x+h): 1"
+expect said(["h(x) = 1"]) == "h*x - 1 = 0"
+expect said(["f (x) = 1"]) == "f*x - 1 = 0"
+
+test "a left side with more to it isn't a label" {
+  left = each(
+    "2dy/dx",
+    "dy/dx + y",
+    "dy/dx^2",
+    "d^2y/dx",
+    "d^y/dx^",
+    "d/dx(x^2)",
+    "dy",
+    "xy'",
+    "'y'",
+    "y'(x + 1)",
+    "f(x) + g(x)",
+    "f(x)(x + 1)",
+    "f(x)^2",
+    "2f(x)",
+    "f()",
+    "f(x",
+  )
+
+  expect said(["{left} = 1"]) fails Unreadable { .. }
+}
