@@ -1,7 +1,8 @@
 // Gives each line of a solution its verdict, and follows each mistake down the lines after it.
 import server/store
 import ./algebra/polynomial { Budget, Polynomial, TooLarge }
-import ./solution { Line, Solution }
+import ./algebra/statement { Statement }
+import ./solution { Placed, Solution, place }
 import ./steps {
   Chain, Outcome, brings_in, can_be_read, chain_of, divides_by_zero, integrates_by_name, is_right,
   needs_imaginary,
@@ -24,7 +25,7 @@ pub type Checked { pub readonly solution: Solution, pub readonly findings: List<
 pub Checked is store.Row, Equal
 
 // Whether the step to `lines[at]` deserves the verdict.
-pub spec fn is_fair(verdict: Verdict, lines: [Line], at: Int) -> Bool {
+pub spec fn is_fair(verdict: Verdict, lines: [Placed], at: Int) -> Bool {
   if not (1 <= at < lines.size) { return false }
   (above, line) = (lines[at - 1], lines[at])
   match verdict {
@@ -49,7 +50,7 @@ pub spec fn is_fair(verdict: Verdict, lines: [Line], at: Int) -> Bool {
 pub fn check(solution: Solution) -> Checked {
   claim identical(result.solution, solution)
   claim every at in 1..solution.lines.size {
-    is_fair(result.findings[at].verdict, solution.lines, at)
+    is_fair(result.findings[at].verdict, place(solution.lines), at)
   }
 
   // A line only inherits from a mistake above it.
@@ -59,20 +60,19 @@ pub fn check(solution: Solution) -> Checked {
     }
   }
 
+  lines = place(solution.lines)
   var chain = Chain(), mistakes = List<Mistake>(), findings = List<Finding>()
-  for at, line in solution.lines {
+  for at, line in lines {
     invariant findings.size == at
-    invariant chain_of(solution.lines, at) is some(so_far) and identical(so_far, chain)
-    invariant if at > 0 { chain.ends_with(solution.lines[at - 1]) }
+    invariant chain_of(lines, at) is some(so_far) and identical(so_far, chain)
+    invariant if at > 0 { chain.ends_with(lines[at - 1]) }
     invariant if chain.has_names() {
-      any earlier in 0..at { solution.lines[earlier].step is :substitute(_) }
+      any earlier in 0..at { lines[earlier].step is :substitute(_) }
     }
 
     invariant every earlier in 1..at {
       every letter: Text {
-        if brings_in(solution.lines[earlier - 1], solution.lines[earlier], letter) {
-          chain.has_name(letter)
-        }
+        if brings_in(lines[earlier - 1], lines[earlier], letter) { chain.has_name(letter) }
       }
     }
 
@@ -100,7 +100,7 @@ pub fn check(solution: Solution) -> Checked {
 // be.
 pub type Rechecked { pub readonly checked: Checked }
   claim every at in 1..@checked.solution.lines.size {
-    is_fair(@checked.findings[at].verdict, @checked.solution.lines, at)
+    is_fair(@checked.findings[at].verdict, place(@checked.solution.lines), at)
   }
 
 pub fn recheck(solution: Solution) -> Rechecked { Rechecked { checked: check(solution) } }
@@ -171,7 +171,7 @@ fn finding(outcome: Outcome, take inherits: List<Int>) -> Finding {
   }
 }
 
-fn shown(expected: Polynomial?) -> Text? {
+fn shown(expected: Statement?) -> Text? {
   text = "{try expected}"
   if text.size <= max_expected_bytes { text } else { none }
 }

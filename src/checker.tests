@@ -6,21 +6,10 @@ import server/scenarios { kill, main_host, start }
 import ./campus { open_class, with_server, worked }
 import ./draft { Draft }
 import ./drafting { differentiated, given, integrated, integrated_between, rearranged, substituted }
+import ./marking { checked, verdicts }
 import ./paper { Letter, Ratio, Sum, Term, constant }
+import ./solution { Line }
 import ./state { database }
-
-fn checked(first: Str, rest: List<Line>) -> Checked {
-  check(Solution { title: "Test", lines: [given(first)] + rest })
-}
-
-// The verdicts after the first line's, each with the mistakes that it inherits.
-fn verdicts(first: Str, rest: List<Line>) -> Text {
-  checked(first, rest).findings[1..]
-    .map(finding => {
-      finding.verdict.name + finding.inherits.map(line => " {line}").join("")
-    })
-    .join(", ")
-}
 
 test "one wrong sign is blamed once, and the lines after it inherit it" {
   lines: List<Line> = [

@@ -1,4 +1,5 @@
 // What letters stand for, as far as the substitutions so far have said and it can be worked out.
+import ./algebra/equations
 import ./algebra/polynomial { Budget, Polynomial, TooLarge }
 
 // Each meaning is in terms of letters that have none.
@@ -45,6 +46,32 @@ fn Meanings.complex_gap(
   gap.substituted(@by_letter, edit budget).with_imaginary(unit, edit budget)
 }
 
+// Whether two equations are equivalent once each letter's meaning is put in. A meaning may have i
+// or j, and real roots then say nothing, so one has to be a multiple of the other.
+pub fn Meanings.link(self, before: Polynomial, after: Polynomial) -> Bool {
+  (one, other) = @put_into(before, after) else return false
+  equations.compare(one, other) is :equivalent
+    or are_multiples_if_imaginary("i", one, other)
+    or are_multiples_if_imaginary("j", one, other)
+}
+
+fn Meanings.put_into(self, one: Polynomial, other: Polynomial) -> (Polynomial, Polynomial)? {
+  var budget = Budget()
+  (
+    one.substituted(@by_letter, edit budget),
+    other.substituted(@by_letter, edit budget),
+  ) catch TooLarge {} {
+    return none
+  }
+}
+
+fn are_multiples_if_imaginary(unit: Str, one: Polynomial, other: Polynomial) -> Bool {
+  if not one.has_letter(unit) and not other.has_letter(unit) { return false }
+  var budget = Budget()
+  reduced = one.with_imaginary(unit, edit budget) catch TooLarge {} { return false }
+  reduced.is_multiple_of(other.with_imaginary(unit, edit budget)) catch TooLarge {} { return false }
+}
+
 // Whether it's known to stand for something that isn't a number.
 pub fn Meanings.varies(self, letter: Str) -> Bool {
   @by_letter.get(letter) is some(meaning) and meaning.as_constant() is none
@@ -63,9 +90,7 @@ pub fn Meanings.learn(edit self, letter: Str, value: Polynomial, edit budget: Bu
 fn Meanings.solve(edit self, letter: Str, value: Polynomial, edit budget: Budget) {
   gap = @gap_between(Polynomial.letter(letter), value, edit budget)
   for unknown in ["{letter}"] + value.letters().keys().sorted() {
-    slope = gap.derivative(unknown, edit budget).as_constant() else continue
-    scale = Polynomial.constant(slope.reciprocal() else continue)
-    meaning = Polynomial.letter(unknown).minus(gap.times(scale, edit budget), edit budget)
+    meaning = gap.solved_for(unknown, edit budget) else continue
     solved = Map.of_pairs([(unknown, meaning)])
     for _, edit earlier in @by_letter { earlier = earlier.substituted(solved, edit budget) }
     @by_letter[unknown] = meaning
@@ -84,6 +109,15 @@ pub spec fn Meanings.show_equal(self, one: Polynomial, other: Polynomial) -> Boo
 pub spec fn Meanings.show_equal_if_imaginary(self, one: Polynomial, other: Polynomial) -> Bool {
   (@complex_gap_within_budget("i", one, other) is some(gap) and gap.is_zero())
     or (@complex_gap_within_budget("j", one, other) is some(gap) and gap.is_zero())
+}
+
+// Both equations, with each letter's meaning put in, were worked out to the end, and are
+// equivalent.
+pub spec fn Meanings.show_equivalent(self, before: Polynomial, after: Polynomial) -> Bool {
+  @put_into(before, after) is some((one, other))
+    and (equations.are_equivalent(one, other) == true
+      or are_multiples_if_imaginary("i", one, other)
+      or are_multiples_if_imaginary("j", one, other))
 }
 
 fn Meanings.gap_within_budget(self, one: Polynomial, other: Polynomial) -> Polynomial? {

@@ -84,6 +84,18 @@ pub spec fn Names.show_equal_if_imaginary(self, one: Polynomial, other: Polynomi
   @meanings.show_equal_if_imaginary(one, other)
 }
 
+pub spec fn Names.show_equivalent(self, before: Polynomial, after: Polynomial) -> Bool {
+  opaque
+  @meanings.show_equivalent(before, after)
+}
+
+// Whether two equations that differ are equivalent, given what their letters stand for.
+pub fn Names.link(self, before: Polynomial, after: Polynomial) -> Bool {
+  claim if result { not @is_empty() and @show_equivalent(before, after) }
+
+  not @dependents.is_empty() and @meanings.link(before, after)
+}
+
 // Whether two lines that differ are the same, given what their letters stand for.
 pub fn Names.equate(self, one: Polynomial, other: Polynomial) -> Bool {
   claim if result { not @is_empty() and @show_equal(one, other) }

@@ -7,7 +7,7 @@ import server/store
 import ./checker { Rechecked }
 import ./draft { Draft }
 import ./schedule { Schedule }
-import ./solution { Line, Step }
+import ./solution { Line, Step, place }
 import ./steps { integrates_by_name, is_right }
 
 pub type Release { draft: Draft, pub readonly schedule: Schedule }
@@ -31,7 +31,7 @@ pub fn Release.new(take draft: Draft, fresh: Rechecked, schedule: Schedule) -> R
   claim if succeeds { result.draft == draft and result.schedule == schedule }
 
   // Whatever the findings say, each step is right, or a lecturer has approved it.
-  spec lines = fresh.checked.solution.lines
+  spec lines = place(fresh.checked.solution.lines)
   claim if succeeds {
     every at in 1..lines.size {
       is_right(lines[at - 1], lines[at]) == true or draft.approved.has(at + 1)

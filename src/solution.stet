@@ -1,6 +1,7 @@
 // A worked solution, as a tutor writes it.
 import json { Json }
 import ./algebra/notation
+import ./algebra/statement { Left }
 
 pub type Title = Text where not it.is_blank() and it.size <= 200, "must have 1 to 200 bytes of text"
 pub type Prose = Text where it.size <= 4_000
@@ -47,6 +48,26 @@ pub data Line is Json {
   expression: Expression,
   note: Prose = "",
   is_hint: Bool = false,
+}
+
+// A line with all that it takes to read it, since one that starts with = depends on those above.
+pub data Placed { step: Step, expression: Text, left_above: Left }
+
+pub fn Placed.left(self) -> Left { statement.left_of(@expression, @left_above) }
+
+pub fn place(lines: [Line]) -> List<Placed> {
+  claim result.size == lines.size
+  claim every at, line in lines {
+    identical(result[at].step, line.step) and result[at].expression == line.expression
+  }
+
+  var placed = List<Placed>()
+  for line in lines {
+    left_above = placed.last()?.left() else :absent
+    placed.push(Placed { step: line.step, expression: line.expression, left_above })
+  }
+
+  placed
 }
 
 pub type Lines = List<Line>

@@ -1,14 +1,16 @@
 // Judges each step against the line above it as that's written, whether or not it's right.
+import ./algebra/equations
 import ./algebra/notation { DivisionByZero, Unreadable }
 import ./algebra/polynomial { Budget, Polynomial, TooLarge }
+import ./algebra/statement { Statement }
 import ./names { Names }
-import ./solution { Line, Step }
+import ./solution { Placed, Step }
 
 pub type Outcome = given | follows | wrong(Slip) | unknown(reason: Text)
 
 // Where they're known, `expected` is what the step should have given, and `error` is how far from
 // that the line is.
-pub data Slip { reason: Text, expected: Polynomial? = none, error: Polynomial? = none }
+pub data Slip { reason: Text, expected: Statement? = none, error: Polynomial? = none }
 
 // A step whose own expressions have been read.
 type Operation =
@@ -54,6 +56,26 @@ fn Operation.apply(self, to: Polynomial, edit budget: Budget) -> Polynomial {
   }
 }
 
+// What the step works on in the line above. It's none for the wrong kind of line.
+fn input(step: Step, above: Statement) -> Polynomial? {
+  match step {
+    :start | :rearrange | :substitute(_) => above.value
+    :differentiate(_) | :integrate(_) => if above.is_equation() { none } else { above.value }
+  }
+}
+
+// What it should have given, as the line has it. It's none for the wrong kind of line.
+fn output(step: Step, above: Statement, written: Statement) -> Polynomial? {
+  if written.is_equation() == gives_equation(step, above) { written.value } else { none }
+}
+
+fn gives_equation(step: Step, above: Statement) -> Bool {
+  match step {
+    :start | :rearrange | :substitute(_) => above.is_equation()
+    :differentiate(_) | :integrate(_) => false
+  }
+}
+
 type Attempt<T> = done(T) | stuck(reason: Text) | undefined
 
 // Each piece of work has its own budget, so a heavy line can't stop another from being checked.
@@ -70,11 +92,11 @@ fn attempt<T: Owned>(
   })
 }
 
-fn read_line(line: Line) -> Attempt<Polynomial> {
-  attempt(budget => notation.read_polynomial(line.expression, edit budget))
+fn read_line(line: Placed) -> Attempt<Statement> {
+  attempt(budget => statement.read(line.expression, line.left_above, edit budget))
 }
 
-fn read_step(line: Line) -> Attempt<Operation> {
+fn read_step(line: Placed) -> Attempt<Operation> {
   claim if result is :done(operation) {
     (operation is :substitute(_)) == (line.step is :substitute(_))
       and (operation is :keep) == (line.step is :start | :rearrange)
@@ -88,11 +110,13 @@ fn Operation.worked_on(self, value: Polynomial) -> Attempt<Polynomial> {
 }
 
 // What `line` has, and what its step says that it should have, with no regard to any other line.
-// It's none if something can't be read or worked out.
-spec fn sides(above: Line, line: Line) -> (Polynomial, Polynomial)? {
-  :done(from) = read_line(above) else return none
-  :done(written) = read_line(line) else return none
+// It's none if something can't be read or worked out, or is the wrong kind of line.
+spec fn sides(above: Placed, line: Placed) -> (Polynomial, Polynomial)? {
+  :done(before) = read_line(above) else return none
+  :done(after) = read_line(line) else return none
   :done(operation) = read_step(line) else return none
+  from = try input(line.step, before)
+  written = try output(line.step, before, after)
   if line.step is :substitute(_) and brings_in_letter(line.step, from, written) {
     :done(restored) = operation.worked_on(written) else return none
     return (restored, from)
@@ -102,17 +126,35 @@ spec fn sides(above: Line, line: Line) -> (Polynomial, Polynomial)? {
   (if operation is :integrate(letter) { written.terms_with(letter) } else { written }, expected)
 }
 
-// Whether `line` is what its step makes of `above`.
-pub spec fn is_right(above: Line, line: Line) -> Bool? {
-  (found, expected) = sides(above, line) else return none
-  found == expected
+// Whether the step's two sides are equations, and not expressions.
+pub spec fn compares_equations(above: Placed, line: Placed) -> Bool {
+  read_line(above) is :done(before) and gives_equation(line.step, before)
 }
 
-// It's wrong as written, but shown to be right if the square of i is -1, or if that of j is.
-pub spec fn needs_imaginary(above: Line, line: Line) -> Bool {
+// Whether `line` is what its step makes of `above`.
+pub spec fn is_right(above: Placed, line: Placed) -> Bool? {
+  (found, expected) = sides(above, line) else return none
+  if compares_equations(above, line) {
+    equations.are_equivalent(expected, found)
+  } else {
+    found == expected
+  }
+}
+
+// It's wrong as written, but shown to be right if the square of i is -1, or if that of j is. For
+// equations, it's enough that either has one of those letters.
+pub spec fn needs_imaginary(above: Placed, line: Placed) -> Bool {
   opaque
   (found, expected) = sides(above, line) else return false
+  if compares_equations(above, line) {
+    return equations.are_equivalent(expected, found) == false and has_i_or_j(found, expected)
+  }
+
   found != expected and Names().show_equal_if_imaginary(found, expected)
+}
+
+spec fn has_i_or_j(one: Polynomial, other: Polynomial) -> Bool {
+  one.has_letter("i") or one.has_letter("j") or other.has_letter("i") or other.has_letter("j")
 }
 
 spec fn brings_in_letter(step: Step, from: Polynomial, written: Polynomial) -> Bool {
@@ -120,14 +162,16 @@ spec fn brings_in_letter(step: Step, from: Polynomial, written: Polynomial) -> B
 }
 
 // Whether the step to `line` makes the letter a name.
-pub spec fn brings_in(above: Line, line: Line, letter: Str) -> Bool {
+pub spec fn brings_in(above: Placed, line: Placed, letter: Str) -> Bool {
   :substitute(substitution) = line.step else return false
   :done(from) = read_line(above) else return false
   :done(written) = read_line(line) else return false
-  substitution.values.has(letter) and written.has_letter(letter) and not from.has_letter(letter)
+  substitution.values.has(letter)
+    and written.value.has_letter(letter)
+    and not from.value.has_letter(letter)
 }
 
-pub spec fn integrates_by_name(lines: [Line], at: Int) -> Bool {
+pub spec fn integrates_by_name(lines: [Placed], at: Int) -> Bool {
   if not (0 <= at < lines.size) { return false }
   :integrate(integration) = lines[at].step else return false
   any earlier in 1..at {
@@ -135,15 +179,15 @@ pub spec fn integrates_by_name(lines: [Line], at: Int) -> Bool {
   }
 }
 
-pub spec fn can_be_read(line: Line) -> Bool { read_line(line) is :done(_) }
+pub spec fn can_be_read(line: Placed) -> Bool { read_line(line) is :done(_) }
 
-pub spec fn divides_by_zero(line: Line) -> Bool {
+pub spec fn divides_by_zero(line: Placed) -> Bool {
   read_line(line) is :undefined or read_step(line) is :undefined
 }
 
 // What a line is worth. If it couldn't be read, then that's worked out from the last one that
 // could, which is `read_at`.
-data Known { value: Polynomial, read_at: Int }
+data Known { statement: Statement, read_at: Int }
 
 // The lines that have been judged so far.
 pub type Chain {
@@ -151,7 +195,7 @@ pub type Chain {
   last: Known? = none,
   names: Names = Names(),
   last_step: Step = :start,
-  last_expression: Text = "",
+  last_advice: Text? = none,          // how to mend the last line, if it couldn't be read
   last_operation: Operation? = none,  // none if there's no telling what it does to an error
 }
   claim if @last is some(known) { known.read_at <= @size }
@@ -166,37 +210,42 @@ pub spec fn Chain.has_names(self) -> Bool { not @names.is_empty() }
 
 pub spec fn Chain.has_name(self, letter: Str) -> Bool { @names.has(letter) }
 
-pub spec fn Chain.ends_with(self, line: Line) -> Bool {
+pub spec fn Chain.ends_with(self, line: Placed) -> Bool {
   match read_line(line) {
-    :done(value) =>
-      @last is some(known) and known.read_at == @size and identical(known.value, value)
+    :done(statement) =>
+      @last is some(known) and known.read_at == @size and identical(known.statement, statement)
     else => @last is not some(known) or known.read_at < @size
   }
 }
 
 // It's wrong as written, but shown to be right by what the chain's letters stand for, with or
 // without a square that's -1.
-pub spec fn Chain.needs_meanings(self, above: Line, line: Line) -> Bool {
+pub spec fn Chain.needs_meanings(self, above: Placed, line: Placed) -> Bool {
   opaque
   (found, expected) = sides(above, line) else return false
+  if compares_equations(above, line) {
+    return equations.are_equivalent(expected, found) == false
+      and @names.show_equivalent(expected, found)
+  }
+
   found != expected
     and (@names.show_equal(found, expected) or @names.show_equal_if_imaginary(found, expected))
 }
 
 // The chain of the first `count` lines.
-pub spec fn chain_of(lines: [Line], count: Int) -> Chain? {
+pub spec fn chain_of(lines: [Placed], count: Int) -> Chain? {
   if not (1 <= count <= lines.size) { return Chain() }
   chain_of(lines, count - 1)?.followed_by(lines[count - 1])
 }
 
 // Only claims use this, since they can't edit a chain.
-fn Chain.followed_by(self, line: Line) -> Chain? {
+fn Chain.followed_by(self, line: Placed) -> Chain? {
   var next = copy self
   _ = next.judge(line)
   next
 }
 
-pub fn Chain.judge(edit self, line: Line) -> Outcome {
+pub fn Chain.judge(edit self, line: Placed) -> Outcome {
   claim @ends_with(line)
   claim if @has_names() { (old self).has_names() or line.step is :substitute(_) }
   claim if result is :given { line.step is :start }
@@ -206,12 +255,12 @@ pub fn Chain.judge(edit self, line: Line) -> Outcome {
     if (old self).has_name(letter) { @has_name(letter) }
   }
 
-  claim every above: Line, letter: Text {
+  claim every above: Placed, letter: Text {
     if (old self).ends_with(above) and brings_in(above, line, letter) { @has_name(letter) }
   }
 
   claim if result is :follows and line.step is :integrate(by) { not @has_name(by.variable) }
-  claim every above: Line {
+  claim every above: Placed {
     if (old self).ends_with(above) {
       match result {
         :given => true
@@ -230,17 +279,17 @@ pub fn Chain.judge(edit self, line: Line) -> Outcome {
   @size += 1
   @last_step = line.step
   @last_operation = none
-  text_above = replace(edit @last_expression, line.expression)
   above = @last.take()
   reading = read_line(line)
-  if reading is :done(value) { @last = Known { value, read_at: @size } }
+  advice_above = replace(edit @last_advice, advice(line, reading))
+  if reading is :done(statement) { @last = Known { statement, read_at: @size } }
 
   new_letters = line.step.letters().filter(letter => not was_there(letter, above))
   new_names = names_brought_in(line.step, above, reading)
   step_reading = read_step(line)
   clashes = step_reading is :done(:substitute(values))
     and above is some(known)
-    and @names.clash(new_names, values, known.value)
+    and @names.clash(new_names, values, known.statement.value)
   @names.add(new_letters, new_names, line.step)
 
   operation = match step_reading {
@@ -250,33 +299,40 @@ pub fn Chain.judge(edit self, line: Line) -> Outcome {
     else => return division_by_zero()
   }
 
-  is_confused = above is some(known) and @names.confuse(line.step, known.value)
-  if new_names.is_empty() and not is_confused { @last_operation = operation }
+  is_confused = above is some(known)
+    and input(line.step, known.statement) is some(from)
+    and @names.confuse(line.step, from)
+  has_equation = above?.statement.is_equation() == true or @last?.statement.is_equation() == true
+  if new_names.is_empty() and not is_confused and not has_equation { @last_operation = operation }
 
   var outcome = match reading {
     :undefined => division_by_zero()
     _ if line.step is :start => :given
     _ if is_confused => depends_on_name("the line above")
-    :done(written) if operation is :integrate(_) and @names.confuse(line.step, written) =>
+    :done(written) if operation is :integrate(_) and @names.confuse(line.step, written.value) =>
       depends_on_name("this line")
     :stuck(reason) => {
-      if above is some(known) and new_names.is_empty() { @last = known.carried_through(operation) }
+      if above is some(known) and new_names.is_empty() {
+        @last = known.carried_through(line, operation)
+      }
+
       :unknown("this line can't be read: {reason}")
     }
     :done(written) => match above {
-      none => above_is_unread(text_above)
-      some(known) if new_names.is_empty() => judge_step(known, operation, written, @size, @names)
+      none => above_is_unread(advice_above)
+      some(known) if new_names.is_empty() =>
+        judge_step(known, line, operation, written, @size, @names)
       some(known) => judge_naming(known, line.step, operation, written, @size, @names)
     }
   }
 
   if outcome is :wrong(_) and above is some(known) and reading is :done(written) {
-    if change_of_variable(known, operation, written, @names) is some(reason) {
+    if change_of_variable(known.statement, operation, written, @names) is some(reason) {
       outcome = :unknown(reason)
     }
   }
 
-  if outcome is :follows and above?.read_at != @size - 1 { outcome = above_is_unread(text_above) }
+  if outcome is :follows and above?.read_at != @size - 1 { outcome = above_is_unread(advice_above) }
 
   if clashes and outcome is :follows {
     return :unknown("the values may not agree with an earlier substitution")
@@ -306,36 +362,54 @@ pub fn Chain.carry_error(self, error: Polynomial, edit budget: Budget) -> Polyno
 }
 
 // A line that can't be read may have any letter.
-fn names_brought_in(step: Step, above: Known?, reading: Attempt<Polynomial>) -> List<Text> {
+fn names_brought_in(step: Step, above: Known?, reading: Attempt<Statement>) -> List<Text> {
   claim if step is not :substitute(_) { result.is_empty() }
   claim if step is :substitute(substitution)
       and above is some(known)
       and reading is :done(written) {
-    result.is_empty() != brings_in_letter(step, known.value, written)
+    result.is_empty() != brings_in_letter(step, known.statement.value, written.value)
       and every letter, _ in substitution.values {
-        if written.has_letter(letter) and not known.value.has_letter(letter) { result.has(letter) }
+        if written.value.has_letter(letter) and not known.statement.value.has_letter(letter) {
+          result.has(letter)
+        }
       }
   }
 
   if step is not :substitute(_) { return [] }
   step.letters().filter(letter => {
-    is_absent = reading is :done(written) and not written.has_letter(letter)
+    is_absent = reading is :done(written) and not written.value.has_letter(letter)
     not was_there(letter, above) and not is_absent
   })
 }
 
 fn was_there(letter: Str, above: Known?) -> Bool {
-  above is some(known) and known.value.has_letter(letter)
+  above is some(known) and known.statement.value.has_letter(letter)
 }
 
 fn division_by_zero() -> Outcome { :wrong(Slip { reason: "it divides by zero" }) }
 
-// The first line has no reason of its own, so this passes on how to write a product.
-fn above_is_unread(text: Str) -> Outcome {
+// The first line has no reason of its own, so the next one passes this on. With no equals sign,
+// it's only how to write a product, since a saved draft goes out of date if a reason changes.
+fn advice(line: Placed, reading: Attempt<Statement>) -> Text? {
+  :stuck(reason) = reading else return none
+  if line.expression.has('=') { reason } else { notation.doubtful_product(line.expression) }
+}
+
+fn above_is_unread(advice: Text?) -> Outcome {
   claim result is :unknown(_)
 
-  advice = notation.doubtful_product(text) else return :unknown("the line above can't be read")
-  :unknown("the line above can't be read: {advice}")
+  text = advice else return :unknown("the line above can't be read")
+  :unknown("the line above can't be read: {text}")
+}
+
+fn wrong_kind(step: Step) -> Outcome {
+  claim result is :unknown(_)
+
+  :unknown(match step {
+    :start | :rearrange | :substitute(_) => "it goes between an expression and an equation, so check that both lines mean what they should"
+    :differentiate(_) | :integrate(_) =>
+      "it's calculus on an equation, so check what it does to each side"
+  })
 }
 
 fn depends_on_name(which: Str) -> Outcome {
@@ -347,25 +421,51 @@ fn by_name(name: Str) -> Outcome {
   :unknown("it integrates by the name {name}, so check the factor for d{name}, and any limits")
 }
 
+fn by_meaning() -> Outcome {
+  :unknown("it only follows by what a letter stands for, so put that back first")
+}
+
 fn too_large() -> Outcome { :unknown("the step is too large to work out") }
 
 // Works out what a line that can't be read should be worth, so that it can't hide a mistake.
-fn Known.carried_through(self, operation: Operation) -> Known? {
+fn Known.carried_through(self, line: Placed, operation: Operation) -> Known? {
   if operation is :integrate(_) { return none }  // Its constant could be anything.
-  :done(value) = operation.worked_on(@value) else return none
-  Known { value, read_at: @read_at }
+  :done(value) = operation.worked_on(try input(line.step, @statement)) else return none
+  is_equation = gives_equation(line.step, @statement)
+  if line.left().starts_equation() != is_equation { return none }
+  Known { statement: as_line(value, line, is_equation), read_at: @read_at }
+}
+
+// What `line` would say if it had this value.
+fn as_line(value: Polynomial, line: Placed, is_equation: Bool) -> Statement {
+  if is_equation {
+    statement.equation_with(line.left(), value)
+  } else {
+    Statement { value, form: :expression }
+  }
 }
 
 fn judge_step(
   above: Known,
+  line: Placed,
   operation: Operation,
-  written: Polynomial,
+  written: Statement,
   number: Int,
   names: Names,
 ) -> Outcome {
-  :done(expected) = operation.worked_on(above.value) else return too_large()
-  found = if operation is :integrate(letter) { written.terms_with(letter) } else { written }
-  compare(found, expected, above.read_at, number, names)
+  from = input(line.step, above.statement) else return wrong_kind(line.step)
+  to = output(line.step, above.statement, written) else return wrong_kind(line.step)
+  :done(expected) = operation.worked_on(from) else return too_large()
+  found = if operation is :integrate(letter) { to.terms_with(letter) } else { to }
+  is_equation = gives_equation(line.step, above.statement)
+  outcome = if is_equation {
+    compare_equations(found, expected, above.read_at, number, names)
+  } else {
+    compare(found, expected, above.read_at, number, names)
+  }
+
+  :wrong(slip) = outcome else return outcome
+  :wrong(Slip { ..slip, expected: as_line(expected, line, is_equation) })
 }
 
 // A step that brings in names is right if putting their values back gives the line above.
@@ -373,36 +473,41 @@ fn judge_naming(
   above: Known,
   step: Step,
   operation: Operation,
-  written: Polynomial,
+  written: Statement,
   number: Int,
   names: Names,
 ) -> Outcome {
-  if step.letters().any(letter => above.value.has_letter(letter)) {
+  from = above.statement.value
+  to = output(step, above.statement, written) else return wrong_kind(step)
+  if step.letters().any(letter => from.has_letter(letter)) {
     return :unknown("the step replaces one letter and brings in another, so make it two steps")
   }
 
-  :done(restored) = operation.worked_on(written) else return too_large()
-  match compare(restored, above.value, above.read_at, number, names) {
-    // The error is in the old letters, which later steps won't act on.
-    :wrong(slip) => :wrong(Slip { reason: slip.reason })
-    outcome => outcome
+  :done(restored) = operation.worked_on(to) else return too_large()
+  outcome = if written.is_equation() {
+    compare_equations(restored, from, above.read_at, number, names)
+  } else {
+    compare(restored, from, above.read_at, number, names)
   }
+
+  // The error is in the old letters, which later steps won't act on.
+  if outcome is :wrong(slip) { :wrong(Slip { reason: slip.reason }) } else { outcome }
 }
 
 // In an integral, going from 2x(x^2 + 1)^3 to u^3 takes the 2x into du. If the step may be doing
 // that, this says what to look at. It's none if that's too much to work out.
 fn change_of_variable(
-  above: Known,
+  above: Statement,
   operation: Operation,
-  written: Polynomial,
+  written: Statement,
   names: Names,
 ) -> Text? {
   claim if result is not none { operation is :substitute(_) }
 
   :substitute(values) = operation else return none
   [name] = values.keys() else return none
-  if above.value.has_letter(name) or not names.has(name) { return none }
-  :done(restored) = operation.worked_on(written) else return none
+  if above.is_equation() or above.value.has_letter(name) or not names.has(name) { return none }
+  :done(restored) = operation.worked_on(written.value) else return none
   var budget = Budget()
   for letter in values[name].letters().keys().sorted() {
     slope = values[name].derivative(letter, edit budget) catch TooLarge {} { continue }
@@ -436,9 +541,7 @@ fn compare(
 
   if found == expected { return :follows }
 
-  if names.equate(found, expected) {
-    return :unknown("it only follows by what a letter stands for, so put that back first")
-  }
+  if names.equate(found, expected) { return by_meaning() }
 
   if names.imaginary_unit(found, expected) is some(unit) {
     return :unknown(
@@ -446,13 +549,64 @@ fn compare(
     )
   }
 
-  reason = if from == number - 1 {
+  :wrong(Slip { reason: does_not_follow(from, number), error: difference(found, expected) })
+}
+
+// The same, for the polynomials of two equations.
+fn compare_equations(
+  found: Polynomial,
+  expected: Polynomial,
+  from: Int,
+  number: Int,
+  names: Names,
+) -> Outcome {
+  spec is_equivalent = equations.are_equivalent(expected, found)
+  claim result is not :given
+  claim (result is :follows) == (is_equivalent == true)
+  claim if result is :wrong(_) { is_equivalent == false and not has_i_or_j(found, expected) }
+  claim if result is :unknown(_) and is_equivalent == false {
+    has_i_or_j(found, expected) or (not names.is_empty() and names.show_equivalent(expected, found))
+  }
+
+  match equations.compare(expected, found) {
+    :equivalent => return :follows
+    :has_extra_factor =>
+      return :unknown("it cancels or brings in a factor that has a letter, so check where that's 0")
+    :has_other_letters =>
+      return :unknown("it drops or brings in a letter, so check any other equation that it uses")
+    :too_large => return :unknown(
+      "the equations are too large to compare, so check that they have the same roots"
+    )
+    :different => {}
+  }
+
+  for unit in ["i", "j"] {
+    if found.has_letter(unit) or expected.has_letter(unit) {
+      return :unknown(
+        "it doesn't follow as written, so check it with {unit} as an imaginary number"
+      )
+    }
+  }
+
+  if names.link(expected, found) { return by_meaning() }
+  reason = does_not_follow(from, number)
+  change = equations.root_change(expected, found) else return :wrong(Slip { reason })
+  :wrong(Slip { reason: "{reason}: {describe(change.is_lost, change.is_gained)}" })
+}
+
+table describe(is_lost: Bool, is_gained: Bool) -> Str {
+  true  | true  => "a real root is lost, and another is gained"
+  true  | false => "a real root is lost"
+  false | true  => "a real root is gained"
+  false | false => "the real roots are the same, but neither equation is a factor of the other"
+}
+
+fn does_not_follow(from: Int, number: Int) -> Text {
+  if from == number - 1 {
     "it doesn't follow from line {from}"
   } else {
     "it doesn't follow from line {from}, so this step or an unchecked one between them is wrong"
   }
-
-  :wrong(Slip { reason, expected, error: difference(found, expected) })
 }
 
 fn difference(found: Polynomial, expected: Polynomial) -> Polynomial? {

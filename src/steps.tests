@@ -1,11 +1,13 @@
 import ./drafting { differentiated, given, integrated, integrated_between, rearranged, substituted }
 import ./paper { Letter, Ratio, Sum, Term }
+import ./solution { Line, place }
 
 // Each step's outcome, with what was expected of a wrong one.
 fn judged(first: Str, rest: [Line]) -> Text {
   var chain = Chain()
-  expect chain.judge(given(first)) is :given
-  rest
+  lines = place([given(first)] + copy rest)
+  expect chain.judge(lines[0]) is :given
+  lines[1..]
     .map(line => match chain.judge(line) {
       :given => "given"
       :follows => "follows"

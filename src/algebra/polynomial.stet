@@ -293,6 +293,14 @@ pub fn Polynomial.integral(self, letter: Str, edit budget: Budget) -> Polynomial
   integral
 }
 
+// What the letter has to be for this to be 0. It's none unless the letter has just a term of its
+// own, such as 2y.
+pub fn Polynomial.solved_for(self, letter: Str, edit budget: Budget) -> Polynomial? {
+  slope = try @derivative(letter, edit budget).as_constant()
+  scale = Polynomial.constant(try slope.reciprocal())
+  Polynomial.letter(letter).minus(@times(scale, edit budget), edit budget)
+}
+
 // The terms that have the letter. The others are an antiderivative's constant.
 pub fn Polynomial.terms_with(self, letter: Str) -> Polynomial {
   var terms = copy @terms

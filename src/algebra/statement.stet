@@ -1,6 +1,6 @@
 // What a line says: an expression, which may have a label, or equations joined by "or".
 import ./notation { Unreadable }
-import ./polynomial { Budget, Polynomial }
+import ./polynomial { Budget, Polynomial, TooLarge }
 
 // For equations, `value` is left minus right, multiplied over the alternatives.
 pub data Statement { value: Polynomial, form: Form }
@@ -12,8 +12,37 @@ pub data Formula { letter: Text, right: Polynomial }
 
 pub fn Statement.is_equation(self) -> Bool { @form is :formula(_) | :equation }
 
+// The equation with this polynomial, as a formula if it can be solved for that left side.
+pub fn equation_with(left: Left, value: Polynomial) -> Statement {
+  plain = Statement { value, form: :equation }
+  :side(letter) = left else return plain
+  if not notation.is_letter(letter) { return plain }
+  var budget = Budget()
+  right = value.solved_for(letter, edit budget) catch TooLarge {} { return plain }
+  Statement { value, form: :formula(Formula { letter, right: right else return plain }) }
+}
+
+// It's written as a line that reads back, though without any label.
+pub Statement is Shown {
+  fn text(self) -> Text {
+    match @form {
+      :expression | :labeled(_) => "{@value}"
+      :formula(formula) => "{formula.letter} = {formula.right}"
+      :equation => "{@value} = 0"
+    }
+  }
+}
+
 // A line's left side, whether or not the line can be read. It's unclear if there are several.
 pub type Left = absent | side(Text) | unclear
+
+pub fn Left.starts_equation(self) -> Bool {
+  match self {
+    :absent => false
+    :side(text) => notation.as_label(text) is none
+    :unclear => true
+  }
+}
 
 pub fn left_of(text: Str, above: Left) -> Left {
   if not text.has('=') { return :absent }

@@ -1,0 +1,17 @@
+// Helpers that check a solution in a test.
+import ./checker { Checked, check }
+import ./drafting { given }
+import ./solution { Line, Solution }
+
+pub fn checked(first: Str, rest: List<Line>) -> Checked {
+  check(Solution { title: "Test", lines: [given(first)] + rest })
+}
+
+// The verdicts after the first line's, each with the mistakes that it inherits.
+pub fn verdicts(first: Str, rest: List<Line>) -> Text {
+  checked(first, rest).findings[1..]
+    .map(finding => {
+      finding.verdict.name + finding.inherits.map(line => " {line}").join("")
+    })
+    .join(", ")
+}

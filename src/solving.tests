@@ -1,0 +1,128 @@
+// Tests of whole solutions that have equations.
+import ./drafting { differentiated, rearranged, substituted }
+import ./marking { checked, verdicts }
+import ./solution { Line }
+
+fn reason(above: Str, line: Line) -> Text { checked(above, [line]).findings[1].reason else "" }
+
+test "a rearrangement that keeps the real roots is correct" {
+  (above, below) = each(
+    ("x/2 + (x-1)/3 = 3", "x = 4"),
+    ("x^3 = 8", "x = 2"),
+    ("(x^2-2)^2 = 0", "x^2 = 2"),
+    ("v = u + at", "at = v - u"),
+    ("x^2 = 5x - 6", "x = 5/2 ± 1/2"),
+    ("(x+1)^2", "= x^2 + 2x + 1"),
+    ("y = x(x-3)^2", "= x^3 - 6x^2 + 9x"),
+    ("iR = 6", "iR/2 = 3"),
+  )
+
+  expect verdicts(above, [rearranged(below)]) == "correct"
+}
+
+test "a wrong one is a mistake, whose reason says if a root is lost or gained" {
+  (above, below, is_lost, is_gained) = each(
+    ("x^2 = 3x", "x = 3", true, false),
+    ("(x-1)(x^2-2) = 0", "x = 1", true, false),
+    ("x = 3", "x^2 = 9", false, true),
+    ("x^3 = 8", "(x-2)(x^2-2x+4) = 0", false, false),
+    ("x^2 = 2", "x = ±1.414", true, true),
+    ("x = 1 or x = 1 + 10^-99", "x = 1", true, false),
+    ("x + 1 = 1 + x", "x = 0", true, false),
+    ("v = u + at", "at = v + u", false, false),
+  )
+
+  expect verdicts(above, [rearranged(below)]) == "mistake"
+  text = reason(above, rearranged(below))
+  expect (text.contains("lost"), text.contains("gained")) == (is_lost, is_gained)
+}
+
+expect verdicts("2x = 1", [rearranged("x = 1/0")]) == "mistake"
+
+test "any other is unchecked, and says what to look at" {
+  (above, below, advice) = each(
+    ("mgh = mv^2/2", "2gh = v^2", "factor"),
+    ("2x + y = 7", "3x = 9", "other equation"),
+    ("(1+j)z = 2", "z = 1 - j", "imaginary"),
+    ("2i = 4", "i = 3", "imaginary"),
+    ("x^2 - 4", "x^2 - 4 = 0", "an expression and an equation"),
+    ("y = x^2", each("x^2", "f(x) = x^2"), "an expression and an equation"),
+    ("x^2 = 2", "x = ±sqrt(2)", "sqrt"),
+    ("f(x) = 1/x", "f(x) = x", "divides by a variable"),
+    ("2x < 6", "x < 3", "can't be read"),
+    ("x = ±1", "= 1", "left side"),
+    ("x^1000 = 1", "x = 3", "too large"),
+  )
+
+  expect verdicts(above, [rearranged(below)]) == "unchecked"
+  expect reason(above, rearranged(below)).contains(advice)
+}
+
+test "a substitution acts on both sides, and may bring in a name and put it back" {
+  expect verdicts("s = 20t - 5t^2", [substituted([("s", "15")], "t^2 - 4t + 3 = 0")]) == "correct"
+  expect verdicts("s = 20t - 5t^2", [substituted([("s", "15")], "t = 1")]) == "mistake"
+  expect verdicts("f(x) = x^2", [substituted([("x", "3")], "f(3) = 9")]) == "correct"
+  expect verdicts("y = x^2", [substituted([("x", "3")], "9")]) == "unchecked"
+  expect verdicts("x^4 - 5x^2 + 4 = 0", [
+    substituted([("u", "x^2")], "u^2 - 5u + 4 = 0"),
+    rearranged("u = 1 or u = 4"),
+    substituted([("u", "x^2")], "x^2 = 1 or x^2 = 4"),
+    rearranged("x = ±1 or x = ±2"),
+  ]) == "correct, correct, correct, correct"
+  expect reason("x^4 - 5x^2 + 4 = 0", substituted([("u", "x^2")], "u = 1")).contains("lost")
+}
+
+test "the rules on names hold for equations" {
+  named = substituted([("u", "x + 1")], "u(x + 1) = 4x")
+  (line, verdict) = each(
+    (rearranged("u^2 = 4x"), "unchecked"),
+    (rearranged("u^2 = 5x"), "mistake"),
+    (substituted([("u", "x - 1")], "(x - 1)(x + 1) = 4x"), "unchecked"),
+    (substituted([("x", "1")], "2u = 4"), "unchecked"),
+  )
+
+  expect verdicts("(x + 1)^2 = 4x", [named, line]) == "correct, {verdict}"
+}
+
+test "what a name stands for only excuses a step that it makes right" {
+  (above, value, named, below, verdict) = each(
+    ("x^4 = 3x^2 + 4", "x^2", "u^2 = 3u + 4", "u = 4", "unchecked"),
+    ("x^4 = 3x^2 + 4", "x^2", "u^2 = 3u + 4", "u = -1", "mistake"),
+    ("(x + y)^2 = 3(x + y)", "x + y", "u^2 = 3u", "u = 3", "mistake"),
+    ("(1 + i)^4 = (1 + i)w", "1 + i", "u^4 = uw", "-4 = uw", "unchecked"),
+    ("(1 + i)^4 = (1 + i)w", "1 + i", "u^4 = uw", "4 = uw", "mistake"),
+  )
+
+  expect verdicts(above, [substituted([("u", value)], named), rearranged(below)])
+    == "correct, {verdict}"
+}
+
+test "the allowance for du is for expressions only" {
+  (left, verdict) = each(("y", "mistake"), ("f(x)", "unchecked"))
+  expect verdicts("{left} = 2x(x^2+1)^3", [substituted([("u", "x^2+1")], "= u^3")]) == verdict
+  expect verdicts("2x(x^2+1)^3 = 0", [substituted([("u", "x^2+1")], "u^3 = 0")]) == "mistake"
+}
+
+test "an equation that can't be read doesn't hide a mistake" {
+  (below, verdict) = each(("x = ±2", "unchecked"), ("x = 2", "mistake"))
+  expect verdicts("x^2 = 4", [rearranged("x = sqrt(4)"), rearranged(below)])
+    == "unchecked, {verdict}"
+}
+
+test "but nothing is carried through the wrong kind of line" {
+  expect verdicts("x^2 = 4", [rearranged("x < 3"), rearranged("x = 2")]) == "unchecked, unchecked"
+  expect verdicts("x^2", [rearranged("y = sin(x)"), rearranged("x")]) == "unchecked, unchecked"
+}
+
+test "what's expected is a line that would be right" {
+  (above, line, expected) = each(
+    ("x/2 + (x-1)/3 = 3", rearranged("x = 5"), "x = 4"),
+    ("x^2 = 3x", rearranged("x = 3"), "x^2 - 3*x = 0"),
+    ("y = x(x-3)", rearranged("= x^2 + 3x"), "y = x^2 - 3*x"),
+    ("y = x^2", substituted([("x", "3")], "2y = 6"), "y - 9 = 0"),
+    ("f(x) = x^3", differentiated("x", "f'(x) = 3x"), "3*x^2"),
+  )
+
+  expect checked(above, [line]).findings[1].expected == expected
+  expect verdicts(above, [Line { ..line, expression: expected }]) == "correct"
+}
