@@ -4,8 +4,8 @@ import ./algebra/polynomial { Budget, Polynomial, TooLarge }
 import ./algebra/statement { Statement }
 import ./solution { Placed, Solution, place }
 import ./steps {
-  Chain, Outcome, brings_in, can_be_read, chain_of, divides_by_zero, integrates_by_name, is_right,
-  needs_imaginary,
+  Chain, Outcome, brings_in, can_be_read, chain_of, divides_by_zero, has_doubtful_left,
+  integrates_by_name, is_right, needs_imaginary,
 }
 
 // A `mistake` doesn't follow from the line above. An `inherited` line does, but is still wrong.
@@ -31,17 +31,20 @@ pub spec fn is_fair(verdict: Verdict, lines: [Placed], at: Int) -> Bool {
   match verdict {
     :given => false
 
-    // A wrong step is never passed, and nor is an integration by a name.
-    :correct | :inherited => is_right(above, line) == true and not integrates_by_name(lines, at)
+    // A wrong step is never passed, and nor is an integration by a name or a doubtful left side.
+    :correct | :inherited => is_right(above, line) == true
+      and not integrates_by_name(lines, at)
+      and not has_doubtful_left(above, line)
 
     // Correct work is never blamed, however wrong the line above is.
     :mistake => is_right(above, line) == false or divides_by_zero(line) or not can_be_read(above)
 
-    // Only complex numbers, and letters that a substitution has tied together, stop a step that can
-    // be worked out from being judged. They never hold up a right rearrangement, and a wrong one is
-    // a mistake unless they show the two lines to be equal.
+    // Only complex numbers, a doubtful left side, and letters that a substitution has tied
+    // together, stop a step that can be worked out from being judged. Tied letters never hold up a
+    // right rearrangement, and a wrong one is a mistake unless they show it to be right.
     :unchecked => is_right(above, line) is none
       or needs_imaginary(above, line)
+      or (is_right(above, line) == true and has_doubtful_left(above, line))
       or ((line.step is not :rearrange or chain_of(lines, at)?.needs_meanings(above, line) == true)
         and any earlier in 0..=at { lines[earlier].step is :substitute(_) })
   }

@@ -35,6 +35,8 @@ pub fn Step.letters(self) -> List<Text> {
   }
 }
 
+pub fn Step.is_calculus(self) -> Bool { self is :differentiate(_) | :integrate(_) }
+
 pub type Values = Map<Letter, Expression> where 1 <= it.size <= 10, "must have 1 to 10 letters"
 
 pub data Substitution { values: Values }

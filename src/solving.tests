@@ -1,5 +1,5 @@
 // Tests of whole solutions that have equations.
-import ./drafting { differentiated, rearranged, substituted }
+import ./drafting { differentiated, integrated, integrated_between, rearranged, substituted }
 import ./marking { checked, verdicts }
 import ./solution { Line }
 
@@ -121,8 +121,86 @@ test "what's expected is a line that would be right" {
     ("y = x(x-3)", rearranged("= x^2 + 3x"), "y = x^2 - 3*x"),
     ("y = x^2", substituted([("x", "3")], "2y = 6"), "y - 9 = 0"),
     ("f(x) = x^3", differentiated("x", "f'(x) = 3x"), "3*x^2"),
+    ("a = 6t", integrated("t", "v = 6t^2 + C"), "v = 3*t^2"),
+    ("y = x^3", differentiated("x", "= 3x"), "3*x^2"),
+    ("s = vt", differentiated("t", "v = 0"), "v"),
   )
 
   expect checked(above, [line]).findings[1].expected == expected
   expect verdicts(above, [Line { ..line, expression: expected }]) == "correct"
+}
+
+test "calculus takes a formula or a label, on either line, for its right side" {
+  above = each("y = x^3", "f(x) = x^3", "x^3")
+  left = each("dy/dx = ", "f'(x) = ", "m = ", "")
+  expect verdicts(above, [differentiated("x", "{left}3x^2")]) == "correct"
+  expect verdicts(above, [differentiated("x", "{left}3x")]) == "mistake"
+  expect verdicts(above, [integrated("x", "{left}x^4/4 + C")]) == "correct"
+  expect verdicts(above, [integrated_between("x", "0", "2", "{left}4")]) == "correct"
+}
+
+test "a formula from an integral is an equation for the next step" {
+  expect verdicts("a = 6t - 2", [
+    integrated("t", "v = 3t^2 - 2t + C"),
+    substituted([("v", "5"), ("t", "0")], "C = 5"),
+  ]) == "correct, correct"
+}
+
+test "other calculus on equations is unchecked" {
+  (above, below) = each(
+    ("x^2 + y^2 = 25", "2x = 0"),
+    ("2y = x^2", "dy/dx = x"),
+    ("x^2 = y", "dy/dx = 2x"),
+    ("x = t^2", "0"),
+    ("y = xy + 1", "dy/dx = y"),
+    ("y = ±x", "dy/dx = 1"),
+    ("y = x^2", each("x = 2", "m = 2xm", "2m = 4x", "m = 2x or m = 1")),
+  )
+
+  expect verdicts(above, [differentiated("x", below)]) == "unchecked"
+  expect reason(above, differentiated("x", below)).contains("formula")
+}
+
+test "calculus that keeps its left side is unchecked if it's otherwise right" {
+  (left, kept) = each(("f(x)", "f(x)"), ("y", "y"), ("y", ""), ("dy/dx", "dy / dx"))
+  expect verdicts("{left} = x^3", [differentiated("x", "{kept} = 3x^2")]) == "unchecked"
+  expect verdicts("{left} = x^3", [integrated("x", "{kept} = x^4/4")]) == "unchecked"
+  expect verdicts("{left} = x^3", [differentiated("x", "{kept} = 3x")]) == "mistake"
+  expect verdicts("x^3", [differentiated("x", "= 3x^2")]) == "correct"
+}
+
+test "so is a rearrangement from one label to another" {
+  (below, verdict) = each(
+    ("g(x) = x + x", "unchecked"),
+    ("g(x) = x", "mistake"),
+    ("f(x) = x + x", "correct"),
+    ("= x + x", "correct"),
+    ("x + x", "correct"),
+  )
+
+  expect verdicts("f(x) = 2x", [rearranged(below)]) == verdict
+}
+
+test "the rules on names hold for calculus on a formula" {
+  (line, verdict) = each(
+    (differentiated("u", "dy/du = 2u"), "correct"),
+    (differentiated("x", "dy/dx = 0"), "unchecked"),
+    (integrated("u", "A = u^3/3"), "unchecked"),
+    (integrated("u", "A = u^3"), "mistake"),
+    (integrated("u", "A = u^3 + x"), "unchecked"),
+  )
+
+  expect verdicts("y = (2x+1)^2", [substituted([("u", "2x+1")], "y = u^2"), line])
+    == "correct, {verdict}"
+}
+
+test "a formula that can't be read doesn't hide a mistake" {
+  expect verdicts("y = x^2", [rearranged("= x^3/x"), differentiated("x", "y' = 3x")])
+    == "unchecked, mistake"
+  expect verdicts("s = t^2", [differentiated("t", "v = 2t^2/t"), rearranged("= 3t")])
+    == "unchecked, mistake"
+
+  // The right side of line 1 isn't that of line 2.
+  expect verdicts("v = at", [rearranged("a = v/t"), differentiated("t", "j = -a")])
+    == "unchecked, unchecked"
 }

@@ -60,12 +60,13 @@ fn Operation.apply(self, to: Polynomial, edit budget: Budget) -> Polynomial {
 fn input(step: Step, above: Statement) -> Polynomial? {
   match step {
     :start | :rearrange | :substitute(_) => above.value
-    :differentiate(_) | :integrate(_) => if above.is_equation() { none } else { above.value }
+    :differentiate(_) | :integrate(_) => above.as_expression(step.letters())
   }
 }
 
 // What it should have given, as the line has it. It's none for the wrong kind of line.
 fn output(step: Step, above: Statement, written: Statement) -> Polynomial? {
+  if step.is_calculus() { return written.as_expression(step.letters()) }
   if written.is_equation() == gives_equation(step, above) { written.value } else { none }
 }
 
@@ -151,6 +152,22 @@ pub spec fn needs_imaginary(above: Placed, line: Placed) -> Bool {
   }
 
   found != expected and Names().show_equal_if_imaginary(found, expected)
+}
+
+// It's calculus that keeps its left side, or a rearrangement from one label to another.
+pub spec fn has_doubtful_left(above: Placed, line: Placed) -> Bool {
+  opaque
+  :done(before) = read_line(above) else return false
+  :done(after) = read_line(line) else return false
+  match (before.form, after.form) {
+    (:labeled(was), :labeled(now)) => if line.step is :rearrange {
+      was != now
+    } else {
+      line.step.is_calculus() and was == now
+    }
+    (:formula(was), :formula(now)) => line.step.is_calculus() and was.letter == now.letter
+    else => false
+  }
 }
 
 spec fn has_i_or_j(one: Polynomial, other: Polynomial) -> Bool {
@@ -264,11 +281,12 @@ pub fn Chain.judge(edit self, line: Placed) -> Outcome {
     if (old self).ends_with(above) {
       match result {
         :given => true
-        :follows => is_right(above, line) == true
+        :follows => is_right(above, line) == true and not has_doubtful_left(above, line)
         :wrong(_) =>
           is_right(above, line) == false or divides_by_zero(line) or not can_be_read(above)
         :unknown(_) => is_right(above, line) is none
           or needs_imaginary(above, line)
+          or (is_right(above, line) == true and has_doubtful_left(above, line))
           or line.step is :substitute(_)
           or (@has_names()
             and (line.step is not :rearrange or (old self).needs_meanings(above, line)))
@@ -299,9 +317,7 @@ pub fn Chain.judge(edit self, line: Placed) -> Outcome {
     else => return division_by_zero()
   }
 
-  is_confused = above is some(known)
-    and input(line.step, known.statement) is some(from)
-    and @names.confuse(line.step, from)
+  is_confused = above is some(known) and has_tied_letter(line.step, known.statement, @names)
   has_equation = above?.statement.is_equation() == true or @last?.statement.is_equation() == true
   if new_names.is_empty() and not is_confused and not has_equation { @last_operation = operation }
 
@@ -309,7 +325,7 @@ pub fn Chain.judge(edit self, line: Placed) -> Outcome {
     :undefined => division_by_zero()
     _ if line.step is :start => :given
     _ if is_confused => depends_on_name("the line above")
-    :done(written) if operation is :integrate(_) and @names.confuse(line.step, written.value) =>
+    :done(written) if operation is :integrate(_) and has_tied_letter(line.step, written, @names) =>
       depends_on_name("this line")
     :stuck(reason) => {
       if above is some(known) and new_names.is_empty() {
@@ -382,6 +398,10 @@ fn names_brought_in(step: Step, above: Known?, reading: Attempt<Statement>) -> L
   })
 }
 
+fn has_tied_letter(step: Step, statement: Statement, names: Names) -> Bool {
+  input(step, statement) is some(value) and names.confuse(step, value)
+}
+
 fn was_there(letter: Str, above: Known?) -> Bool {
   above is some(known) and known.statement.value.has_letter(letter)
 }
@@ -406,9 +426,10 @@ fn wrong_kind(step: Step) -> Outcome {
   claim result is :unknown(_)
 
   :unknown(match step {
-    :start | :rearrange | :substitute(_) => "it goes between an expression and an equation, so check that both lines mean what they should"
+    :start | :rearrange | :substitute(_) =>
+      "it goes between an expression and an equation, so check that it's what the problem asks"
     :differentiate(_) | :integrate(_) =>
-      "it's calculus on an equation, so check what it does to each side"
+      "it's calculus on an equation that isn't a formula, so check what it does to each side"
   })
 }
 
@@ -431,18 +452,22 @@ fn too_large() -> Outcome { :unknown("the step is too large to work out") }
 fn Known.carried_through(self, line: Placed, operation: Operation) -> Known? {
   if operation is :integrate(_) { return none }  // Its constant could be anything.
   :done(value) = operation.worked_on(try input(line.step, @statement)) else return none
-  is_equation = gives_equation(line.step, @statement)
-  if line.left().starts_equation() != is_equation { return none }
-  Known { statement: as_line(value, line, is_equation), read_at: @read_at }
+  statement = as_line(value, @statement, line)
+  if statement.is_equation() != line.left().starts_equation() { return none }
+  Known { statement, read_at: @read_at }
 }
 
-// What `line` would say if it had this value.
-fn as_line(value: Polynomial, line: Placed, is_equation: Bool) -> Statement {
-  if is_equation {
-    statement.equation_with(line.left(), value)
-  } else {
-    Statement { value, form: :expression }
+// What `line` would say if its step gave this value. It's a formula where its left side allows.
+fn as_line(value: Polynomial, above: Statement, line: Placed) -> Statement {
+  left = line.left()
+  if gives_equation(line.step, above) { return statement.equation_with(left, value) }
+  if line.step.is_calculus()
+      and statement.formula_with(left, value) is some(formula)
+      and doubt_about_left(line.step, above, formula) is none {
+    return formula
   }
+
+  Statement { value, form: :expression }
 }
 
 fn judge_step(
@@ -457,15 +482,34 @@ fn judge_step(
   to = output(line.step, above.statement, written) else return wrong_kind(line.step)
   :done(expected) = operation.worked_on(from) else return too_large()
   found = if operation is :integrate(letter) { to.terms_with(letter) } else { to }
-  is_equation = gives_equation(line.step, above.statement)
-  outcome = if is_equation {
+  outcome = if gives_equation(line.step, above.statement) {
     compare_equations(found, expected, above.read_at, number, names)
   } else {
     compare(found, expected, above.read_at, number, names)
   }
 
-  :wrong(slip) = outcome else return outcome
-  :wrong(Slip { ..slip, expected: as_line(expected, line, is_equation) })
+  match outcome {
+    :wrong(slip) => :wrong(Slip { ..slip, expected: as_line(expected, above.statement, line) })
+    :follows if doubt_about_left(line.step, above.statement, written) is some(reason) =>
+      :unknown(reason)
+    else => outcome
+  }
+}
+
+// This is the one check that labels, and the left sides in calculus, get.
+fn doubt_about_left(step: Step, above: Statement, written: Statement) -> Text? {
+  match (above.form, written.form) {
+    (:labeled(was), :labeled(now)) if step is :rearrange and was != now =>
+      "the label changes from {was} to {now}, so check that they're the same thing"
+    (:labeled(was), :labeled(now)) if step.is_calculus() and was == now => keeps_left_side(now)
+    (:formula(was), :formula(now)) if step.is_calculus() and was.letter == now.letter =>
+      keeps_left_side(now.letter)
+    else => none
+  }
+}
+
+fn keeps_left_side(left: Str) -> Text {
+  "the left side is still {left} after the calculus, so check what it should be"
 }
 
 // A step that brings in names is right if putting their values back gives the line above.

@@ -12,6 +12,24 @@ pub data Formula { letter: Text, right: Polynomial }
 
 pub fn Statement.is_equation(self) -> Bool { @form is :formula(_) | :equation }
 
+// The expression, or the right side of a formula whose letter isn't one of `variables`.
+pub fn Statement.as_expression(self, variables: [Text]) -> Polynomial? {
+  match @form {
+    :expression | :labeled(_) => @value
+    :formula(formula) if not variables.has(formula.letter) => formula.right
+    :formula(_) | :equation => none
+  }
+}
+
+// The formula with these sides, if they make one.
+pub fn formula_with(left: Left, right: Polynomial) -> Statement? {
+  :side(letter) = left else return none
+  if not notation.is_letter(letter) or right.has_letter(letter) { return none }
+  var budget = Budget()
+  value = Polynomial.letter(letter).minus(right, edit budget) catch TooLarge {} { return none }
+  Statement { value, form: :formula(Formula { letter, right }) }
+}
+
 // The equation with this polynomial, as a formula if it can be solved for that left side.
 pub fn equation_with(left: Left, value: Polynomial) -> Statement {
   plain = Statement { value, form: :equation }
