@@ -31,8 +31,10 @@ pub spec fn is_fair(verdict: Verdict, lines: [Placed], at: Int) -> Bool {
   match verdict {
     :given => false
 
-    // A wrong step is never passed, and nor is an integration by a name or a doubtful left side.
+    // A wrong step is never passed, and nor is a rejection, an integration by a name or a doubtful
+    // left side.
     :correct | :inherited => is_right(above, line) == true
+      and line.step is not :reject
       and not integrates_by_name(lines, at)
       and not has_doubtful_left(above, line)
 
@@ -45,7 +47,9 @@ pub spec fn is_fair(verdict: Verdict, lines: [Placed], at: Int) -> Bool {
     :unchecked => is_right(above, line) is none
       or needs_imaginary(above, line)
       or (is_right(above, line) == true and has_doubtful_left(above, line))
-      or ((line.step is not :rearrange or chain_of(lines, at)?.needs_meanings(above, line) == true)
+      or ((line.step is :substitute(_)
+          or line.step.is_calculus()
+          or chain_of(lines, at)?.needs_meanings(above, line) == true)
         and any earlier in 0..=at { lines[earlier].step is :substitute(_) })
   }
 }

@@ -1,5 +1,5 @@
 // Helpers that write a solution's lines in a test.
-import ./solution { Differentiation, Integration, Limits, Line, Substitution }
+import ./solution { Differentiation, Equating, Integration, Limits, Line, Substitution }
 
 pub fn given(expression: Str) -> Line { Line { step: :start, expression } }
 
@@ -23,3 +23,9 @@ pub fn integrated(variable: Str, expression: Str) -> Line {
 pub fn integrated_between(variable: Str, from: Str, to: Str, expression: Str) -> Line {
   Line { step: :integrate(Integration { variable, limits: Limits { from, to } }), expression }
 }
+
+pub fn equated(to: Str, expression: Str) -> Line {
+  Line { step: :equate(Equating { to }), expression }
+}
+
+pub fn rejected(expression: Str) -> Line { Line { step: :reject, expression } }

@@ -25,6 +25,22 @@ test "a draft's report locates the first mistake, and the lines that inherit it"
   })
 }
 
+test "an expression is equated to another, and a line that starts with = is kept as it was typed" {
+  with_server(() => {
+    class = open_class("ann")
+    body = `
+      {"title":"Roots","lines":[
+      {"step":{"type":"start"},"expression":"y = x(x - 3)"},
+      {"step":{"type":"rearrange"},"expression":"= x^2 - 3x"},
+      {"step":{"type":"equate","to":"0"},"expression":"x = 0 or x = 3"}]}
+      `
+    id = class.tutor.post("{class.path}/drafts", body).text_at("id")
+    expect class.release(id, 1, "now", "now").status() == 200
+    expect class.read(id).text_at("lines.1.expression") == "= x^2 - 3x"
+    expect class.read(id).json_at("lines.2.step") == `{"type":"equate","to":"0"}`
+  })
+}
+
 test "a draft that isn't a chain of labeled steps is refused" {
   with_server(() => {
     class = open_class("ann")
@@ -35,6 +51,7 @@ test "a draft that isn't a chain of labeled steps is refused" {
       `,{"expression":"x"}`,
       `,{"step":{"type":"guess"},"expression":"x"}`,
       `,{"step":{"type":"differentiate","variable":"xy"},"expression":"1"}`,
+      `,{"step":{"type":"equate"},"expression":"x = 0"}`,
       `,{"step":{"type":"substitute","values":{}},"expression":"x"}`,
       `,{"step":{"type":"rearrange"},"expression":"x"}`.repeat(100),
     ] {

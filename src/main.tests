@@ -6,7 +6,9 @@ import server/request_search
 import server/scenarios { Reply, day, power_loss, start, wait }
 import server/two_worlds
 import ./campus { Class, hints_day, log_in, open_class, sign_up, with_server, worked }
-import ./drafting { differentiated, given, integrated, integrated_between, rearranged, substituted }
+import ./drafting {
+  differentiated, equated, given, integrated, integrated_between, rearranged, rejected, substituted,
+}
 import ./solution { Solution }
 
 with scenarios
@@ -38,6 +40,8 @@ fn set_up_course(name: Str) -> Customer {
       differentiated("x", "2x"),
       integrated_between("x", "0", "1", "1"),
       rearranged("ln(e)"),
+      equated("y^2", "y = ±1"),
+      rejected("y = 1"),
     ],
   }
 

@@ -45,6 +45,13 @@ pub fn Release.new(take draft: Draft, fresh: Rechecked, schedule: Schedule) -> R
     }
   }
 
+  // Nor does a step that rejects roots.
+  claim if succeeds {
+    every at in 1..lines.size {
+      if draft.checked.solution.lines[at].step is :reject { draft.approved.has(at + 1) }
+    }
+  }
+
   if draft.checked != fresh.checked { fail Blocker.outdated }
   if draft.checked.first_mistake() is some(line) { fail Blocker.mistake(line) }
   for at, finding in draft.checked.findings {

@@ -1,7 +1,7 @@
 import tasks
-import server/scenarios { day, hour, move_clock, set_disk_fault, wait }
+import server/scenarios { day, hour, kill, move_clock, set_disk_fault, start, wait }
 import ./campus { open_class, with_server, worked }
-import ./drafting { given, integrated, substituted }
+import ./drafting { given, integrated, rearranged, rejected, substituted }
 import ./solution { Solution }
 
 with scenarios
@@ -87,6 +87,73 @@ test "the textbook's substitution is released once both of its steps are approve
 
     expect class.release(id, 1, "now", "now").status() == 200
     expect class.read(id).int_at("lines.size") == 4
+  })
+}
+
+fn thrown_ball(answer: Str) -> Solution {
+  Solution {
+    title: "When is it first 15 m up?",
+    lines: [
+      given("s = 20t - 5t^2"),
+      substituted([("s", "15")], "t^2 - 4t + 3 = 0"),
+      rejected(answer),
+    ],
+  }
+}
+
+test "a rejected root is released once it's approved, and reads the same after a restart" {
+  with_server(() => {
+    class = open_class("ann")
+    id = class.write(thrown_ball("t = 1"))
+    expect class.release(id, 1, "now", "now").text_at("error") == "needs_approval"
+    report = class.approve(id, 1, 3)
+    expect report.text_at("findings.1.verdict") == "correct"
+    expect class.release(id, 1, "now", "now").status() == 200
+    sheet = class.read(id)
+    expect sheet.json_at("lines.2.step") == `{"type":"reject"}`
+
+    kill()
+    start([])
+    expect class.read(id).body == sheet.body
+    expect class.tutor.get("{class.path}/drafts/{id}").body == report.body
+  })
+}
+
+test "a correction that keeps another root needs its own approval, and a wrong root gets none" {
+  with_server(() => {
+    class = open_class("ann")
+    id = class.write(thrown_ball("t = 1"))
+    _ = class.approve(id, 1, 3)
+    expect class.release(id, 1, "now", "now").status() == 200
+
+    expect class.revise(id, 1, thrown_ball("t = 2")).int_at("first_mistake") == 3
+    expect class.approve(id, 2, 3).status() == 409
+    expect class.correct(id, 2).text_at("error") == "has_mistake"
+
+    _ = class.revise(id, 2, thrown_ball("t = 3"))
+    expect class.correct(id, 3).text_at("error") == "needs_approval"
+    expect class.approve(id, 3, 3).status() == 200 and class.correct(id, 3).status() == 200
+    expect class.notices(id).text_at("items.0.changes.lines.0.after.expression") == "t = 3"
+  })
+}
+
+test "a solved equation needs no approval, and students get its lines as they were typed" {
+  with_server(() => {
+    class = open_class("ann")
+    lines = [
+      given("x^4 - 5x^2 + 4 = 0"),
+      substituted([("u", "x^2")], "u^2 - 5u + 4 = 0"),
+      rearranged("u = 1 or u = 4"),
+      substituted([("u", "x^2")], "x^2 = 1 or x^2 = 4"),
+      rearranged("x = ±1 or x = ±2"),
+    ]
+
+    id = class.write(Solution { title: "Quartic", lines: copy lines[..] })
+    expect class.release(id, 1, "now", "now").status() == 200
+    sheet = class.read(id)
+    for at, line in lines {
+      expect sheet.text_at("lines.{at}.expression") == line.expression
+    }
   })
 }
 

@@ -18,6 +18,8 @@ pub type Step =
   | substitute(Substitution)
   | differentiate(Differentiation)
   | integrate(Integration)
+  | equate(Equating)
+  | reject
 
 pub Step is Json { tag = :member("type") }
 
@@ -28,7 +30,7 @@ pub fn Step.letters(self) -> List<Text> {
   }
 
   match self {
-    :start | :rearrange => []
+    :start | :rearrange | :equate(_) | :reject => []
     :substitute(substitution) => substitution.values.map((letter, _) => "{letter}")
     :differentiate(differentiation) => [differentiation.variable]
     :integrate(integration) => [integration.variable]
@@ -43,6 +45,7 @@ pub data Substitution { values: Values }
 pub data Differentiation { variable: Letter }
 pub data Integration { variable: Letter, limits: Limits? = none }
 pub data Limits { from: Expression, to: Expression }
+pub data Equating { to: Expression }
 
 // A line that `is_hint` is released with the hints, ahead of the rest.
 pub data Line is Json {

@@ -19,10 +19,11 @@ type Operation =
   | differentiate(letter: Text)
   | integrate(letter: Text)
   | integrate_between(letter: Text, from: Polynomial, to: Polynomial)
+  | equate(other: Polynomial)
 
 fn read_operation(step: Step, edit budget: Budget) -> Operation {
   match step {
-    :start | :rearrange => :keep
+    :start | :rearrange | :reject => :keep
     :substitute(substitution) => {
       var values = Map<Text, Polynomial>()
       for letter, text in substitution.values {
@@ -38,6 +39,7 @@ fn read_operation(step: Step, edit budget: Budget) -> Operation {
       to = notation.read_polynomial(limits.to, edit budget)
       :integrate_between(integration.variable, from, to)
     }
+    :equate(equating) => :equate(notation.read_polynomial(equating.to, edit budget))
   }
 }
 
@@ -53,6 +55,7 @@ fn Operation.apply(self, to: Polynomial, edit budget: Budget) -> Polynomial {
       at_lower = integral.substituted(Map.of_pairs([(letter, lower)]), edit budget)
       at_upper.minus(at_lower, edit budget)
     }
+    :equate(other) => to.minus(other, edit budget)
   }
 }
 
@@ -60,7 +63,8 @@ fn Operation.apply(self, to: Polynomial, edit budget: Budget) -> Polynomial {
 fn input(step: Step, above: Statement) -> Polynomial? {
   match step {
     :start | :rearrange | :substitute(_) => above.value
-    :differentiate(_) | :integrate(_) => above.as_expression(step.letters())
+    :differentiate(_) | :integrate(_) | :equate(_) => above.as_expression(step.letters())
+    :reject => if above.is_equation() { above.value } else { none }
   }
 }
 
@@ -74,6 +78,7 @@ fn gives_equation(step: Step, above: Statement) -> Bool {
   match step {
     :start | :rearrange | :substitute(_) => above.is_equation()
     :differentiate(_) | :integrate(_) => false
+    :equate(_) | :reject => true
   }
 }
 
@@ -100,7 +105,7 @@ fn read_line(line: Placed) -> Attempt<Statement> {
 fn read_step(line: Placed) -> Attempt<Operation> {
   claim if result is :done(operation) {
     (operation is :substitute(_)) == (line.step is :substitute(_))
-      and (operation is :keep) == (line.step is :start | :rearrange)
+      and (operation is :keep) == (line.step is :start | :rearrange | :reject)
   }
 
   attempt(budget => read_operation(line.step, edit budget))
@@ -132,9 +137,14 @@ pub spec fn compares_equations(above: Placed, line: Placed) -> Bool {
   read_line(above) is :done(before) and gives_equation(line.step, before)
 }
 
-// Whether `line` is what its step makes of `above`.
+// Whether `line` is what its step makes of `above`. The algebra can only show a `reject` to be
+// wrong.
 pub spec fn is_right(above: Placed, line: Placed) -> Bool? {
   (found, expected) = sides(above, line) else return none
+  if line.step is :reject {
+    return if equations.divides(found, expected) == false { false } else { none }
+  }
+
   if compares_equations(above, line) {
     equations.are_equivalent(expected, found)
   } else {
@@ -146,6 +156,7 @@ pub spec fn is_right(above: Placed, line: Placed) -> Bool? {
 // equations, it's enough that either has one of those letters.
 pub spec fn needs_imaginary(above: Placed, line: Placed) -> Bool {
   opaque
+  if line.step is :reject { return false }
   (found, expected) = sides(above, line) else return false
   if compares_equations(above, line) {
     return equations.are_equivalent(expected, found) == false and has_i_or_j(found, expected)
@@ -239,6 +250,7 @@ pub spec fn Chain.ends_with(self, line: Placed) -> Bool {
 // without a square that's -1.
 pub spec fn Chain.needs_meanings(self, above: Placed, line: Placed) -> Bool {
   opaque
+  if line.step is :reject { return false }
   (found, expected) = sides(above, line) else return false
   if compares_equations(above, line) {
     return equations.are_equivalent(expected, found) == false
@@ -288,8 +300,7 @@ pub fn Chain.judge(edit self, line: Placed) -> Outcome {
           or needs_imaginary(above, line)
           or (is_right(above, line) == true and has_doubtful_left(above, line))
           or line.step is :substitute(_)
-          or (@has_names()
-            and (line.step is not :rearrange or (old self).needs_meanings(above, line)))
+          or (@has_names() and (line.step.is_calculus() or (old self).needs_meanings(above, line)))
       }
     }
   }
@@ -319,7 +330,9 @@ pub fn Chain.judge(edit self, line: Placed) -> Outcome {
 
   is_confused = above is some(known) and has_tied_letter(line.step, known.statement, @names)
   has_equation = above?.statement.is_equation() == true or @last?.statement.is_equation() == true
-  if new_names.is_empty() and not is_confused and not has_equation { @last_operation = operation }
+  if new_names.is_empty() and not is_confused and not has_equation and operation is not :equate(_) {
+    @last_operation = operation
+  }
 
   var outcome = match reading {
     :undefined => division_by_zero()
@@ -430,6 +443,9 @@ fn wrong_kind(step: Step) -> Outcome {
       "it goes between an expression and an equation, so check that it's what the problem asks"
     :differentiate(_) | :integrate(_) =>
       "it's calculus on an equation that isn't a formula, so check what it does to each side"
+    :equate(_) =>
+      "it should go from an expression or a formula to an equation, so check what it sets equal"
+    :reject => "it should go from one equation to another, so check which roots it drops"
   })
 }
 
@@ -451,6 +467,7 @@ fn too_large() -> Outcome { :unknown("the step is too large to work out") }
 // Works out what a line that can't be read should be worth, so that it can't hide a mistake.
 fn Known.carried_through(self, line: Placed, operation: Operation) -> Known? {
   if operation is :integrate(_) { return none }  // Its constant could be anything.
+  if line.step is :reject { return none }        // It could have dropped any root.
   :done(value) = operation.worked_on(try input(line.step, @statement)) else return none
   statement = as_line(value, @statement, line)
   if statement.is_equation() != line.left().starts_equation() { return none }
@@ -481,6 +498,7 @@ fn judge_step(
   from = input(line.step, above.statement) else return wrong_kind(line.step)
   to = output(line.step, above.statement, written) else return wrong_kind(line.step)
   :done(expected) = operation.worked_on(from) else return too_large()
+  if line.step is :reject { return judge_rejection(to, expected, above.read_at, number) }
   found = if operation is :integrate(letter) { to.terms_with(letter) } else { to }
   outcome = if gives_equation(line.step, above.statement) {
     compare_equations(found, expected, above.read_at, number, names)
@@ -493,6 +511,16 @@ fn judge_step(
     :follows if doubt_about_left(line.step, above.statement, written) is some(reason) =>
       :unknown(reason)
     else => outcome
+  }
+}
+
+// Only a person can tell which roots suit the problem, so this never follows.
+fn judge_rejection(kept: Polynomial, all: Polynomial, from: Int, number: Int) -> Outcome {
+  match equations.divides(kept, all) {
+    some(true) => :unknown("it rejects roots, so check that those it drops don't suit the problem")
+    some(false) =>
+      :wrong(Slip { reason: "{does_not_follow(from, number)}: it isn't a factor of that equation" })
+    none => :unknown("the equations are too large to compare, so check which roots it keeps")
   }
 }
 
