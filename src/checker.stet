@@ -1,7 +1,7 @@
 // Gives each line of a solution its verdict, and follows each mistake down the lines after it.
 import server/store
-import ./algebra/polynomial { Budget, Polynomial, TooLarge }
 import ./algebra/statement { Statement }
+import ./mistakes { Mistake, follow, settle }
 import ./solution { Placed, Solution, place }
 import ./steps {
   Chain, Outcome, brings_in, can_be_read, chain_of, divides_by_zero, has_doubtful_left,
@@ -95,8 +95,8 @@ pub fn check(solution: Solution) -> Checked {
 
     outcome = chain.judge(line)
     follow(edit mistakes, chain)
-    if outcome is :wrong(slip) { mistakes.push(Mistake { line: at + 1, error: slip.error }) }
-    if cancel_out(mistakes) { mistakes.clear() }
+    if outcome is :wrong(slip) { mistakes.push(Mistake { line: at + 1, effect: slip.effect }) }
+    settle(edit mistakes, chain)
     findings.push(finding(outcome, mistakes.map(each => each.line).filter(number => number <= at)))
   }
 
@@ -121,34 +121,6 @@ pub fn Checked.first_mistake(self) -> Int? {
   }
 
   @findings.find_where(finding => finding.verdict is :mistake).map(at => at + 1)
-}
-
-// `error` is what the mistake adds to the current line. If that can't be told, it's none, and all
-// later lines are taken to inherit it.
-data Mistake { line: Int, error: Polynomial? }
-
-// Takes each mistake through the latest step, which may remove it, as differentiating does a
-// wrong constant.
-fn follow(edit mistakes: List<Mistake>, chain: Chain) {
-  claim every mistake in mistakes { (old mistakes).any(earlier => earlier.line == mistake.line) }
-
-  var budget = Budget()
-  for edit mistake in mistakes {
-    error = mistake.error else continue
-    mistake.error = chain.carry_error(error, edit budget)
-  }
-
-  mistakes.retain(mistake => mistake.error != Polynomial.zero())
-}
-
-fn cancel_out(mistakes: [Mistake]) -> Bool {
-  var budget = Budget(), total = Polynomial.zero()
-  for mistake in mistakes {
-    error = mistake.error else return false
-    total = total.plus(error, edit budget) catch TooLarge {} { return false }
-  }
-
-  total.is_zero()
 }
 
 // An expansion that's longer than this is no help to a tutor.

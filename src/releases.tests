@@ -90,6 +90,20 @@ test "the textbook's substitution is released once both of its steps are approve
   })
 }
 
+test "a wrong factor can't be approved or released" {
+  with_server(() => {
+    class = open_class("ann")
+    id = class.write(Solution {
+      title: "Quadratic",
+      lines: [given("x^2 = 5x - 6"), rearranged("(x-2)(x+3) = 0"), rearranged("x = 2 or x = -3")],
+    })
+
+    report = class.tutor.get("{class.path}/drafts/{id}")
+    expect report.json_at("findings.2") == `{"line":3,"verdict":"inherited","inherits":[2]}`
+    expect class.approve(id, 1, 2).status() == 409 and class.release(id, 1).status() == 409
+  })
+}
+
 fn thrown_ball(answer: Str) -> Solution {
   Solution {
     title: "When is it first 15 m up?",

@@ -2,15 +2,19 @@
 import ./algebra/equations
 import ./algebra/notation { DivisionByZero, Unreadable }
 import ./algebra/polynomial { Budget, Polynomial, TooLarge }
-import ./algebra/statement { Statement }
+import ./algebra/statement { Formula, Statement }
 import ./names { Names }
 import ./solution { Placed, Step }
 
 pub type Outcome = given | follows | wrong(Slip) | unknown(reason: Text)
 
-// Where they're known, `expected` is what the step should have given, and `error` is how far from
-// that the line is.
-pub data Slip { reason: Text, expected: Statement? = none, error: Polynomial? = none }
+// Where they're known, `expected` is what the step should have given, and `effect` is how the
+// line differs from that.
+pub data Slip { reason: Text, expected: Statement? = none, effect: Effect? = none }
+
+// A mistake `adds` an error to an expression. It `replaces` the equation that the steps would give
+// without it or any later mistake.
+pub type Effect = adds(Polynomial) | replaces(Polynomial)
 
 // A step whose own expressions have been read.
 type Operation =
@@ -221,6 +225,7 @@ data Known { statement: Statement, read_at: Int }
 pub type Chain {
   size: Int = 0,
   last: Known? = none,
+  above: Statement? = none,  // the line before the last
   names: Names = Names(),
   last_step: Step = :start,
   last_advice: Text? = none,          // how to mend the last line, if it couldn't be read
@@ -309,6 +314,7 @@ pub fn Chain.judge(edit self, line: Placed) -> Outcome {
   @last_step = line.step
   @last_operation = none
   above = @last.take()
+  @above = above?.statement
   reading = read_line(line)
   advice_above = replace(edit @last_advice, advice(line, reading))
   if reading is :done(statement) { @last = Known { statement, read_at: @size } }
@@ -329,8 +335,7 @@ pub fn Chain.judge(edit self, line: Placed) -> Outcome {
   }
 
   is_confused = above is some(known) and has_tied_letter(line.step, known.statement, @names)
-  has_equation = above?.statement.is_equation() == true or @last?.statement.is_equation() == true
-  if new_names.is_empty() and not is_confused and not has_equation and operation is not :equate(_) {
+  if new_names.is_empty() and not is_confused and line.step is not :reject {
     @last_operation = operation
   }
 
@@ -375,19 +380,52 @@ pub fn Chain.judge(edit self, line: Placed) -> Outcome {
   outcome
 }
 
-// What an error in the line above has become in the line that was just judged, if that can be told.
-// Every operation is linear, so it acts on each error separately from the rest of the line.
-pub fn Chain.carry_error(self, error: Polynomial, edit budget: Budget) -> Polynomial? {
-  claim if result is some(carried) { budget.has_paid_for(carried, old budget) }
+// What a mistake's effect on the line above has become in the line that was just judged, if that
+// can be told. Every operation is linear, so it acts on an error separately from the rest of the
+// line.
+pub fn Chain.carry(self, effect: Effect, edit budget: Budget) -> Effect? {
+  claim if result is some(:adds(carried) | :replaces(carried)) {
+    budget.has_paid_for(carried, old budget)
+  }
 
+  match effect {
+    :adds(error) => :adds(try @carried(error, edit budget))
+    :replaces(_) if @last_step is not :rearrange | :substitute(_) => none
+    :replaces(equation) => :replaces(try @carried(equation, edit budget))
+  }
+}
+
+fn Chain.carried(self, value: Polynomial, edit budget: Budget) -> Polynomial? {
   operation = try @last_operation
-  if @names.confuse(@last_step, error) { return none }
+  if @names.confuse(@last_step, value) { return none }
   match operation {
-    :keep => error.copied(edit budget)
-    else => operation.apply(error, edit budget)
+    :keep | :equate(_) => value.copied(edit budget)
+    else => operation.apply(value, edit budget)
   } catch TooLarge {} {
     return none
   }
+}
+
+// What the line that was just judged says, or is worth if it can't be read.
+pub fn Chain.statement(self) -> read Statement? { @last?.statement }
+
+// The formula above that line, if its step works on just the right side.
+pub fn Chain.formula_used(self) -> Formula? {
+  :formula(formula) = (try @above).form else return none
+  takes_right = @last_step is :equate(_)
+    or (@last_step.is_calculus() and not @last_step.letters().has(formula.letter))
+  if takes_right { formula } else { none }
+}
+
+// If its step makes an equation from an expression, this is that expression less the other side.
+pub fn Chain.equation_made(self, edit budget: Budget) -> Polynomial? {
+  if @last_operation is some(:equate(other)) {
+    return (try input(@last_step, try @above)).minus(other, edit budget)
+  }
+
+  :formula(formula) = (try @last).statement.form else return none
+  if not @last_step.is_calculus() or @last_step.letters().has(formula.letter) { return none }
+  formula.right.minus(Polynomial.letter(formula.letter), edit budget)
 }
 
 // A line that can't be read may have any letter.
@@ -562,7 +600,7 @@ fn judge_naming(
     compare(restored, from, above.read_at, number, names)
   }
 
-  // The error is in the old letters, which later steps won't act on.
+  // The effect is in the old letters, which later steps won't act on.
   if outcome is :wrong(slip) { :wrong(Slip { reason: slip.reason }) } else { outcome }
 }
 
@@ -621,7 +659,7 @@ fn compare(
     )
   }
 
-  :wrong(Slip { reason: does_not_follow(from, number), error: difference(found, expected) })
+  :wrong(Slip { reason: does_not_follow(from, number), effect: added(found, expected) })
 }
 
 // The same, for the polynomials of two equations.
@@ -661,9 +699,12 @@ fn compare_equations(
   }
 
   if names.link(expected, found) { return by_meaning() }
-  reason = does_not_follow(from, number)
-  change = equations.root_change(expected, found) else return :wrong(Slip { reason })
-  :wrong(Slip { reason: "{reason}: {describe(change.is_lost, change.is_gained)}" })
+  var reason = does_not_follow(from, number)
+  if equations.root_change(expected, found) is some(change) {
+    reason.add(": {describe(change.is_lost, change.is_gained)}")
+  }
+
+  :wrong(Slip { reason, effect: :replaces(expected) })
 }
 
 table describe(is_lost: Bool, is_gained: Bool) -> Str {
@@ -681,7 +722,7 @@ fn does_not_follow(from: Int, number: Int) -> Text {
   }
 }
 
-fn difference(found: Polynomial, expected: Polynomial) -> Polynomial? {
+fn added(found: Polynomial, expected: Polynomial) -> Effect? {
   var budget = Budget()
-  found.minus(expected, edit budget) catch TooLarge {} { return none }
+  :adds(found.minus(expected, edit budget) catch TooLarge {} { return none })
 }
