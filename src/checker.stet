@@ -2,10 +2,10 @@
 import server/store
 import ./algebra/statement { Statement }
 import ./mistakes { Mistake, follow, settle }
-import ./solution { Placed, Solution, place }
+import ./solution { Line, Solution, place }
 import ./steps {
   Chain, Outcome, brings_in, can_be_read, chain_of, divides_by_zero, has_doubtful_left,
-  integrates_by_name, is_right, needs_imaginary,
+  integrates_by_name, is_right, may_change_roots, needs_imaginary,
 }
 
 // A `mistake` doesn't follow from the line above. An `inherited` line does, but is still wrong.
@@ -25,16 +25,17 @@ pub type Checked { pub readonly solution: Solution, pub readonly findings: List<
 pub Checked is store.Row, Equal
 
 // Whether the step to `lines[at]` deserves the verdict.
-pub spec fn is_fair(verdict: Verdict, lines: [Placed], at: Int) -> Bool {
+pub spec fn is_fair(verdict: Verdict, lines: [Line], at: Int) -> Bool {
+  opaque
   if not (1 <= at < lines.size) { return false }
-  (above, line) = (lines[at - 1], lines[at])
+  (above, line) = (place(lines, at - 1), place(lines, at))
   match verdict {
     :given => false
 
-    // A wrong step is never passed, and nor is a rejection, an integration by a name or a doubtful
-    // left side.
+    // A wrong step is never passed. Nor is one that may lose or gain a root, an integration
+    // by a name or a doubtful left side.
     :correct | :inherited => is_right(above, line) == true
-      and line.step is not :reject
+      and not may_change_roots(above, line)
       and not integrates_by_name(lines, at)
       and not has_doubtful_left(above, line)
 
@@ -54,11 +55,27 @@ pub spec fn is_fair(verdict: Verdict, lines: [Placed], at: Int) -> Bool {
   }
 }
 
+// The algebra never vouches for a step that rejects roots.
+spec fn passes_no_rejection(findings: [Finding], lines: [Line]) -> Bool {
+  every at, finding in findings {
+    if lines.get(at)?.step is some(:reject) { finding.verdict is :mistake | :unchecked }
+  }
+}
+
+proof fn stays_fair(findings: [Finding], lines: [Line], at: Int) {
+  require 0 <= at < findings.size
+  require every done in 1..at { is_fair(findings[done].verdict, lines, done) }
+  require if at > 0 { is_fair(findings[at].verdict, lines, at) }
+  claim every done in 1..at + 1 { is_fair(findings[done].verdict, lines, done) }
+}
+
 pub fn check(solution: Solution) -> Checked {
   claim identical(result.solution, solution)
   claim every at in 1..solution.lines.size {
-    is_fair(result.findings[at].verdict, place(solution.lines), at)
+    is_fair(result.findings[at].verdict, solution.lines, at)
   }
+
+  claim passes_no_rejection(result.findings, solution.lines)
 
   // A line only inherits from a mistake above it.
   claim every at, finding in result.findings {
@@ -67,19 +84,22 @@ pub fn check(solution: Solution) -> Checked {
     }
   }
 
-  lines = place(solution.lines)
   var chain = Chain(), mistakes = List<Mistake>(), findings = List<Finding>()
-  for at, line in lines {
+  for at in 0..solution.lines.size {
     invariant findings.size == at
-    invariant chain_of(lines, at) is some(so_far) and identical(so_far, chain)
-    invariant if at > 0 { chain.ends_with(lines[at - 1]) }
+    invariant every done in 1..at { is_fair(findings[done].verdict, solution.lines, done) }
+    invariant passes_no_rejection(findings, solution.lines)
+    invariant chain_of(solution.lines, at) is some(so_far) and identical(so_far, chain)
+    invariant if at > 0 { chain.ends_with(place(solution.lines, at - 1)) }
     invariant if chain.has_names() {
-      any earlier in 0..at { lines[earlier].step is :substitute(_) }
+      any earlier in 0..at { solution.lines[earlier].step is :substitute(_) }
     }
 
     invariant every earlier in 1..at {
       every letter: Text {
-        if brings_in(lines[earlier - 1], lines[earlier], letter) { chain.has_name(letter) }
+        if brings_in(place(solution.lines, earlier - 1), place(solution.lines, earlier), letter) {
+          chain.has_name(letter)
+        }
       }
     }
 
@@ -93,11 +113,26 @@ pub fn check(solution: Solution) -> Checked {
       }
     }
 
+    spec before = chain
+    line = place(solution.lines, at)
     outcome = chain.judge(line)
+    prove if at > 0 and before.needs_meanings(place(solution.lines, at - 1), line) {
+      chain_of(solution.lines, at)?.needs_meanings(place(solution.lines, at - 1), line) == true
+    }
+
+    prove if chain.has_names() {
+      any earlier in 0..=at { solution.lines[earlier].step is :substitute(_) }
+    }
+
+    prove if at > 0 and outcome is :unknown(_) { is_fair(:unchecked, solution.lines, at) }
+    prove if at > 0 and outcome is :wrong(_) { is_fair(:mistake, solution.lines, at) }
+    prove if at > 0 and outcome is :follows { is_fair(:correct, solution.lines, at) }
+    prove if at > 0 and outcome is :follows { is_fair(:inherited, solution.lines, at) }
     follow(edit mistakes, chain)
     if outcome is :wrong(slip) { mistakes.push(Mistake { line: at + 1, effect: slip.effect }) }
     settle(edit mistakes, chain)
     findings.push(finding(outcome, mistakes.map(each => each.line).filter(number => number <= at)))
+    proof stays_fair(findings, solution.lines, at)
   }
 
   Checked { solution, findings }
@@ -107,8 +142,9 @@ pub fn check(solution: Solution) -> Checked {
 // be.
 pub type Rechecked { pub readonly checked: Checked }
   claim every at in 1..@checked.solution.lines.size {
-    is_fair(@checked.findings[at].verdict, place(@checked.solution.lines), at)
+    is_fair(@checked.findings[at].verdict, @checked.solution.lines, at)
   }
+  claim passes_no_rejection(@checked.findings, @checked.solution.lines)
 
 pub fn recheck(solution: Solution) -> Rechecked { Rechecked { checked: check(solution) } }
 

@@ -31,10 +31,10 @@ pub fn Release.new(take draft: Draft, fresh: Rechecked, schedule: Schedule) -> R
   claim if succeeds { result.draft == draft and result.schedule == schedule }
 
   // Whatever the findings say, each step is right, or a lecturer has approved it.
-  spec lines = place(fresh.checked.solution.lines)
+  spec lines = fresh.checked.solution.lines
   claim if succeeds {
     every at in 1..lines.size {
-      is_right(lines[at - 1], lines[at]) == true or draft.approved.has(at + 1)
+      is_right(place(lines, at - 1), place(lines, at)) == true or draft.approved.has(at + 1)
     }
   }
 
@@ -48,7 +48,7 @@ pub fn Release.new(take draft: Draft, fresh: Rechecked, schedule: Schedule) -> R
   // Nor does a step that rejects roots.
   claim if succeeds {
     every at in 1..lines.size {
-      if draft.checked.solution.lines[at].step is :reject { draft.approved.has(at + 1) }
+      if lines[at].step is :reject { draft.approved.has(at + 1) }
     }
   }
 

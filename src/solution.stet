@@ -60,19 +60,21 @@ pub data Placed { step: Step, expression: Text, left_above: Left }
 
 pub fn Placed.left(self) -> Left { statement.left_of(@expression, @left_above) }
 
-pub fn place(lines: [Line]) -> List<Placed> {
-  claim result.size == lines.size
-  claim every at, line in lines {
-    identical(result[at].step, line.step) and result[at].expression == line.expression
-  }
+pub fn place(lines: [Line], at: Int) -> Placed {
+  require 0 <= at < lines.size
+  claim identical(result.step, lines[at].step)
 
-  var placed = List<Placed>()
-  for line in lines {
-    left_above = placed.last()?.left() else :absent
-    placed.push(Placed { step: line.step, expression: line.expression, left_above })
+  Placed {
+    step: lines[at].step,
+    expression: lines[at].expression,
+    left_above: last_left(lines[..at]),
   }
+}
 
-  placed
+fn last_left(lines: [Line]) -> Left {
+  var left = Left.absent
+  for line in lines { left = statement.left_of(line.expression, left) }
+  left
 }
 
 pub type Lines = List<Line>

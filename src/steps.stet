@@ -4,7 +4,7 @@ import ./algebra/notation { DivisionByZero, Unreadable }
 import ./algebra/polynomial { Budget, Polynomial, TooLarge }
 import ./algebra/statement { Formula, Statement }
 import ./names { Names }
-import ./solution { Placed, Step }
+import ./solution { Line, Placed, Step, place }
 
 pub type Outcome = given | follows | wrong(Slip) | unknown(reason: Text)
 
@@ -116,6 +116,8 @@ fn read_step(line: Placed) -> Attempt<Operation> {
 }
 
 fn Operation.worked_on(self, value: Polynomial) -> Attempt<Polynomial> {
+  claim if self is :keep { result is :done(same) and identical(same, value) }
+
   attempt(budget => @apply(value, edit budget))
 }
 
@@ -169,6 +171,17 @@ pub spec fn needs_imaginary(above: Placed, line: Placed) -> Bool {
   found != expected and Names().show_equal_if_imaginary(found, expected)
 }
 
+// It rearranges one equation to another, and the algebra doesn't show their real roots to be the
+// same.
+pub spec fn may_change_roots(above: Placed, line: Placed) -> Bool {
+  opaque
+  :done(before) = read_line(above) else return false
+  :done(after) = read_line(line) else return false
+  line.step is :rearrange
+    and before.is_equation()
+    and not equations.keeps_roots(before.value, after.value)
+}
+
 // It's calculus that keeps its left side, or a rearrangement from one label to another.
 pub spec fn has_doubtful_left(above: Placed, line: Placed) -> Bool {
   opaque
@@ -203,11 +216,11 @@ pub spec fn brings_in(above: Placed, line: Placed, letter: Str) -> Bool {
     and not from.value.has_letter(letter)
 }
 
-pub spec fn integrates_by_name(lines: [Placed], at: Int) -> Bool {
+pub spec fn integrates_by_name(lines: [Line], at: Int) -> Bool {
   if not (0 <= at < lines.size) { return false }
   :integrate(integration) = lines[at].step else return false
   any earlier in 1..at {
-    brings_in(lines[earlier - 1], lines[earlier], integration.variable)
+    brings_in(place(lines, earlier - 1), place(lines, earlier), integration.variable)
   }
 }
 
@@ -267,15 +280,15 @@ pub spec fn Chain.needs_meanings(self, above: Placed, line: Placed) -> Bool {
 }
 
 // The chain of the first `count` lines.
-pub spec fn chain_of(lines: [Placed], count: Int) -> Chain? {
+pub spec fn chain_of(lines: [Line], count: Int) -> Chain? {
   if not (1 <= count <= lines.size) { return Chain() }
-  chain_of(lines, count - 1)?.followed_by(lines[count - 1])
+  chain_of(lines, count - 1)?.followed_by(lines, count - 1)
 }
 
 // Only claims use this, since they can't edit a chain.
-fn Chain.followed_by(self, line: Placed) -> Chain? {
+fn Chain.followed_by(self, lines: [Line], at: Int) -> Chain? {
   var next = copy self
-  _ = next.judge(line)
+  _ = next.judge(place(lines, at))
   next
 }
 
@@ -283,6 +296,7 @@ pub fn Chain.judge(edit self, line: Placed) -> Outcome {
   claim @ends_with(line)
   claim if @has_names() { (old self).has_names() or line.step is :substitute(_) }
   claim if result is :given { line.step is :start }
+  claim if result is :follows { line.step is not :reject }
 
   // A name stays one, and an integration by it never follows.
   claim every letter: Text {
@@ -291,6 +305,10 @@ pub fn Chain.judge(edit self, line: Placed) -> Outcome {
 
   claim every above: Placed, letter: Text {
     if (old self).ends_with(above) and brings_in(above, line, letter) { @has_name(letter) }
+  }
+
+  claim every above: Placed {
+    if (old self).ends_with(above) and result is :follows { not may_change_roots(above, line) }
   }
 
   claim if result is :follows and line.step is :integrate(by) { not @has_name(by.variable) }
@@ -673,6 +691,7 @@ fn compare_equations(
   spec is_equivalent = equations.are_equivalent(expected, found)
   claim result is not :given
   claim (result is :follows) == (is_equivalent == true)
+  claim if result is :follows { equations.keeps_roots(expected, found) }
   claim if result is :wrong(_) { is_equivalent == false and not has_i_or_j(found, expected) }
   claim if result is :unknown(_) and is_equivalent == false {
     has_i_or_j(found, expected) or (not names.is_empty() and names.show_equivalent(expected, found))

@@ -5,9 +5,10 @@ import ./solution { Line, place }
 // Each step's outcome, with what was expected of a wrong one.
 fn judged(first: Str, rest: [Line]) -> Text {
   var chain = Chain()
-  lines = place([given(first)] + copy rest)
-  expect chain.judge(lines[0]) is :given
-  lines[1..]
+  lines = [given(first)] + copy rest
+  expect chain.judge(place(lines, 0)) is :given
+  List
+    .filled_by(rest.size, at => place(lines, at + 1))
     .map(line => match chain.judge(line) {
       :given => "given"
       :follows => "follows"

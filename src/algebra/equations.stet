@@ -9,6 +9,9 @@ pub type Comparison = equivalent | different | has_extra_factor | has_other_lett
 // that to the lecturer.
 pub spec fn are_equivalent(before: Polynomial, after: Polynomial) -> Bool? {
   opaque
+
+  claim if result == true { keeps_roots(before, after) }
+
   if after.is_multiple_of(before) { return true }
   one_divides = divides(before, after) == true or divides(after, before) == true
   neither_divides = divides(before, after) == false and divides(after, before) == false
@@ -32,7 +35,6 @@ pub spec fn keeps_roots(before: Polynomial, after: Polynomial) -> Bool {
 pub fn compare(before: Polynomial, after: Polynomial) -> Comparison {
   claim (result is :equivalent) == (are_equivalent(before, after) == true)
   claim (result is :different) == (are_equivalent(before, after) == false)
-  claim if result is :equivalent { keeps_roots(before, after) }
 
   if after.is_multiple_of(before) { return :equivalent }
   has_factor = either_divides(before, after)
