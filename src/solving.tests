@@ -39,6 +39,12 @@ test "a wrong one is a mistake, whose reason says if a root is lost or gained" {
   expect (text.contains("lost"), text.contains("gained")) == (is_lost, is_gained)
 }
 
+test "if neither divides the other, it's a mistake even if the roots are too large to compare" {
+  above = "(x^2 - 2)(x - 1 - 10^-12)((x - 1)^2 + 10^-12)(x - 1) = 0"
+  below = rearranged("(x^2 + x + 1)^2 = 0")
+  expect verdicts(above, [below]) == "mistake" and reason(above, below).contains("too large")
+}
+
 expect verdicts("2x = 1", [rearranged("x = 1/0")]) == "mistake"
 
 test "any other is unchecked, and says what to look at" {

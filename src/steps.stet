@@ -718,12 +718,19 @@ fn compare_equations(
   }
 
   if names.link(expected, found) { return by_meaning() }
-  var reason = does_not_follow(from, number)
-  if equations.root_change(expected, found) is some(change) {
-    reason.add(": {describe(change.is_lost, change.is_gained)}")
+  reason = "{does_not_follow(from, number)}: {what_differs(expected, found)}"
+  :wrong(Slip { reason, effect: :replaces(expected) })
+}
+
+fn what_differs(before: Polynomial, after: Polynomial) -> Text {
+  if equations.letters_between(before, after).size > 1 {
+    return "neither equation is a multiple of the other"
   }
 
-  :wrong(Slip { reason, effect: :replaces(expected) })
+  change = equations.root_change(before, after)
+    else return "neither equation is a factor of the other, and their roots are too large to compare"
+
+  describe(change.is_lost, change.is_gained)
 }
 
 table describe(is_lost: Bool, is_gained: Bool) -> Str {

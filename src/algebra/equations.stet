@@ -71,6 +71,6 @@ pub fn root_change(before: Polynomial, after: Polynomial) -> RootChange? {
   roots.change(before, after, letter, edit budget) catch TooLarge {} { return none }
 }
 
-fn letters_between(one: Polynomial, other: Polynomial) -> List<Text> {
+pub fn letters_between(one: Polynomial, other: Polynomial) -> List<Text> {
   one.letters().union(other.letters()).keys()
 }
