@@ -45,11 +45,16 @@ fn largest(expression: fn(Int) -> Text) -> Text {
 fn largest_by(step: Step, note_size: Int, expression: fn(Int) -> Text) -> Text {
   lines = List.filled_by(most_lines, at => Line {
     step: if at == 0 { Step { type: "start" } } else { step },
-    expression: expression(at).pad_end(longest_expression),
+    expression: padded(expression(at)),
     note: "n".repeat(note_size),
   })
 
   json.encode(Solution { title: "Largest", lines })
+}
+
+// The limit is in bytes, and ± takes two.
+fn padded(expression: Str) -> Text {
+  expression + " ".repeat(longest_expression - expression.size)
 }
 
 // As in "(x_0+x_1+x_2)".
@@ -104,6 +109,20 @@ fn main() {
   })
 
   expect_verdicts(api.post_json<Report>(drafts, every_reading), "mistake")
+
+  // Each wrong equation has thousands of terms, and is compared with the first as well.
+  equations = largest(at => sum_of("x", 18) + sum_of("y", 18) + sum_of("p", 18) + " = {at + 1}")
+  expect_verdicts(api.post_json<Report>(drafts, equations), "mistake")
+
+  // Counting the roots runs out of budget.
+  many_roots = largest(at => if at % 2 == 0 { "x = 1" } else { "x^{1000 - at} = 1" })
+  expect_verdicts(api.post_json<Report>(drafts, many_roots), "unchecked")
+
+  // As many alternatives as fit on a line are released, which checks them again.
+  alternatives = largest(_ => List.filled_by(45, at => "x=±{at}").join(" or "))
+  solved = api.post_json<Report>(drafts, alternatives)
+  expect_verdicts(solved, "correct")
+  put(api, "{drafts}/{solved.id}/release", `{"revision":1,"hints_at":"now","solution_at":"now"}`)
 
   report = api.post_json<Report>(drafts, largest(_ => "(x + 1)^100"))
   expect_verdicts(report, "correct")
