@@ -67,9 +67,18 @@ fn Meanings.put_into(self, one: Polynomial, other: Polynomial) -> (Polynomial, P
 
 fn are_multiples_if_imaginary(unit: Str, one: Polynomial, other: Polynomial) -> Bool {
   if not one.has_letter(unit) and not other.has_letter(unit) { return false }
+  (first, second) = both_with_imaginary(unit, one, other) else return false
+  first.is_multiple_of(second)
+}
+
+fn both_with_imaginary(unit: Str, one: Polynomial, other: Polynomial) -> (Polynomial, Polynomial)? {
   var budget = Budget()
-  reduced = one.with_imaginary(unit, edit budget) catch TooLarge {} { return false }
-  reduced.is_multiple_of(other.with_imaginary(unit, edit budget)) catch TooLarge {} { return false }
+  (
+    one.with_imaginary(unit, edit budget),
+    other.with_imaginary(unit, edit budget),
+  ) catch TooLarge {} {
+    return none
+  }
 }
 
 // Whether it's known to stand for something that isn't a number.
@@ -116,8 +125,12 @@ pub spec fn Meanings.show_equal_if_imaginary(self, one: Polynomial, other: Polyn
 pub spec fn Meanings.show_equivalent(self, before: Polynomial, after: Polynomial) -> Bool {
   @put_into(before, after) is some((one, other))
     and (equations.are_equivalent(one, other) == true
-      or are_multiples_if_imaginary("i", one, other)
-      or are_multiples_if_imaginary("j", one, other))
+      or show_multiples_if_imaginary("i", one, other)
+      or show_multiples_if_imaginary("j", one, other))
+}
+
+spec fn show_multiples_if_imaginary(unit: Str, one: Polynomial, other: Polynomial) -> Bool {
+  both_with_imaginary(unit, one, other) is some((first, second)) and first.is_multiple_of(second)
 }
 
 fn Meanings.gap_within_budget(self, one: Polynomial, other: Polynomial) -> Polynomial? {

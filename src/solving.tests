@@ -99,6 +99,7 @@ test "what a name stands for only excuses a step that it makes right" {
     ("(x + y)^2 = 3(x + y)", "x + y", "u^2 = 3u", "u = 3", "mistake"),
     ("(1 + i)^4 = (1 + i)w", "1 + i", "u^4 = uw", "-4 = uw", "unchecked"),
     ("(1 + i)^4 = (1 + i)w", "1 + i", "u^4 = uw", "4 = uw", "mistake"),
+    ("x + y + z + 1 = 2", "x + y + z + 1", "u = 2", "u^99 = 3", "mistake"),
   )
 
   expect verdicts(above, [substituted([("u", value)], named), rearranged(below)])

@@ -668,9 +668,7 @@ fn compare(
   }
 
   if found == expected { return :follows }
-
   if names.equate(found, expected) { return by_meaning() }
-
   if names.imaginary_unit(found, expected) is some(unit) {
     return :unknown(
       "it only follows if the square of {unit} is -1, so check that {unit} is imaginary"
