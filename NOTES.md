@@ -78,15 +78,17 @@ Equations
 - A line has a letter only if its polynomial does, so `x + y = y + 1` has just x.
 - An equation with no letters is true or false, and any false one follows from any other.
 - If neither polynomial divides the other, a step in one letter is a mistake even if its roots are
-  too large to work out.
+  too large to compare, and its reason says so.
 - A step between equations that's a mistake as written is unchecked if it's correct once what its
   letters stand for is put in.
-- The checker works on past an equation that it can't read, unless that's a `reject` or an
-  antiderivative. So `x^2 = 4`, `x = sqrt(4)`, `x = 2` has a mistake on line 3.
+- The checker works on past an equation that it can't read, unless that's a `reject`, an
+  antiderivative or the wrong kind of line. So `x^2 = 4`, `x = sqrt(4)`, `x = 2` has a mistake on
+  line 3, and a tutor who means to drop a root has to say `reject`.
 - An equation also stops inheriting one of several mistakes once that one's effect has gone. It
   can't be told whether it has after a `reject`, or a step on the wrong kind of line.
 - `expected` for an equation is solved for the line's left side if that's a letter and it can be, and
-  otherwise ends in `= 0`. It has no label, and there's none for a `reject`.
+  otherwise ends in `= 0`. It has no label, nor a left side that calculus would keep, and there's
+  none for a `reject`.
 
 Releasing
 - A hint is a sentence of advice, or a line that's marked to come out on the hints' date. Such a line

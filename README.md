@@ -1,8 +1,8 @@
 # Worked solutions, checked by line
 
 An HTTP service that checks the algebra in worked solutions before students see them. Tutors write a
-solution as a chain of polynomial expressions. The service checks each step with exact fractions,
-and tells fresh mistakes from correct work on a wrong line. A lecturer releases the hints and the
+solution as a chain of polynomial expressions and equations. The service checks each step with exact
+fractions, and tells fresh mistakes from correct work on a wrong line. A lecturer releases the hints and the
 full solution on their own dates, and each later correction tells students which lines changed.
 
 ## Running it
@@ -39,14 +39,75 @@ a `note`. With `"is_hint": true`, it comes out with the hints. Its `step` is one
 | Step | The line is |
 |-|-|
 | `{"type": "start"}` | the first, and is taken as given |
-| `{"type": "rearrange"}` | equal to the line above |
+| `{"type": "rearrange"}` | equal to the line above, or an equivalent equation |
 | `{"type": "substitute", "values": {"x": "2t"}}` | the line above with those letters replaced, all at once. It may also bring in a new letter, as `{"u": "x + 1"}` does from `(x + 1)^2` to `u^2` |
 | `{"type": "differentiate", "variable": "x"}` | the derivative of the line above |
 | `{"type": "integrate", "variable": "x"}` | an antiderivative of it, or with `"limits": {"from": "0", "to": "1"}`, its definite integral |
+| `{"type": "equate", "to": "0"}` | the equation that sets the expression above equal to `to` |
+| `{"type": "reject"}` | the equation above, without the roots that don't suit the problem |
 
 Expressions have numbers, letters such as `x`, `θ` and `v_0`, `+ - * / ^`, and brackets, and may
 leave out `*`. `×`, `·` and `−` work too. A step with anything else, such as `sin(x)` or `1/x`, is
 unchecked.
+
+### Equations
+This draft solves an equation:
+
+    api /courses/$course/drafts --json '{"title": "When is it first 15 m up?", "lines": [
+      {"step": {"type": "start"}, "expression": "s = 5t(4 - t)"},
+      {"step": {"type": "rearrange"}, "expression": "= 20t - 5t^2"},
+      {"step": {"type": "equate", "to": "15"}, "expression": "t^2 - 4t + 3 = 0"},
+      {"step": {"type": "rearrange"}, "expression": "t = 1 or t = 3"},
+      {"step": {"type": "reject"}, "expression": "t = 1"}]}'
+
+Lines 2 to 4 are correct, and line 5 is unchecked, so it needs a lecturer's approval. With `t = 1` as
+line 4, that line is a mistake, since "a real root is lost".
+
+**Lines.** A line may be an equation, or several joined by `or`. One `±` in an equation makes it two.
+Inequalities and `a = b = c` can't be read. A line that starts with `=` keeps the left side of the
+line above, or has none if that has none. Below alternatives, it can't be read. A *label* is a left
+side that's a derivative (`dy/dx`, `d^2y/dx^2`, `y'`) or a value of f or g (`f(x)`, `f'(2)`), and its
+line counts as the expression on its right. Students get each line as it was typed.
+
+**Rearranging.** A line's polynomial is left minus right, multiplied over its alternatives. Two are
+compared by the first rule that fits:
+
+| If | The step is | Example |
+|-|-|-|
+| One is a non-zero number times the other | correct | `v = u + at` to `at = v - u` |
+| They have at most one letter between them, one divides the other, and their real roots are exactly the same | correct | `x^3 = 8` to `x = 2` |
+| They have at most one letter between them | a mistake, whose reason says if a root is lost or gained | `x^2 = 3x` to `x = 3` |
+| One divides the other, or their letters differ | unchecked | `mgh = mv^2/2` to `2gh = v^2` |
+| Anything else | a mistake | `v = u + at` to `at = v + u` |
+
+Such a mistake is unchecked instead if either polynomial has i or j.
+
+**Substituting** acts on both sides, and then compares in the same way. The rules on names still
+apply, except that the allowance for du (see below) is for expressions only.
+
+**Calculus.** A *formula* is one equation whose left side is a lone letter that's neither on its right
+nor the step's variable. Differentiation and integration treat a formula, on either line, as the
+expression on its right. Other calculus on equations is unchecked. An otherwise right step is also
+unchecked if it's calculus that keeps its left side, or a rearrangement from one label to another.
+
+**`equate`** starts from an expression or a formula's right side, and its line is compared as in
+rearranging. **`reject`** is unchecked if its line's polynomial divides the one above, and otherwise a
+mistake. Either is unchecked on the wrong kind of line, as is any other step between an expression
+and an equation.
+
+**Findings.** A right step on a wrong equation is inherited. An equation stops inheriting once it would
+be correct against what the steps give without the mistakes. Where that can't be told, as after a
+`reject`, it inherits. `expected`, where it's given, is a line that would be right.
+
+These rules have limits:
+- Left sides in calculus, and labels, get no other check. So the derivative of `f(x)` may be called
+  `g(x)`, and substituting 3 for x may give `f(2)`.
+- Roots have to be exact, and surds can't be read. From `x^2 = 2`, `x = ±1.414` is a mistake, and
+  `x = ±sqrt(2)` is unchecked.
+- Only real roots count, so `x^2 + 1 = 0` to `1 = 0` is correct. So is any false equation with no
+  letters to another, which means that a slip in showing that a number isn't a root can pass.
+- A slip that drops or brings in a letter looks like the use of a second equation, so it's unchecked.
+- Work that's too large is unchecked. `x^101 = 1` to `x = 1` can be checked, but not `x^999 = 1`.
 
 ### Steps that can be read in two ways
 These are unchecked too, with a reason that tells the lecturer what to look at. A *name* is a letter
@@ -61,7 +122,7 @@ that a substitution brings in, such as u in `u = 2x + 1`.
 
 No line inherits from these. They're simple rules, and don't catch every use: `h(x)` and `xf(x)` are
 still products, and after `x = 2t` an integration by t is judged as it's written. So is a derivative
-by a name, with no chain rule. Otherwise i and j are ordinary letters.
+by a name, with no chain rule. Otherwise i and j are ordinary letters in an expression.
 
 ## Routes
 Bodies are JSON. `POST /join` and `POST /login` take `{name, password}` and return a bearer `token`,
@@ -91,16 +152,24 @@ Proved, taking the server library on trust:
 - **Verdicts.** A line is marked correct or inherited only if the algebra gets it from the line
   above by its step. It's marked a mistake only if the algebra doesn't, or it divides by zero, or
   the line above can't be read. So good work on a wrong line that can be read is never blamed.
-  A line inherits only from mistakes above it. The proof stops at the algebra: reading expressions
-  and working with polynomials are only tested, and so are the rules on letters that a substitution
-  ties together. The proof judges each step by itself, so that a step agrees with an earlier
-  substitution is only tested.
+  A line inherits only from mistakes above it, but which of them is only tested. The proof stops at
+  the algebra: reading lines, telling which kinds of line a step takes, and working with polynomials
+  are only tested, and so are the rules on letters that a substitution ties together. The proof
+  judges each step by itself, so that a step agrees with an earlier substitution is only tested.
+- **Equations** are compared by the rules in the table above. A rearrangement between them is marked
+  correct or inherited only if one polynomial is a multiple of the other, or their real roots were
+  counted to the end, and none was lost or gained. Dividing polynomials, telling multiples and
+  counting roots are only tested. Calculus that keeps its left side is never marked correct or
+  inherited, and nor is a rearrangement from one label to another.
+- **A `reject`** is never marked correct or inherited, and is never released without an approval.
 - **Unchecked steps.** With no substitution at or above it, a step that the algebra can work out is
-  unchecked only if it's wrong as written, and shown to be right if the square of i or of j is -1.
-  Anywhere, a wrong rearrangement that can be worked out is a mistake, unless that square or what
-  its letters stand for shows the two lines to be equal. Work that was too large shows nothing.
-  Finding what the letters stand for is only tested. So is when any other kind of step is unchecked
-  at or below a substitution, and that a step with a second reading isn't blamed.
+  unchecked only if the rules on equations say so, or it's wrong as written, and shown to be right if
+  the square of i or of j is -1. Anywhere, a wrong rearrangement or `equate` that can be worked out
+  is a mistake, unless that square or what its letters stand for shows it to be right, or it
+  compares equations that have i or j. A wrong `reject` that can be worked out is always a mistake.
+  Work that was too large shows nothing. Finding what the letters stand for is only tested. So is
+  when a substitution, or calculus below one, is unchecked, and that a step with a second reading
+  isn't blamed.
 - **Integration by a name** is never marked correct or inherited, and is never released without an
   approval. That's proved for a name that's on its substitution's line, where that line and the one
   above can be read. For other names, it's only tested.
@@ -137,6 +206,11 @@ Only tested:
 - Whole solutions, against a model with three letters, fractions, every kind of step, names, i, j
   and unreadable lines. It reworks the solution without each mistake, to tell exactly which lines
   inherit it. Steps that are too large to check are tested by examples.
+- Real roots, against products of factors whose roots are known, and by examples with roots 10^-100
+  apart. Whole solutions in one letter get the verdicts and reasons that their factors call for, and
+  formulas inherit as they do when they're worked twice. Alternatives, labels, names in equations
+  and `expected` are tested by examples.
+- That a solution with no equals sign keeps its verdicts, by the models that it had before.
 - Chains of substitutions, against what their letters really stand for, and integrals by
   substitution, with the derivative and without.
 - Where `f`, `g` and `d` can't be read, for every run of four pieces of notation.
