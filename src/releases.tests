@@ -1,7 +1,7 @@
 import tasks
 import server/scenarios { day, hour, kill, move_clock, set_disk_fault, start, wait }
 import ./campus { open_class, with_server, worked }
-import ./drafting { given, integrated, rearranged, rejected, substituted }
+import ./drafting { differentiated, equated, given, integrated, rearranged, rejected, substituted }
 import ./solution { Solution }
 
 with scenarios
@@ -148,6 +148,29 @@ test "a correction that keeps another root needs its own approval, and a wrong r
     expect class.correct(id, 3).text_at("error") == "needs_approval"
     expect class.approve(id, 3, 3).status() == 200 and class.correct(id, 3).status() == 200
     expect class.notices(id).text_at("items.0.changes.lines.0.after.expression") == "t = 3"
+  })
+}
+
+test "a value that's put back is released once it's approved, and not before" {
+  with_server(() => {
+    class = open_class("ann")
+    id = class.write(Solution {
+      title: "How high does it rise?",
+      lines: [
+        given("s = 20t - 5t^2"),
+        differentiated("t", "v = 20 - 10t"),
+        equated("0", "10t = 20"),
+        rearranged("t = 2"),
+        substituted([("t", "2")], "s = 20(2) - 5(2)^2"),
+        rearranged("s = 20"),
+      ],
+    })
+
+    expect class.release(id, 1, "now", "now").text_at("error") == "needs_approval"
+    expect class.read(id).status() == 404
+    expect class.approve(id, 1, 5).status() == 200
+    expect class.release(id, 1, "now", "now").status() == 200
+    expect class.read(id).text_at("lines.5.expression") == "s = 20"
   })
 }
 

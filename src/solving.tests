@@ -375,3 +375,70 @@ test "an equation inherits wherever that can't be told" {
   expect verdicts(first, [rearranged(wrong), next, rearranged(last)])
     == "mistake, {verdict}, inherited 2"
 }
+
+// Finds how high a ball rises, with these as the last three lines.
+fn highest_point(time: Str, value: Str, height: Str) -> Text {
+  verdicts("s = 20t - 5t^2", [
+    differentiated("t", "v = 20 - 10t"),
+    equated("0", "10t = 20"),
+    rearranged(time),
+    substituted([("t", value)], "s = 20({value}) - 5({value})^2"),
+    rearranged(height),
+  ])
+}
+
+test "a value that's put back is unchecked, and the lines below are checked from it" {
+  expect highest_point("t = 2", "2", "s = 20") == "correct, correct, correct, unchecked, correct"
+  expect highest_point("t = 2", "2", "s = 30") == "correct, correct, correct, unchecked, mistake"
+  expect reason("t = 2", substituted([("t", "2")], "s = 20")).contains("the earlier equation")
+}
+
+test "a wrong value that's put back is inherited, and one that wasn't found is a mistake" {
+  expect highest_point("t = 3", "3", "s = 15")
+    == "correct, correct, mistake, unchecked 4, inherited 4"
+  expect highest_point("t = 2", "3", "s = 15") == "correct, correct, correct, mistake, inherited 5"
+}
+
+test "simultaneous equations go back twice" {
+  expect verdicts("2x + y = 7", [
+    rearranged("y = 7 - 2x"),
+    substituted([("y", "7 - 2x")], "3x + 2(7 - 2x) = 12"),
+    rearranged("x = 2"),
+    substituted([("x", "2")], "y = 7 - 2(2)"),
+    rearranged("y = 3"),
+  ]) == "correct, unchecked, correct, unchecked, correct"
+}
+
+test "each root goes back in turn, even from a line that can't be read" {
+  (roots, verdict) = each(("x = 1 or x = 3", "correct"), ("x = 1, x = 3", "unchecked"))
+  expect verdicts("y = x^3 - 6x^2 + 9x", [
+    differentiated("x", "dy/dx = 3x^2 - 12x + 9"),
+    equated("0", roots),
+    substituted([("x", "1")], "y = 4"),
+    substituted([("x", "3")], "y = 0"),
+  ]) == "correct, {verdict}, unchecked, unchecked"
+}
+
+test "a second value goes back, whatever its line says" {
+  expect verdicts("f(x) = x^2 + 1", [
+    substituted([("x", "1")], "f(1) = 2"),
+    substituted([("x", "2")], each("f(2) = 5", "f(2) = 2")),
+  ]) == "correct, unchecked"
+}
+
+test "but only if its line and the one above both have an equals sign" {
+  (first, second) = each(("2", "5"), ("2", "f(2) = 5"), ("f(1) = 2", "5"))
+  expect verdicts("x^2 + 1", [substituted([("x", "1")], first), substituted([("x", "2")], second)])
+    == "correct, mistake"
+}
+
+test "any other substitution is judged against the line above" {
+  (below, verdict) =
+    each((each("x = 5", "3(2) + 1 = 8", "y = 1/0"), "mistake"), ("3(2) + 1 = 7", "correct"))
+
+  expect verdicts("x = 2", [substituted([("x", "2")], below)]) == verdict
+  expect verdicts("y = 3x + 1", [
+    differentiated("x", "dy/dx = 3"),
+    substituted([("x", "2")], "dy/dx = 6"),
+  ]) == "correct, mistake"
+}
