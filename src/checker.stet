@@ -4,7 +4,7 @@ import ./algebra/statement { Statement }
 import ./mistakes { Mistake, follow, settle }
 import ./solution { Line, Solution, place }
 import ./steps {
-  Chain, Outcome, brings_in, can_be_read, chain_of, divides_by_zero, has_doubtful_left,
+  Chain, Outcome, brings_in, can_be_read, chain_of, divides_by_zero, goes_back, has_doubtful_left,
   integrates_by_name, is_right, may_change_roots, needs_imaginary,
 }
 
@@ -33,14 +33,17 @@ pub spec fn is_fair(verdict: Verdict, lines: [Line], at: Int) -> Bool {
     :given => false
 
     // A wrong step is never passed. Nor is one that may lose or gain a root, an integration
-    // by a name or a doubtful left side.
+    // by a name, a doubtful left side or a substitution that goes back.
     :correct | :inherited => is_right(above, line) == true
       and not may_change_roots(above, line)
       and not integrates_by_name(lines, at)
       and not has_doubtful_left(above, line)
+      and not goes_back(lines, at)
 
-    // Correct work is never blamed, however wrong the line above is.
-    :mistake => is_right(above, line) == false or divides_by_zero(line) or not can_be_read(above)
+    // Correct work is never blamed, however wrong the line above is. Nor is work on another line.
+    :mistake => (is_right(above, line) == false and not goes_back(lines, at))
+      or divides_by_zero(line)
+      or not can_be_read(above)
 
     // Only complex numbers, a doubtful left side, and letters that a substitution has tied
     // together, stop a step that can be worked out from being judged. Tied letters never hold up a

@@ -8,7 +8,7 @@ import ./checker { Rechecked }
 import ./draft { Draft }
 import ./schedule { Schedule }
 import ./solution { Line, Step, place }
-import ./steps { integrates_by_name, is_right }
+import ./steps { goes_back, integrates_by_name, is_right }
 
 pub type Release { draft: Draft, pub readonly schedule: Schedule }
   // allow(slow-guard): a solution has at most 100 lines
@@ -49,6 +49,13 @@ pub fn Release.new(take draft: Draft, fresh: Rechecked, schedule: Schedule) -> R
   claim if succeeds {
     every at in 1..lines.size {
       if lines[at].step is :reject { draft.approved.has(at + 1) }
+    }
+  }
+
+  // Nor does a substitution that goes back.
+  claim if succeeds {
+    every at in 1..lines.size {
+      if goes_back(lines, at) { draft.approved.has(at + 1) }
     }
   }
 

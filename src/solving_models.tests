@@ -171,3 +171,61 @@ test "formulas get the verdicts of working their right sides twice" (
   expect findings[1..].map(finding => finding.verdict)
     == page.wanted + [if page.written == page.right { Verdict.correct } else { :inherited }]
 }
+
+// In the third model, a tutor finds some roots, and puts each into a formula that's further up or
+// in the problem. Any answer may be the right one or a wrong one, so only a lecturer can judge it.
+table Naming | left: Str {
+  letter     | "y"
+  multiple   | "2θ"
+  label      | "f(k)"
+}
+
+type Tidying = well | badly
+
+data Answer {
+  root: Ratio,
+  naming: Naming,
+  value: Ratio,
+  has_surd: Bool,
+  tidying: Tidying?,  // whether a rearrangement comes next
+}
+
+test "whatever a root is put back into, that's unchecked, and the work below it is judged fairly" (
+  first: Answer,
+  others: List<Answer>,
+  layout: Layout,
+  has_wrong_root: Bool,
+) {
+  answers = [first] + copy others.first_items(4)
+  factors = answers.map(answer => "(t - ({answer.root.value()}))")
+  roots = match layout {
+    :product => "{factors.join("")} = 0"
+    :alternatives => factors.map(factor => "{factor} = 0").join(" or ")
+    :both_sides => "t + {factors.join("")} = t"
+  }
+
+  var lines: List<Line> = [rearranged(roots)], mistakes = List<Int>()
+  var wanted: List<(Verdict, List<Int>)> = [(if has_wrong_root { :mistake } else { :correct }, [])]
+  if has_wrong_root { mistakes.push(2) }
+  for answer in answers {
+    side = "{answer.naming.left} = {answer.value.value()}"
+    values: List<(Text, Text)> = [("t", "{answer.root.value()}")]
+    lines.push(substituted(values, if answer.has_surd { "{side}*sqrt(1)" } else { side }))
+    wanted.push((:unchecked, mistakes))
+
+    tidying = answer.tidying else continue
+    lines.push(rearranged(if tidying is :well { "{side} + 0" } else { "{side} + 1" }))
+    verdict: Verdict = match tidying {
+      _ if answer.has_surd => :unchecked
+      :badly => :mistake
+      :well => if mistakes.is_empty() { :correct } else { :inherited }
+    }
+
+    wanted.push((verdict, mistakes))
+    if verdict is :mistake { mistakes.push(lines.size + 1) }
+  }
+
+  start = if has_wrong_root { "t = 7" } else { "0 = {factors.join("")}" }
+  findings = checked(start, lines).findings[1..]
+  expect findings.map(finding => (finding.verdict, finding.inherits)) == wanted
+}

@@ -224,6 +224,38 @@ pub spec fn integrates_by_name(lines: [Line], at: Int) -> Bool {
   }
 }
 
+// Whether it's a substitution in an earlier equation than the line above, by the rule in README.md.
+// This speaks only of two lines that can be read.
+pub spec fn goes_back(lines: [Line], at: Int) -> Bool {
+  if not (1 <= at < lines.size) { return false }
+  is_repeat = any letter in lines[at].step.letters() { was_given_value(lines, at, letter) }
+  leaves_behind(place(lines, at - 1), place(lines, at), is_repeat)
+}
+
+pub spec fn was_given_value(lines: [Line], at: Int, letter: Str) -> Bool {
+  any earlier in 0..min(at, lines.size) {
+    lines[earlier].step is :substitute(substitution) and substitution.values.has(letter)
+  }
+}
+
+spec fn leaves_behind(above: Placed, line: Placed, is_repeat: Bool) -> Bool {
+  opaque
+  :done(before) = read_line(above) else return false
+  :done(after) = read_line(line) else return false
+  letters = line.step.letters()
+  is_root = before.is_equation()
+    and read_step(line) is :done(operation)
+    and operation.worked_on(before.value) is :done(rest)
+    and rest.is_zero()
+
+  line.step is :substitute(_)
+    and above.expression.has('=')
+    and line.expression.has('=')
+    and not letters.any(letter => after.value.letters().has(letter))
+    and ((is_root and not after.value.letters().is_empty())
+      or (is_repeat and not letters.any(letter => before.value.has_letter(letter))))
+}
+
 pub spec fn can_be_read(line: Placed) -> Bool { read_line(line) is :done(_) }
 
 pub spec fn divides_by_zero(line: Placed) -> Bool {
