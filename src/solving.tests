@@ -442,3 +442,66 @@ test "any other substitution is judged against the line above" {
     substituted([("x", "2")], "dy/dx = 6"),
   ]) == "correct, mistake"
 }
+
+test "a step that comes close to going back is judged as usual" {
+  (first, middle, last, verdict) = each(
+    ("x = 2", rearranged("2x = 4"), substituted([("x", "2")], "x^2 = 5"), "mistake"),
+    ("f(x) = x - 2", rearranged("= -2 + x"), substituted([("x", "2")], "f(2) = k"), "mistake"),
+    ("y = 3", substituted([("a", "1")], "y = 3"), substituted([("x", "1")], "y = 4"), "mistake"),
+    (
+      "y = ax",
+      substituted([("a", "1")], "y = x"),
+      substituted([("a", "2"), ("x", "3")], "y = 3"),
+      "correct",
+    ),
+  )
+
+  expect verdicts(first, [middle, last]) == "correct, {verdict}"
+}
+
+test "one letter that had a value is enough, however it got it" {
+  (first, earlier) = each(
+    ("y = x^2", substituted([("x", "1"), ("b", "1")], "y = 1")),
+    ("y = x^2", substituted([("x", "t")], "y = t^2")),
+    ("y = x^2", substituted([("x", "sqrt(2)")], "y = 2")),
+  )
+
+  last = checked(first, [earlier, substituted([("a", "1"), ("x", "3")], "y = 9")]).findings[2]
+  expect last.verdict is :unchecked and last.reason?.contains("the earlier equation") == true
+}
+
+test "a mistake is inherited past a step that goes back, even where the value would remove it" {
+  expect verdicts("x^2 = x", [
+    rearranged("x^2 = 2x"),
+    substituted([("x", "0")], "y = 1"),
+    rearranged("2y = 2"),
+    differentiated("t", "0"),
+  ]) == "mistake, unchecked 2, inherited 2, unchecked 2"
+}
+
+test "a step that goes back is a mistake only if it divides by zero" {
+  (value, below, verdict) = each(
+    ("1/0", "f(2) = 5", "mistake"),
+    (each("2", "sqrt(2)"), "f(2) = 1/0", "mistake"),
+    ("sqrt(2)", "f(sqrt(2)) = 3", "unchecked"),
+    ("2", "f(2) = sqrt(25)", "unchecked"),
+  )
+
+  last = checked("f(x) = x^2 + 1", [
+    substituted([("x", "1")], "f(1) = 2"),
+    substituted([("x", value)], below),
+  ]).findings[2]
+
+  expect last.verdict.name == verdict
+  expect last.reason?.contains("the earlier equation") == (verdict == "unchecked")
+}
+
+test "a line that can't be read goes back by the letters that are typed on it" {
+  (unread, verdict) = each(
+    (each("h = sqrt(3^2 + 4^2)", "2h = 10sin(pi/2)"), "unchecked"),
+    (each("h = sqrt(t^2 + 4^2)", "sqrt(9) = 3", "= sqrt(9)"), "mistake"),
+  )
+
+  expect verdicts("t = 3", [substituted([("t", "3")], unread), rearranged("h = 5")])
+    == "unchecked, {verdict}"
+}

@@ -115,6 +115,8 @@ data Page {
   written: Sum,
   right: Sum,
   left: Int = 0,
+  has_evaluated: Bool = false,
+  is_lost: Bool = false,  // whether a mistake has reached a step that goes back
   lines: List<Line> = [],
   wanted: List<Verdict> = [],
 }
@@ -130,9 +132,13 @@ fn Page.write(edit self, turn: Turn) {
 
   var right = turn.method.applied_to(@right), verdict = Verdict.mistake
   is_calculus = turn.method is :differentiate | :integrate
-  if written == sound or (turn.method is :integrate and not slip.has(:x)) {
+  if turn.method is :evaluate(_) and @has_evaluated and not @written.has(:theta) {
+    // It goes back, so its line starts afresh.
+    (verdict, right) = (:unchecked, written)
+    if @written != @right { @is_lost = true }
+  } else if written == sound or (turn.method is :integrate and not slip.has(:x)) {
     right = right.plus(written.minus(sound))
-    verdict = if written == right { :correct } else { :inherited }
+    verdict = if written == right and not @is_lost { :correct } else { :inherited }
   } else if turn.method is :integrate {
     right = right.plus(slip.replaced([(Letter.x, Sum {})]))
   } else if not is_calculus and letters_of(written) != letters_of(sound) {
@@ -141,6 +147,7 @@ fn Page.write(edit self, turn: Turn) {
   }
 
   if is_calculus { @left += 1 }
+  if turn.method is :evaluate(_) { @has_evaluated = true }
   text = if is_calculus or turn.repeats_left {
     "y_{@left} = {written.typed()}"
   } else {
@@ -168,8 +175,9 @@ test "formulas get the verdicts of working their right sides twice" (
 
   last = equated("k", "2k = 2({page.written.typed()})")
   findings = checked("y_0 = {first.typed()}", page.lines + [last]).findings
+  is_right = page.written == page.right and not page.is_lost
   expect findings[1..].map(finding => finding.verdict)
-    == page.wanted + [if page.written == page.right { Verdict.correct } else { :inherited }]
+    == page.wanted + [if is_right { Verdict.correct } else { :inherited }]
 }
 
 // In the third model, a tutor finds some roots, and puts each into a formula that's further up or

@@ -272,7 +272,9 @@ pub type Chain {
   last: Known? = none,
   above: Statement? = none,  // the line before the last
   names: Names = Names(),
+  valued: Set<Text> = Set(),  // the letters that substitutions have given values to
   last_step: Step = :start,
+  last_has_equals: Bool = false,
   last_advice: Text? = none,          // how to mend the last line, if it couldn't be read
   last_operation: Operation? = none,  // none if there's no telling what it does to an error
 }
@@ -360,38 +362,44 @@ pub fn Chain.judge(edit self, line: Placed) -> Outcome {
     }
   }
 
+  reading = read_line(line)
+  step_reading = read_step(line)
+  is_going_back = @is_left_behind_by(line, reading, step_reading)
+
   @size += 1
   @last_step = line.step
+  @last_has_equals = line.expression.has('=')
   @last_operation = none
   above = @last.take()
   @above = above?.statement
-  reading = read_line(line)
   advice_above = replace(edit @last_advice, advice(line, reading))
   if reading is :done(statement) { @last = Known { statement, read_at: @size } }
 
   new_letters = line.step.letters().filter(letter => not was_there(letter, above))
   new_names = names_brought_in(line.step, above, reading)
-  step_reading = read_step(line)
   clashes = step_reading is :done(:substitute(values))
     and above is some(known)
     and @names.clash(new_names, values, known.statement.value)
   @names.add(new_letters, new_names, line.step)
+  if line.step is :substitute(_) { @valued.extend(line.step.letters()) }
 
   operation = match step_reading {
     :done(operation) => operation
     :stuck(reason) if reading is not :undefined =>
-      return :unknown("the step can't be read: {reason}")
+      return cannot_read("the step", reason, is_going_back)
     else => return division_by_zero()
   }
 
   is_confused = above is some(known) and has_tied_letter(line.step, known.statement, @names)
-  if new_names.is_empty() and not is_confused and line.step is not :reject {
+  if new_names.is_empty() and not is_confused and not is_going_back and line.step is not :reject {
     @last_operation = operation
   }
 
   var outcome = match reading {
     :undefined => division_by_zero()
     _ if line.step is :start => :given
+    :stuck(reason) if is_going_back => cannot_read("this line", reason, is_going_back)
+    _ if is_going_back => :unknown(puts_value_back)
     _ if is_confused => depends_on_name("the line above")
     :done(written) if operation is :integrate(_) and has_tied_letter(line.step, written, @names) =>
       depends_on_name("this line")
@@ -400,7 +408,7 @@ pub fn Chain.judge(edit self, line: Placed) -> Outcome {
         @last = known.carried_through(line, operation)
       }
 
-      :unknown("this line can't be read: {reason}")
+      cannot_read("this line", reason, is_going_back)
     }
     :done(written) => match above {
       none => above_is_unread(advice_above)
@@ -428,6 +436,37 @@ pub fn Chain.judge(edit self, line: Placed) -> Outcome {
 
   if not clashes and operation is :substitute(values) { @names.learn(new_names, values) }
   outcome
+}
+
+// Whether the next line is a substitution that goes back. If the last line can't be read, this goes
+// by what it's worth. If the next one can't, it goes by the letters that are typed on it.
+fn Chain.is_left_behind_by(
+  self,
+  line: Placed,
+  reading: Attempt<Statement>,
+  step_reading: Attempt<Operation>,
+) -> Bool {
+  if line.step is not :substitute(_) or not @last_has_equals or not line.expression.has('=') {
+    return false
+  }
+
+  above = @statement() else return false
+  letters = line.step.letters()
+  written = if reading is :done(said) {
+    said.value.letters()
+  } else {
+    statement.typed_letters(line.expression, line.left_above)
+  }
+
+  if letters.any(letter => written.has(letter)) { return false }
+  if letters.any(letter => @valued.has(letter))
+      and not letters.any(letter => above.value.has_letter(letter)) {
+    return true
+  }
+
+  if written.is_empty() or not above.is_equation() { return false }
+  :done(operation) = step_reading else return false
+  operation.worked_on(above.value) is :done(rest) and rest.is_zero()
 }
 
 // What a mistake's effect on the line above has become in the line that was just judged, if that
@@ -514,6 +553,14 @@ fn division_by_zero() -> Outcome { :wrong(Slip { reason: "it divides by zero" })
 fn advice(line: Placed, reading: Attempt<Statement>) -> Text? {
   :stuck(reason) = reading else return none
   if line.expression.has('=') { reason } else { notation.doubtful_product(line.expression) }
+}
+
+const puts_value_back =
+  "it puts a value back, so check it against the earlier equation that it uses"
+
+fn cannot_read(what: Str, reason: Str, is_going_back: Bool) -> Outcome {
+  problem = "{what} can't be read: {reason}"
+  :unknown(if is_going_back { "{puts_value_back}, and note that {problem}" } else { problem })
 }
 
 fn above_is_unread(advice: Text?) -> Outcome {

@@ -42,6 +42,18 @@ fn first_word(text: Str) -> Str? {
   none
 }
 
+// The text with a space in place of each word, such as "sqrt".
+pub fn without_words(text: Str) -> Text {
+  var input = scan.new(text), rest = ""
+  while not input.is_at_end() {
+    rest.add(input.eat_chars_while(char => not starts_letter(char)))
+    run = input.eat_chars_while(starts_letter)
+    rest.add(if is_word(run) { " " } else { run })
+  }
+
+  rest
+}
+
 fn is_word(run: Str) -> Bool {
   run.char_count() > 3 or short_words.any(word => run.lower_ascii().contains(word))
 }

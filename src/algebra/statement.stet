@@ -90,6 +90,21 @@ pub fn read(text: Str, above: Left, edit budget: Budget) -> Statement {
   Statement { value, form: :equation }
 }
 
+// The letters on a line that may not be readable, apart from those in its label or in a word.
+pub fn typed_letters(text: Str, above: Left) -> Set<Text> {
+  sides = match left_of(text, above) {
+    :side(left) => {
+      right = text.cut('=').1 else ""
+      if notation.as_label(left) is none { "{left} = {right}" } else { "{right}" }
+    }
+    else => "{text}"
+  }
+
+  Set.of(
+    notation.alternatives(sides).flat_map(part => notation.letters_in(notation.without_words(part)))
+  )
+}
+
 fn with_left_side(text: Str, above: Left) -> Text {
   if not text.trim_start().starts_with("=") { return text }
   match above {

@@ -111,3 +111,15 @@ test "a left side with more to it isn't a label" {
 
   expect said(["{left} = 1"]) fails Unreadable { .. }
 }
+
+test "the letters that are typed leave out labels and words, and include a left side that's kept" {
+  (text, letters) = each(
+    ("h_1 = 2a*sqrt(θ)", "a h_1 θ"),
+    ("dy/dx = sin(t)", "t"),
+    ("x = sqrt(2) or x = ±k", "k x"),
+    ("= pi*r^2", "A r"),
+    ("sqrt(4) = 2", ""),
+  )
+
+  expect typed_letters(text, :side("A")).keys().sorted().join(" ") == letters
+}
