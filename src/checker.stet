@@ -5,7 +5,7 @@ import ./mistakes { Mistake, follow, settle }
 import ./solution { Line, Solution, place }
 import ./steps {
   Chain, Outcome, brings_in, can_be_read, chain_of, divides_by_zero, goes_back, has_doubtful_left,
-  integrates_by_name, is_right, may_change_roots, needs_imaginary,
+  integrates_by_name, is_right, may_change_roots, needs_imaginary, was_given_value,
 }
 
 // A `mistake` doesn't follow from the line above. An `inherited` line does, but is still wrong.
@@ -98,6 +98,10 @@ pub fn check(solution: Solution) -> Checked {
       any earlier in 0..at { solution.lines[earlier].step is :substitute(_) }
     }
 
+    invariant every letter: Text {
+      chain.has_valued(letter) == was_given_value(solution.lines, at, letter)
+    }
+
     invariant every earlier in 1..at {
       every letter: Text {
         if brings_in(place(solution.lines, earlier - 1), place(solution.lines, earlier), letter) {
@@ -118,7 +122,15 @@ pub fn check(solution: Solution) -> Checked {
 
     spec before = chain
     line = place(solution.lines, at)
+    prove if goes_back(solution.lines, at) {
+      chain.sees_going_back(place(solution.lines, at - 1), line)
+    }
+
     outcome = chain.judge(line)
+    prove if goes_back(solution.lines, at) {
+      outcome is :unknown(_) or (outcome is :wrong(_) and divides_by_zero(line))
+    }
+
     prove if at > 0 and before.needs_meanings(place(solution.lines, at - 1), line) {
       chain_of(solution.lines, at)?.needs_meanings(place(solution.lines, at - 1), line) == true
     }

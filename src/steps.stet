@@ -227,19 +227,27 @@ pub spec fn integrates_by_name(lines: [Line], at: Int) -> Bool {
 // Whether it's a substitution in an earlier equation than the line above, by the rule in README.md.
 // This speaks only of two lines that can be read.
 pub spec fn goes_back(lines: [Line], at: Int) -> Bool {
+  opaque
   if not (1 <= at < lines.size) { return false }
   is_repeat = any letter in lines[at].step.letters() { was_given_value(lines, at, letter) }
   leaves_behind(place(lines, at - 1), place(lines, at), is_repeat)
 }
 
 pub spec fn was_given_value(lines: [Line], at: Int, letter: Str) -> Bool {
-  any earlier in 0..min(at, lines.size) {
-    lines[earlier].step is :substitute(substitution) and substitution.values.has(letter)
-  }
+  any earlier in 0..min(at, lines.size) { gives_value(lines[earlier].step, letter) }
+}
+
+pub spec fn gives_value(step: Step, letter: Str) -> Bool {
+  step is :substitute(substitution) and substitution.values.has(letter)
 }
 
 spec fn leaves_behind(above: Placed, line: Placed, is_repeat: Bool) -> Bool {
   opaque
+
+  claim if result {
+    can_be_read(above) and can_be_read(line) and line.step is :substitute(_)
+  }
+
   :done(before) = read_line(above) else return false
   :done(after) = read_line(line) else return false
   letters = line.step.letters()
@@ -282,6 +290,7 @@ pub type Chain {
 
 pub fn Chain.new() -> Chain {
   claim not result.has_names()
+  claim every letter: Text { not result.has_valued(letter) }
 
   Chain {}
 }
@@ -290,8 +299,15 @@ pub spec fn Chain.has_names(self) -> Bool { not @names.is_empty() }
 
 pub spec fn Chain.has_name(self, letter: Str) -> Bool { @names.has(letter) }
 
+pub spec fn Chain.has_valued(self, letter: Str) -> Bool { @valued.has(letter) }
+
+// Whether `line` goes back from `above`, given the chain's substitutions.
+pub spec fn Chain.sees_going_back(self, above: Placed, line: Placed) -> Bool {
+  leaves_behind(above, line, line.step.letters().any(letter => @valued.has(letter)))
+}
+
 pub spec fn Chain.ends_with(self, line: Placed) -> Bool {
-  match read_line(line) {
+  @last_has_equals == line.expression.has('=') and match read_line(line) {
     :done(statement) =>
       @last is some(known) and known.read_at == @size and identical(known.statement, statement)
     else => @last is not some(known) or known.read_at < @size
@@ -343,6 +359,17 @@ pub fn Chain.judge(edit self, line: Placed) -> Outcome {
 
   claim every above: Placed {
     if (old self).ends_with(above) and result is :follows { not may_change_roots(above, line) }
+  }
+
+  // A substitution that goes back is unchecked, unless it divides by zero.
+  claim every letter: Text {
+    @has_valued(letter) == ((old self).has_valued(letter) or gives_value(line.step, letter))
+  }
+
+  claim every above: Placed {
+    if (old self).ends_with(above) and (old self).sees_going_back(above, line) {
+      result is :unknown(_) or (result is :wrong(_) and divides_by_zero(line))
+    }
   }
 
   claim if result is :follows and line.step is :integrate(by) { not @has_name(by.variable) }
@@ -446,6 +473,14 @@ fn Chain.is_left_behind_by(
   reading: Attempt<Statement>,
   step_reading: Attempt<Operation>,
 ) -> Bool {
+  proved require identical(reading, read_line(line)) and identical(step_reading, read_step(line))
+  claim if result { line.step is :substitute(_) }
+  claim every above: Placed {
+    if @ends_with(above) and can_be_read(above) and can_be_read(line) {
+      result == @sees_going_back(above, line)
+    }
+  }
+
   if line.step is not :substitute(_) or not @last_has_equals or not line.expression.has('=') {
     return false
   }
@@ -559,6 +594,8 @@ const puts_value_back =
   "it puts a value back, so check it against the earlier equation that it uses"
 
 fn cannot_read(what: Str, reason: Str, is_going_back: Bool) -> Outcome {
+  claim result is :unknown(_)
+
   problem = "{what} can't be read: {reason}"
   :unknown(if is_going_back { "{puts_value_back}, and note that {problem}" } else { problem })
 }
