@@ -505,3 +505,19 @@ test "a line that can't be read goes back by the letters that are typed on it" {
   expect verdicts("t = 3", [substituted([("t", "3")], unread), rearranged("h = 5")])
     == "unchecked, {verdict}"
 }
+
+test "+- isn't taken for a minus on a line with an equals sign" {
+  above = each("x^2 = 9", "x^2 + 6x + 9 = 0")
+  below = rearranged("x = {each("+-", "-+", "+−", "−+")}3")
+  expect verdicts(above, [below]) == "unchecked"
+  expect reason(above, below).contains("±") and reason(above, below).contains("space")
+}
+
+expect verdicts("x + 3 = 0", [rearranged("x = 0 + -3")]) == "correct"
+expect verdicts("x+-3", [rearranged("x - 3")]) == "correct"
+
+test "a line with +- doesn't hide a root that's lost" {
+  (below, verdict) = each(("x = 2 or x = 3", "unchecked"), ("x = 2", "mistake"))
+  expect verdicts("x^2 - 5x + 6 = 0", [rearranged("x = (5 +- 1)/2"), rearranged(below)])
+    == "unchecked, {verdict}"
+}
