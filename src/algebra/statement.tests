@@ -123,3 +123,64 @@ test "the letters that are typed leave out labels and words, and include a left 
 
   expect typed_letters(text, :side("A")).keys().sorted().join(" ") == letters
 }
+
+// Lines are made of these, with a sign between each and the next.
+table Piece | typed: Str {
+  letter    | "x"
+  number    | "2"
+  bracket   | "(x ~ 1)"
+  power     | "y^(2 ~ 1)"
+}
+
+// Every way to type one sign or two. Two that touch may be a keyboard's ±.
+table Sign      | typed: Str | may_be_both: Bool {
+  plus          | "+"        | false
+  minus         | "−"        | false
+  both          | "±"        | false
+  plus_minus    | "+-"       | true
+  minus_plus    | "-+"       | true
+  plus_dash     | "+−"       | true
+  dash_plus     | "−+"       | true
+  spaced        | "+ -"      | false
+  spaced_dash   | "− +"      | false
+  two_minuses   | "-−"       | false
+  plus_and_both | "+±"       | false
+  both_and_plus | "±+"       | false
+}
+
+// The last of each is read.
+const frames: List<List<Text>> = [
+  ["z = #"],
+  ["# = 1"],
+  ["= #"],
+  ["z = 1 or z = #"],
+  ["dy/dx = #"],
+  ["f(#) = 1"],
+  ["# = 1", "= 2"],
+]
+
+fn reading_of(lines: [Text]) -> Text {
+  said(lines.map(line => line[..])) catch failure {
+    match failure {
+      Unreadable(unreadable) if unreadable.reason.contains("write ±") => "doubtful"
+      else => "unreadable"
+    }
+  }
+}
+
+test "wherever signs may be a keyboard's ±, the line isn't read, and otherwise spaces don't matter" (
+  first: Piece?,
+  sign: Sign,
+  second: Piece,
+  inner: Sign,
+) {
+  part = "{first?.typed else ""}{sign.typed}{second.typed}".replace("~", inner.typed)
+  is_doubtful = sign.may_be_both
+    or (inner.may_be_both and [first, some(second)].any(piece => piece is some(:bracket | :power)))
+  for frame in frames {
+    lines = frame.map(line => line.replace("#", part))
+    spaced = reading_of(lines.map(line => line.replace("+", " + ")))
+    expect spaced != "doubtful"
+    expect reading_of(lines) == if is_doubtful { "doubtful" } else { spaced }
+  }
+}
