@@ -521,3 +521,12 @@ test "a line with +- doesn't hide a root that's lost" {
   expect verdicts("x^2 - 5x + 6 = 0", [rearranged("x = (5 +- 1)/2"), rearranged(below)])
     == "unchecked, {verdict}"
 }
+
+test "the reason is passed on from a first line with +-" {
+  expect reason("x = +-3", rearranged("x^2 = 9")).contains("write ±")
+}
+
+test "+- is still a minus in a step's own expressions" {
+  expect verdicts("y = x", [substituted([("x", "+-3")], "y = -3")]) == "correct"
+  expect verdicts("y = x", [equated("+-3", "x = -3")]) == "correct"
+}

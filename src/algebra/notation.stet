@@ -82,6 +82,12 @@ pub fn doubtful_product(text: Str) -> Text? {
   none
 }
 
+// If a plus touches a minus in the text, which may be a keyboard's ±, this says what to write.
+pub fn doubtful_signs(text: Str) -> Text? {
+  signs = try ["+-", "-+", "+−", "−+"].first_where(pair => text.contains(pair))
+  "'{signs}' could mean two things, so write ±, or put in a space"
+}
+
 // Whether the text is one variable, such as "x", "θ" or "v_0".
 pub fn is_letter(text: Str) -> Bool {
   var input = scan.new(text)

@@ -75,7 +75,9 @@ pub fn read(text: Str, above: Left, edit budget: Budget) -> Statement {
     return Statement { value: notation.read_polynomial(text, edit budget), form: :expression }
   }
 
-  equations = equations_in(with_left_side(text, above))
+  whole = with_left_side(text, above)
+  if notation.doubtful_signs(whole) is some(reason) { fail Unreadable { reason } }
+  equations = equations_in(whole)
   if equations is [only] { return read_one(only, edit budget) }
   if equations.any(each => notation.as_label(each.left) is not none) {
     fail Unreadable { reason: "a line with a label can't have alternatives" }

@@ -181,6 +181,9 @@ test "wherever signs may be a keyboard's ±, the line isn't read, and otherwise 
     lines = frame.map(line => line.replace("#", part))
     spaced = reading_of(lines.map(line => line.replace("+", " + ")))
     expect spaced != "doubtful"
-    expect reading_of(lines) == if is_doubtful { "doubtful" } else { spaced }
+
+    // A left side isn't kept from a line that has a ±.
+    is_on_line = lines.size == 1 or not part.contains("±")
+    expect reading_of(lines) == if is_doubtful and is_on_line { "doubtful" } else { spaced }
   }
 }
