@@ -12,7 +12,7 @@ data Solution is Json { title: Text, lines: List<Line> }
 
 data Session is Json { token: Text }
 data Made is Json { id: Text }
-data Finding is Json { verdict: Text }
+data Finding is Json { verdict: Text, reason: Text? = none }
 data Report is Json { id: Text, findings: List<Finding> }
 data Sheet is Json { lines: List<Line> }
 
@@ -117,6 +117,18 @@ fn main() {
   // Counting the roots runs out of budget.
   many_roots = largest(at => if at % 2 == 0 { "x = 1" } else { "x^{1000 - at} = 1" })
   expect_verdicts(api.post_json<Report>(drafts, many_roots), "unchecked")
+
+  // A root goes into thousands of terms, and every step after it goes back as well.
+  terms = sum_of("x", 15) + sum_of("y", 15) + sum_of("p", 8)
+  put_back = largest_by(Step { type: "substitute", values: Map.of_pairs([("t", "2")]) }, 0, at => {
+    if at == 0 { "t{terms} = 2{terms}" } else { "{terms} = {at}" }
+  })
+
+  gone_back = api.post_json<Report>(drafts, put_back)
+  expect_verdicts(gone_back, "unchecked")
+  if not gone_back.findings[1..].all(each => each.reason?.contains("earlier equation") == true) {
+    panic("a step doesn't go back")
+  }
 
   // As many alternatives as fit on a line are released, which checks them again.
   alternatives = largest(_ => List.filled_by(45, at => "x=±{at}").join(" or "))
