@@ -1,11 +1,11 @@
 # Notes
 
 ## Open questions
-- **Should `reject` allow for i, j and names?** Here it doesn't, since the ticket gives it one test.
-  So `z^2 + 1 = 0` to `z = i` is a mistake, and the tutor has to write `z = ±i` first.
-- **May a rearrangement drop a root that a name can't take?** After `u = x^2`, `u^2 - 3u - 4 = 0` to
-  `u = 4` loses a root in u, but none in x. Here it's unchecked, as a step that only follows by what
-  a letter stands for.
+- **Can a line that can't be read go back?** The rule asks which letters the line has, and it has no
+  polynomial to say. Here it goes by the letters that are typed. Otherwise, after `t = 3`, putting 3
+  into `h = sqrt(3^2 + 4^2)` would be worked on as `0 = 0`, and a right `h = 5` would be blamed.
+- **Should `+-` be refused in a step's values too?** Here it isn't, since such solutions have to keep
+  their verdicts. So substituting x = `+-3` puts in -3, and students see `+-3` in the step.
 
 ## Rules that must always hold
 1. A solution with a step that's known to be wrong never reaches students, even as a correction.
@@ -25,6 +25,10 @@
 11. A `reject` step never reaches students without a lecturer's approval.
 12. Saved courses still open, and a solution with no equals sign, `equate` or `reject` keeps the
     verdicts that it had before equations were checked.
+13. A substitution that goes back is never marked correct or inherited, and never reaches students
+    without a lecturer's approval.
+14. A solution with no such step, and no `+-` or `-+` on a line with an equals sign, keeps the
+    verdicts that it had before those rules.
 
 ## Other rules
 Checking
@@ -75,17 +79,26 @@ Equations
   expression.
 - Two labels are the same if they're typed the same, apart from spaces and `′` for `'`. So `y'` and
   `dy/dx` differ. `y'(2)` and `d/dx(x^2)` aren't labels, and can't be read.
-- A line has a letter only if its polynomial does, so `x + y = y + 1` has just x.
+- A line that starts with `=` can't be read either if the left side that it keeps has `+-` or `-+`.
+- A line has a letter only if its polynomial does, so `x + y = y + 1` has just x, and `dy/dx = 3`
+  has none.
+- Any earlier substitution counts as giving its letters values, even one that's wrong, can't be read
+  or brings in a name.
+- `reject` makes no allowance for i, j or names. So `z^2 + 1 = 0` to `z = i` is a mistake, and the
+  tutor has to write `z = ±i` first.
+- A rearrangement that drops a root that a name can't take is unchecked. After `u = x^2`, that's
+  `u^2 - 3u - 4 = 0` to `u = 4`.
 - An equation with no letters is true or false, and any false one follows from any other.
 - If neither polynomial divides the other, a step in one letter is a mistake even if its roots are
   too large to compare, and its reason says so.
 - A step between equations that's a mistake as written is unchecked if it's correct once what its
   letters stand for is put in.
 - The checker works on past an equation that it can't read, unless that's a `reject`, an
-  antiderivative or the wrong kind of line. So `x^2 = 4`, `x = sqrt(4)`, `x = 2` has a mistake on
-  line 3, and a tutor who means to drop a root has to say `reject`.
+  antiderivative, a step that goes back or the wrong kind of line. So `x^2 = 4`, `x = sqrt(4)`,
+  `x = 2` has a mistake on line 3, and a tutor who means to drop a root has to say `reject`.
 - An equation also stops inheriting one of several mistakes once that one's effect has gone. It
-  can't be told whether it has after a `reject`, or a step on the wrong kind of line.
+  can't be told whether it has after a `reject`, a step that goes back, or one on the wrong kind of
+  line.
 - `expected` for an equation is solved for the line's left side if that's a letter and it can be, and
   otherwise ends in `= 0`. It has no label, nor a left side that calculus would keep, and there's
   none for a `reject`.

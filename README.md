@@ -69,6 +69,9 @@ line above, or has none if that has none. Below alternatives, it can't be read. 
 side that's a derivative (`dy/dx`, `d^2y/dx^2`, `y'`) or a value of f or g (`f(x)`, `f'(2)`), and its
 line counts as the expression on its right. Students get each line as it was typed.
 
+On a line with an equals sign, `+-` and `-+` can't be read, however the minus is typed, since they
+could mean two things. Write `±`, or put in a space, as in `x = 0 + -3`.
+
 **Rearranging.** A line's polynomial is left minus right, multiplied over its alternatives. Two are
 compared by the first rule that fits:
 
@@ -84,6 +87,22 @@ Such a mistake is unchecked instead if either polynomial has i or j.
 
 **Substituting** acts on both sides, and then compares in the same way. The rules on names still
 apply, except that the allowance for du (see below) is for expressions only.
+
+**Putting a value back.** A step doesn't say which earlier equation it uses, and the checker doesn't
+guess. A substitution *goes back* if its line and the one above both have an equals sign, its line
+has none of the letters that it gives values to, and one of these holds:
+
+| If | Example |
+|-|-|
+| The values make the polynomial of the equation above 0, and its own line has a letter | `t = 2` to `s = 20(2) - 5(2)^2`, with `t = 2` |
+| The line above has none of those letters either, and an earlier substitution gave a value to one of them | `f(1) = 2` to `f(2) = 5`, with `x = 2` after `x = 1` |
+
+Such a step is unchecked whatever its line says, unless it divides by zero, and the lecturer has to
+check it against the earlier equation that it uses. The lines below are checked from it as usual, and
+a mistake that reaches the line above it is inherited to the end. Below a line that can't be read,
+the rule goes by what the checker has worked on past that line. A line that can't be read itself,
+such as `h = sqrt(3^2 + 4^2)`, goes back by the letters that are typed on it, outside its label and
+any word. The step from it is then unchecked too.
 
 **Calculus.** A *formula* is one equation whose left side is a lone letter that's neither on its right
 nor the step's variable. Differentiation and integration treat a formula, on either line, as the
@@ -107,6 +126,13 @@ These rules have limits:
 - Only real roots count, so `x^2 + 1 = 0` to `1 = 0` is correct. So is any false equation with no
   letters to another, which means that a slip in showing that a number isn't a root can pass.
 - A slip that drops or brings in a letter looks like the use of a second equation, so it's unchecked.
+- A wrong answer that goes back is unchecked too, such as `f(2) = 2` above. So is a slip that only
+  looks like going back, such as giving x a value again and miscopying a line that has no x.
+- Any other substitution is judged against the line above, even if the tutor meant an earlier one.
+  So these are mistakes: `x^2 + 1`, `2`, `5` for x = 1 and then x = 2, which has no equals signs;
+  `f'(x) = 2x` to `f(3) = 9`, where the line above still has x; and putting in a value that isn't a
+  root of the equation above, such as a rounded one.
+- `+-` is still a minus on a line with no equals sign, and in a step's values, limits and `to`.
 - Work that's too large is unchecked. `x^101 = 1` to `x = 1` can be checked, but not `x^999 = 1`.
 
 ### Steps that can be read in two ways
@@ -162,6 +188,10 @@ Proved, taking the server library on trust:
   counting roots are only tested. Calculus that keeps its left side is never marked correct or
   inherited, and nor is a rearrangement from one label to another.
 - **A `reject`** is never marked correct or inherited, and is never released without an approval.
+- **A substitution that goes back** is unchecked unless it divides by zero, and is never released
+  without an approval. That's proved where its line and the one above can be read. Where either
+  can't, it's proved never to be marked correct or inherited, or released without an approval, but
+  that it isn't blamed is only tested. So are its reason, and what's inherited past it.
 - **Unchecked steps.** With no substitution at or above it, a step that the algebra can work out is
   unchecked only if the rules on equations say so, or it's wrong as written, and shown to be right if
   the square of i or of j is -1. Anywhere, a wrong rearrangement or `equate` that can be worked out
@@ -210,6 +240,9 @@ Only tested:
   apart. Whole solutions in one letter get the verdicts and reasons that their factors call for, and
   formulas inherit as they do when they're worked twice. Alternatives, labels, names in equations
   and `expected` are tested by examples.
+- Roots that are put back into any formula, with the work below them. That a substitution which
+  doesn't go back is still judged is tested by examples, and by the model of formulas.
+- That `+-` can't be read, for drawn signs in each part of an equation.
 - That a solution with no equals sign keeps its verdicts, by the models that it had before.
 - Chains of substitutions, against what their letters really stand for, and integrals by
   substitution, with the derivative and without.

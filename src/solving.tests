@@ -459,6 +459,14 @@ test "a step that comes close to going back is judged as usual" {
   expect verdicts(first, [middle, last]) == "correct, {verdict}"
 }
 
+test "so is one that was meant for an earlier line, if the rule doesn't cover it" {
+  expect verdicts("f(x) = x^2", [
+    differentiated("x", "f'(x) = 2x"),
+    substituted([("x", "3")], "f(3) = 9"),
+  ]) == "correct, mistake"
+  expect verdicts("3x = 1", [substituted([("x", "0.33")], "y = 0.66")]) == "mistake"
+}
+
 test "one letter that had a value is enough, however it got it" {
   (first, earlier) = each(
     ("y = x^2", substituted([("x", "1"), ("b", "1")], "y = 1")),
