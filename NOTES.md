@@ -1,11 +1,11 @@
 # Notes
 
 ## Open questions
-- **Can a line that can't be read go back?** The rule asks which letters the line has, and it has no
-  polynomial to say. Here it goes by the letters that are typed. Otherwise, after `t = 3`, putting 3
-  into `h = sqrt(3^2 + 4^2)` would be worked on as `0 = 0`, and a right `h = 5` would be blamed.
-- **Should `+-` be refused in a step's values too?** Here it isn't, since such solutions have to keep
-  their verdicts. So substituting x = `+-3` puts in -3, and students see `+-3` in the step.
+- **Should approvals come along when a tutor copies?** The ticket says that tutors may copy, and that
+  approvals come along, but by rule 7 only a course's lecturers approve. Otherwise a tutor could put
+  in front of Spring's students a step that no lecturer of Spring has approved. So here approvals come
+  along only if the caller is a lecturer in the course that gets the copy. A tutor's copy has none,
+  even in the same course, since no tutor's request may add an approval to a draft.
 
 ## Rules that must always hold
 1. A solution with a step that's known to be wrong never reaches students, even as a correction.
@@ -29,6 +29,9 @@
     without a lecturer's approval.
 14. A solution with no such step, and no `+-` or `-+` on a line with an equals sign, keeps the
     verdicts that it had before those rules.
+15. Copying never changes the original. Afterwards, nothing that's done to one of the two changes the
+    other.
+16. Students see nothing of a copy until it's released in their own course.
 
 ## Other rules
 Checking
@@ -68,7 +71,8 @@ Checking
   be told: after a naming, a step that can't be read, or one that acts on tied letters, and
   once the mistakes have thousands of terms between them.
 - A draft is checked when it's saved, and again when it's released or put out as a correction. If the
-  checker has changed so that the findings differ, that gets 409 until the draft is saved again.
+  checker has changed so that the findings differ, that gets 409 until the draft is saved again. Such
+  a draft can still be copied, and only the copy gets the new findings.
 - `expected` is left out if it's over 1,000 bytes. For an antiderivative, it has no constant.
 
 Equations
@@ -80,6 +84,10 @@ Equations
 - Two labels are the same if they're typed the same, apart from spaces and `′` for `'`. So `y'` and
   `dy/dx` differ. `y'(2)` and `d/dx(x^2)` aren't labels, and can't be read.
 - A line that starts with `=` can't be read either if the left side that it keeps has `+-` or `-+`.
+- `+-` isn't refused in a step's values. So substituting x = `+-3` puts in -3, and students see `+-3`
+  in the step.
+- A line that can't be read goes back by the letters that are typed on it. So after `t = 3`, putting
+  3 into `h = sqrt(3^2 + 4^2)` goes back, and a right `h = 5` below it isn't blamed.
 - A line has a letter only if its polynomial does, so `x + y = y + 1` has just x, and `dy/dx = 3`
   has none.
 - Any earlier substitution counts as giving its letters values, even one that's wrong, can't be read
@@ -122,6 +130,8 @@ Releasing
   aren't told. A line that was only renumbered isn't listed.
 - A draft that has a release can't be deleted.
 - A lecturer may approve a step that they wrote, and approvals stand after that lecturer has left.
+- A lecturer who copies a draft into their course takes on its approvals, whoever gave them, and even
+  if they're only a tutor in the original's course.
 
 People
 - An administrator opens a course and names its lecturer, who enrols everyone else. Anyone can sign
