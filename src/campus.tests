@@ -66,6 +66,14 @@ pub fn Class.approve(self, id: Str, revision: Int, line: Int) -> Reply {
   @lecturer.post("{@path}/drafts/{id}/approvals", body)
 }
 
+pub fn Class.id(self) -> Text { @path.trim_prefix("/courses/") }
+
+// Has `caller` copy one of this course's drafts into the course whose id is `to`.
+pub fn Class.copy_draft(self, caller: TestClient, id: Str, revision: Int, to: Str) -> Reply {
+  body = json.object().put("revision", revision).put("to", to).finish()
+  caller.post("{@path}/drafts/{id}/copies", body)
+}
+
 // A scene starts on 1 March, just after 09:00, so these are just under one day and two days away.
 pub const hints_day = "2027-03-02T09:00:00Z"
 pub const solution_day = "2027-03-03T09:00:00Z"

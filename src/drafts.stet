@@ -3,19 +3,21 @@ import error
 import json { Json }
 import server/http { Created, Reply, Request, Response, SignedIn }
 import server/private_rows { Private }
+import server/saved_state { Tx }
 import server/verbs { Verbs }
 import ./access
 import ./checker { Checked, Verdict }
 import ./draft { Draft }
 import ./paging { Page, Wanted }
 import ./solution { Solution }
-import ./state { database }
+import ./state { State, database }
 
 pub fn add_routes(edit router: http.Router<Text>) {
   router.read("GET /courses/:course/drafts", list)
   router.read("GET /courses/:course/drafts/:id", show)
   router.write("DELETE /courses/:course/drafts/:id", delete)
   router.write("POST /courses/:course/drafts/:id/approvals", approve)
+  router.write("POST /courses/:course/drafts/:id/copies", make_copy)
   router.with(http.Options { max_body: 256 << 10 }, group => {
     group.write("POST /courses/:course/drafts", create)
     group.write("PUT /courses/:course/drafts/:id", revise)
@@ -100,17 +102,21 @@ fn create(caller: SignedIn<Text>, request: Request, course: Str, new: Solution) 
   draft = Draft(check(caller, request, course, new))
   database.write(request, caller, (state, tx) => {
     access.viewer_for(state, tx.user_id, course).permit(:draft)
-    if state.drafts.count_under(course) >= max_drafts {
-      fail error.conflict("a course has at most {max_drafts} solutions", code: "too_many")
-    }
-
-    id = tx.new_id()
-    state.drafts.insert((course, id), Private(course, draft))
-    Created(report(id, draft)).respond()
+    add(edit state, edit tx, course, draft)
   })
 }
 
-// Nobody edits, approves or releases a text other than the one that they read.
+fn add(edit state: State, edit tx: Tx, course: Str, draft: Draft) -> Response {
+  if state.drafts.count_under(course) >= max_drafts {
+    fail error.conflict("a course has at most {max_drafts} solutions", code: "too_many")
+  }
+
+  id = tx.new_id()
+  state.drafts.insert((course, id), Private(course, draft))
+  Created(report(id, draft)).respond()
+}
+
+// Nobody edits, copies, approves or releases a text other than the one that they read.
 pub fn refuse_if_stale(draft: Draft, revision: Int) {
   claim fails == (draft.revision != revision)
 
@@ -130,6 +136,27 @@ fn revise(caller: SignedIn<Text>, request: Request, course: Str, id: Str, new: E
     draft.revise(checked)
     state.drafts.put(viewer.key(id), Private(course, draft))
     http.json_of(200, report(id, draft))
+  })
+}
+
+data NewCopy is Json { revision: Int, to: Text }
+
+fn make_copy(
+  caller: SignedIn<Text>,
+  request: Request,
+  course: Str,
+  id: Str,
+  new: NewCopy,
+) -> Response {
+  earlier = database.state()
+  seen = access.draft(earlier, access.viewer_for(earlier, caller.id, course), id, :draft)
+  checked = check(caller, request, new.to, seen.checked.solution)
+  database.write(request, caller, (state, tx) => {
+    original = access.draft(state, access.viewer_for(state, tx.user_id, course), id, :draft)
+    access.viewer_for(state, tx.user_id, new.to).permit(:draft)
+    refuse_if_stale(original, new.revision)
+    refuse_if_stale(original, seen.revision)  // It may have been edited while it was being checked.
+    add(edit state, edit tx, new.to, Draft(checked))
   })
 }
 

@@ -22,6 +22,7 @@ fn set_up_course(name: Str) -> Customer {
   _ = class.release(out, 1, "now")
   _ = class.revise(out, 1, Solution { ..unchecked, problem: "A problem for {name}" })
   _ = class.correct(out, 2, "A reason for {name}")
+  _ = class.copy_draft(class.lecturer, out, 2, class.id())
 
   waiting = class.write(Solution { ..worked(), title: "Next week for {name}" })
   _ = class.release(waiting, 1)
@@ -167,6 +168,7 @@ fn try_staff_routes(class: Class, id: Str) {
     _ = as_student.approve(id, revision, 5)
     _ = as_student.release(id, revision, "now", "now")
     _ = as_student.correct(id, revision)
+    _ = class.copy_draft(class.student, id, revision, class.id())
   }
 
   _ = class.student.delete("{class.path}/drafts/{id}/release")
