@@ -29,6 +29,8 @@ table may(role: Role, action: Action) -> Bool {
   _         | _      => false
 }
 
+pub fn Viewer.can(self, action: Action) -> Bool { may(@role, action) }
+
 pub fn Viewer.permit(self, action: Action) {
   if not may(@role, action) { fail error.forbidden(code: "not_allowed") }
 }

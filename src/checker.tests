@@ -643,3 +643,26 @@ test "a step that an earlier build passed doesn't reach students on its word" wi
     }
   })
 }
+
+test "a copy is checked afresh, and its original keeps an earlier build's findings" with scenarios {
+  with_server(() => {
+    class = open_class("ann")
+    id = class.write(worked())
+    kill()
+    main_host().run_function(() => save_as_all_correct(id, worked(slope: "2x + 6")))
+    start([])
+    expect class.copy_draft(class.lecturer, id, 1, class.id()).int_at("first_mistake") == 3
+    expect class.tutor.get("{class.path}/drafts/{id}").text_at("findings.2.verdict") == "correct"
+  })
+}
+
+test "a copy keeps only the approvals of steps that are still unchecked" {
+  lines = [given("x"), rearranged("x"), rearranged("2x"), rearranged("2x^2/x"), rearranged("2x")]
+  solution = Solution { title: "Test", lines }
+
+  // An earlier build could check none of these, and a lecturer approved all but the last.
+  findings = List.filled(lines.size, Finding { verdict: :unchecked, inherits: [] })
+  var original = Draft(Checked { solution, findings })
+  for line in 2..=4 { expect original.approve(line) }
+  expect original.copy_with_approvals(check(solution)).approved == [4]
+}

@@ -1,7 +1,7 @@
 // Tests of copying a draft, into another course or its own.
 import json
-import server/scenarios { Reply }
-import ./campus { Class, log_in, open_class, with_server, worked }
+import server/scenarios { Reply, power_loss, start }
+import ./campus { Class, log_in, open_class, sign_up, with_server, worked }
 import ./drafting { equated, given, rearranged, rejected }
 import ./solution { Line, Solution }
 
@@ -45,6 +45,52 @@ fn verdicts(report: Reply) -> Text {
 
 fn is_last_approved(report: Reply) -> Bool { report.json_at("findings.3.is_approved") == "true" }
 
+test "a lecturer's copy has the solution and its approvals, and can be released at once" {
+  with_server(() => {
+    (autumn, spring) = open_terms()
+    original = autumn.write(ball())
+    approved = autumn.approve(original, 1, 4)
+    made = autumn.copy_draft(autumn.lecturer, original, 1, spring.id())
+    id = made.text_at("id")
+    expect made.status() == 201 and id != original and made.int_at("revision") == 1
+    expect made.json_at("solution") == json.encode(ball())
+    expect verdicts(made) == "given, correct, correct, unchecked" and is_last_approved(made)
+    expect spring.tutor.get("{spring.path}/drafts").text_at("items.0.id") == id
+    expect spring.release(id, 1, "now", "now").status() == 200
+
+    power_loss()
+    start([])
+    expect get_draft(spring, id).body == made.body
+    expect get_draft(autumn, original).body == approved.body
+  })
+}
+
+test "a tutor's copy has no approvals, in either course" {
+  is_variant = each(false, true)
+  with_server(() => {
+    (autumn, spring) = open_terms()
+    original = autumn.write(ball())
+    expect is_last_approved(autumn.approve(original, 1, 4))
+    to = if is_variant { autumn } else { spring }
+    made = autumn.copy_draft(autumn.tutor, original, 1, to.id())
+    expect made.status() == 201 and not is_last_approved(made)
+    expect to.release(made.text_at("id"), 1).text_at("error") == "needs_approval"
+  })
+}
+
+test "approvals come along by the caller's role in the course that gets the copy" {
+  (role_here, role_there) = each(("lecturer", "tutor"), ("tutor", "lecturer"))
+  with_server(() => {
+    (here, there, cy) = (open_class("ann"), open_class("bo"), sign_up("cy"))
+    expect here.enrol("cy", role_here).status() == 200
+    expect there.enrol("cy", role_there).status() == 200
+    original = here.write(ball())
+    expect is_last_approved(here.approve(original, 1, 4))
+    made = here.copy_draft(cy, original, 1, there.id())
+    expect made.status() == 201 and is_last_approved(made) == (role_there == "lecturer")
+  })
+}
+
 test "a copy of an unapproved step needs an approval, which is the copy's alone" {
   with_server(() => {
     (autumn, spring) = open_terms()
@@ -66,6 +112,51 @@ test "a draft with a mistake can be copied" {
     made = autumn.copy_draft(autumn.tutor, original, 1, spring.id())
     expect made.status() == 201 and made.int_at("first_mistake") == 2
     expect verdicts(made) == "given, mistake, inherited"
+  })
+}
+
+test "a copy is of the draft as it stands, and leaves its release and corrections behind" {
+  with_server(() => {
+    (autumn, spring) = open_terms()
+    original = autumn.write(ball())
+    expect autumn.approve(original, 1, 4).status() == 200
+    expect autumn.release(original, 1, "now", "now").status() == 200
+    corrected = ball(note: "It passes 15 m twice.")
+    expect autumn.revise(original, 1, corrected).status() == 200
+    expect autumn.correct(original, 2).json_at("tells_students") == "true"
+    retitled = Solution { ..corrected, title: "Thrown ball" }
+    expect autumn.revise(original, 2, retitled).int_at("revision") == 3
+    (sheet, notices) = (autumn.read(original), autumn.notices(original))
+
+    made = autumn.copy_draft(autumn.lecturer, original, 3, spring.id())
+    id = made.text_at("id")
+    expect made.json_at("solution") == json.encode(retitled) and made.int_at("revision") == 1
+    expect spring.lecturer.get("{spring.path}/drafts/{id}/release").status() == 404
+    expect spring.student.get("{spring.path}/solutions").int_at("items.size") == 0
+    expect spring.read(id).status() == 404 and spring.notices(id).status() == 404
+
+    expect spring.release(id, 1, "now", "now").status() == 200
+    expect spring.read(id).text_at("title") == "Thrown ball"
+    expect spring.notices(id).int_at("items.size") == 0
+    expect autumn.read(original).body == sheet.body and autumn.read(id).status() == 404
+    expect autumn.notices(original).body == notices.body
+  })
+}
+
+test "a variant in the same course is edited by itself, and outlasts its original" {
+  with_server(() => {
+    autumn = open_class("ann")
+    original = autumn.write(ball())
+    approved = autumn.approve(original, 1, 4)
+    made = autumn.copy_draft(autumn.lecturer, original, 1, autumn.id())
+    id = made.text_at("id")
+    expect is_last_approved(made) and count_drafts(autumn) == 2
+
+    edited = autumn.revise(id, 1, ball("t = 3 or t = 1"))
+    expect not is_last_approved(edited)
+    expect is_last_approved(approved) and get_draft(autumn, original).body == approved.body
+    expect autumn.lecturer.delete("{autumn.path}/drafts/{original}").status() == 204
+    expect get_draft(autumn, id).body == edited.body
   })
 }
 

@@ -60,3 +60,19 @@ pub fn Draft.approve(edit self, line: Int) -> Bool {
   _ = @approved.push_unique(line)
   true
 }
+
+// A new draft of the same solution. `checked` may have other findings, if the checker has changed.
+pub fn Draft.copy_with_approvals(self, checked: Checked) -> Draft {
+  require checked.solution == @checked.solution
+  claim result.revision == 1 and identical(result.checked, checked)
+  claim every line: Int {
+    result.approved.has(line)
+      == (@approved.has(line)
+        and 1 <= line <= checked.findings.size
+        and checked.findings[line - 1].verdict is :unchecked)
+  }
+
+  approved =
+    @approved.filter(line => line >= 1 and checked.findings.get(line - 1)?.verdict == :unchecked)
+  Draft { revision: 1, checked, approved }
+}

@@ -153,10 +153,19 @@ fn make_copy(
   checked = check(caller, request, new.to, seen.checked.solution)
   database.write(request, caller, (state, tx) => {
     original = access.draft(state, access.viewer_for(state, tx.user_id, course), id, :draft)
-    access.viewer_for(state, tx.user_id, new.to).permit(:draft)
+    receiver = access.viewer_for(state, tx.user_id, new.to)
+    receiver.permit(:draft)
     refuse_if_stale(original, new.revision)
     refuse_if_stale(original, seen.revision)  // It may have been edited while it was being checked.
-    add(edit state, edit tx, new.to, Draft(checked))
+
+    // Only a course's lecturers approve its steps, so nobody else brings approvals into it.
+    draft = if receiver.can(:approve) {
+      original.copy_with_approvals(checked)
+    } else {
+      Draft(checked)
+    }
+
+    add(edit state, edit tx, new.to, draft)
   })
 }
 
