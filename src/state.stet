@@ -144,7 +144,34 @@ pub State is saved_state.Stored {
     })
 
     tx.guard_rule("a correction says just what changed for students", is_exact)
+
+    // A copy isn't marked as one, so these two hold for every solution.
+    tx.guard_rule(
+      "a change to one solution leaves the others alone",
+      after.count_changed(before) <= 1,
+    )
+
+    starts_unreleased =
+      drafts.all_changes(before.drafts, (key, was, _) => was is not none or not releases.has(key))
+
+    tx.guard_rule("a new draft has no release", starts_unreleased)
   }
+}
+
+// How many solutions have had their draft or release changed. A correction changes its release.
+fn State.count_changed(self, before: State) -> Int {
+  var keys = Set<(Text, Text)>()
+  _ = @drafts.all_changes(before.drafts, (key, _, _) => {
+    keys.add(key)
+    true
+  })
+
+  _ = @releases.all_changes(before.releases, (key, _, _) => {
+    keys.add(key)
+    true
+  })
+
+  keys.size
 }
 
 fn State.last_corrected_at(self, key: (Text, Text), reader: Reader) -> Moment? {

@@ -157,3 +157,32 @@ test "only a lecturer adds a correction, and nobody removes one" {
   before.corrections.put(key, row)
   expect broken_rule(before, "lecturer", state => state.corrections.remove(key)) == rule
 }
+
+test "a change to one solution leaves the others alone" {
+  original = ("c", "s")
+  other = ("c", "t")
+  row = Private("c", draft_of("2x"))
+  var before = one_course()
+  before.drafts.put(original, row)
+  expect is_allowed(before, "lecturer", state => state.drafts.put(other, row))
+  harm = each("edit", "remove", "release")
+  broken = broken_rule(before, "lecturer", state => {
+    state.drafts.put(other, row)
+    match harm {
+      "edit" => state.drafts.put(original, Private("c", draft_of("2*x")))
+      "remove" => state.drafts.remove(original)
+      else => state.releases.put(original, release_of("2x", 1h))
+    }
+  })
+
+  expect broken == "a change to one solution leaves the others alone"
+}
+
+test "a new draft has no release" {
+  broken = broken_rule(one_course(), "lecturer", state => {
+    state.drafts.put(("c", "s"), Private("c", draft_of("2x")))
+    state.releases.put(("c", "s"), release_of("2x", 0s))
+  })
+
+  expect broken == "a new draft has no release"
+}
