@@ -1,5 +1,6 @@
 // Tests of copying a draft, into another course or its own.
 import json
+import tasks
 import server/scenarios { Reply, power_loss, start }
 import ./campus { Class, log_in, open_class, sign_up, with_server, worked }
 import ./drafting { equated, given, rearranged, rejected }
@@ -217,5 +218,68 @@ test "a full course takes no more copies, but can be copied from" {
     stale = autumn.copy_draft(autumn.tutor, original, 2, spring.id())
     expect stale.text_at("error") == "stale_revision"
     expect spring.copy_draft(spring.tutor, last.text_at("id"), 1, autumn.id()).status() == 201
+  })
+}
+
+test "of two copies at once into a course's last place, one is refused" {
+  set_time_limit(2m)
+  with_server(() => {
+    (autumn, spring) = open_terms()
+    original = autumn.write(ball())
+    for _ in 0..999 { _ = spring.write(worked()) }
+    replies = tasks.map(
+      [autumn.tutor, autumn.lecturer],
+      caller => autumn.copy_draft(caller, original, 1, spring.id()),
+    )
+    expect replies.map(reply => reply.status()).sorted() == [201, 409]
+  })
+}
+
+test "a copy that races an edit is of the revision that it names, or is refused" {
+  revision = each(1, 2)
+  with_server(() => {
+    (autumn, spring) = open_terms()
+    original = autumn.write(ball())
+    first = autumn.approve(original, 1, 4)
+    replies = simulate(only: [], () => tasks.map_index(3, at => match at {
+      0 => autumn.revise(original, 1, ball("t = 1 or t = 4"))
+      1 => autumn.copy_draft(autumn.lecturer, original, revision, spring.id())
+      else => autumn.copy_draft(autumn.tutor, original, revision, spring.id())
+    }))
+
+    expect replies[0].status() == 200 and get_draft(autumn, original).body == replies[0].body
+    named = if revision == 1 { first } else { replies[0] }
+    for at, made in replies[1..] {
+      if made.status() == 201 {
+        expect made.json_at("solution") == named.json_at("solution")
+        expect verdicts(made) == verdicts(named)
+        expect is_last_approved(made) == (revision == 1 and at == 0)
+      } else {
+        expect made.status() == 409 and made.text_at("error") == "stale_revision"
+      }
+    }
+
+    expect count_drafts(spring) == replies.count(reply => reply.status() == 201)
+  })
+}
+
+test "whatever fails, a copy is saved whole and just once, and its original stays as it was" {
+  with_server(() => {
+    (autumn, spring) = open_terms()
+    original = autumn.write(ball())
+    approved = autumn.approve(original, 1, 4)
+    retrying = autumn.lecturer.with_header("idempotency-key", "ball-for-spring")
+    replies =
+      simulate(() => tasks.map_index(2, _ => autumn.copy_draft(retrying, original, 1, spring.id())))
+
+    listed = spring.lecturer.get("{spring.path}/drafts")
+    expect listed.int_at("items.size") <= 1
+    if replies.any(reply => reply.end is :status(201)) { expect listed.int_at("items.size") == 1 }
+    if listed.int_at("items.size") == 1 {
+      saved = get_draft(spring, listed.text_at("items.0.id"))
+      expect saved.json_at("solution") == json.encode(ball()) and is_last_approved(saved)
+    }
+
+    expect get_draft(autumn, original).body == approved.body
   })
 }
