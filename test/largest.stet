@@ -108,7 +108,12 @@ fn main() {
     "i+j+" + sum_of("x", 15) + sum_of("y", 15) + sum_of(["p", "q"][at % 2], 15)
   })
 
-  expect_verdicts(api.post_json<Report>(drafts, every_reading), "mistake")
+  slow = api.post_json<Report>(drafts, every_reading)
+  expect_verdicts(slow, "mistake")
+
+  // A copy is checked again.
+  to_same_course = json.object().put("revision", 1).put("to", course).finish()
+  expect_verdicts(api.post_json<Report>("{drafts}/{slow.id}/copies", to_same_course), "mistake")
 
   // Each wrong equation has thousands of terms, and is compared with the first as well.
   equations = largest(at => sum_of("x", 18) + sum_of("y", 18) + sum_of("p", 18) + " = {at + 1}")
@@ -129,6 +134,17 @@ fn main() {
   if not gone_back.findings[1..].all(each => each.reason?.contains("earlier equation") == true) {
     panic("a step doesn't go back")
   }
+
+  // Every step is approved, and a copy of them all is released as it is.
+  unreadable = api.post_json<Report>(drafts, largest(at => "sin({at}x)"))
+  for line in 2..=most_lines {
+    approval = json.object().put("revision", 1).put("line", line).finish()
+    _ = api.post_json<Report>("{drafts}/{unreadable.id}/approvals", approval)
+  }
+
+  variant = api.post_json<Report>("{drafts}/{unreadable.id}/copies", to_same_course)
+  expect_verdicts(variant, "unchecked")
+  put(api, "{drafts}/{variant.id}/release", `{"revision":1,"hints_at":"now","solution_at":"now"}`)
 
   // As many alternatives as fit on a line are released, which checks them again.
   alternatives = largest(_ => List.filled_by(45, at => "x=±{at}").join(" or "))
