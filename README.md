@@ -150,6 +150,32 @@ No line inherits from these. They're simple rules, and don't catch every use: `h
 still products, and after `x = 2t` an integration by t is judged as it's written. So is a derivative
 by a name, with no chain rule. Otherwise i and j are ordinary letters in an expression.
 
+## Copying a solution
+Someone who's a tutor or a lecturer in two courses can copy a draft from one to the other. For a
+variant, `to` may be the draft's own course. This copies the first draft above:
+
+    spring=$(api /courses --json '{"title": "Calculus, spring", "lecturer": "dean"}' | field id)
+    draft=$(api /courses/$course/drafts | python3 -c "import json, sys; print(json.load(sys.stdin)['items'][0]['id'])")
+    api /courses/$course/drafts/$draft/copies --json '{"revision": 1, "to": "'$spring'"}'
+
+The reply is 201 with a new draft at revision 1. It has the solution as the draft now stands, and is
+checked afresh, so it may have a mistake. A release and its corrections stay behind, and from then on
+the two drafts have nothing to do with each other.
+
+If the caller is a lecturer in the course `to`, each approved step that's still unchecked is approved
+in the copy too. **A tutor's copy has no approvals,** since only a course's lecturers approve.
+
+A refused copy saves nothing. A body without both fields gets 400, and otherwise the first of these
+that fits gives the answer:
+
+| If | The reply is |
+|-|-|
+| The caller can't read the original | 404 or 403, as for reading it |
+| They aren't in the course `to`, or there's no such course | 404 |
+| They're a student there | 403 |
+| `revision` isn't the draft's | 409 `stale_revision` |
+| The course `to` has 1,000 solutions | 409 `too_many` |
+
 ## Routes
 Bodies are JSON. `POST /join` and `POST /login` take `{name, password}` and return a bearer `token`,
 which `POST /logout` ends. A list is `{items, next}`, and takes `?limit=` and `?from=NEXT`. Below,
@@ -163,6 +189,7 @@ which `POST /logout` ends. A list is `{items, next}`, and takes `?limit=` and `?
 | `DELETE …/members/:id` | lecturer | removes someone |
 | `GET`, `POST …/drafts` | staff | lists drafts, or checks and saves a new solution |
 | `GET`, `PUT`, `DELETE …/drafts/:id` | staff | a draft with its findings. `{revision, solution}` replaces it |
+| `POST …/drafts/:id/copies` | staff of both courses | `{revision, to}` copies it into the course `to` |
 | `POST …/drafts/:id/approvals` | lecturer | `{revision, line}` approves an unchecked step |
 | `PUT …/drafts/:id/release` | lecturer | `{revision, hints_at, solution_at}` releases it. A time is RFC 3339, or `"now"` |
 | `PATCH`, `DELETE …/drafts/:id/release` | lecturer | moves either time, or cancels the release |
@@ -218,6 +245,9 @@ Proved, taking the server library on trust:
   it compares, and says whether the title or the problem did. It quotes only lines from those
   sheets, and its reason is held back until the whole solution is out. That it lists no more than it
   needs to is only tested.
+- **Copies.** The function that makes a lecturer's copy gives it revision 1, and approves exactly the
+  lines that are approved in the original and unchecked in the copy. A tutor's copy has no approvals.
+  That the route copies the right draft, checks it afresh and refuses as it should is only tested.
 - **Roles.** By any route, only a course's staff change its drafts, and only its lecturers enrol
   people (after the first lecturer), approve, release and correct. No correction is ever edited or
   removed.
@@ -228,6 +258,9 @@ Checked as the server runs:
   what was or is now out. This audit shares no comparison with the code that makes corrections.
 - On every save, a release doesn't change in the 10 seconds before one of its times, and what was out
   at a correction isn't taken back after the clock is set back.
+- On every save, at most one solution's draft or release changes, and a new draft has no release. So
+  copying never changes the original, a change to one of the two never reaches the other, and a copy
+  starts out hidden from students.
 - On every call, a fraction's common factor really divides.
 
 Only tested:
@@ -253,4 +286,4 @@ Only tested:
   lines say, or how many follow the hints. How long a reply takes isn't compared.
 - Keeping courses apart, races, crashes, disk faults and a clock that's set back, in simulation, and
   the largest solutions, on the built server. The slowest that we found takes about 7 seconds to
-  check, and a release or a correction checks its solution again.
+  check, and a release, a correction or a copy checks its solution again.
