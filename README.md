@@ -201,67 +201,70 @@ which `POST /logout` ends. A list is `{items, next}`, and takes `?limit=` and `?
 `revision` is the draft's revision as you last read it. If it has been edited since, you get 409.
 
 ## What's proved, and what's tested
-Proved, taking the server library on trust:
-- **Verdicts.** A line is marked correct or inherited only if the algebra gets it from the line
-  above by its step. It's marked a mistake only if the algebra doesn't, or it divides by zero, or
-  the line above can't be read. So good work on a wrong line that can be read is never blamed.
-  A line inherits only from mistakes above it, but which of them is only tested. The proof stops at
-  the algebra: reading lines, telling which kinds of line a step takes, and working with polynomials
-  are only tested, and so are the rules on letters that a substitution ties together. The proof
-  judges each step by itself, so that a step agrees with an earlier substitution is only tested.
-- **Equations** are compared by the rules in the table above. A rearrangement between them is marked
-  correct or inherited only if one polynomial is a multiple of the other, or their real roots were
-  counted to the end, and none was lost or gained. Dividing polynomials, telling multiples and
-  counting roots are only tested. Calculus that keeps its left side is never marked correct or
-  inherited, and nor is a rearrangement from one label to another.
-- **A `reject`** is never marked correct or inherited, and is never released without an approval.
-- **A substitution that goes back** is unchecked unless it divides by zero, and is never released
-  without an approval. That's proved where its line and the one above can be read. Where either
-  can't, it's proved never to be marked correct or inherited, or released without an approval, but
-  that it isn't blamed is only tested. So are its reason, and what's inherited past it.
-- **Unchecked steps.** With no substitution at or above it, a step that the algebra can work out is
-  unchecked only if the rules on equations say so, or it's wrong as written, and shown to be right if
-  the square of i or of j is -1. Anywhere, a wrong rearrangement or `equate` that can be worked out
-  is a mistake, unless that square or what its letters stand for shows it to be right, or it
-  compares equations that have i or j. A wrong `reject` that can be worked out is always a mistake.
-  Work that was too large shows nothing. Finding what the letters stand for is only tested. So is
-  when a substitution, or calculus below one, is unchecked, and that a step with a second reading
-  isn't blamed.
-- **Integration by a name** is never marked correct or inherited, and is never released without an
-  approval. That's proved for a name that's on its substitution's line, where that line and the one
-  above can be read. For other names, it's only tested.
+The proofs take the server library on trust, and have two limits:
+- They take the algebra's word for what a line says and what a step gives. Reading lines, telling
+  which kinds of line a step takes, working with polynomials, counting roots and following what
+  letters stand for are only tested. So *right* and *wrong* below mean by the rules above, and a slip
+  that those rules let through can still be released. One is `h(0) = 7` from `h(t) = t + 2`.
+- Apart from the rules on roles, they're about the functions that the routes call. That a route gives
+  them the right draft and times, and sends nothing but their answer, is only tested.
+
+Proved:
+- **Verdicts.** A line is marked correct or inherited only if its step from the line above is right.
+  It's marked a mistake only if the step is wrong, or it divides by zero, or the line above can't be
+  read. So good work on a wrong line that can be read is never blamed. A line inherits only from
+  mistakes above it. Which of them it inherits, if any, is only tested, and so is that a step agrees
+  with an earlier substitution.
+- **Equations** are compared by the table under Rearranging. A rearrangement between them is marked
+  correct or inherited only if one polynomial is a multiple of the other, or counting their real
+  roots showed that none was lost or gained. Calculus that keeps its left side is never marked
+  correct or inherited, and nor is a rearrangement from one label to another.
+- **Three kinds of step are never marked correct or inherited, or released without an approval:**
+  - A `reject`.
+  - A substitution that goes back. It's unchecked unless it divides by zero, but that's only tested
+    where its line or the one above can't be read.
+  - An integration by a name. That's proved if the name is on its substitution's line, and that line
+    and the one above it can be read. For other names, it's only tested.
+- **Steps aren't left unchecked for no reason.** These hold for a step that the algebra can work out:
+  - A wrong `reject` is always a mistake.
+  - A wrong rearrangement or `equate` is a mistake, unless it's shown to be right by what its letters
+    stand for, or by taking the square of i or j to be -1, or it compares equations that have i or j.
+  - Until the first substitution, a step is unchecked only by the rules on equations, or on i and j.
+
+  When a substitution, or calculus below one, is unchecked is otherwise only tested. So is that a step
+  which can be read in two ways isn't blamed.
 - **Fractions.** Adding, multiplying, negating and inverting them is exact. That they end up in
   lowest terms is only tested.
 - **Releases.** No release, first or corrected, has a line marked as a mistake, or an unchecked line
-  without an approval. When it's made, the algebra gets each of its lines from the one above, or that
-  line is approved, whichever build saved the draft. Any other draft is fit for release, unless its
-  findings are out of date. An edit drops the approval of a line if its expression or step changes,
-  or that of a line above.
-- **Hidden lines.** The sheet that's made for students at a given time has exactly the lines that
-  are due by then, in order. It's the same whatever the other lines say, and however many follow the
-  last one shown. The functions that hand out a draft or a whole release never do so for a student.
-  That the routes send nothing more is only tested.
-- **Corrections.** A correction lists every line and hint that differs between the two sheets that
-  it compares, and says whether the title or the problem did. It quotes only lines from those
-  sheets, and its reason is held back until the whole solution is out. That it lists no more than it
-  needs to is only tested.
-- **Copies.** The function that makes a lecturer's copy gives it revision 1, and approves exactly the
-  lines that are approved in the original and unchecked in the copy. A tutor's copy has no approvals.
-  That the route copies the right draft, checks it afresh and refuses as it should is only tested.
+  without an approval. Any other draft is fit for release, unless its findings are out of date. When a
+  release is made, each of its steps is right or approved, even if an earlier build saved the draft.
+- **Approvals.** An edit drops the approval of a line if its expression or step changes, or that of a
+  line above. Changing the problem or a note doesn't drop it.
+- **Hidden lines.** What students get at a given time has exactly the lines that are due by then, in
+  order. It's the same whatever the other lines say, and however many follow the last one shown. The
+  functions that hand out a draft or a whole release never do so for a student.
+- **Corrections.** A correction compares what students could see before it and after it. It lists
+  every line and hint that differs in more than its number, and says whether the title or the problem
+  changed. It quotes only lines that students could see, and its reason is held back until the whole
+  solution is out. That it lists no more than it needs to is only tested.
+- **Copies.** If the caller is a lecturer in the course that gets the copy, it has revision 1, and its
+  approved lines are exactly those that are approved in the original and unchecked in the copy. A copy
+  by a tutor of that course has no approvals. That a copy is checked afresh, and refused when it
+  should be, is only tested.
 - **Roles.** By any route, only a course's staff change its drafts, and only its lecturers enrol
   people (after the first lecturer), approve, release and correct. No correction is ever edited or
   removed.
 
 Checked as the server runs:
-- On every save, what students can see doesn't change, apart from its numbering and dates, unless a
-  correction is saved with it. That correction has to account for all of the change, and quote only
-  what was or is now out. This audit shares no comparison with the code that makes corrections.
+- On every save, what students have already been shown doesn't change, apart from its numbering and
+  dates, unless a correction is saved with it. That correction has to account for all of the change,
+  and quote only what was or is now out. This check shares no comparison with the code that makes
+  corrections.
 - On every save, a release doesn't change in the 10 seconds before one of its times, and what was out
   at a correction isn't taken back after the clock is set back.
 - On every save, at most one solution's draft or release changes, and a new draft has no release. So
-  copying never changes the original, a change to one of the two never reaches the other, and a copy
-  starts out hidden from students.
-- On every call, a fraction's common factor really divides.
+  no request changes both an original and its copy, and a copy starts out hidden from students.
+- On every call, the factor that's canceled from a fraction divides both of its numbers.
 
 Only tested:
 - Reading expressions, with Greek letters and each way to type a sign, and polynomial arithmetic and
