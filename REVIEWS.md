@@ -53,3 +53,66 @@ approval. Should such steps be unchecked?
    release, and line 6 needs an approval.
 9. **A tutor's copy loses its approvals,** even in the same course, so releasing it gets 409
    `needs_approval`. The ticket says that approvals come along. This is the open question in NOTES.md.
+
+## 2027-01-09, at 4c03ac4
+A second review, which looked where the first didn't. **Two bugs found.**
+
+### Bugs
+1. **Someone who signs up with an email address can never be enrolled.**
+   - Input, on the built server: `POST /join` with `{"name": "sam@poly.example", "password": "a long
+     password"}`, which gets 200. A lecturer then sends `POST …/members` with
+     `{"name": "sam@poly.example", "role": "student"}`.
+   - Right answer: 200, with Sam enrolled. NOTES.md says that anyone can sign up under any free name,
+     and that a lecturer enrols them. An email address is an ordinary name for a student to choose.
+   - What it did: 409 `no_such_member`, "nobody has that name", though Sam can log in, and joining
+     again gets `taken`. It's the same for a tutor or a lecturer, for the `lecturer` of `POST /courses`,
+     for `sam@poly`, and after a restart. No route gets that account into a course. `sam.lee` works,
+     and so does an administrator whose name is an address.
+2. **After the clock is set back, a correction can change a line that was out without listing it.**
+   - Input, in a scene with `move_clock`. On 1 March at 09:00, release `(x - 3)^2`, as a hint;
+     rearrange: `x^2 - 6x + 9`; differentiate by x: `2x - 6`, with hints on 2 March and the solution on
+     3 March, both at 09:00. Move the clock on 3 days, and correct line 3 to `2(x - 3)`. Set the clock
+     back 36 hours. Change line 3 to `-2(3 - x)`, change the title too, and put that out as a correction.
+   - Right answer: 409, which is what it gets if only line 3 changes. README.md says that what was out
+     at a correction isn't taken back after the clock is set back, and rule 6 in NOTES.md says that a
+     correction tells exactly which lines changed.
+   - What it did: 200, with a correction that lists the title and no lines. Two days later, students
+     get `-2(3 - x)` as line 3, while the last that the corrections say of it is `2(x - 3)`.
+
+### What else was tried
+- Data saved by four earlier builds (081b859, 0380e31, de64ced and b37185c), with 48 solutions each,
+  from unreleased to corrected. All read back the same, and were then copied and saved again, and sent
+  for release or correction.
+- 27,000 random solutions against the builds from before equations and before going back, for rules
+  12 and 14. Every finding was the same.
+- 11,000 random solutions with formulas and equations in several letters, against a model in SymPy, down
+  to their first unchecked step. They agreed on which lines are correct, mistakes or inherited, except
+  that a slip which drops or brings in a letter is unchecked, as README.md says. About 80 more by hand.
+- A full disk, failed syncs and a power cut during a correction, a release and a copy, in scenes. A
+  data file that's cut short, damaged, missing or in a linked folder, and two servers on one folder.
+  After a kill, a file that's cut in half opens without its later drafts, and the log notes a torn end.
+- Odd names, logging out, repeats after being demoted or removed, two lecturers removing each other at
+  once, paging courses and members, and odd steps and text in a body.
+
+Not tried: backups, and a course with 10,000 members.
+
+### For the owner to decide
+These are within what README.md and NOTES.md describe, and add to the first review's list.
+
+1. **A release that's now known to be wrong can be brought forward.** Under a build from before
+   equations, a lecturer approves `x^2 = 3x` to `x = 3`, and puts its hints out. This build calls that
+   line a mistake once it's saved again, and refuses it as a correction. But `PATCH …/release` with
+   `{"solution_at": "now"}` gets 200, with no warning.
+2. **More wrong steps that are marked `correct`:**
+   - Putting the value in first: `f(x) = x^2`; substitute x = 2: `f(2) = 4`; differentiate by x:
+     `f'(2) = 0`, which should be 4.
+   - The integrand's own letter as the constant: `v = 3t^2`; integrate by t: `s = t^3 + v`.
+   - A factor that's lost in naming: `x^4 + 5x^2 + 4 = 0`; substitute u = x^2: `u + 1 = 0`.
+3. **In a chain of `=` lines, a fresh slip can be called inherited.** `(x+3)^2 = (x+3)(x+3)`;
+   `= x^2+3x+9`; `= x^2+9`; `= x^2+7x+9` has three slips, but lines 3 and 4 are `inherited`. Line 2
+   blocks release, though it tells the tutor that "a real root is lost", with `0 = 0` expected.
+4. **A correction is hidden while the clock is behind it.** Correct a solution that has been out for two
+   hours, and set the clock back one. Students still get the whole solution, and its count of
+   corrections is 1, but the list of them is empty until the clock catches up.
+5. **A repeated copy can get 404 though it was made,** if the original was deleted before the repeat
+   with the same idempotency key.
