@@ -538,3 +538,38 @@ test "+- is still a minus in a step's own expressions" {
   expect verdicts("y = x", [substituted([("x", "+-3")], "y = -3")]) == "correct"
   expect verdicts("y = x", [equated("+-3", "x = -3")]) == "correct"
 }
+
+test "a false equation with no letters passes only with the numbers that its step gives" {
+  (above, line, verdict) = each(
+    ("x^3 - 2x + 5 = 0", substituted([("x", "2")], "7 = 0"), "unchecked"),
+    ("x^3 - 2x + 5 = 0", substituted([("x", "2")], "0 = 0"), "mistake"),
+    ("h(t) = 20t - 5t^2 + 2", substituted([("t", "0")], "h(0) = 2"), "correct"),
+    ("h(t) = 20t - 5t^2 + 2", substituted([("t", "0")], "h(0) = 7"), "unchecked"),
+    ("x^2 = 4", substituted([("x", "3")], each("9 = 4", "5 = 0")), "correct"),
+    ("x^2 = 4", substituted([("x", "3")], "8 = 4"), "unchecked"),
+    ("z^2 + 4 = 0", substituted([("z", "2i")], "4 + 4 = 0"), "unchecked"),
+    ("2x + 3 = 2x + 5", rearranged("3 = 5"), "correct"),
+    ("x = 2", substituted([("x", "2")], "3(2) + 2 = 8"), "correct"),
+    ("x^2 + 1 = 0", rearranged("1 = 0"), "unchecked"),
+    ("1 = 0", rearranged("x^2 + 1 = 0"), "correct"),
+  )
+
+  expect verdicts(above, [line]) == verdict
+  expect reason(above, line).contains("check its numbers") == (verdict == "unchecked")
+}
+
+test "and with the same sign" {
+  (last, verdict) = each(("9 = 0", "correct"), (each("7 = 0", "-9 = 0", "0 = 9"), "unchecked"))
+  expect verdicts("x^3 - 2x + 5 = 0", [
+    substituted([("x", "2")], "8 - 4 + 5 = 0"),
+    rearranged(last),
+  ]) == "correct, {verdict}"
+}
+
+test "a wrong number that comes from a mistake inherits it" {
+  (height, verdict) = each(("7", "inherited 2"), ("2", "unchecked"))
+  expect verdicts("h(t) = 20t - 5t^2 + 2", [
+    rearranged("h(t) = 5t(4 - t) + 7"),
+    substituted([("t", "0")], "h(0) = {height}"),
+  ]) == "mistake, {verdict}"
+}
