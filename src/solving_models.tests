@@ -237,3 +237,63 @@ test "whatever a root is put back into, that's unchecked, and the work below it 
   findings = checked(start, lines).findings[1..]
   expect findings.map(finding => (finding.verdict, finding.inherits)) == wanted
 }
+
+// In the fourth model, a tutor puts a number into a cubic, and works out both sides. Students read
+// those numbers, so it isn't enough that the equation stays false.
+type Sums = exact | scaled(Ratio) | shifted(Ratio)
+data Tally { sums: Sums, right: Ratio }
+type Evaluation = substitute | equate | cancel
+
+fn Sums.applied_to(self, gap: Sum) -> Sum {
+  match self {
+    :exact => gap
+    :scaled(factor) => gap.times(constant(factor.value()))
+    :shifted(error) => gap.plus(constant(error.value()))
+  }
+}
+
+test "numbers pass only if they're the ones that the work gives, and inherit a mistake in it" (
+  lower: [Ratio; 2],
+  slip: Ratio?,
+  value: Ratio,
+  evaluation: Evaluation,
+  tallies: [Tally; 2],
+) {
+  x = Letter.x.sum()
+  cubic = x.times(x).plus(constant(lower[0].value())).times(x).plus(constant(lower[1].value()))
+  copied = cubic.plus(slip.map(error => constant(error.value())) else Sum {})
+  var gap = copied.replaced([(Letter.x, constant(value.value()))])
+  values: List<(Text, Text)> = [("x", "{value.value()}")]
+
+  // Each way leaves the next step to give `gap` as left minus right.
+  (left, right) = if evaluation is :equate { ("f(x) = ", "") } else { ("", " = 0") }
+  var lines: List<Line> = [rearranged("{left}{copied.typed()}{right}")]
+  match evaluation {
+    :substitute => {}
+    :equate => lines.push(substituted(values, gap.typed()))
+    :cancel => lines.push(substituted(values, "θ + {gap.typed()} = θ"))
+  }
+
+  skipped = lines.size + 1
+  var wanted = List<Verdict>()
+  for at, tally in tallies {
+    written = tally.sums.applied_to(gap)
+    side = constant(tally.right.value())
+    text = "{written.plus(side).typed()} = {side.typed()}"
+    lines.push(match evaluation {
+      :substitute if at == 0 => substituted(values, text)
+      :equate if at == 0 => equated("0", text)
+      else => rearranged(text)
+    })
+
+    if written != gap {
+      wanted.push(if written == Sum {} or gap == Sum {} { :mistake } else { :unchecked })
+      break
+    }
+
+    wanted.push(if copied == cubic { :correct } else { :inherited })
+  }
+
+  findings = checked("{left}{cubic.typed()}{right}", lines).findings[skipped..]
+  expect findings.map(finding => finding.verdict) == wanted
+}
