@@ -27,11 +27,13 @@
     verdicts that it had before equations were checked.
 13. A substitution that goes back is never marked correct or inherited, and never reaches students
     without a lecturer's approval.
-14. A solution with no such step, and no `+-` or `-+` on a line with an equals sign, keeps the
-    verdicts that it had before those rules.
+14. A solution with no step that rule 13 or 17 is about, and no `+-` or `-+` on a line with an equals
+    sign, keeps the verdicts that it had before those rules.
 15. Copying never changes the original. Afterwards, nothing that's done to one of the two changes the
     other.
 16. Students see nothing of a copy until it's released in their own course.
+17. A false equation with no letters reaches students only if its left minus right is exactly what its
+    step gives, or a lecturer has approved the step.
 
 ## Other rules
 Checking
@@ -96,7 +98,8 @@ Equations
   tutor has to write `z = ±i` first.
 - A rearrangement that drops a root that a name can't take is unchecked. After `u = x^2`, that's
   `u^2 - 3u - 4 = 0` to `u = 4`.
-- An equation with no letters is true or false, and any false one follows from any other.
+- An equation with no letters is true or false, and any true one follows from any other. A false one
+  is unchecked if its sides are only swapped, as in `9 = 4` to `4 = 9`, since that changes the sign.
 - If neither polynomial divides the other, a step in one letter is a mistake even if its roots are
   too large to compare, and its reason says so.
 - A step between equations that's a mistake as written is unchecked if it's correct once what its

@@ -85,6 +85,12 @@ compared by the first rule that fits:
 
 Such a mistake is unchecked instead if either polynomial has i or j.
 
+**False equations.** A step to a false equation with no letters is correct only if its polynomial is
+exactly what the step gives, with the same sign. Any other that the table calls correct is unchecked,
+since both sides may have been scaled. From `x^2 = 4` with x = 3, `9 = 4` and `5 = 0` are correct,
+`8 = 4` and `4 = 9` are unchecked, and `0 = 0` is a mistake. Below a mistake, such a line stops
+inheriting only if it has exactly the polynomial that the steps give without the mistakes.
+
 **Substituting** acts on both sides, and then compares in the same way. The rules on names still
 apply, except that the allowance for du (see below) is for expressions only.
 
@@ -123,8 +129,11 @@ These rules have limits:
   `g(x)`, and substituting 3 for x may give `f(2)`.
 - Roots have to be exact, and surds can't be read. From `x^2 = 2`, `x = ±1.414` is a mistake, and
   `x = ±sqrt(2)` is unchecked.
-- Only real roots count, so `x^2 + 1 = 0` to `1 = 0` is correct. So is any false equation with no
-  letters to another, which means that a slip in showing that a number isn't a root can pass.
+- Only real roots count, so `(x^2 + 1)(x - 2) = 0` to `x = 2` is correct.
+- The two sides of an equation aren't checked by themselves. From `x^2 = 4` with x = 3, `10 = 5` is
+  correct, and with x = 2, so is any true equation, such as `7 = 7`.
+- `h(0)` is h times 0, since only f and g are functions. So from `h(t) = t + 2`, `h(0) = 2` is correct
+  and `h(0) = 7` is unchecked. But from `s = 5t^2` with t = 2, the wrong `s(2) = 40` is correct.
 - A slip that drops or brings in a letter looks like the use of a second equation, so it's unchecked.
 - A wrong answer that goes back is unchecked too, such as `f(2) = 2` above. So is a slip that only
   looks like going back, such as giving x a value again and miscopying a line that has no x.
@@ -205,7 +214,7 @@ The proofs take the server library on trust, and have two limits:
 - They take the algebra's word for what a line says and what a step gives. Reading lines, telling
   which kinds of line a step takes, working with polynomials, counting roots and following what
   letters stand for are only tested. So *right* and *wrong* below mean by the rules above, and a slip
-  that those rules let through can still be released. One is `h(0) = 7` from `h(t) = t + 2`.
+  that those rules let through can still be released. One is `s(2) = 40` from `s = 5t^2`.
 - Apart from the rules on roles, they're about the functions that the routes call. That a route gives
   them the right draft and times, and sends nothing but their answer, is only tested.
 

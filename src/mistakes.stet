@@ -1,7 +1,7 @@
 // Follows each mistake down the lines after it, for as long as it has an effect.
 import ./algebra/equations
 import ./algebra/polynomial { Budget, Polynomial, TooLarge }
-import ./algebra/statement { Formula }
+import ./algebra/statement { Formula, Statement }
 import ./steps { Chain, Effect }
 
 // `effect` is what the mistake does to the current line. If that can't be told, it's none, and all
@@ -30,7 +30,7 @@ pub fn settle(edit mistakes: List<Mistake>, chain: Chain) {
   claim every mistake in mistakes { (old mistakes).any(earlier => earlier.line == mistake.line) }
 
   if chain.statement() is some(line) {
-    if line.is_equation() { return settle_equation(edit mistakes, chain, line.value) }
+    if line.is_equation() { return settle_equation(edit mistakes, chain, line) }
     for edit mistake in mistakes {
       if mistake.effect is some(:replaces(_)) { mistake.effect = none }
     }
@@ -49,27 +49,33 @@ fn cancel_out(mistakes: [Mistake]) -> Bool {
   total.is_zero()
 }
 
-fn settle_equation(edit mistakes: List<Mistake>, chain: Chain, line: Polynomial) {
+fn settle_equation(edit mistakes: List<Mistake>, chain: Chain, line: Statement) {
   claim every mistake in mistakes { (old mistakes).any(earlier => earlier.line == mistake.line) }
 
   restate_as_equations(edit mistakes, chain)
-  if mistakes.first()?.effect is some(:replaces(right))
-      and equations.compare(right, line) is :equivalent {
+  if mistakes.first()?.effect is some(:replaces(right)) and is_correct_against(right, line) {
     return mistakes.clear()
   }
 
   // One of several has gone if the equation is the same with it as without.
-  var with_it: Polynomial? = line
+  var with_it: Polynomial? = line.value
   for edit mistake in reverse mistakes {
     without = if mistake.effect is some(:replaces(right)) { copy right } else { none }
-    if without is some(right) and with_it is some(wrong) and right.is_multiple_of(wrong) {
-      mistake.effect = :adds(Polynomial.zero())
+    if without is some(right) and with_it is some(wrong) {
+      is_same = if line.is_false() { right == wrong } else { right.is_multiple_of(wrong) }
+      if is_same { mistake.effect = :adds(Polynomial.zero()) }
     }
 
     with_it = without
   }
 
   mistakes.retain(mistake => not mistake.has_gone())
+}
+
+// A false equation with no letters needs the very numbers that the steps give.
+fn is_correct_against(right: Polynomial, line: Statement) -> Bool {
+  if line.is_false() { return line.value == right }
+  equations.compare(right, line.value) is :equivalent
 }
 
 // Where a step takes a formula's right side, each mistake becomes what it adds to that.

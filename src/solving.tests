@@ -566,6 +566,26 @@ test "and with the same sign" {
   ]) == "correct, {verdict}"
 }
 
+test "the reason gives both numbers" {
+  expect reason("x^2 = 4", substituted([("x", "3")], "8 = 4"))
+    .starts_with("its left minus right is 4, where the step gives 5")
+}
+
+test "a wrong number inherits just the mistakes that change it" {
+  (value, numbers, verdict) = each(
+    ("2", "8 + 4 + 3 = 0", "inherited 2 3"),
+    ("0", "3 = 0", "inherited 3"),
+    ("-1", "-1 - 2 + 3 = 0", "inherited 3"),  // It's true, so only the roots count.
+    ("-2", "-8 - 4 + 3 = 0", "correct"),
+  )
+
+  expect verdicts("x^3 + x + 1 = 0", [
+    rearranged("x^3 + 2x + 1 = 0"),
+    rearranged("x^3 + 2x + 3 = 0"),
+    substituted([("x", value)], numbers),
+  ]) == "mistake, mistake 2, {verdict}"
+}
+
 test "a wrong number that comes from a mistake inherits it" {
   (height, verdict) = each(("7", "inherited 2"), ("2", "unchecked"))
   expect verdicts("h(t) = 20t - 5t^2 + 2", [

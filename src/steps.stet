@@ -461,6 +461,12 @@ pub fn Chain.judge(edit self, line: Placed) -> Outcome {
     return by_name(by.variable)
   }
 
+  if outcome is :follows and above is some(known) and reading is :done(written) {
+    if doubt_about_numbers(line.step, operation, known.statement, written) is some(reason) {
+      outcome = :unknown(reason)
+    }
+  }
+
   if not clashes and operation is :substitute(values) { @names.learn(new_names, values) }
   outcome
 }
@@ -710,6 +716,20 @@ fn doubt_about_left(step: Step, above: Statement, written: Statement) -> Text? {
 
 fn keeps_left_side(left: Str) -> Text {
   "the left side is still {left} after the calculus, so check what it should be"
+}
+
+// Any false equation has the same roots as any other, so those can't show its numbers to be right.
+fn doubt_about_numbers(
+  step: Step,
+  operation: Operation,
+  above: Statement,
+  written: Statement,
+) -> Text? {
+  if not written.is_false() { return none }
+  :done(expected) = operation.worked_on(try input(step, above)) else return none
+  if written.value == expected { return none }
+  gives = expected.as_constant().map(gap => "{gap}") else "an equation with a letter"
+  "its left minus right is {written.value}, where the step gives {gives}, so check its numbers, since both sides may have been scaled"
 }
 
 // A step that brings in names is right if putting their values back gives the line above.

@@ -12,6 +12,11 @@ pub data Formula { letter: Text, right: Polynomial }
 
 pub fn Statement.is_equation(self) -> Bool { @form is :formula(_) | :equation }
 
+// Whether it's a false equation with no letters, such as 9 = 4.
+pub fn Statement.is_false(self) -> Bool {
+  @is_equation() and @value.as_constant() is some(gap) and not gap.is_zero()
+}
+
 // The expression, or the right side of a formula whose letter isn't one of `variables`.
 pub fn Statement.as_expression(self, variables: [Text]) -> Polynomial? {
   match @form {
