@@ -593,3 +593,44 @@ test "a wrong number that comes from a mistake inherits it" {
     substituted([("t", "0")], "h(0) = {height}"),
   ]) == "mistake, {verdict}"
 }
+
+// Finds the slope of a tangent, with these as the last three lines.
+fn tangent(height: Str, slope: Str, answer: Str) -> Text {
+  verdicts("y = x^2", [
+    substituted([("x", "2")], height),
+    differentiated("x", slope),
+    substituted([("x", "2")], answer),
+  ])
+}
+
+test "calculus after the value is put in is unchecked, and the lines below are checked from it" {
+  expect tangent("y = 4", "dy/dx = 2x", "dy/dx = 4") == "correct, unchecked, correct"
+  expect tangent("y = 4", "dy/dx = 2x", "dy/dx = 5") == "correct, unchecked, mistake"
+  expect tangent("y = 5", "dy/dx = 2x", "dy/dx = 4") == "mistake, unchecked 2, inherited 2"
+}
+
+test "that's whatever its line says, unless it divides by zero" {
+  (first, value, line, verdict) = each(
+    ("y = x^2", "y = 4", differentiated("x", each("dy/dx = 0", "= 0", "y' = sin(x)")), "unchecked"),
+    ("y = x^2", "y = 4", differentiated("x", "dy/dx = x/0"), "mistake"),
+    ("f(x) = x^2", "f(2) = 4", differentiated("x", "f'(2) = 0"), "unchecked"),
+    ("v = 3x^2", "v = 12", integrated("x", each("s = 12x + C", "s = x^3 + C")), "unchecked"),
+    ("v = 3x^2", "v = 12", integrated_between("x", "0", each("2", "pi"), "s = 8"), "unchecked"),
+    ("v = 3x^2", "v = 12", integrated_between("x", "0", "1/0", "s = 8"), "mistake"),
+  )
+
+  findings = checked(first, [substituted([("x", "2")], value), line]).findings
+  expect findings[1].verdict is :correct and findings[2].verdict.name == verdict
+  expect findings[2].reason?.contains("before x was given a value") == (verdict == "unchecked")
+}
+
+test "other calculus is judged against the line above" {
+  (first, middle, last) = each(
+    ("z = x^2 y", substituted([("x", "2")], "z = 4y"), differentiated("y", "dz/dy = 4")),
+    ("y = 3x", differentiated("x", "dy/dx = 3"), differentiated("x", "d^2y/dx^2 = 0")),
+    (each("x^2", "f(x) = x^2"), substituted([("x", "2")], "4"), differentiated("x", "0")),
+    ("y = x^2", substituted([("x", "2x")], "y = 4x^2"), differentiated("x", "dy/dx = 8x")),
+  )
+
+  expect verdicts(first, [middle, last]) == "correct, correct"
+}
