@@ -1,6 +1,8 @@
 // Whole solutions with equations, against models that share no algebra with the checker.
 import ./checker { Verdict }
-import ./drafting { differentiated, equated, integrated, rearranged, rejected, substituted }
+import ./drafting {
+  differentiated, equated, integrated, integrated_between, rearranged, rejected, substituted,
+}
 import ./marking { checked }
 import ./paper { Letter, Ratio, Sum, Term, constant }
 import ./solution { Line }
@@ -296,4 +298,76 @@ test "numbers pass only if they're the ones that the work gives, and inherit a m
 
   findings = checked("{left}{cubic.typed()}{right}", lines).findings[skipped..]
   expect findings.map(finding => finding.verdict) == wanted
+}
+
+// In the fifth model, a tutor finds a formula's value at some x, and then does calculus by x. The
+// right line comes from the formula and a wrong one from its value, so only a lecturer can judge
+// it.
+type Calculus = differentiate | integrate | integrate_to(Ratio)
+type Source = formula | value | guess(Term)
+
+table Sides | first: Str | at_value: Str | last: Str {
+  letters   | "y"        | "y"           | "m"
+  labels    | "f(x)"     | "f(k)"        | "g(x)"
+  kept      | "y"        | ""            | ""
+}
+
+fn Calculus.applied_to(self, right: Sum) -> Sum {
+  match self {
+    :differentiate => right.derivative(:x)
+    :integrate => right.integral(:x)
+    :integrate_to(limit) => right.integral(:x).replaced([(Letter.x, constant(limit.value()))])
+  }
+}
+
+fn Calculus.line(self, expression: Str) -> Line {
+  match self {
+    :differentiate => differentiated("x", expression)
+    :integrate => integrated("x", expression)
+    :integrate_to(limit) => integrated_between("x", "0", "{limit.value()}", expression)
+  }
+}
+
+// The last line has to be unchecked, and a rearrangement of it has to be judged as usual. Both
+// inherit the mistake on line 2, if there is one.
+fn expect_left_to_lecturer(first: Str, lines: List<Line>, has_mistake: Bool, tidying: Tidying) {
+  text = lines[lines.size - 1].expression
+  below: Verdict = match tidying {
+    _ if text.contains("sqrt") => :unchecked
+    :badly => :mistake
+    :well => if has_mistake { :inherited } else { :correct }
+  }
+
+  tidied = rearranged(if tidying is :well { "{text} + 0" } else { "{text} + 1" })
+  findings = checked(first, lines + [tidied]).findings[lines.size..]
+  expect findings.map(finding => finding.verdict) == [:unchecked, below]
+  expect findings.all(finding => finding.inherits == if has_mistake { [2] } else { [] })
+}
+
+test "calculus on a value is neither passed nor blamed, and the work below it is judged fairly" (
+  start: [Term; 3],
+  sides: Sides,
+  value: Ratio,
+  has_wrong_value: Bool,
+  is_restated: Bool,
+  calculus: Calculus,
+  source: Source,
+  has_surd: Bool,
+  tidying: Tidying,
+) {
+  formula = paper.sum_of(start)
+  at_value = formula.replaced([(Letter.x, constant(value.value()))])
+  text = "{sides.at_value} = {at_value.typed()} + {if has_wrong_value { 1 } else { 0 }}"
+  var lines: List<Line> = [substituted([("x", "{value.value()}")], text)]
+  if is_restated { lines.push(rearranged(text)) }
+
+  written = match source {
+    :formula => calculus.applied_to(formula)
+    :value => calculus.applied_to(at_value)
+    :guess(term) => term.sum()
+  }
+
+  surd = if has_surd { " + sqrt(0)" } else { "" }
+  lines.push(calculus.line("{sides.last} = {written.typed()}{surd}"))
+  expect_left_to_lecturer("{sides.first} = {formula.typed()}", lines, has_wrong_value, tidying)
 }
