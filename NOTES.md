@@ -27,13 +27,15 @@
     verdicts that it had before equations were checked.
 13. A substitution that goes back is never marked correct or inherited, and never reaches students
     without a lecturer's approval.
-14. A solution with no step that rule 13 or 17 is about, and no `+-` or `-+` on a line with an equals
-    sign, keeps the verdicts that it had before those rules.
+14. A solution with no step that rule 13, 17 or 18 is about, and no `+-` or `-+` on a line with an
+    equals sign, keeps the verdicts that it had before those rules.
 15. Copying never changes the original. Afterwards, nothing that's done to one of the two changes the
     other.
 16. Students see nothing of a copy until it's released in their own course.
 17. A false equation with no letters reaches students only if its left minus right is exactly what its
     step gives, or a lecturer has approved the step.
+18. Calculus after its variable's value is put in is never marked correct or inherited, and never
+    reaches students without a lecturer's approval.
 
 ## Other rules
 Checking
@@ -90,6 +92,8 @@ Equations
   in the step.
 - A line that can't be read goes back by the letters that are typed on it. So after `t = 3`, putting
   3 into `h = sqrt(3^2 + 4^2)` goes back, and a right `h = 5` below it isn't blamed.
+- Calculus after the value is put in goes by what the checker has worked on past a line above that
+  can't be read. If it has nothing, as from `y = sin(x)` to `y = sin(2)`, it goes by the typed letters.
 - A line has a letter only if its polynomial does, so `x + y = y + 1` has just x, and `dy/dx = 3`
   has none.
 - Any earlier substitution counts as giving its letters values, even one that's wrong, can't be read

@@ -115,6 +115,12 @@ nor the step's variable. Differentiation and integration treat a formula, on eit
 expression on its right. Other calculus on equations is unchecked. An otherwise right step is also
 unchecked if it's calculus that keeps its left side, or a rearrangement from one label to another.
 
+**Calculus after the value is put in.** A differentiation or an integration is unchecked if its line
+has an equals sign, an earlier substitution gave its variable a value, and the line above doesn't have
+that letter. So after `y = x^2` and `y = 4`, both `dy/dx = 2x` and `dy/dx = 0` are unchecked, and the
+lecturer has to check them against the work from before x was given its value. Such a step is treated
+like one that goes back.
+
 **`equate`** starts from an expression or a formula's right side, and its line is compared as in
 rearranging. **`reject`** is unchecked if its line's polynomial divides the one above, and otherwise a
 mistake. Either is unchecked on the wrong kind of line, as is any other step between an expression
@@ -141,6 +147,8 @@ These rules have limits:
   So these are mistakes: `x^2 + 1`, `2`, `5` for x = 1 and then x = 2, which has no equals signs;
   `f'(x) = 2x` to `f(3) = 9`, where the line above still has x; and putting in a value that isn't a
   root of the equation above, such as a rounded one.
+- Calculus after the value is put in is judged as it's written if its line has no equals sign, so
+  `x^2`, `4`, `0` is correct. So is calculus where the line above still has the letter.
 - `+-` is still a minus on a line with no equals sign, and in a step's values, limits and `to`.
 - Work that's too large is unchecked. `x^101 = 1` to `x = 1` can be checked, but not `x^999 = 1`.
 

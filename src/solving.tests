@@ -634,3 +634,18 @@ test "other calculus is judged against the line above" {
 
   expect verdicts(first, [middle, last]) == "correct, correct"
 }
+
+test "below a line that can't be read, that goes by what it's worth, or else by what's typed" {
+  (first, letter, value, unread, is_doubted) = each(
+    ("y = x^2", "x", "2", "y = sqrt(16)", true),
+    ("y = x^2", "x", "2x", "y = sqrt(16x^4)", false),
+    ("y = sin(x)", "x", "2", "y = sin(2)", true),
+    ("y = sin(2x)", "u", "2x", "y = sin(u)", false),
+  )
+
+  last = checked(first, [
+    substituted([(letter, value)], unread),
+    differentiated(letter, "y' = 0"),
+  ]).findings[2]
+  expect last.reason?.contains("was given a value") == is_doubted
+}

@@ -283,6 +283,7 @@ pub type Chain {
   valued: Set<Text> = Set(),  // the letters that substitutions have given values to
   last_step: Step = :start,
   last_has_equals: Bool = false,
+  last_typed: Set<Text> = Set(),      // the letters on the last line, if it couldn't be read
   last_advice: Text? = none,          // how to mend the last line, if it couldn't be read
   last_operation: Operation? = none,  // none if there's no telling what it does to an error
 }
@@ -391,7 +392,7 @@ pub fn Chain.judge(edit self, line: Placed) -> Outcome {
 
   reading = read_line(line)
   step_reading = read_step(line)
-  is_going_back = @is_left_behind_by(line, reading, step_reading)
+  doubt = @doubt_about(line, reading, step_reading)
 
   @size += 1
   @last_step = line.step
@@ -400,7 +401,11 @@ pub fn Chain.judge(edit self, line: Placed) -> Outcome {
   above = @last.take()
   @above = above?.statement
   advice_above = replace(edit @last_advice, advice(line, reading))
-  if reading is :done(statement) { @last = Known { statement, read_at: @size } }
+  if reading is :done(statement) {
+    @last = Known { statement, read_at: @size }
+  } else {
+    @last_typed = statement.typed_letters(line.expression, line.left_above)
+  }
 
   new_letters = line.step.letters().filter(letter => not was_there(letter, above))
   new_names = names_brought_in(line.step, above, reading)
@@ -412,21 +417,20 @@ pub fn Chain.judge(edit self, line: Placed) -> Outcome {
 
   operation = match step_reading {
     :done(operation) => operation
-    :stuck(reason) if reading is not :undefined =>
-      return cannot_read("the step", reason, is_going_back)
+    :stuck(reason) if reading is not :undefined => return cannot_read("the step", reason, doubt)
     else => return division_by_zero()
   }
 
   is_confused = above is some(known) and has_tied_letter(line.step, known.statement, @names)
-  if new_names.is_empty() and not is_confused and not is_going_back and line.step is not :reject {
+  if new_names.is_empty() and not is_confused and doubt is none and line.step is not :reject {
     @last_operation = operation
   }
 
   var outcome = match reading {
     :undefined => division_by_zero()
     _ if line.step is :start => :given
-    :stuck(reason) if is_going_back => cannot_read("this line", reason, is_going_back)
-    _ if is_going_back => :unknown(puts_value_back)
+    :stuck(reason) if doubt is not none => cannot_read("this line", reason, doubt)
+    _ if doubt is some(reason) => :unknown(reason)
     _ if is_confused => depends_on_name("the line above")
     :done(written) if operation is :integrate(_) and has_tied_letter(line.step, written, @names) =>
       depends_on_name("this line")
@@ -435,7 +439,7 @@ pub fn Chain.judge(edit self, line: Placed) -> Outcome {
         @last = known.carried_through(line, operation)
       }
 
-      cannot_read("this line", reason, is_going_back)
+      cannot_read("this line", reason, doubt)
     }
     :done(written) => match above {
       none => above_is_unread(advice_above)
@@ -469,6 +473,33 @@ pub fn Chain.judge(edit self, line: Placed) -> Outcome {
 
   if not clashes and operation is :substitute(values) { @names.learn(new_names, values) }
   outcome
+}
+
+// Some steps may not be meant to follow from the line above as it's written, so nothing on their
+// own line shows them to be right or wrong. For those, this says what the lecturer has to check.
+fn Chain.doubt_about(
+  self,
+  line: Placed,
+  reading: Attempt<Statement>,
+  step_reading: Attempt<Operation>,
+) -> Text? {
+  proved require identical(reading, read_line(line)) and identical(step_reading, read_step(line))
+
+  if @is_left_behind_by(line, reading, step_reading) {
+    return "it puts a value back, so check it against the earlier equation that it uses"
+  }
+
+  letter = try @lost_variable(line)
+  "the line above has no {letter}, so check this against the work from before {letter} was given a value"
+}
+
+// The next line's variable, if that's calculus after the value is put in. If the last line can't be
+// read, this goes by what it's worth, or failing that, by the letters that are typed on it.
+fn Chain.lost_variable(self, line: Placed) -> Text? {
+  if not line.step.is_calculus() or not line.expression.has('=') { return none }
+  letter = line.step.letters()[0]
+  is_above = @statement()?.value.has_letter(letter) else @last_typed.has(letter)
+  if @valued.has(letter) and not is_above { letter } else { none }
 }
 
 // Whether the next line is a substitution that goes back. If the last line can't be read, this goes
@@ -596,14 +627,11 @@ fn advice(line: Placed, reading: Attempt<Statement>) -> Text? {
   if line.expression.has('=') { reason } else { notation.doubtful_product(line.expression) }
 }
 
-const puts_value_back =
-  "it puts a value back, so check it against the earlier equation that it uses"
-
-fn cannot_read(what: Str, reason: Str, is_going_back: Bool) -> Outcome {
+fn cannot_read(what: Str, reason: Str, doubt: Text?) -> Outcome {
   claim result is :unknown(_)
 
   problem = "{what} can't be read: {reason}"
-  :unknown(if is_going_back { "{puts_value_back}, and note that {problem}" } else { problem })
+  :unknown(if doubt is some(text) { "{text}, and note that {problem}" } else { problem })
 }
 
 fn above_is_unread(advice: Text?) -> Outcome {
