@@ -649,3 +649,47 @@ test "below a line that can't be read, that goes by what it's worth, or else by 
   ]).findings[2]
   expect last.reason?.contains("was given a value") == is_doubted
 }
+
+// The verdicts on the lines after y = (2x + 1)^2 has become y = u^2.
+fn after_naming(lines: List<Line>) -> Text {
+  verdicts("y = (2x + 1)^2", [substituted([("u", "2x + 1")], "y = u^2")] + lines)
+    .trim_prefix("correct, ")
+}
+
+test "a differentiation is unchecked if its label is a derivative by another letter" {
+  (below, verdict) = each(
+    (each("dy/dx = 2u", "dy/dx = 4u", "f'(x) = 2u", "d^2y/dx^2 = 2u"), "unchecked"),
+    (each("dy/du = 2u", "y' = 2u", "f'(u) = 2u", "f'(2) = 2u", "f(x) = 2u"), "correct"),
+    (each("dy/du = 3u", "dy/dx = u/0"), "mistake"),
+  )
+
+  expect after_naming([differentiated("u", below)]) == verdict
+}
+
+test "so is a rearrangement or a substitution below a derivative by another letter" {
+  by_u = differentiated("u", "dy/du = 2u")
+  put_back = substituted([("u", "2x + 1")], "dy/dx = 8x + 4")
+  expect after_naming([by_u, rearranged("dy/dx = 4u"), put_back]) == "correct, unchecked, correct"
+
+  (left, verdict) = each(("dy/dx", "unchecked"), (each("dy/du", "", "y'"), "correct"))
+  expect after_naming([by_u, substituted([("u", "2x + 1")], "{left} = 2(2x + 1)")])
+    == "correct, {verdict}"
+}
+
+test "the reason names both letters, even if either line can't be read" {
+  (above, line) = each(
+    ("y = u^2", differentiated("u", each("dy/dx = 2u", "dy/dx = sin(u)"))),
+    ("dy/dx = u^2", differentiated("u", "= u")),
+    (each("dy/du = 2u", "dy/du = cos(u)"), rearranged("dy/dx = 4u")),
+    ("g''(u) = 2u", substituted([("u", each("x", "ln(x)"))], "g''(x) = 2x")),
+  )
+
+  text = reason(above, line)
+  expect verdicts(above, [line]) == "unchecked"
+  expect text.contains("by x") and text.contains("by u") and text.contains("chain rule")
+}
+
+test "an integration or an equate may go from a derivative by any letter" {
+  expect verdicts("d^2y/du^2 = 2u", [integrated("u", "dy/dx = u^2")]) == "correct"
+  expect verdicts("dy/du = 2u", [equated("2", "u = 1")]) == "correct"
+}
