@@ -371,3 +371,51 @@ test "calculus on a value is neither passed nor blamed, and the work below it is
   lines.push(calculus.line("{sides.last} = {written.typed()}{surd}"))
   expect_left_to_lecturer("{sides.first} = {formula.typed()}", lines, has_wrong_value, tidying)
 }
+
+// In the sixth model, a tutor differentiates by u, and at some step calls that the derivative by
+// x. It's right only with the factor du/dx, which the lines alone needn't show.
+table Notation | by_x: Str   | by_u: Str {
+  quotient     | "dy/dx"     | "dy/du"
+  spaced       | "dx_1 / dx" | "dx / du"
+  second       | "d^2u/dx^2" | "d^2y/du^2"
+  primed       | "f'(x)"     | "f'(u)"
+  curly        | "g′′( x )"  | "g′′(u)"
+  subscripted  | "dy/dx_1"   | "dy/dx_2"
+}
+
+type Crossing = differentiate | rearrange | put_back
+
+test "a derivative by another letter is neither passed nor blamed, and the work below it is judged" (
+  lower: [Ratio; 2],
+  inner: [Ratio; 2],
+  has_mistake: Bool,
+  crossing: Crossing,
+  notations: [Notation; 2],
+  has_factor: Bool,
+  has_surd: Bool,
+  tidying: Tidying,
+) {
+  (u, slope) = (Letter.u.sum(), constant(inner[0].value()))
+  meaning = slope.times(Letter.x.sum()).plus(constant(inner[1].value()))
+  formula = u.plus(constant(lower[0].value())).times(u).plus(constant(lower[1].value()))
+
+  // The mistake is one that reaches the line above the crossing.
+  slip = if crossing is :differentiate { constant(paper.ratio(1, 1)) } else { u }
+  copied = if has_mistake { formula.plus(slip) } else { formula }
+  var lines: List<Line> = [rearranged("y = {copied.typed()}")], written = copied.derivative(:u)
+  if crossing is not :differentiate {
+    lines.push(differentiated("u", "y' = {written.typed()}"))
+    lines.push(rearranged("{notations[0].by_u} = {written.typed()}"))
+  }
+
+  if has_factor { written = written.times(slope) }
+  if crossing is :put_back { written = written.replaced([(Letter.u, meaning)]) }
+  text = "{notations[1].by_x} = {written.typed()}{if has_surd { " + sqrt(0)" } else { "" }}"
+  lines.push(match crossing {
+    :differentiate => differentiated("u", text)
+    :rearrange => rearranged(text)
+    :put_back => substituted([("u", meaning.typed())], text)
+  })
+
+  expect_left_to_lecturer("y = {formula.typed()}", lines, has_mistake, tidying)
+}
