@@ -27,8 +27,8 @@
     verdicts that it had before equations were checked.
 13. A substitution that goes back is never marked correct or inherited, and never reaches students
     without a lecturer's approval.
-14. A solution with no step that rule 13, 17 or 18 is about, and no `+-` or `-+` on a line with an
-    equals sign, keeps the verdicts that it had before those rules.
+14. A solution with no step that rule 13, 17, 18 or 19 is about, and no `+-` or `-+` on a line with
+    an equals sign, keeps the verdicts that it had before those rules.
 15. Copying never changes the original. Afterwards, nothing that's done to one of the two changes the
     other.
 16. Students see nothing of a copy until it's released in their own course.
@@ -36,6 +36,7 @@
     step gives, or a lecturer has approved the step.
 18. Calculus after its variable's value is put in is never marked correct or inherited, and never
     reaches students without a lecturer's approval.
+19. Nor is a step whose label is a derivative by another letter than the work is.
 
 ## Other rules
 Checking
@@ -94,6 +95,8 @@ Equations
   3 into `h = sqrt(3^2 + 4^2)` goes back, and a right `h = 5` below it isn't blamed.
 - Calculus after the value is put in goes by what the checker has worked on past a line above that
   can't be read. If it has nothing, as from `y = sin(x)` to `y = sin(2)`, it goes by the typed letters.
+- A label says which letter its derivative is by even if its line can't be read, or starts with `=`.
+  `f''(x)` and `g'(x)` are by x, and `f'(2x)` and `f'(x + h)` aren't by any letter.
 - A line has a letter only if its polynomial does, so `x + y = y + 1` has just x, and `dy/dx = 3`
   has none.
 - Any earlier substitution counts as giving its letters values, even one that's wrong, can't be read

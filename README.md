@@ -118,8 +118,17 @@ unchecked if it's calculus that keeps its left side, or a rearrangement from one
 **Calculus after the value is put in.** A differentiation or an integration is unchecked if its line
 has an equals sign, an earlier substitution gave its variable a value, and the line above doesn't have
 that letter. So after `y = x^2` and `y = 4`, both `dy/dx = 2x` and `dy/dx = 0` are unchecked, and the
-lecturer has to check them against the work from before x was given its value. Such a step is treated
-like one that goes back.
+lecturer has to check them against the work from before x was given its value.
+
+**The chain rule.** `dy/dx`, `d^2y/dx^2` and `f'(x)` are derivatives *by* x. `y'` and `f'(2)` aren't by
+any letter. A step whose label is a derivative by one letter is unchecked if it's a differentiation by
+another, or a rearrangement or a substitution straight below a derivative by another. So from
+`y = u^2`, differentiating by u to `dy/dx = 2u` or `dy/dx = 4u` is unchecked, and to `dy/du = 2u` it's
+correct. The lecturer has to check the factor of du/dx.
+
+The steps in those two rules are treated like one that goes back. They're unchecked whatever their
+line says, unless it divides by zero. The lines below are checked from them as usual, and a mistake
+that reaches the line above is inherited to the end.
 
 **`equate`** starts from an expression or a formula's right side, and its line is compared as in
 rearranging. **`reject`** is unchecked if its line's polynomial divides the one above, and otherwise a
@@ -149,6 +158,10 @@ These rules have limits:
   root of the equation above, such as a rounded one.
 - Calculus after the value is put in is judged as it's written if its line has no equals sign, so
   `x^2`, `4`, `0` is correct. So is calculus where the line above still has the letter.
+- A forgotten chain rule passes if no label shows it, as in `y' = 2u`, where the right `y' = 4u` is a
+  mistake. Only the line straight above counts, so `2u` to `dy/dx = 2u` is correct. The rule doesn't
+  look at an integration's label.
+- `f'(a)` is a derivative by a, so putting x = a into `f'(x) = 2x` is unchecked.
 - `+-` is still a minus on a line with no equals sign, and in a step's values, limits and `to`.
 - Work that's too large is unchecked. `x^101 = 1` to `x = 1` can be checked, but not `x^999 = 1`.
 

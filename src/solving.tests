@@ -693,3 +693,9 @@ test "an integration or an equate may go from a derivative by any letter" {
   expect verdicts("d^2y/du^2 = 2u", [integrated("u", "dy/dx = u^2")]) == "correct"
   expect verdicts("dy/du = 2u", [equated("2", "u = 1")]) == "correct"
 }
+
+test "the chain rule is only asked about where the labels show it" {
+  expect after_naming([differentiated("u", "y' = 4u")]) == "mistake"
+  expect after_naming([differentiated("u", "2u"), rearranged("dy/dx = 2u")]) == "correct, correct"
+  expect verdicts("f'(x) = 2x", [substituted([("x", "a")], "f'(a) = 2a")]) == "unchecked"
+}

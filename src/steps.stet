@@ -489,8 +489,24 @@ fn Chain.doubt_about(
     return "it puts a value back, so check it against the earlier equation that it uses"
   }
 
-  letter = try @lost_variable(line)
-  "the line above has no {letter}, so check this against the work from before {letter} was given a value"
+  if @lost_variable(line) is some(letter) {
+    return "the line above has no {letter}, so check this against the work from before {letter} was given a value"
+  }
+
+  (worked, labeled) = try crossed_variables(line)
+  "its label is a derivative by {labeled}, but the work is by {worked}, so check the chain rule's factor of d{worked}/d{labeled}"
+}
+
+// The letter that the step's derivative is by, and the one that its label says, if they differ.
+fn crossed_variables(line: Placed) -> (Text, Text)? {
+  labeled = try line.left().derivative_by()
+  worked: Text = match line.step {
+    :differentiate(differentiation) => differentiation.variable
+    :rearrange | :substitute(_) => try line.left_above.derivative_by()
+    :start | :integrate(_) | :equate(_) | :reject => return none
+  }
+
+  if worked == labeled { none } else { (worked, labeled) }
 }
 
 // The next line's variable, if that's calculus after the value is put in. If the last line can't be

@@ -126,28 +126,37 @@ pub fn alternatives(text: Str) -> List<Str> {
 pub fn as_label(text: Str) -> Text? {
   typed = text.trim().replace("′", "'")
   compact = typed.words().list().join("")
-  if is_primed_letter(compact)
-      or is_quotient_of_differentials(compact)
-      or is_function_value(typed) {
+  if is_primed_letter(compact) or quotient_by(compact) is not none or is_function_value(typed) {
     compact
   } else {
     none
   }
 }
 
+// If the text is a label such as dy/dx or f'(x), this gives the letter that it's a derivative by.
+pub fn derivative_by(text: Str) -> Text? {
+  label = try as_label(text)
+  quotient_by(label) else primed_function_by(label)
+}
+
 fn is_primed_letter(text: Str) -> Bool {
   text.ends_with("'") and is_letter(text.trim_chars("'")) and not text.starts_with("'")
 }
 
-fn is_quotient_of_differentials(text: Str) -> Bool {
+// The x of dy/dx, or of d^2y/dx^2.
+fn quotient_by(text: Str) -> Text? {
   var input = scan.new(text)
-  if not input.eat("d") { return false }
+  if not input.eat("d") { return none }
   power = if input.eat("^") { "^{input.eat_while(digits)}" } else { "" }
-  power != "^"
-    and eat_letter(edit input) is not none
-    and input.eat("/d")
-    and eat_letter(edit input) is not none
-    and input.rest == power
+  if power == "^" or eat_letter(edit input) is none or not input.eat("/d") { return none }
+  letter = eat_letter(edit input)
+  if input.rest == power { letter } else { none }
+}
+
+// The x of f'(x), or of g''(x).
+fn primed_function_by(label: Str) -> Text? {
+  argument = try (try label.cut_text("'(").1).strip_suffix(")")
+  if is_letter(argument) { argument } else { none }
 }
 
 // The first bracket has to close at the end, unlike in f(x) + g(x).

@@ -67,6 +67,12 @@ pub fn Left.starts_equation(self) -> Bool {
   }
 }
 
+// The letter that it's a derivative by, if it's a label that says so.
+pub fn Left.derivative_by(self) -> Text? {
+  :side(text) = self else return none
+  notation.derivative_by(text)
+}
+
 pub fn left_of(text: Str, above: Left) -> Left {
   if not text.has('=') { return :absent }
   equations = equations_in(text) catch Unreadable { .. } { return :unclear }

@@ -89,6 +89,17 @@ expect said(["f′(x + h) = 1"]) == "f'(x+h): 1"
 expect said(["h(x) = 1"]) == "h*x - 1 = 0"
 expect said(["f (x) = 1"]) == "f*x - 1 = 0"
 
+test "a label is a derivative by a letter only if it names one" {
+  (left, letter) = each(
+    (each("dy/dx", "d^2 y / dx^2", "f'(x)", "g′′( x )"), "x"),
+    (each("dx/dθ_1", "f'(θ_1)"), "θ_1"),
+    (each("y'", "f(x)", "f'(2)", "f'(2x)", "f'(xy)", "f'(x + h)", "f(g'(x))", "f'(g'(x))"), ""),
+    (each("x", "h'(x)", "2dy/dx", "d^2y/dx"), ""),
+  )
+
+  expect (left_of("{left} = 1", :absent).derivative_by() else "") == letter
+}
+
 test "a left side with more to it isn't a label" {
   left = each(
     "2dy/dx",
