@@ -119,3 +119,36 @@ test "the administrator's name may be an address" {
     expect dean.get("/courses").text_at("items.0.role") == "lecturer"
   })
 }
+
+// Names are made of these.
+table Piece | typed: Str {
+  word      | "sam"
+  capitals  | "LEE"
+  accented  | "Zoë"
+  dotted_i  | "İ"
+  at        | "@"
+  wide_at   | "＠"
+  domain    | "@poly.example"
+  dot       | "."
+  plus      | "+"
+  colon     | ":"
+  slash     | "/"
+  space     | " "
+  encoded   | "%40"
+}
+
+test "whoever can sign up can be enrolled under that name" (names: [[Piece?; 3]; 8]) {
+  with_server(() => {
+    class = open_class("ann")
+    for pieces in names {
+      name = pieces.filter_map(piece => piece?.typed).join("")
+      joined = anonymous().post("/join", credentials(name))
+      enrolled = class.enrol(name, "student")
+      if joined.status() == 200 {
+        expect enrolled.status() == 200 and enrolled.text_at("id") == joined.text_at("id")
+      } else if joined.text_at("error") != "taken" {
+        expect joined.status() == 400 and enrolled.text_at("error") == "no_such_member"
+      }
+    }
+  })
+}
