@@ -37,6 +37,7 @@
 18. Calculus after its variable's value is put in is never marked correct or inherited, and never
     reaches students without a lecturer's approval.
 19. Nor is a step whose label is a derivative by another letter than the work is.
+20. Whoever can sign up can be enrolled under that name.
 
 ## Other rules
 Checking
@@ -145,7 +146,9 @@ Releasing
 
 People
 - An administrator opens a course and names its lecturer, who enrols everyone else. Anyone can sign
-  up under any free name, and there's no password reset.
+  up under any free name without `@`, and there's no password reset.
+- An account that was saved under an address still logs in, but can't be enrolled unless it's the
+  administrator's. One such as `@sam`, which doesn't look like an address, still can.
 - Only another lecturer can change a lecturer's role or remove them. The administrator sees inside
   a course only if they're enrolled.
 

@@ -208,8 +208,11 @@ that fits gives the answer:
 
 ## Routes
 Bodies are JSON. `POST /join` and `POST /login` take `{name, password}` and return a bearer `token`,
-which `POST /logout` ends. A list is `{items, next}`, and takes `?limit=` and `?from=NEXT`. Below,
-`…` is `/courses/:course`, and staff are a course's tutors and lecturers.
+which `POST /logout` ends. Joining under a name with `@` gets 400 `bad_name`, since nothing shows whose
+an address is, though the administrator's name may be one.
+
+A list is `{items, next}`, and takes `?limit=` and `?from=NEXT`. Below, `…` is `/courses/:course`, and
+staff are a course's tutors and lecturers.
 
 | Route | Who | What |
 |-|-|-|

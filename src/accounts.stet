@@ -1,4 +1,5 @@
 // Signing up, and logging in and out. An account opens nothing until it is enrolled in a course.
+import error
 import server/http { Anyone, NoLimit, Request, Response, SignedIn }
 import server/members
 import server/verbs { Verbs }
@@ -16,6 +17,11 @@ pub fn add_routes(edit router: http.Router<Text>) {
 
 // server/members limits the rate of these two itself.
 fn join(_: Anyone<NoLimit>, request: Request) -> Response {
+  // Nothing shows whose an address is, and a lecturer would trust it.
+  if members.login_in(request, "name").name.has('@') {
+    fail error.bad_request("choose a name without @", code: "bad_name")
+  }
+
   members.sign_up_by_name(request, database)
 }
 

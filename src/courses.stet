@@ -34,7 +34,12 @@ fn open(caller: Staff<Text>, request: Request, new: NewCourse) -> Response {
 }
 
 fn member_named(tx: Tx, name: Str) -> Member {
-  tx.members.by_name(name) else fail error.conflict("nobody has that name", code: "no_such_member")
+  if tx.members.by_name(name) is some(member) { return member }
+  if name.has('@') {
+    fail error.conflict("they need to sign up under a name without @", code: "no_such_member")
+  }
+
+  fail error.conflict("nobody has that name", code: "no_such_member")
 }
 
 data CourseReply is Json { id: Text, title: Text, role: Role }

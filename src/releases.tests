@@ -1,6 +1,6 @@
 import tasks
 import server/scenarios { day, hour, kill, move_clock, set_disk_fault, start, wait }
-import ./campus { open_class, with_server, worked }
+import ./campus { Class, open_class, with_server, worked }
 import ./drafting { differentiated, equated, given, integrated, rearranged, rejected, substituted }
 import ./solution { Solution }
 
