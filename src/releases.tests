@@ -404,3 +404,48 @@ test "whatever is done after the clock is put back, a correction quotes no line 
     expect reply.status() == if retraction is :postpone and lead < 2 * day { 200 } else { 409 }
   })
 }
+
+// Corrects line 3 while it's out, and sets the clock back until it's held back again.
+fn correct_and_set_back(class: Class) -> Text {
+  id = class.write(worked())
+  expect class.release(id, 1).status() == 200
+  move_clock(3 * day)
+  expect class.revise(id, 1, worked(slope: "2(x - 3)")).status() == 200
+  expect class.correct(id, 2).status() == 200
+  move_clock(-36 * hour)
+  id
+}
+
+test "after the clock is set back, another change is no cover for a line that was out" {
+  with_server(() => {
+    class = open_class("ann")
+    id = correct_and_set_back(class)
+    retitled = Solution { ..worked(slope: "-2(3 - x)"), title: "Gradient" }
+    var noted = worked(slope: "-2(3 - x)")
+    noted.lines[0].note = "A square"
+    for at, solution in [retitled, noted] {
+      expect class.revise(id, 2 + at, solution).status() == 200
+      expect class.correct(id, 3 + at).status() == 409
+    }
+
+    wait(2 * day)
+    sheet = class.read(id)
+    expect sheet.text_at("lines.2.expression") == "2(x - 3)" and sheet.text_at("lines.0.note") == ""
+    expect sheet.text_at("title") == worked().title and class.notices(id).int_at("items.size") == 1
+
+    expect class.revise(id, 4, retitled).status() == 200 and class.correct(id, 5).status() == 200
+    notices = class.notices(id)
+    expect notices.text_at("items.0.changes.title.after") == "Gradient"
+    expect notices.text_at("items.0.changes.lines.0.after.expression") == "-2(3 - x)"
+  })
+}
+
+test "but what's still out can be corrected" {
+  with_server(() => {
+    class = open_class("ann")
+    id = correct_and_set_back(class)
+    retitled = Solution { ..worked(slope: "2(x - 3)"), title: "Gradient" }
+    expect class.revise(id, 2, retitled).status() == 200 and class.correct(id, 3).status() == 200
+    expect class.read(id).text_at("title") == "Gradient"
+  })
+}
