@@ -4,7 +4,7 @@ import ./checker
 import ./drafting { given, rearranged }
 import ./release { Sheet }
 import ./schedule { Schedule }
-import ./solution { Solution }
+import ./solution { Line, Solution }
 
 // Course "c" has one member in each role, whose id is that role's name.
 fn one_course() -> State {
@@ -185,4 +185,61 @@ test "a new draft has no release" {
   })
 
   expect broken == "a new draft has no release"
+}
+
+type Fate = kept | reworded | removed | added
+data DrawnLine { fate: Fate, was_hint: Bool, is_hint: Bool }
+
+// Whether the line changes where a student who only has the hints can't be told of it.
+fn DrawnLine.changes_unseen(self) -> Bool {
+  (@fate is :reworded | :removed and not @was_hint)
+    or (@fate is :reworded | :added and not @is_hint)
+}
+
+// Corrects a solution that was all out at an earlier correction, but now has only its hints out.
+fn rule_broken_after_set_back(was: List<Line>, now: List<Line>, title: Str) -> Text? {
+  times = Schedule { hints_at: Moment.epoch(), solution_at: Moment.epoch() + 1h }
+  [earlier, later] = [("Test", was), ("{title}", now)].map(((named, lines)) => {
+    solution = Solution { title: named, lines: [given("x"), rearranged("x")] + lines }
+    Release(Draft(checker.check(solution)), checker.recheck(solution), times)
+  }) else panic("there are two")
+
+  var before = one_course()
+  before.releases.put(("c", "s"), Private("c", earlier))
+  before.corrections.put(("c", "s", "1"), correction_of("2x", "2*x", Moment.epoch() + 2h))
+  seen = earlier.sheet(Moment.epoch()) else panic("its hints are out")
+  shown = later.sheet(Moment.epoch()) else panic("its hints are out")
+  broken_rule(before, "lecturer", state => {
+    state.releases.put(("c", "s"), Private("c", later))
+    if Correction.between(seen, shown, "Tidier", Moment.epoch()) is some(made) {
+      state.corrections.put(("c", "s", "2"), Private("c", made))
+    }
+  })
+}
+
+fn noted(note: Str, is_hint: Bool) -> Line { Line { ..rearranged("x"), note, is_hint } }
+
+const set_back = "students saw this before the server's clock was set back"
+
+test "after the clock is set back, a solution changes just if students are told of each line" (
+  drawn: List<DrawnLine>,
+  is_retitled: Bool,
+) {
+  lines = drawn.first_items(6)
+  var was = List<Line>(), now = List<Line>()
+  for at, line in lines {
+    if line.fate is not :added { was.push(noted("{at}", line.was_hint)) }
+    if line.fate is not :removed {
+      now.push(noted(if line.fate is :kept { "{at}" } else { "new {at}" }, line.is_hint))
+    }
+  }
+
+  broken = rule_broken_after_set_back(was, now, if is_retitled { "Other" } else { "Test" })
+  expect broken == if lines.any(line => line.changes_unseen()) { set_back } else { none }
+}
+
+test "nor does a line that's held back change places with a hint" {
+  (hint, hidden) = (noted("a", true), noted("b", false))
+  expect rule_broken_after_set_back([hint, hidden], [hidden, hint], each("Test", "Other"))
+    == set_back
 }
