@@ -136,7 +136,8 @@ Releasing
   get the old one while the change was being saved. A longer disk stall could still let them.
 - The server's clock is trusted. If it's set back past a release time, those lines are held back
   again, and a lecturer can change or postpone them with no correction. That gets 409 only if a
-  correction was made while they were out.
+  correction was made while they were out, and then so does a correction that changes one of them.
+  Making such a line a hint, or a hint no longer one, doesn't count as changing it.
 - A correction lists changes only to what was out when it was made, and if there are none, students
   aren't told. A line that was only renumbered isn't listed.
 - A draft that has a release can't be deleted.

@@ -11,8 +11,33 @@ pub fn explains(changes: Changes, was: Sheet, now: Sheet) -> Bool {
       ..hint,
       number: 0,
     })
-    and explains_list(changes.lines, was.lines, now.lines, line => SheetLine { ..line, number: 0 })
+    and explains_list(changes.lines, was.lines, now.lines, without_number)
 }
+
+// Whether the sheets can be set side by side so that each line that differs is quoted. The changes
+// may quote more, as they do when a line has only been made a hint.
+pub fn covers_lines(changes: Changes, was: Sheet, now: Sheet) -> Bool {
+  others = now.lines.map(without_number)
+  is_added = now.lines.map(line => changes.lines.any(change => change.after == line))
+
+  // `fits[count]` is whether the lines of `was` so far go beside the first `count` of `now`.
+  var fits = List.filled_by(others.size + 1, count => not is_added[..count].has(false))
+  for line in was.lines {
+    (text, is_removed) = (without_number(line), changes.lines.any(change => change.before == line))
+    var next: List<Bool> = [is_removed and fits[0]]
+    for at, other in others {
+      next.push(
+        (fits[at] and other == text) or (is_removed and fits[at + 1]) or (is_added[at] and next[at])
+      )
+    }
+
+    fits = next
+  }
+
+  fits[others.size]
+}
+
+fn without_number(line: SheetLine) -> SheetLine { SheetLine { ..line, number: 0 } }
 
 fn explains_text(told: Change<Text>?, was: Str, now: Str) -> Bool {
   change = told else return was == now

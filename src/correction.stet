@@ -28,6 +28,12 @@ pub fn Correction.explains(self, was: Sheet, now: Sheet, at: Moment) -> Bool {
   @made_at == at and not @changes.is_empty() and audit.explains(@changes, was, now)
 }
 
+// Whether it lists every line that differs between two sheets, which may have more lines than those
+// that it was made from.
+pub fn Correction.covers_lines(self, was: Sheet, now: Sheet) -> Bool {
+  audit.covers_lines(@changes, was, now)
+}
+
 // A correction, as students are told of it.
 pub data Notice is Json { made_at: Moment, reason: Text?, changes: Changes }
 

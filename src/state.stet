@@ -99,13 +99,18 @@ pub State is saved_state.Stored {
 
     tx.guard_rule("what students have seen changes only by a correction", no_silent_change)
 
-    // If the clock has gone back, a correction still shows how much had come out.
+    // If the clock has gone back, a correction still shows how much had come out. A new one can
+    // only list the lines that are out now, so it mustn't change the rest.
     outlasts_clock = releases.all_changes(before.releases, (key, was, now) => {
       reader = private_rows.read_as(key.0)
       corrected_at = before.last_corrected_at(key, reader) else return true
-      corrected_at <= tx.now
-        or corrections.count_under(key) > before.corrections.count_under(key)
-        or keeps_what_is_out(was, now, reader, corrected_at)
+      if corrected_at <= tx.now or keeps_what_is_out(was, now, reader, corrected_at) { return true }
+      seen = sheet_in(was, reader, corrected_at) else return false
+      shown = sheet_in(now, reader, corrected_at) else return false
+      corrections.count_under(key) > before.corrections.count_under(key)
+        and corrections.all_changes(before.corrections, (_, _, made) => {
+          made?.read(reader)?.covers_lines(seen, shown) == true
+        })
     })
 
     tx.guard_rule(
