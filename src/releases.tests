@@ -449,3 +449,26 @@ test "but what's still out can be corrected" {
     expect class.read(id).text_at("title") == "Gradient"
   })
 }
+
+test "doubtful numbers and derivatives are released or put out as corrections only once approved" {
+  (first, second, last) = each(
+    ("x^3 - 2x + 5 = 0", substituted([("x", "2")], "8 - 4 + 5 = 0"), rearranged("7 = 0")),
+    ("y = x^2", substituted([("x", "2")], "y = 4"), differentiated("x", "dy/dx = 2x")),
+    ("y = (2x+1)^2", substituted([("u", "2x+1")], "y = u^2"), differentiated("u", "dy/dx = 4u")),
+  )
+
+  is_correction = each(false, true)
+  with_server(() => {
+    class = open_class("ann")
+    id = class.write(worked())
+    if is_correction { expect class.release(id, 1, "now", "now").status() == 200 }
+    _ = class.revise(id, 1, Solution { title: "Tangent", lines: [given(first), second, last] })
+    for is_approved in [false, true] {
+      if is_approved { expect class.approve(id, 2, 3).status() == 200 }
+      reply = if is_correction { class.correct(id, 2) } else { class.release(id, 2, "now", "now") }
+      expect reply.status() == if is_approved { 200 } else { 409 }
+      expect reply.contains("needs_approval") != is_approved
+      expect class.read(id).contains(last.expression) == is_approved
+    }
+  })
+}
