@@ -5,7 +5,8 @@ import ./mistakes { Mistake, follow, settle }
 import ./solution { Line, Solution, place }
 import ./steps {
   Chain, Outcome, brings_in, can_be_read, chain_of, divides_by_zero, goes_back, has_doubtful_left,
-  integrates_by_name, is_right, may_change_roots, needs_imaginary, was_given_value,
+  follows_value, has_other_numbers, is_for_lecturer, needs_chain_rule, integrates_by_name, is_right,
+  may_change_roots, needs_imaginary, was_given_value,
 }
 
 // A `mistake` doesn't follow from the line above. An `inherited` line does, but is still wrong.
@@ -32,25 +33,29 @@ pub spec fn is_fair(verdict: Verdict, lines: [Line], at: Int) -> Bool {
   match verdict {
     :given => false
 
-    // A wrong step is never passed. Nor is one that may lose or gain a root, an integration
-    // by a name, a doubtful left side or a substitution that goes back.
+    // A wrong step is never passed. Nor is one that may lose or gain a root, a false equation with
+    // other numbers, an integration by a name, a doubtful left side or a step for the lecturer.
     :correct | :inherited => is_right(above, line) == true
       and not may_change_roots(above, line)
       and not integrates_by_name(lines, at)
       and not has_doubtful_left(above, line)
-      and not goes_back(lines, at)
+      and not has_other_numbers(above, line)
+      and not is_for_lecturer(lines, at)
 
     // Correct work is never blamed, however wrong the line above is. Nor is work on another line.
-    :mistake => (is_right(above, line) == false and not goes_back(lines, at))
+    :mistake => (is_right(above, line) == false and not is_for_lecturer(lines, at))
       or divides_by_zero(line)
       or not can_be_read(above)
 
-    // Only complex numbers, a doubtful left side, and letters that a substitution has tied
-    // together, stop a step that can be worked out from being judged. Tied letters never hold up a
-    // right rearrangement, and a wrong one is a mistake unless they show it to be right.
+    // Only complex numbers, a doubtful left side, other numbers, the chain rule, and letters that a
+    // substitution has replaced or tied together, stop a step that can be worked out from being
+    // judged. Tied letters never hold up a right rearrangement, and a wrong one is a mistake unless
+    // they show it to be right.
     :unchecked => is_right(above, line) is none
       or needs_imaginary(above, line)
       or (is_right(above, line) == true and has_doubtful_left(above, line))
+      or (is_right(above, line) == true and has_other_numbers(above, line))
+      or needs_chain_rule(line)
       or ((line.step is :substitute(_)
           or line.step.is_calculus()
           or chain_of(lines, at)?.needs_meanings(above, line) == true)
@@ -126,8 +131,13 @@ pub fn check(solution: Solution) -> Checked {
       chain.sees_going_back(place(solution.lines, at - 1), line)
     }
 
+    prove if at > 0 {
+      follows_value(solution.lines, at)
+        == chain.sees_value_gone(place(solution.lines, at - 1), line)
+    }
+
     outcome = chain.judge(line)
-    prove if goes_back(solution.lines, at) {
+    prove if is_for_lecturer(solution.lines, at) {
       outcome is :unknown(_) or (outcome is :wrong(_) and divides_by_zero(line))
     }
 

@@ -8,7 +8,7 @@ import ./checker { Rechecked }
 import ./draft { Draft }
 import ./schedule { Schedule }
 import ./solution { Line, Step, place }
-import ./steps { goes_back, integrates_by_name, is_right }
+import ./steps { has_other_numbers, integrates_by_name, is_for_lecturer, is_right }
 
 pub type Release { draft: Draft, pub readonly schedule: Schedule }
   // allow(slow-guard): a solution has at most 100 lines
@@ -52,10 +52,18 @@ pub fn Release.new(take draft: Draft, fresh: Rechecked, schedule: Schedule) -> R
     }
   }
 
-  // Nor does a substitution that goes back.
+  // Nor does a substitution that goes back, calculus after the value is put in, or a derivative by
+  // another letter.
   claim if succeeds {
     every at in 1..lines.size {
-      if goes_back(lines, at) { draft.approved.has(at + 1) }
+      if is_for_lecturer(lines, at) { draft.approved.has(at + 1) }
+    }
+  }
+
+  // Nor does a false equation whose numbers aren't those that its step gives.
+  claim if succeeds {
+    every at in 1..lines.size {
+      if has_other_numbers(place(lines, at - 1), place(lines, at)) { draft.approved.has(at + 1) }
     }
   }
 

@@ -198,6 +198,28 @@ pub spec fn has_doubtful_left(above: Placed, line: Placed) -> Bool {
   }
 }
 
+// Its line is a false equation with no letters, whose polynomial isn't what the step gives.
+pub spec fn has_other_numbers(above: Placed, line: Placed) -> Bool {
+  opaque
+  :done(after) = read_line(line) else return false
+  if not after.is_false() { return false }
+  :done(before) = read_line(above) else return true
+  :done(operation) = read_step(line) else return true
+  not gives_exactly(line.step, operation, before, after)
+}
+
+spec fn gives_exactly(
+  step: Step,
+  operation: Operation,
+  above: Statement,
+  written: Statement,
+) -> Bool {
+  opaque
+  input(step, above) is some(from)
+    and operation.worked_on(from) is :done(expected)
+    and written.value == expected
+}
+
 spec fn has_i_or_j(one: Polynomial, other: Polynomial) -> Bool {
   one.has_letter("i") or one.has_letter("j") or other.has_letter("i") or other.has_letter("j")
 }
@@ -231,6 +253,45 @@ pub spec fn goes_back(lines: [Line], at: Int) -> Bool {
   if not (1 <= at < lines.size) { return false }
   is_repeat = any letter in lines[at].step.letters() { was_given_value(lines, at, letter) }
   leaves_behind(place(lines, at - 1), place(lines, at), is_repeat)
+}
+
+// Whether it's calculus after the value is put in, by the rule in README.md. This speaks only of a
+// line above that can be read.
+pub spec fn follows_value(lines: [Line], at: Int) -> Bool {
+  opaque
+  if not (1 <= at < lines.size) { return false }
+  letter = variable_gone(place(lines, at - 1), place(lines, at)) else return false
+  was_given_value(lines, at, letter)
+}
+
+// The variable of calculus on a line with an equals sign, if the line above doesn't have it.
+pub spec fn variable_gone(above: Placed, line: Placed) -> Text? {
+  :done(before) = read_line(above) else return none
+  letter: Text = match line.step {
+    :differentiate(differentiation) => differentiation.variable
+    :integrate(integration) => integration.variable
+    else => return none
+  }
+
+  if line.expression.has('=') and not before.value.has_letter(letter) { letter } else { none }
+}
+
+// Its label is a derivative by one letter, and it differentiates by another, or rearranges or
+// substitutes in a derivative by another.
+pub spec fn needs_chain_rule(line: Placed) -> Bool {
+  opaque
+  line.left().derivative_by() is some(letter)
+    and ((line.step is :differentiate(by) and by.variable != letter)
+      or (line.step is :rearrange | :substitute(_)
+        and line.left_above.derivative_by() is some(other)
+        and other != letter))
+}
+
+// Whether the step is one that's unchecked whatever its line says.
+pub spec fn is_for_lecturer(lines: [Line], at: Int) -> Bool {
+  goes_back(lines, at)
+    or follows_value(lines, at)
+    or (1 <= at < lines.size and needs_chain_rule(place(lines, at)))
 }
 
 pub spec fn was_given_value(lines: [Line], at: Int, letter: Str) -> Bool {
@@ -307,6 +368,11 @@ pub spec fn Chain.sees_going_back(self, above: Placed, line: Placed) -> Bool {
   leaves_behind(above, line, line.step.letters().any(letter => @valued.has(letter)))
 }
 
+// Whether `line` is calculus after the value is put in, given the chain's substitutions.
+pub spec fn Chain.sees_value_gone(self, above: Placed, line: Placed) -> Bool {
+  variable_gone(above, line) is some(letter) and @valued.has(letter)
+}
+
 pub spec fn Chain.ends_with(self, line: Placed) -> Bool {
   @last_has_equals == line.expression.has('=') and match read_line(line) {
     :done(statement) =>
@@ -362,13 +428,21 @@ pub fn Chain.judge(edit self, line: Placed) -> Outcome {
     if (old self).ends_with(above) and result is :follows { not may_change_roots(above, line) }
   }
 
-  // A substitution that goes back is unchecked, unless it divides by zero.
+  claim every above: Placed {
+    if (old self).ends_with(above) and result is :follows { not has_other_numbers(above, line) }
+  }
+
+  // A substitution that goes back is unchecked, unless it divides by zero. So is calculus after the
+  // value is put in, and a derivative by another letter.
   claim every letter: Text {
     @has_valued(letter) == ((old self).has_valued(letter) or gives_value(line.step, letter))
   }
 
   claim every above: Placed {
-    if (old self).ends_with(above) and (old self).sees_going_back(above, line) {
+    if (old self).ends_with(above)
+        and ((old self).sees_going_back(above, line)
+          or (old self).sees_value_gone(above, line)
+          or needs_chain_rule(line)) {
       result is :unknown(_) or (result is :wrong(_) and divides_by_zero(line))
     }
   }
@@ -384,6 +458,9 @@ pub fn Chain.judge(edit self, line: Placed) -> Outcome {
         :unknown(_) => is_right(above, line) is none
           or needs_imaginary(above, line)
           or (is_right(above, line) == true and has_doubtful_left(above, line))
+          or (is_right(above, line) == true and has_other_numbers(above, line))
+          or needs_chain_rule(line)
+          or (old self).sees_value_gone(above, line)
           or line.step is :substitute(_)
           or (@has_names() and (line.step.is_calculus() or (old self).needs_meanings(above, line)))
       }
@@ -484,6 +561,16 @@ fn Chain.doubt_about(
   step_reading: Attempt<Operation>,
 ) -> Text? {
   proved require identical(reading, read_line(line)) and identical(step_reading, read_step(line))
+  claim if needs_chain_rule(line) { result is not none }
+  claim if line.step is :start { result is none }
+  claim every above: Placed {
+    if @ends_with(above) and can_be_read(above) {
+      (if @sees_going_back(above, line) or @sees_value_gone(above, line) { result is not none })
+        and (if result is not none {
+          line.step is :substitute(_) or @sees_value_gone(above, line) or needs_chain_rule(line)
+        })
+    }
+  }
 
   if @is_left_behind_by(line, reading, step_reading) {
     return "it puts a value back, so check it against the earlier equation that it uses"
@@ -499,6 +586,8 @@ fn Chain.doubt_about(
 
 // The letter that the step's derivative is by, and the one that its label says, if they differ.
 fn crossed_variables(line: Placed) -> (Text, Text)? {
+  claim (result is not none) == needs_chain_rule(line)
+
   labeled = try line.left().derivative_by()
   worked: Text = match line.step {
     :differentiate(differentiation) => differentiation.variable
@@ -769,8 +858,12 @@ fn doubt_about_numbers(
   above: Statement,
   written: Statement,
 ) -> Text? {
+  claim (result is not none)
+    == (written.is_false() and not gives_exactly(step, operation, above, written))
+
   if not written.is_false() { return none }
-  :done(expected) = operation.worked_on(try input(step, above)) else return none
+  from = input(step, above) else panic("the step follows, so it takes this kind of line")
+  :done(expected) = operation.worked_on(from) else panic("the step follows, so it was worked out")
   if written.value == expected { return none }
   gives = expected.as_constant().map(gap => "{gap}") else "an equation with a letter"
   "its left minus right is {written.value}, where the step gives {gives}, so check its numbers, since both sides may have been scaled"
