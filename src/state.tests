@@ -243,3 +243,14 @@ test "nor does a line that's held back change places with a hint" {
   expect rule_broken_after_set_back([hint, hidden], [hidden, hint], each("Test", "Other"))
     == set_back
 }
+
+test "in the longest solution, one line that's held back is noticed among the hints that change" {
+  last = each("old", "new")
+  [was, now] = ["old", "new"].map(word => {
+    List.filled_by(97, at => noted("n".repeat(2_400) + "{word} {at}", true))
+  }) else panic("there are two")
+
+  broken =
+    rule_broken_after_set_back(was + [noted("old", false)], now + [noted(last, false)], "Test")
+  expect broken == if last == "new" { set_back } else { none }
+}

@@ -6,7 +6,7 @@ import json { Json }
 import settings
 import web
 
-data Step is Json { type: Text, values: Map<Text, Text>? = none }
+data Step is Json { type: Text, values: Map<Text, Text>? = none, variable: Text? = none }
 data Line is Json { step: Step, expression: Text, note: Text }
 data Solution is Json { title: Text, lines: List<Line> }
 
@@ -65,6 +65,12 @@ fn sum_of(letter: Str, count: Int) -> Text {
 fn expect_verdicts(report: Report, verdict: Str) {
   if report.findings.count(finding => finding.verdict == verdict) != most_lines - 1 {
     panic("a step has the wrong verdict")
+  }
+}
+
+fn expect_reasons(report: Report, words: Str) {
+  if not report.findings[1..].all(finding => finding.reason?.contains(words) == true) {
+    panic("a step has the wrong reason")
   }
 }
 
@@ -131,9 +137,18 @@ fn main() {
 
   gone_back = api.post_json<Report>(drafts, put_back)
   expect_verdicts(gone_back, "unchecked")
-  if not gone_back.findings[1..].all(each => each.reason?.contains("earlier equation") == true) {
-    panic("a step doesn't go back")
-  }
+  expect_reasons(gone_back, "earlier equation")
+
+  // Thousands of terms cancel, and leave a false equation with other numbers.
+  numbers = api.post_json<Report>(drafts, largest(at => "{terms} = {terms} + {at + 1}"))
+  expect_verdicts(numbers, "unchecked")
+  expect_reasons(numbers, "check its numbers")
+
+  // Each derivative of thousands of terms is labeled with another letter.
+  by_u = Step { type: "differentiate", variable: "u" }
+  crossed = api.post_json<Report>(drafts, largest_by(by_u, 2_000, _ => "dy/dx = u{terms}"))
+  expect_verdicts(crossed, "unchecked")
+  expect_reasons(crossed, "chain rule")
 
   // Every step is approved, and a copy of them all is released as it is.
   unreadable = api.post_json<Report>(drafts, largest(at => "sin({at}x)"))
