@@ -1,11 +1,11 @@
 # Notes
 
 ## Open questions
-- **Should approvals come along when a tutor copies?** The ticket says that tutors may copy, and that
-  approvals come along, but by rule 7 only a course's lecturers approve. Otherwise a tutor could put
-  in front of Spring's students a step that no lecturer of Spring has approved. So here approvals come
-  along only if the caller is a lecturer in the course that gets the copy. A tutor's copy has none,
-  even in the same course, since no tutor's request may add an approval to a draft.
+- **Does a false equation that comes from a mistake inherit it?** `h(t) = t + 2`; `h(t) = t + 7`;
+  `h(0) = 7` used to end in `correct`. The ticket allows correct or inherited there, and says that no
+  other step is judged differently. But an equation only stops inheriting once it would be correct
+  against what the steps give without the mistakes, and `h(0) = 7` no longer would be. So here it's
+  inherited. The mistake blocks release either way.
 
 ## Rules that must always hold
 1. A solution with a step that's known to be wrong never reaches students, even as a correction.
@@ -19,7 +19,8 @@
 8. An integration by a name, which is a letter that a substitution brings in, is never released
    without a lecturer's approval.
 9. A step that's wrong on every reading in README.md blocks release, and can't be approved. Where
-   tied letters stop it from being judged at all (see below), it isn't known to be wrong.
+   rule 13, 18 or 19, or tied letters (see below), stop it from being judged at all, it isn't known
+   to be wrong.
 10. A rearrangement between equations that's marked correct or inherited never loses or gains a real
     root, however close the roots are.
 11. A `reject` step never reaches students without a lecturer's approval.
@@ -36,8 +37,10 @@
     step gives, or a lecturer has approved the step.
 18. Calculus after its variable's value is put in is never marked correct or inherited, and never
     reaches students without a lecturer's approval.
-19. Nor is a step whose label is a derivative by another letter than the work is.
+19. The same goes for a step whose label is a derivative by one letter, if it's a differentiation by
+    another, or a rearrangement or a substitution below a derivative by another.
 20. Whoever can sign up can be enrolled under that name.
+21. A tutor's copy has no approvals, even in the same course.
 
 ## Other rules
 Checking
@@ -106,18 +109,19 @@ Equations
   tutor has to write `z = ±i` first.
 - A rearrangement that drops a root that a name can't take is unchecked. After `u = x^2`, that's
   `u^2 - 3u - 4 = 0` to `u = 4`.
-- An equation with no letters is true or false, and any true one follows from any other. A false one
-  is unchecked if its sides are only swapped, as in `9 = 4` to `4 = 9`, since that changes the sign.
+- An equation with no letters is true or false, and any true one follows from any other. The rule on
+  false ones covers `x + 1 = x`, whose letters cancel, and `x^2 + 1 = 0` to `1 = 0`.
 - If neither polynomial divides the other, a step in one letter is a mistake even if its roots are
   too large to compare, and its reason says so.
 - A step between equations that's a mistake as written is unchecked if it's correct once what its
   letters stand for is put in.
 - The checker works on past an equation that it can't read, unless that's a `reject`, an
-  antiderivative, a step that goes back or the wrong kind of line. So `x^2 = 4`, `x = sqrt(4)`,
-  `x = 2` has a mistake on line 3, and a tutor who means to drop a root has to say `reject`.
+  antiderivative, a step under rule 13, 18 or 19, or the wrong kind of line. So `x^2 = 4`,
+  `x = sqrt(4)`, `x = 2` has a mistake on line 3, and a tutor who means to drop a root has to say
+  `reject`.
 - An equation also stops inheriting one of several mistakes once that one's effect has gone. It
-  can't be told whether it has after a `reject`, a step that goes back, or one on the wrong kind of
-  line.
+  can't be told whether it has after a `reject`, a step under rule 13, 18 or 19, or one on the wrong
+  kind of line.
 - `expected` for an equation is solved for the line's left side if that's a letter and it can be, and
   otherwise ends in `= 0`. It has no label, nor a left side that calculus would keep, and there's
   none for a `reject`.

@@ -178,7 +178,8 @@ that a substitution brings in, such as u in `u = 2x + 1`.
 
 No line inherits from these. They're simple rules, and don't catch every use: `h(x)` and `xf(x)` are
 still products, and after `x = 2t` an integration by t is judged as it's written. So is a derivative
-by a name, with no chain rule. Otherwise i and j are ordinary letters in an expression.
+by a name, unless its label is by another letter. Otherwise i and j are ordinary letters in an
+expression.
 
 ## Copying a solution
 Someone who's a tutor or a lecturer in two courses can copy a draft from one to the other. For a
@@ -193,7 +194,8 @@ checked afresh, so it may have a mistake. A release and its corrections stay beh
 the two drafts have nothing to do with each other.
 
 If the caller is a lecturer in the course `to`, each approved step that's still unchecked is approved
-in the copy too. **A tutor's copy has no approvals,** since only a course's lecturers approve.
+in the copy too. **A tutor's copy has no approvals,** even in the same course, since only lecturers
+approve.
 
 A refused copy saves nothing. A body without both fields gets 400, and otherwise the first of these
 that fits gives the answer:
@@ -235,8 +237,8 @@ staff are a course's tutors and lecturers.
 
 ## What's proved, and what's tested
 The proofs take the server library on trust, and have two limits:
-- They take the algebra's word for what a line says and what a step gives. Reading lines, telling
-  which kinds of line a step takes, working with polynomials, counting roots and following what
+- They take the algebra's word for what a line says and what a step gives. Reading lines and labels,
+  telling which kinds of line a step takes, working with polynomials, counting roots and following what
   letters stand for are only tested. So *right* and *wrong* below mean by the rules above, and a slip
   that those rules let through can still be released. One is `s(2) = 40` from `s = 5t^2`.
 - Apart from the rules on roles, they're about the functions that the routes call. That a route gives
@@ -252,16 +254,20 @@ Proved:
   correct or inherited only if one polynomial is a multiple of the other, or counting their real
   roots showed that none was lost or gained. Calculus that keeps its left side is never marked
   correct or inherited, and nor is a rearrangement from one label to another.
-- **Three kinds of step are never marked correct or inherited, or released without an approval:**
+- **Six kinds of step are never marked correct or inherited, or released without an approval:**
   - A `reject`.
   - A substitution that goes back. It's unchecked unless it divides by zero, but that's only tested
     where its line or the one above can't be read.
+  - A step to a false equation with no letters, unless its polynomial is exactly what the step gives.
+  - Calculus after the value is put in, and a step that comes under the chain rule. These two are
+    unchecked unless they divide by zero, but that's only tested where the line above can't be read.
   - An integration by a name. That's proved if the name is on its substitution's line, and that line
     and the one above it can be read. For other names, it's only tested.
 - **Steps aren't left unchecked for no reason.** These hold for a step that the algebra can work out:
   - A wrong `reject` is always a mistake.
   - A wrong rearrangement or `equate` is a mistake, unless it's shown to be right by what its letters
-    stand for, or by taking the square of i or j to be -1, or it compares equations that have i or j.
+    stand for, or by taking the square of i or j to be -1, or it compares equations that have i or j,
+    or it comes under the chain rule.
   - Until the first substitution, a step is unchecked only by the rules on equations, or on i and j.
 
   When a substitution, or calculus below one, is unchecked is otherwise only tested. So is that a step
@@ -294,7 +300,8 @@ Checked as the server runs:
   and quote only what was or is now out. This check shares no comparison with the code that makes
   corrections.
 - On every save, a release doesn't change in the 10 seconds before one of its times, and what was out
-  at a correction isn't taken back after the clock is set back.
+  at a correction isn't taken back after the clock is set back. A new correction then has to list
+  every line that differs from what was out, so it can't change one that's held back again.
 - On every save, at most one solution's draft or release changes, and a new draft has no release. So
   no request changes both an original and its copy, and a copy starts out hidden from students.
 - On every call, the factor that's canceled from a fraction divides both of its numbers.
@@ -311,6 +318,9 @@ Only tested:
   and `expected` are tested by examples.
 - Roots that are put back into any formula, with the work below them. That a substitution which
   doesn't go back is still judged is tested by examples, and by the model of formulas.
+- Numbers that are put into a cubic, calculus on any formula after its value is put in, and derivatives
+  by u that are labeled as by x, each with a mistake above it and without.
+- That whoever can sign up can be enrolled, for drawn names.
 - That `+-` can't be read, for drawn signs in each part of an equation.
 - That a solution with no equals sign keeps its verdicts, by the models that it had before.
 - Chains of substitutions, against what their letters really stand for, and integrals by

@@ -699,3 +699,12 @@ test "the chain rule is only asked about where the labels show it" {
   expect after_naming([differentiated("u", "2u"), rearranged("dy/dx = 2u")]) == "correct, correct"
   expect verdicts("f'(x) = 2x", [substituted([("x", "a")], "f'(a) = 2a")]) == "unchecked"
 }
+
+test "only the difference between the sides is checked, and only f and g are functions" {
+  (above, line) = each(
+    ("x^2 = 4", each(substituted([("x", "3")], "10 = 5"), substituted([("x", "2")], "7 = 7"))),
+    ("s = 5t^2", substituted([("t", "2")], "s(2) = 40")),
+  )
+
+  expect verdicts(above, [line]) == "correct"
+}
