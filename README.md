@@ -157,7 +157,7 @@ These rules have limits:
   `f'(x) = 2x` to `f(3) = 9`, where the line above still has x; and putting in a value that isn't a
   root of the equation above, such as a rounded one.
 - Calculus after the value is put in is judged as it's written if its line has no equals sign, so
-  `x^2`, `4`, `0` is correct. So is calculus where the line above still has the letter.
+  `x^2`, `4`, `0` is correct. The same goes if the line above still has the letter.
 - A forgotten chain rule passes if no label shows it, as in `y' = 2u`, where the right `y' = 4u` is a
   mistake. Only the line straight above counts, so `2u` to `dy/dx = 2u` is correct. The rule doesn't
   look at an integration's label.
