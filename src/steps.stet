@@ -835,7 +835,7 @@ fn judge_rejection(kept: Polynomial, all: Polynomial, from: Int, number: Int) ->
   }
 }
 
-// Apart from the chain rule, this is the one check that labels, and the left sides in calculus, get.
+// Apart from the chain rule, this is the only check on labels, and on the left sides in calculus.
 fn doubt_about_left(step: Step, above: Statement, written: Statement) -> Text? {
   match (above.form, written.form) {
     (:labeled(was), :labeled(now)) if step is :rearrange and was != now =>
