@@ -1,46 +1,33 @@
 # Notes
 
 ## Open questions
-- **Does a false equation that comes from a mistake inherit it?** `h(t) = t + 2`; `h(t) = t + 7`;
-  `h(0) = 7` used to end in `correct`. The ticket allows correct or inherited there, and says that no
-  other step is judged differently. But an equation only stops inheriting once it would be correct
-  against what the steps give without the mistakes, and `h(0) = 7` no longer would be. So here it's
-  inherited. The mistake blocks release either way.
+There are none.
 
 ## Rules that must always hold
-1. A solution with a step that's known to be wrong never reaches students, even as a correction.
+1. A step that's known to be wrong blocks release, even as a correction, and can't be approved. A step
+   is known to be wrong if it divides by zero, or if it's judged and is wrong on every reading in
+   README.md.
 2. A step that the checker can't handle is labeled unchecked, and reaches students only after a
-   lecturer has approved that very step.
-3. A student can't fetch a solution line before its release time, by any route.
-4. Algebra is exact: a wrong step is never called correct, however small the error.
-5. Correct work on a wrong line is never blamed as a fresh mistake, unless that line can't be read.
+   lecturer has approved that very step. These are never marked correct or inherited:
+   - a substitution that goes back
+   - calculus after its variable's value is put in
+   - a step whose label is a derivative by one letter, if it's a differentiation by another, or a
+     rearrangement or a substitution below a derivative by another
+   - a `reject`
+   - an integration by a name, which is a letter that a substitution brings in
+   - a false equation with no letters, unless its left minus right is exactly what its step gives
+3. Algebra is exact. A wrong step is never marked correct or inherited, however small the error, and
+   nor is a rearrangement that loses or gains a real root, however close the roots are.
+4. Correct work on a wrong line is never blamed as a fresh mistake, unless that line can't be read.
+5. A student can't fetch a solution line before its release time, by any route, and sees nothing of a
+   copy until it's released in their own course.
 6. What students have been shown changes only by a correction that says exactly which lines changed.
-7. Only a course's lecturers approve, release and correct, and outsiders see nothing of the course.
-8. An integration by a name, which is a letter that a substitution brings in, is never released
-   without a lecturer's approval.
-9. A step that's wrong on every reading in README.md blocks release, and can't be approved. Where
-   rule 13, 18 or 19, or tied letters (see below), stop it from being judged at all, it isn't known
-   to be wrong.
-10. A rearrangement between equations that's marked correct or inherited never loses or gains a real
-    root, however close the roots are.
-11. A `reject` step never reaches students without a lecturer's approval.
-12. Saved courses still open, and a solution with no equals sign, `equate` or `reject` keeps the
-    verdicts that it had before equations were checked.
-13. A substitution that goes back is never marked correct or inherited, and never reaches students
-    without a lecturer's approval.
-14. A solution with no step that rule 13, 17, 18 or 19 is about, and no `+-` or `-+` on a line with
-    an equals sign, keeps the verdicts that it had before those rules.
-15. Copying never changes the original. Afterwards, nothing that's done to one of the two changes the
-    other.
-16. Students see nothing of a copy until it's released in their own course.
-17. A false equation with no letters reaches students only if its left minus right is exactly what its
-    step gives, or a lecturer has approved the step.
-18. Calculus after its variable's value is put in is never marked correct or inherited, and never
-    reaches students without a lecturer's approval.
-19. The same goes for a step whose label is a derivative by one letter, if it's a differentiation by
-    another, or a rearrangement or a substitution below a derivative by another.
-20. Whoever can sign up can be enrolled under that name.
-21. A tutor's copy has no approvals, even in the same course.
+7. Only a course's lecturers approve, release and correct, so a tutor's copy has no approvals, even in
+   the same course. Outsiders see nothing of the course.
+8. Copying never changes the original. Afterwards, nothing that's done to one of the two changes the
+   other.
+9. Whoever can sign up can be enrolled under that name.
+10. Saved courses still open.
 
 ## Other rules
 Checking
@@ -116,12 +103,14 @@ Equations
 - A step between equations that's a mistake as written is unchecked if it's correct once what its
   letters stand for is put in.
 - The checker works on past an equation that it can't read, unless that's a `reject`, an
-  antiderivative, a step under rule 13, 18 or 19, or the wrong kind of line. So `x^2 = 4`,
+  antiderivative, one of the first three steps in rule 2, or the wrong kind of line. So `x^2 = 4`,
   `x = sqrt(4)`, `x = 2` has a mistake on line 3, and a tutor who means to drop a root has to say
   `reject`.
 - An equation also stops inheriting one of several mistakes once that one's effect has gone. It
-  can't be told whether it has after a `reject`, a step under rule 13, 18 or 19, or one on the wrong
+  can't be told whether it has after one of the first four steps in rule 2, or one on the wrong
   kind of line.
+- A false equation with no letters inherits each mistake that changes its numbers. So after
+  `h(t) = t + 2` and the wrong `h(t) = t + 7`, `h(0) = 7` is inherited.
 - `expected` for an equation is solved for the line's left side if that's a letter and it can be, and
   otherwise ends in `= 0`. It has no label, nor a left side that calculus would keep, and there's
   none for a `reject`.
