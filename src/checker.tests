@@ -189,6 +189,21 @@ test "a wrong rearrangement below a name is a mistake, even if the name is too l
   ]) == "correct, mistake"
 }
 
+test "a mistake below a line that can't be read is traced to the last line that can" {
+  lines: List<Line> = [rearranged("x^2 + 2x + 1)"), rearranged("x^2 + 3x + 1")]
+  expect verdicts("(x+1)^2", lines) == "unchecked, mistake"
+  last = checked("(x+1)^2", lines).findings[2]
+  expect last.reason
+    == "it doesn't follow from line 1, so this step or an unchecked one between them is wrong"
+  expect last.expected == "x^2 + 2*x + 1"
+}
+
+test "what's expected is left out if it's too long to help" {
+  (above, size) = each(("(x+1)^30", some(418)), ("(x+1)^60", none))
+  last = checked(above, [rearranged("x")]).findings[1]
+  expect last.verdict is :mistake and last.expected?.size == size
+}
+
 // The model keeps a polynomial in x as its list of coefficients. It works the solution as the tutor
 // wrote it, and beside it as it should have been.
 type Coefficient = Int where -2 <= it <= 2

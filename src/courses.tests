@@ -59,6 +59,18 @@ test "a course keeps a lecturer, even if two demote each other at once" {
   })
 }
 
+test "a lecturer can't remove themselves from their course" {
+  with_server(() => {
+    class = open_class("ann")
+    id = anonymous()
+      .post("/login", "name=ann_lecturer&password=ann_lecturer+password", :form)
+      .text_at("id")
+    refusal = class.lecturer.delete("{class.path}/members/{id}")
+    expect refusal.status() == 409 and refusal.text_at("error") == "own_role"
+    expect class.lecturer.get("/courses").text_at("items.0.role") == "lecturer"
+  })
+}
+
 fn credentials(name: Str) -> Text {
   json.object().put("name", name).put("password", "a long password").finish()
 }

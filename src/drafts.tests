@@ -2,6 +2,7 @@ import tasks
 import server/scenarios
 import ./campus { open_class, with_server, worked }
 import ./drafting { given, rearranged }
+import ./solution { Line }
 
 with scenarios
 
@@ -113,5 +114,61 @@ test "a lecturer can approve a right product of complex numbers, but not a wrong
 
     expect class.approve(id, 1, 2).status() == status
     expect class.release(id, 1).status() == status
+  })
+}
+
+// This is JSON, since a `Solution` can't be too large.
+const smallest = `
+  {"title":"T","problem":"P","hints":[],"lines":[
+  {"step":{"type":"start"},"expression":"E","note":"N"},
+  {"step":{"type":"substitute","values":{"x":"1"}},"expression":"1"}]}
+  `
+
+// `placeholder` is the part's value in `smallest`.
+table Part   | placeholder: Str | most: Int {
+  title      | `"T"`            | 200
+  expression | `"E"`            | 500
+  note       | `"N"`            | 4_000
+  problem    | `"P"`            | 4_000
+  hints      | `[]`             | 20
+  letters    | `{"x":"1"}`      | 10
+}
+
+// A draft with this many bytes, hints or letters in that part.
+fn Part.draft_with(self, size: Int) -> Text {
+  words = List.filled_by(size, at => "x_{at}")
+  smallest.replace(@placeholder, match self {
+    :title | :expression | :note | :problem => json.quote("x".repeat(size))
+    :hints => json.encode(words)
+    :letters => json.encode(Map.of(words, letter => (letter, "1")))
+  })
+}
+
+test "each part of a draft may be as large as its limit, and no larger" {
+  with_server(() => {
+    class = open_class("ann")
+    for part in Part.all {
+      expect class.tutor.post("{class.path}/drafts", part.draft_with(part.most)).status() == 201
+      expect class.tutor.post("{class.path}/drafts", part.draft_with(part.most + 1)).status() == 400
+    }
+  })
+}
+
+test "a draft whose parts are within their limits is refused if it's too large in all" {
+  lines = [given("x")] + List.filled(70, rearranged("x"))
+  noted = lines.map(line => Line { ..line, note: "n".repeat(4_000) })
+  body = json.encode(Solution { title: "Long", lines: noted })
+  with_server(() => {
+    class = open_class("ann")
+    expect class.tutor.post("{class.path}/drafts", body).status() == 413
+  })
+}
+
+test "a page has 1 to 100 drafts" {
+  with_server(() => {
+    class = open_class("ann")
+    for (limit, status) in [(0, 400), (1, 200), (100, 200), (101, 400)] {
+      expect class.tutor.get("{class.path}/drafts?limit={limit}").status() == status
+    }
   })
 }

@@ -1,5 +1,5 @@
 import tasks
-import server/scenarios { day, hour, kill, move_clock, set_disk_fault, start, wait }
+import server/scenarios { Reply, day, hour, kill, move_clock, set_disk_fault, start, wait }
 import ./campus { Class, open_class, with_server, worked }
 import ./drafting { differentiated, equated, given, integrated, rearranged, rejected, substituted }
 import ./solution { Solution }
@@ -470,5 +470,51 @@ test "doubtful numbers and derivatives are released or put out as corrections on
       expect reply.contains("needs_approval") != is_approved
       expect class.read(id).contains(last.expression) == is_approved
     }
+  })
+}
+
+// Puts out a correction whose title and reason are its number, from the draft at that revision.
+fn retitle(class: Class, id: Str, number: Int) -> Reply {
+  expect class.revise(id, number, Solution { ..worked(), title: "{number}" }).status() == 200
+  class.correct(id, number + 1, "{number}")
+}
+
+test "corrections are listed ten at a time, newest first" {
+  with_server(() => {
+    class = open_class("ann")
+    id = class.write(worked())
+    expect class.release(id, 1, "now", "now").status() == 200
+    for number in 1..=11 { expect retitle(class, id, number).status() == 200 }
+
+    path = "{class.path}/solutions/{id}/corrections?limit=100"
+    newest = class.student.get(path)
+    expect newest.int_at("items.size") == 10
+    for at in 0..10 { expect newest.text_at("items.{at}.reason") == "{11 - at}" }
+    oldest = class.student.get("{path}&from={newest.text_at("next")}")
+    expect oldest.int_at("items.size") == 1 and oldest.text_at("items.0.reason") == "1"
+  })
+}
+
+test "a solution takes 1,000 corrections, and students keep the last of them" {
+  set_time_limit(5m)
+  with_server(() => {
+    class = open_class("ann")
+    id = class.write(worked())
+    expect class.release(id, 1, "now", "now").status() == 200
+    for number in 1..=1_000 { expect retitle(class, id, number).status() == 200 }
+
+    refusal = retitle(class, id, 1_001)
+    expect refusal.status() == 409 and refusal.text_at("error") == "too_many"
+    expect class.read(id).text_at("title") == "1000"
+  })
+}
+
+test "a correction's reason can't be blank" {
+  with_server(() => {
+    class = open_class("ann")
+    id = class.write(worked())
+    expect class.release(id, 1, "now", "now").status() == 200
+    expect class.revise(id, 1, worked(slope: "2(x - 3)")).status() == 200
+    expect class.correct(id, 2, " ").status() == 400 and class.correct(id, 2).status() == 200
   })
 }
