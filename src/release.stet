@@ -8,7 +8,7 @@ import ./checker { Rechecked }
 import ./draft { Draft }
 import ./schedule { Schedule }
 import ./solution { Line, Step, place }
-import ./steps { has_other_numbers, integrates_by_name, is_for_lecturer, is_right }
+import ./steps/definitions { has_other_numbers, integrates_by_name, is_for_lecturer, is_right }
 
 pub type Release { draft: Draft, pub readonly schedule: Schedule }
   // allow(slow-guard): a solution has at most 100 lines

@@ -1,10 +1,16 @@
 // Judges each step against the line above it as that's written, whether or not it's right.
 import ./algebra/equations
-import ./algebra/notation { DivisionByZero, Unreadable }
+import ./algebra/notation
 import ./algebra/polynomial { Budget, Polynomial, TooLarge }
 import ./algebra/statement { Formula, Statement }
 import ./names { Names }
 import ./solution { Line, Placed, Step, place }
+import ./steps/definitions {
+  brings_in, brings_in_letter, can_be_read, compares_equations, divides_by_zero, gives_exactly,
+  gives_value, has_doubtful_left, has_i_or_j, has_other_numbers, is_right, leaves_behind,
+  may_change_roots, needs_chain_rule, needs_imaginary, sides, variable_gone,
+}
+import ./steps/readings { Attempt, Operation, gives_equation, input, output, read_line, read_step }
 
 pub type Outcome = given | follows | wrong(Slip) | unknown(reason: Text)
 
@@ -15,321 +21,6 @@ pub data Slip { reason: Text, expected: Statement? = none, effect: Effect? = non
 // A mistake `adds` an error to an expression. It `replaces` the equation that the steps would give
 // without it or any later mistake.
 pub type Effect = adds(Polynomial) | replaces(Polynomial)
-
-// A step whose own expressions have been read.
-type Operation =
-  | keep
-  | substitute(values: Map<Text, Polynomial>)
-  | differentiate(letter: Text)
-  | integrate(letter: Text)
-  | integrate_between(letter: Text, from: Polynomial, to: Polynomial)
-  | equate(other: Polynomial)
-
-fn read_operation(step: Step, edit budget: Budget) -> Operation {
-  match step {
-    :start | :rearrange | :reject => :keep
-    :substitute(substitution) => {
-      var values = Map<Text, Polynomial>()
-      for letter, text in substitution.values {
-        values[letter] = notation.read_polynomial(text, edit budget)
-      }
-
-      :substitute(values)
-    }
-    :differentiate(differentiation) => :differentiate(differentiation.variable)
-    :integrate(integration) => {
-      limits = integration.limits else return :integrate(integration.variable)
-      from = notation.read_polynomial(limits.from, edit budget)
-      to = notation.read_polynomial(limits.to, edit budget)
-      :integrate_between(integration.variable, from, to)
-    }
-    :equate(equating) => :equate(notation.read_polynomial(equating.to, edit budget))
-  }
-}
-
-fn Operation.apply(self, to: Polynomial, edit budget: Budget) -> Polynomial {
-  match self {
-    :keep => to
-    :substitute(values) => to.substituted(values, edit budget)
-    :differentiate(letter) => to.derivative(letter, edit budget)
-    :integrate(letter) => to.integral(letter, edit budget)
-    :integrate_between(letter, lower, upper) => {
-      integral = to.integral(letter, edit budget)
-      at_upper = integral.substituted(Map.of_pairs([(letter, upper)]), edit budget)
-      at_lower = integral.substituted(Map.of_pairs([(letter, lower)]), edit budget)
-      at_upper.minus(at_lower, edit budget)
-    }
-    :equate(other) => to.minus(other, edit budget)
-  }
-}
-
-// What the step works on in the line above. It's none for the wrong kind of line.
-fn input(step: Step, above: Statement) -> Polynomial? {
-  match step {
-    :start | :rearrange | :substitute(_) => above.value
-    :differentiate(_) | :integrate(_) | :equate(_) => above.as_expression(step.letters())
-    :reject => if above.is_equation() { above.value } else { none }
-  }
-}
-
-// What it should have given, as the line has it. It's none for the wrong kind of line.
-fn output(step: Step, above: Statement, written: Statement) -> Polynomial? {
-  if step.is_calculus() { return written.as_expression(step.letters()) }
-  if written.is_equation() == gives_equation(step, above) { written.value } else { none }
-}
-
-fn gives_equation(step: Step, above: Statement) -> Bool {
-  match step {
-    :start | :rearrange | :substitute(_) => above.is_equation()
-    :differentiate(_) | :integrate(_) => false
-    :equate(_) | :reject => true
-  }
-}
-
-type Attempt<T> = done(T) | stuck(reason: Text) | undefined
-
-// Each piece of work has its own budget, so a heavy line can't stop another from being checked.
-fn attempt<T: Owned>(
-  work: fn(edit Budget) -> T fails Unreadable | TooLarge | DivisionByZero,
-) -> Attempt<T> {
-  var budget = Budget()
-  :done(work(edit budget) catch failure {
-    return match failure {
-      Unreadable(unreadable) => :stuck(unreadable.reason)
-      TooLarge(_) => :stuck("it's too large to work out")
-      DivisionByZero(_) => :undefined
-    }
-  })
-}
-
-fn read_line(line: Placed) -> Attempt<Statement> {
-  attempt(budget => statement.read(line.expression, line.left_above, edit budget))
-}
-
-fn read_step(line: Placed) -> Attempt<Operation> {
-  claim if result is :done(operation) {
-    (operation is :substitute(_)) == (line.step is :substitute(_))
-      and (operation is :keep) == (line.step is :start | :rearrange | :reject)
-  }
-
-  attempt(budget => read_operation(line.step, edit budget))
-}
-
-fn Operation.worked_on(self, value: Polynomial) -> Attempt<Polynomial> {
-  claim if self is :keep { result is :done(same) and identical(same, value) }
-
-  attempt(budget => @apply(value, edit budget))
-}
-
-// What `line` has, and what its step says that it should have, with no regard to any other line.
-// It's none if something can't be read or worked out, or is the wrong kind of line.
-spec fn sides(above: Placed, line: Placed) -> (Polynomial, Polynomial)? {
-  :done(before) = read_line(above) else return none
-  :done(after) = read_line(line) else return none
-  :done(operation) = read_step(line) else return none
-  from = try input(line.step, before)
-  written = try output(line.step, before, after)
-  if line.step is :substitute(_) and brings_in_letter(line.step, from, written) {
-    :done(restored) = operation.worked_on(written) else return none
-    return (restored, from)
-  }
-
-  :done(expected) = operation.worked_on(from) else return none
-  (if operation is :integrate(letter) { written.terms_with(letter) } else { written }, expected)
-}
-
-// Whether the step's two sides are equations, and not expressions.
-pub spec fn compares_equations(above: Placed, line: Placed) -> Bool {
-  read_line(above) is :done(before) and gives_equation(line.step, before)
-}
-
-// Whether `line` is what its step makes of `above`. The algebra can only show a `reject` to be
-// wrong.
-pub spec fn is_right(above: Placed, line: Placed) -> Bool? {
-  (found, expected) = sides(above, line) else return none
-  if line.step is :reject {
-    return if equations.divides(found, expected) == false { false } else { none }
-  }
-
-  if compares_equations(above, line) {
-    equations.are_equivalent(expected, found)
-  } else {
-    found == expected
-  }
-}
-
-// It's wrong as written, but shown to be right if the square of i is -1, or if that of j is. For
-// equations, it's enough that either has one of those letters.
-pub spec fn needs_imaginary(above: Placed, line: Placed) -> Bool {
-  opaque
-  if line.step is :reject { return false }
-  (found, expected) = sides(above, line) else return false
-  if compares_equations(above, line) {
-    return equations.are_equivalent(expected, found) == false and has_i_or_j(found, expected)
-  }
-
-  found != expected and Names().show_equal_if_imaginary(found, expected)
-}
-
-// It rearranges one equation to another, and the algebra doesn't show their real roots to be the
-// same.
-pub spec fn may_change_roots(above: Placed, line: Placed) -> Bool {
-  opaque
-  :done(before) = read_line(above) else return false
-  :done(after) = read_line(line) else return false
-  line.step is :rearrange
-    and before.is_equation()
-    and not equations.keeps_roots(before.value, after.value)
-}
-
-// It's calculus that keeps its left side, or a rearrangement from one label to another.
-pub spec fn has_doubtful_left(above: Placed, line: Placed) -> Bool {
-  opaque
-  :done(before) = read_line(above) else return false
-  :done(after) = read_line(line) else return false
-  match (before.form, after.form) {
-    (:labeled(was), :labeled(now)) => if line.step is :rearrange {
-      was != now
-    } else {
-      line.step.is_calculus() and was == now
-    }
-    (:formula(was), :formula(now)) => line.step.is_calculus() and was.letter == now.letter
-    else => false
-  }
-}
-
-// Its line is a false equation with no letters, whose polynomial isn't what the step gives.
-pub spec fn has_other_numbers(above: Placed, line: Placed) -> Bool {
-  opaque
-  :done(after) = read_line(line) else return false
-  if not after.is_false() { return false }
-  :done(before) = read_line(above) else return true
-  :done(operation) = read_step(line) else return true
-  not gives_exactly(line.step, operation, before, after)
-}
-
-spec fn gives_exactly(
-  step: Step,
-  operation: Operation,
-  above: Statement,
-  written: Statement,
-) -> Bool {
-  opaque
-  input(step, above) is some(from)
-    and operation.worked_on(from) is :done(expected)
-    and written.value == expected
-}
-
-spec fn has_i_or_j(one: Polynomial, other: Polynomial) -> Bool {
-  one.has_letter("i") or one.has_letter("j") or other.has_letter("i") or other.has_letter("j")
-}
-
-spec fn brings_in_letter(step: Step, from: Polynomial, written: Polynomial) -> Bool {
-  step.letters().any(letter => written.has_letter(letter) and not from.has_letter(letter))
-}
-
-// Whether the step to `line` makes the letter a name.
-pub spec fn brings_in(above: Placed, line: Placed, letter: Str) -> Bool {
-  :substitute(substitution) = line.step else return false
-  :done(from) = read_line(above) else return false
-  :done(written) = read_line(line) else return false
-  substitution.values.has(letter)
-    and written.value.has_letter(letter)
-    and not from.value.has_letter(letter)
-}
-
-pub spec fn integrates_by_name(lines: [Line], at: Int) -> Bool {
-  if not (0 <= at < lines.size) { return false }
-  :integrate(integration) = lines[at].step else return false
-  any earlier in 1..at {
-    brings_in(place(lines, earlier - 1), place(lines, earlier), integration.variable)
-  }
-}
-
-// Whether it's a substitution in an earlier equation than the line above, by the rule in README.md.
-// This speaks only of two lines that can be read.
-pub spec fn goes_back(lines: [Line], at: Int) -> Bool {
-  opaque
-  if not (1 <= at < lines.size) { return false }
-  is_repeat = any letter in lines[at].step.letters() { was_given_value(lines, at, letter) }
-  leaves_behind(place(lines, at - 1), place(lines, at), is_repeat)
-}
-
-// Whether it's calculus after the value is put in, by the rule in README.md. This speaks only of a
-// line above that can be read.
-pub spec fn follows_value(lines: [Line], at: Int) -> Bool {
-  opaque
-  if not (1 <= at < lines.size) { return false }
-  letter = variable_gone(place(lines, at - 1), place(lines, at)) else return false
-  was_given_value(lines, at, letter)
-}
-
-// The variable of calculus on a line with an equals sign, if the line above doesn't have it.
-pub spec fn variable_gone(above: Placed, line: Placed) -> Text? {
-  :done(before) = read_line(above) else return none
-  letter: Text = match line.step {
-    :differentiate(differentiation) => differentiation.variable
-    :integrate(integration) => integration.variable
-    else => return none
-  }
-
-  if line.expression.has('=') and not before.value.has_letter(letter) { letter } else { none }
-}
-
-// Its label is a derivative by one letter, and it differentiates by another, or rearranges or
-// substitutes in a derivative by another.
-pub spec fn needs_chain_rule(line: Placed) -> Bool {
-  opaque
-  line.left().derivative_by() is some(letter)
-    and ((line.step is :differentiate(by) and by.variable != letter)
-      or (line.step is :rearrange | :substitute(_)
-        and line.left_above.derivative_by() is some(other)
-        and other != letter))
-}
-
-// Whether the step is one that's unchecked whatever its line says.
-pub spec fn is_for_lecturer(lines: [Line], at: Int) -> Bool {
-  goes_back(lines, at)
-    or follows_value(lines, at)
-    or (1 <= at < lines.size and needs_chain_rule(place(lines, at)))
-}
-
-pub spec fn was_given_value(lines: [Line], at: Int, letter: Str) -> Bool {
-  any earlier in 0..min(at, lines.size) { gives_value(lines[earlier].step, letter) }
-}
-
-pub spec fn gives_value(step: Step, letter: Str) -> Bool {
-  step is :substitute(substitution) and substitution.values.has(letter)
-}
-
-spec fn leaves_behind(above: Placed, line: Placed, is_repeat: Bool) -> Bool {
-  opaque
-
-  claim if result {
-    can_be_read(above) and can_be_read(line) and line.step is :substitute(_)
-  }
-
-  :done(before) = read_line(above) else return false
-  :done(after) = read_line(line) else return false
-  letters = line.step.letters()
-  is_root = before.is_equation()
-    and read_step(line) is :done(operation)
-    and operation.worked_on(before.value) is :done(rest)
-    and rest.is_zero()
-
-  line.step is :substitute(_)
-    and above.expression.has('=')
-    and line.expression.has('=')
-    and not letters.any(letter => after.value.letters().has(letter))
-    and ((is_root and not after.value.letters().is_empty())
-      or (is_repeat and not letters.any(letter => before.value.has_letter(letter))))
-}
-
-pub spec fn can_be_read(line: Placed) -> Bool { read_line(line) is :done(_) }
-
-pub spec fn divides_by_zero(line: Placed) -> Bool {
-  read_line(line) is :undefined or read_step(line) is :undefined
-}
 
 // What a line is worth. If it couldn't be read, then that's worked out from the last one that
 // could, which is `read_at`.
