@@ -11,6 +11,7 @@ import ./steps/definitions {
   may_change_roots, needs_chain_rule, needs_imaginary, sides, variable_gone,
 }
 import ./steps/readings { Attempt, Operation, gives_equation, input, output, read_line, read_step }
+import ./steps/reasons
 
 pub type Outcome = given | follows | wrong(Slip) | unknown(reason: Text)
 
@@ -185,7 +186,8 @@ pub fn Chain.judge(edit self, line: Placed) -> Outcome {
 
   operation = match step_reading {
     :done(operation) => operation
-    :stuck(reason) if reading is not :undefined => return cannot_read("the step", reason, doubt)
+    :stuck(reason) if reading is not :undefined =>
+      return cannot_read(reasons.unread_step(reason), doubt)
     else => return division_by_zero()
   }
 
@@ -197,20 +199,20 @@ pub fn Chain.judge(edit self, line: Placed) -> Outcome {
   var outcome = match reading {
     :undefined => division_by_zero()
     _ if line.step is :start => :given
-    :stuck(reason) if doubt is not none => cannot_read("this line", reason, doubt)
+    :stuck(reason) if doubt is not none => cannot_read(reasons.unread_line(reason), doubt)
     _ if doubt is some(reason) => :unknown(reason)
-    _ if is_confused => depends_on_name("the line above")
+    _ if is_confused => :unknown(reasons.tied_letter("the line above"))
     :done(written) if operation is :integrate(_) and has_tied_letter(line.step, written, @names) =>
-      depends_on_name("this line")
+      :unknown(reasons.tied_letter("this line"))
     :stuck(reason) => {
       if above is some(known) and new_names.is_empty() {
         @last = known.carried_through(line, operation)
       }
 
-      cannot_read("this line", reason, doubt)
+      cannot_read(reasons.unread_line(reason), doubt)
     }
     :done(written) => match above {
-      none => above_is_unread(advice_above)
+      none => :unknown(reasons.unread_above(advice_above))
       some(known) if new_names.is_empty() =>
         judge_step(known, line, operation, written, @size, @names)
       some(known) => judge_naming(known, line.step, operation, written, @size, @names)
@@ -223,14 +225,14 @@ pub fn Chain.judge(edit self, line: Placed) -> Outcome {
     }
   }
 
-  if outcome is :follows and above?.read_at != @size - 1 { outcome = above_is_unread(advice_above) }
-
-  if clashes and outcome is :follows {
-    return :unknown("the values may not agree with an earlier substitution")
+  if outcome is :follows and above?.read_at != @size - 1 {
+    outcome = :unknown(reasons.unread_above(advice_above))
   }
 
+  if clashes and outcome is :follows { return :unknown(reasons.clash) }
+
   if outcome is :follows and line.step is :integrate(by) and @names.has(by.variable) {
-    return by_name(by.variable)
+    return :unknown(reasons.integration_by_name(by.variable))
   }
 
   if outcome is :follows and above is some(known) and reading is :done(written) {
@@ -263,16 +265,12 @@ fn Chain.doubt_about(
     }
   }
 
-  if @is_left_behind_by(line, reading, step_reading) {
-    return "it puts a value back, so check it against the earlier equation that it uses"
-  }
+  if @is_left_behind_by(line, reading, step_reading) { return reasons.going_back }
 
-  if @lost_variable(line) is some(letter) {
-    return "the line above has no {letter}, so check this against the work from before {letter} was given a value"
-  }
+  if @lost_variable(line) is some(letter) { return reasons.calculus_after_value(letter) }
 
   (worked, labeled) = try crossed_variables(line)
-  "its label is a derivative by {labeled}, but the work is by {worked}, so check the chain rule's factor of d{worked}/d{labeled}"
+  reasons.chain_rule(worked, labeled)
 }
 
 // The letter that the step's derivative is by, and the one that its label says, if they differ.
@@ -414,7 +412,7 @@ fn was_there(letter: Str, above: Known?) -> Bool {
   above is some(known) and known.statement.value.has_letter(letter)
 }
 
-fn division_by_zero() -> Outcome { :wrong(Slip { reason: "it divides by zero" }) }
+fn division_by_zero() -> Outcome { :wrong(Slip { reason: reasons.division_by_zero }) }
 
 // The first line has no reason of its own, so the next one passes this on. With no equals sign,
 // it's only how to write a product, since a saved draft goes out of date if a reason changes.
@@ -423,48 +421,11 @@ fn advice(line: Placed, reading: Attempt<Statement>) -> Text? {
   if line.expression.has('=') { reason } else { notation.doubtful_product(line.expression) }
 }
 
-fn cannot_read(what: Str, reason: Str, doubt: Text?) -> Outcome {
+fn cannot_read(problem: Str, doubt: Text?) -> Outcome {
   claim result is :unknown(_)
 
-  problem = "{what} can't be read: {reason}"
-  :unknown(if doubt is some(text) { "{text}, and note that {problem}" } else { problem })
+  :unknown(if doubt is some(text) { reasons.with_note(text, "{problem}") } else { problem })
 }
-
-fn above_is_unread(advice: Text?) -> Outcome {
-  claim result is :unknown(_)
-
-  text = advice else return :unknown("the line above can't be read")
-  :unknown("the line above can't be read: {text}")
-}
-
-fn wrong_kind(step: Step) -> Outcome {
-  claim result is :unknown(_)
-
-  :unknown(match step {
-    :start | :rearrange | :substitute(_) =>
-      "it goes between an expression and an equation, so check that it's what the problem asks"
-    :differentiate(_) | :integrate(_) =>
-      "it's calculus on an equation that isn't a formula, so check what it does to each side"
-    :equate(_) =>
-      "it should go from an expression or a formula to an equation, so check what it sets equal"
-    :reject => "it should go from one equation to another, so check which roots it drops"
-  })
-}
-
-fn depends_on_name(which: Str) -> Outcome {
-  :unknown("{which} has a letter that a substitution ties to another, so put that back first")
-}
-
-// A line has no dx, so nothing says whether the tutor allowed for the change of variable.
-fn by_name(name: Str) -> Outcome {
-  :unknown("it integrates by the name {name}, so check the factor for d{name}, and any limits")
-}
-
-fn by_meaning() -> Outcome {
-  :unknown("it only follows by what a letter stands for, so put that back first")
-}
-
-fn too_large() -> Outcome { :unknown("the step is too large to work out") }
 
 // Works out what a line that can't be read should be worth, so that it can't hide a mistake.
 fn Known.carried_through(self, line: Placed, operation: Operation) -> Known? {
@@ -497,9 +458,10 @@ fn judge_step(
   number: Int,
   names: Names,
 ) -> Outcome {
-  from = input(line.step, above.statement) else return wrong_kind(line.step)
-  to = output(line.step, above.statement, written) else return wrong_kind(line.step)
-  :done(expected) = operation.worked_on(from) else return too_large()
+  from = input(line.step, above.statement) else return :unknown(reasons.wrong_kind(line.step))
+  to = output(line.step, above.statement, written)
+    else return :unknown(reasons.wrong_kind(line.step))
+  :done(expected) = operation.worked_on(from) else return :unknown(reasons.large_step)
   if line.step is :reject { return judge_rejection(to, expected, above.read_at, number) }
   found = if operation is :integrate(letter) { to.terms_with(letter) } else { to }
   outcome = if gives_equation(line.step, above.statement) {
@@ -519,10 +481,10 @@ fn judge_step(
 // Only a person can tell which roots suit the problem, so this never follows.
 fn judge_rejection(kept: Polynomial, all: Polynomial, from: Int, number: Int) -> Outcome {
   match equations.divides(kept, all) {
-    some(true) => :unknown("it rejects roots, so check that those it drops don't suit the problem")
+    some(true) => :unknown(reasons.rejection)
     some(false) =>
-      :wrong(Slip { reason: "{does_not_follow(from, number)}: it isn't a factor of that equation" })
-    none => :unknown("the equations are too large to compare, so check which roots it keeps")
+      :wrong(Slip { reason: "{reasons.does_not_follow(from, number)}: {reasons.not_a_factor}" })
+    none => :unknown(reasons.large_rejection)
   }
 }
 
@@ -530,16 +492,12 @@ fn judge_rejection(kept: Polynomial, all: Polynomial, from: Int, number: Int) ->
 fn doubt_about_left(step: Step, above: Statement, written: Statement) -> Text? {
   match (above.form, written.form) {
     (:labeled(was), :labeled(now)) if step is :rearrange and was != now =>
-      "the label changes from {was} to {now}, so check that they're the same thing"
-    (:labeled(was), :labeled(now)) if step.is_calculus() and was == now => keeps_left_side(now)
+      reasons.changed_label(was, now)
+    (:labeled(was), :labeled(now)) if step.is_calculus() and was == now => reasons.kept_left(now)
     (:formula(was), :formula(now)) if step.is_calculus() and was.letter == now.letter =>
-      keeps_left_side(now.letter)
+      reasons.kept_left(now.letter)
     else => none
   }
-}
-
-fn keeps_left_side(left: Str) -> Text {
-  "the left side is still {left} after the calculus, so check what it should be"
 }
 
 // Any false equation has the same roots as any other, so those can't show its numbers to be right.
@@ -556,8 +514,7 @@ fn doubt_about_numbers(
   from = input(step, above) else panic("the step follows, so it takes this kind of line")
   :done(expected) = operation.worked_on(from) else panic("the step follows, so it was worked out")
   if written.value == expected { return none }
-  gives = expected.as_constant().map(gap => "{gap}") else "an equation with a letter"
-  "its left minus right is {written.value}, where the step gives {gives}, so check its numbers, since both sides may have been scaled"
+  reasons.other_numbers(written.value, expected)
 }
 
 // A step that brings in names is right if putting their values back gives the line above.
@@ -570,12 +527,12 @@ fn judge_naming(
   names: Names,
 ) -> Outcome {
   from = above.statement.value
-  to = output(step, above.statement, written) else return wrong_kind(step)
+  to = output(step, above.statement, written) else return :unknown(reasons.wrong_kind(step))
   if step.letters().any(letter => from.has_letter(letter)) {
-    return :unknown("the step replaces one letter and brings in another, so make it two steps")
+    return :unknown(reasons.replaces_and_names)
   }
 
-  :done(restored) = operation.worked_on(to) else return too_large()
+  :done(restored) = operation.worked_on(to) else return :unknown(reasons.large_step)
   outcome = if written.is_equation() {
     compare_equations(restored, from, above.read_at, number, names)
   } else {
@@ -604,9 +561,7 @@ fn change_of_variable(
   for letter in values[name].letters().keys().sorted() {
     slope = values[name].derivative(letter, edit budget) catch TooLarge {} { continue }
     product = restored.times(slope, edit budget) catch TooLarge {} { continue }
-    if product == above.value {
-      return "it only follows with a factor of d{name}/d{letter}, so check that it's part of an integral by {letter}"
-    }
+    if product == above.value { return reasons.change_of_variable(name, letter) }
   }
 
   none
@@ -632,14 +587,12 @@ fn compare(
   }
 
   if found == expected { return :follows }
-  if names.equate(found, expected) { return by_meaning() }
+  if names.equate(found, expected) { return :unknown(reasons.by_meaning) }
   if names.imaginary_unit(found, expected) is some(unit) {
-    return :unknown(
-      "it only follows if the square of {unit} is -1, so check that {unit} is imaginary"
-    )
+    return :unknown(reasons.imaginary_square(unit))
   }
 
-  :wrong(Slip { reason: does_not_follow(from, number), effect: added(found, expected) })
+  :wrong(Slip { reason: reasons.does_not_follow(from, number), effect: added(found, expected) })
 }
 
 // The same, for the polynomials of two equations.
@@ -661,53 +614,27 @@ fn compare_equations(
 
   match equations.compare(expected, found) {
     :equivalent => return :follows
-    :has_extra_factor =>
-      return :unknown("it cancels or brings in a factor that has a letter, so check where that's 0")
-    :has_other_letters =>
-      return :unknown("it drops or brings in a letter, so check any other equation that it uses")
-    :too_large => return :unknown(
-      "the equations are too large to compare, so check that they have the same roots"
-    )
+    :has_extra_factor => return :unknown(reasons.extra_factor)
+    :has_other_letters => return :unknown(reasons.other_letters)
+    :too_large => return :unknown(reasons.large_equations)
     :different => {}
   }
 
   for unit in ["i", "j"] {
     if found.has_letter(unit) or expected.has_letter(unit) {
-      return :unknown(
-        "it doesn't follow as written, so check it with {unit} as an imaginary number"
-      )
+      return :unknown(reasons.imaginary_equation(unit))
     }
   }
 
-  if names.link(expected, found) { return by_meaning() }
-  reason = "{does_not_follow(from, number)}: {what_differs(expected, found)}"
+  if names.link(expected, found) { return :unknown(reasons.by_meaning) }
+  reason = "{reasons.does_not_follow(from, number)}: {what_differs(expected, found)}"
   :wrong(Slip { reason, effect: :replaces(expected) })
 }
 
 fn what_differs(before: Polynomial, after: Polynomial) -> Text {
-  if equations.letters_between(before, after).size > 1 {
-    return "neither equation is a multiple of the other"
-  }
+  if equations.letters_between(before, after).size > 1 { return reasons.not_a_multiple }
 
-  change = equations.root_change(before, after)
-    else return "neither equation is a factor of the other, and their roots are too large to compare"
-
-  describe(change.is_lost, change.is_gained)
-}
-
-table describe(is_lost: Bool, is_gained: Bool) -> Str {
-  true  | true  => "a real root is lost, and another is gained"
-  true  | false => "a real root is lost"
-  false | true  => "a real root is gained"
-  false | false => "the real roots are the same, but neither equation is a factor of the other"
-}
-
-fn does_not_follow(from: Int, number: Int) -> Text {
-  if from == number - 1 {
-    "it doesn't follow from line {from}"
-  } else {
-    "it doesn't follow from line {from}, so this step or an unchecked one between them is wrong"
-  }
+  reasons.other_roots(equations.root_change(before, after))
 }
 
 fn added(found: Polynomial, expected: Polynomial) -> Effect? {
