@@ -3,12 +3,13 @@ import server/store
 import ./algebra/statement { Statement }
 import ./mistakes { Mistake, follow, settle }
 import ./solution { Line, Solution, place }
-import ./steps { Chain, Outcome, chain_of }
+import ./steps { Chain, chain_of }
 import ./steps/definitions {
   brings_in, can_be_read, divides_by_zero, goes_back, has_doubtful_left, follows_value,
   has_other_numbers, is_for_lecturer, needs_chain_rule, integrates_by_name, is_right,
   may_change_roots, needs_imaginary, was_given_value,
 }
+import ./steps/outcomes { Outcome }
 
 // A `mistake` doesn't follow from the line above. An `inherited` line does, but is still wrong.
 pub type Verdict = given | correct | mistake | inherited | unchecked

@@ -2,7 +2,8 @@
 import ./algebra/equations
 import ./algebra/polynomial { Budget, Polynomial, TooLarge }
 import ./algebra/statement { Formula, Statement }
-import ./steps { Chain, Effect }
+import ./steps { Chain }
+import ./steps/outcomes { Effect }
 
 // `effect` is what the mistake does to the current line. If that can't be told, it's none, and all
 // later lines are taken to inherit it.

@@ -5,23 +5,18 @@ import ./algebra/polynomial { Budget, Polynomial, TooLarge }
 import ./algebra/statement { Formula, Statement }
 import ./names { Names }
 import ./solution { Line, Placed, Step, place }
+import ./steps/comparisons
 import ./steps/definitions {
-  brings_in, brings_in_letter, can_be_read, compares_equations, divides_by_zero, gives_exactly,
-  gives_value, has_doubtful_left, has_i_or_j, has_other_numbers, is_right, leaves_behind,
-  may_change_roots, needs_chain_rule, needs_imaginary, sides, variable_gone,
+  brings_in, brings_in_letter, can_be_read, compares_equations, divides_by_zero, gives_value,
+  has_doubtful_left, has_i_or_j, has_other_numbers, is_right, leaves_behind, may_change_roots,
+  needs_chain_rule, needs_imaginary, sides, variable_gone,
 }
-import ./steps/readings { Attempt, Operation, gives_equation, input, output, read_line, read_step }
+import ./steps/hold_ups
+import ./steps/outcomes { Effect, Outcome, Slip }
+import ./steps/readings {
+  Attempt, Operation, Transition, gives_equation, input, read_line, read_step,
+}
 import ./steps/reasons
-
-pub type Outcome = given | follows | wrong(Slip) | unknown(reason: Text)
-
-// Where they're known, `expected` is what the step should have given, and `effect` is how the
-// line differs from that.
-pub data Slip { reason: Text, expected: Statement? = none, effect: Effect? = none }
-
-// A mistake `adds` an error to an expression. It `replaces` the equation that the steps would give
-// without it or any later mistake.
-pub type Effect = adds(Polynomial) | replaces(Polynomial)
 
 // What a line is worth. If it couldn't be read, then that's worked out from the last one that
 // could, which is `read_at`.
@@ -196,7 +191,7 @@ pub fn Chain.judge(edit self, line: Placed) -> Outcome {
     @last_operation = operation
   }
 
-  var outcome = match reading {
+  outcome = match reading {
     :undefined => division_by_zero()
     _ if line.step is :start => :given
     :stuck(reason) if doubt is not none => cannot_read(reasons.unread_line(reason), doubt)
@@ -213,36 +208,39 @@ pub fn Chain.judge(edit self, line: Placed) -> Outcome {
     }
     :done(written) => match above {
       none => :unknown(reasons.unread_above(advice_above))
-      some(known) if new_names.is_empty() =>
-        judge_step(known, line, operation, written, @size, @names)
-      some(known) => judge_naming(known, line.step, operation, written, @size, @names)
-    }
-  }
-
-  if outcome is :wrong(_) and above is some(known) and reading is :done(written) {
-    if change_of_variable(known.statement, operation, written, @names) is some(reason) {
-      outcome = :unknown(reason)
-    }
-  }
-
-  if outcome is :follows and above?.read_at != @size - 1 {
-    outcome = :unknown(reasons.unread_above(advice_above))
-  }
-
-  if clashes and outcome is :follows { return :unknown(reasons.clash) }
-
-  if outcome is :follows and line.step is :integrate(by) and @names.has(by.variable) {
-    return :unknown(reasons.integration_by_name(by.variable))
-  }
-
-  if outcome is :follows and above is some(known) and reading is :done(written) {
-    if doubt_about_numbers(line.step, operation, known.statement, written) is some(reason) {
-      outcome = :unknown(reason)
+      some(known) => judge_transition(
+        Transition {
+          line,
+          number: @size,
+          operation,
+          written,
+          above: known.statement,
+          from: known.read_at,
+          advice: advice_above,
+          names: @names,
+          clashes,
+        },
+        is_naming: not new_names.is_empty(),
+      )
     }
   }
 
   if not clashes and operation is :substitute(values) { @names.learn(new_names, values) }
   outcome
+}
+
+fn judge_transition(transition: Transition, is_naming: Bool) -> Outcome {
+  outcome = if is_naming {
+    comparisons.judge_naming(transition)
+  } else {
+    comparisons.judge_step(transition)
+  }
+
+  match outcome {
+    :wrong(_) if comparisons.change_of_variable(transition) is some(reason) => :unknown(reason)
+    :follows if hold_ups.reason(transition) is some(reason) => :unknown(reason)
+    else => outcome
+  }
 }
 
 // Some steps may not be meant to follow from the line above as it's written, so nothing on their
@@ -432,212 +430,7 @@ fn Known.carried_through(self, line: Placed, operation: Operation) -> Known? {
   if operation is :integrate(_) { return none }  // Its constant could be anything.
   if line.step is :reject { return none }        // It could have dropped any root.
   :done(value) = operation.worked_on(try input(line.step, @statement)) else return none
-  statement = as_line(value, @statement, line)
+  statement = comparisons.as_line(value, @statement, line)
   if statement.is_equation() != line.left().starts_equation() { return none }
   Known { statement, read_at: @read_at }
-}
-
-// What `line` would say if its step gave this value. It's a formula where its left side allows.
-fn as_line(value: Polynomial, above: Statement, line: Placed) -> Statement {
-  left = line.left()
-  if gives_equation(line.step, above) { return statement.equation_with(left, value) }
-  if line.step.is_calculus()
-      and statement.formula_with(left, value) is some(formula)
-      and doubt_about_left(line.step, above, formula) is none {
-    return formula
-  }
-
-  Statement { value, form: :expression }
-}
-
-fn judge_step(
-  above: Known,
-  line: Placed,
-  operation: Operation,
-  written: Statement,
-  number: Int,
-  names: Names,
-) -> Outcome {
-  from = input(line.step, above.statement) else return :unknown(reasons.wrong_kind(line.step))
-  to = output(line.step, above.statement, written)
-    else return :unknown(reasons.wrong_kind(line.step))
-  :done(expected) = operation.worked_on(from) else return :unknown(reasons.large_step)
-  if line.step is :reject { return judge_rejection(to, expected, above.read_at, number) }
-  found = if operation is :integrate(letter) { to.terms_with(letter) } else { to }
-  outcome = if gives_equation(line.step, above.statement) {
-    compare_equations(found, expected, above.read_at, number, names)
-  } else {
-    compare(found, expected, above.read_at, number, names)
-  }
-
-  match outcome {
-    :wrong(slip) => :wrong(Slip { ..slip, expected: as_line(expected, above.statement, line) })
-    :follows if doubt_about_left(line.step, above.statement, written) is some(reason) =>
-      :unknown(reason)
-    else => outcome
-  }
-}
-
-// Only a person can tell which roots suit the problem, so this never follows.
-fn judge_rejection(kept: Polynomial, all: Polynomial, from: Int, number: Int) -> Outcome {
-  match equations.divides(kept, all) {
-    some(true) => :unknown(reasons.rejection)
-    some(false) =>
-      :wrong(Slip { reason: "{reasons.does_not_follow(from, number)}: {reasons.not_a_factor}" })
-    none => :unknown(reasons.large_rejection)
-  }
-}
-
-// Apart from the chain rule, this is the only check on labels, and on the left sides in calculus.
-fn doubt_about_left(step: Step, above: Statement, written: Statement) -> Text? {
-  match (above.form, written.form) {
-    (:labeled(was), :labeled(now)) if step is :rearrange and was != now =>
-      reasons.changed_label(was, now)
-    (:labeled(was), :labeled(now)) if step.is_calculus() and was == now => reasons.kept_left(now)
-    (:formula(was), :formula(now)) if step.is_calculus() and was.letter == now.letter =>
-      reasons.kept_left(now.letter)
-    else => none
-  }
-}
-
-// Any false equation has the same roots as any other, so those can't show its numbers to be right.
-fn doubt_about_numbers(
-  step: Step,
-  operation: Operation,
-  above: Statement,
-  written: Statement,
-) -> Text? {
-  claim (result is not none)
-    == (written.is_false() and not gives_exactly(step, operation, above, written))
-
-  if not written.is_false() { return none }
-  from = input(step, above) else panic("the step follows, so it takes this kind of line")
-  :done(expected) = operation.worked_on(from) else panic("the step follows, so it was worked out")
-  if written.value == expected { return none }
-  reasons.other_numbers(written.value, expected)
-}
-
-// A step that brings in names is right if putting their values back gives the line above.
-fn judge_naming(
-  above: Known,
-  step: Step,
-  operation: Operation,
-  written: Statement,
-  number: Int,
-  names: Names,
-) -> Outcome {
-  from = above.statement.value
-  to = output(step, above.statement, written) else return :unknown(reasons.wrong_kind(step))
-  if step.letters().any(letter => from.has_letter(letter)) {
-    return :unknown(reasons.replaces_and_names)
-  }
-
-  :done(restored) = operation.worked_on(to) else return :unknown(reasons.large_step)
-  outcome = if written.is_equation() {
-    compare_equations(restored, from, above.read_at, number, names)
-  } else {
-    compare(restored, from, above.read_at, number, names)
-  }
-
-  // The effect is in the old letters, which later steps won't act on.
-  if outcome is :wrong(slip) { :wrong(Slip { reason: slip.reason }) } else { outcome }
-}
-
-// In an integral, going from 2x(x^2 + 1)^3 to u^3 takes the 2x into du. If the step may be doing
-// that, this says what to look at. It's none if that's too much to work out.
-fn change_of_variable(
-  above: Statement,
-  operation: Operation,
-  written: Statement,
-  names: Names,
-) -> Text? {
-  claim if result is not none { operation is :substitute(_) }
-
-  :substitute(values) = operation else return none
-  [name] = values.keys() else return none
-  if above.is_equation() or above.value.has_letter(name) or not names.has(name) { return none }
-  :done(restored) = operation.worked_on(written.value) else return none
-  var budget = Budget()
-  for letter in values[name].letters().keys().sorted() {
-    slope = values[name].derivative(letter, edit budget) catch TooLarge {} { continue }
-    product = restored.times(slope, edit budget) catch TooLarge {} { continue }
-    if product == above.value { return reasons.change_of_variable(name, letter) }
-  }
-
-  none
-}
-
-// Compares line `number` with what the steps since line `from` should have given.
-fn compare(
-  found: Polynomial,
-  expected: Polynomial,
-  from: Int,
-  number: Int,
-  names: Names,
-) -> Outcome {
-  claim result is not :given
-  claim (result is :follows) == (found == expected)
-  claim if result is :unknown(_) {
-    (not names.is_empty() and names.show_equal(found, expected))
-      or names.show_equal_if_imaginary(found, expected)
-  }
-
-  claim if result is :wrong(_) {
-    not names.equate(found, expected) and names.imaginary_unit(found, expected) is none
-  }
-
-  if found == expected { return :follows }
-  if names.equate(found, expected) { return :unknown(reasons.by_meaning) }
-  if names.imaginary_unit(found, expected) is some(unit) {
-    return :unknown(reasons.imaginary_square(unit))
-  }
-
-  :wrong(Slip { reason: reasons.does_not_follow(from, number), effect: added(found, expected) })
-}
-
-// The same, for the polynomials of two equations.
-fn compare_equations(
-  found: Polynomial,
-  expected: Polynomial,
-  from: Int,
-  number: Int,
-  names: Names,
-) -> Outcome {
-  spec is_equivalent = equations.are_equivalent(expected, found)
-  claim result is not :given
-  claim (result is :follows) == (is_equivalent == true)
-  claim if result is :follows { equations.keeps_roots(expected, found) }
-  claim if result is :wrong(_) { is_equivalent == false and not has_i_or_j(found, expected) }
-  claim if result is :unknown(_) and is_equivalent == false {
-    has_i_or_j(found, expected) or (not names.is_empty() and names.show_equivalent(expected, found))
-  }
-
-  match equations.compare(expected, found) {
-    :equivalent => return :follows
-    :has_extra_factor => return :unknown(reasons.extra_factor)
-    :has_other_letters => return :unknown(reasons.other_letters)
-    :too_large => return :unknown(reasons.large_equations)
-    :different => {}
-  }
-
-  for unit in ["i", "j"] {
-    if found.has_letter(unit) or expected.has_letter(unit) {
-      return :unknown(reasons.imaginary_equation(unit))
-    }
-  }
-
-  if names.link(expected, found) { return :unknown(reasons.by_meaning) }
-  reason = "{reasons.does_not_follow(from, number)}: {what_differs(expected, found)}"
-  :wrong(Slip { reason, effect: :replaces(expected) })
-}
-
-fn what_differs(before: Polynomial, after: Polynomial) -> Text {
-  if equations.letters_between(before, after).size > 1 { return reasons.not_a_multiple }
-
-  reasons.other_roots(equations.root_change(before, after))
-}
-
-fn added(found: Polynomial, expected: Polynomial) -> Effect? {
-  var budget = Budget()
-  :adds(found.minus(expected, edit budget) catch TooLarge {} { return none })
 }

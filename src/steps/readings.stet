@@ -2,6 +2,7 @@
 import ../algebra/notation { DivisionByZero, Unreadable }
 import ../algebra/polynomial { Budget, Polynomial, TooLarge }
 import ../algebra/statement { Statement }
+import ../names { Names }
 import ../solution { Placed, Step }
 
 // A step whose own expressions have been read.
@@ -107,4 +108,17 @@ pub fn Operation.worked_on(self, value: Polynomial) -> Attempt<Polynomial> {
   claim if self is :keep { result is :done(same) and identical(same, value) }
 
   attempt(budget => @apply(value, edit budget))
+}
+
+// A step that can be compared with the line above, and all that the comparison goes by.
+pub data Transition {
+  line: read Placed,
+  number: Int,  // the line's, counted from 1
+  operation: read Operation,
+  written: read Statement,
+  above: read Statement,  // what the line above says, or is worth if it can't be read
+  from: Int,              // the number of the last line above that can be read
+  advice: Text?,          // how to mend the line above, if it can't be read
+  names: read Names,      // including any that this step brings in
+  clashes: Bool,          // whether it's a substitution that may go against an earlier one
 }
