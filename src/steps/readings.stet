@@ -4,6 +4,7 @@ import ../algebra/polynomial { Budget, Polynomial, TooLarge }
 import ../algebra/statement { Statement }
 import ../names { Names }
 import ../solution { Placed, Step }
+import ./reasons
 
 // A step whose own expressions have been read.
 pub type Operation =
@@ -108,6 +109,30 @@ pub fn Operation.worked_on(self, value: Polynomial) -> Attempt<Polynomial> {
   claim if self is :keep { result is :done(same) and identical(same, value) }
 
   attempt(budget => @apply(value, edit budget))
+}
+
+// A line and its step, as far as each can be read.
+pub type Reading {
+  pub readonly line: Placed,
+  pub readonly statement: Attempt<Statement>,
+  pub readonly operation: Attempt<Operation>,
+}
+  claim identical(@statement, read_line(@line)) and identical(@operation, read_step(@line))
+
+pub fn Reading.new(take line: Placed) -> Reading {
+  claim identical(result.line, line)
+
+  Reading { statement: read_line(line), operation: read_step(line), line }
+}
+
+// Says why the step can't be read, or failing that, why the line can't.
+pub fn Reading.problem(self) -> Text? {
+  if @operation is :stuck(reason) { return reasons.unread_step(reason) }
+  if @statement is :stuck(reason) { reasons.unread_line(reason) } else { none }
+}
+
+pub fn Reading.typed_letters(self) -> Set<Text> {
+  statement.typed_letters(@line.expression, @line.left_above)
 }
 
 // A step that can be compared with the line above, and all that the comparison goes by.
