@@ -5,9 +5,9 @@ import ./mistakes { Mistake, follow, settle }
 import ./solution { Line, Solution, place }
 import ./steps { Chain, chain_of }
 import ./steps/definitions {
-  brings_in, can_be_read, divides_by_zero, goes_back, has_doubtful_left, follows_value,
-  has_other_numbers, is_for_lecturer, needs_chain_rule, integrates_by_name, is_right,
-  may_change_roots, needs_imaginary, was_given_value,
+  brings_in, can_be_read, divides_by_zero, had_value_before, has_doubtful_left, has_other_numbers,
+  integrates_by_name, is_overridden, is_right, may_change_roots, needs_chain_rule, needs_imaginary,
+  was_given_value,
 }
 import ./steps/outcomes { Outcome }
 
@@ -42,10 +42,11 @@ pub spec fn is_fair(verdict: Verdict, lines: [Line], at: Int) -> Bool {
       and not integrates_by_name(lines, at)
       and not has_doubtful_left(above, line)
       and not has_other_numbers(above, line)
-      and not is_for_lecturer(lines, at)
+      and not is_overridden(above, line, had_value_before(lines, at))
 
     // Correct work is never blamed, however wrong the line above is. Nor is work on another line.
-    :mistake => (is_right(above, line) == false and not is_for_lecturer(lines, at))
+    :mistake => (is_right(above, line) == false
+        and not is_overridden(above, line, had_value_before(lines, at)))
       or divides_by_zero(line)
       or not can_be_read(above)
 
@@ -129,17 +130,14 @@ pub fn check(solution: Solution) -> Checked {
 
     spec before = chain
     line = place(solution.lines, at)
-    prove if goes_back(solution.lines, at) {
-      chain.sees_going_back(place(solution.lines, at - 1), line)
-    }
-
-    prove if at > 0 {
-      follows_value(solution.lines, at)
-        == chain.sees_value_gone(place(solution.lines, at - 1), line)
-    }
-
+    prove had_value_before(solution.lines, at) == chain.had_value(line.step)
     outcome = chain.judge(line)
-    prove if is_for_lecturer(solution.lines, at) {
+    prove if at > 0
+        and is_overridden(
+          place(solution.lines, at - 1),
+          line,
+          had_value_before(solution.lines, at),
+        ) {
       outcome is :unknown(_) or (outcome is :wrong(_) and divides_by_zero(line))
     }
 

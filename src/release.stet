@@ -8,7 +8,9 @@ import ./checker { Rechecked }
 import ./draft { Draft }
 import ./schedule { Schedule }
 import ./solution { Line, Step, place }
-import ./steps/definitions { has_other_numbers, integrates_by_name, is_for_lecturer, is_right }
+import ./steps/definitions {
+  had_value_before, has_other_numbers, integrates_by_name, is_overridden, is_right,
+}
 
 pub type Release { draft: Draft, pub readonly schedule: Schedule }
   // allow(slow-guard): a solution has at most 100 lines
@@ -56,7 +58,9 @@ pub fn Release.new(take draft: Draft, fresh: Rechecked, schedule: Schedule) -> R
   // another letter.
   claim if succeeds {
     every at in 1..lines.size {
-      if is_for_lecturer(lines, at) { draft.approved.has(at + 1) }
+      if is_overridden(place(lines, at - 1), place(lines, at), had_value_before(lines, at)) {
+        draft.approved.has(at + 1)
+      }
     }
   }
 

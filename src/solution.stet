@@ -29,6 +29,9 @@ pub fn Step.letters(self) -> List<Text> {
     every letter: Text { result.has(letter) == substitution.values.has(letter) }
   }
 
+  claim if self is :differentiate(by) { result == [by.variable] }
+  claim if self is :integrate(by) { result == [by.variable] }
+
   match self {
     :start | :rearrange | :equate(_) | :reject => []
     :substitute(substitution) => substitution.values.map((letter, _) => "{letter}")

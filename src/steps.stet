@@ -7,12 +7,13 @@ import ./solution { Line, Placed, Step, place }
 import ./steps/comparisons
 import ./steps/definitions {
   brings_in, brings_in_letter, can_be_read, compares_equations, divides_by_zero, gives_value,
-  has_doubtful_left, has_other_numbers, is_right, leaves_behind, may_change_roots, needs_chain_rule,
-  needs_imaginary, sides, variable_gone,
+  has_doubtful_left, has_other_numbers, is_calculus_after_value, is_overridden, is_right,
+  may_change_roots, needs_chain_rule, needs_imaginary, sides,
 }
 import ./steps/hold_ups
 import ./steps/last_line { LastLine }
 import ./steps/outcomes { Effect, Outcome, Slip }
+import ./steps/overrides
 import ./steps/readings { Reading, Transition, input }
 import ./steps/reasons
 
@@ -36,14 +37,9 @@ pub spec fn Chain.has_name(self, letter: Str) -> Bool { @names.has(letter) }
 
 pub spec fn Chain.has_valued(self, letter: Str) -> Bool { @valued.has(letter) }
 
-// Whether `line` goes back from `above`, given the chain's substitutions.
-pub spec fn Chain.sees_going_back(self, above: Placed, line: Placed) -> Bool {
-  leaves_behind(above, line, line.step.letters().any(letter => @valued.has(letter)))
-}
-
-// Whether `line` is calculus after the value is put in, given the chain's substitutions.
-pub spec fn Chain.sees_value_gone(self, above: Placed, line: Placed) -> Bool {
-  variable_gone(above, line) is some(letter) and @valued.has(letter)
+// Whether a substitution has given a value to one of the step's letters.
+pub spec fn Chain.had_value(self, step: Step) -> Bool {
+  step.letters().any(letter => @valued.has(letter))
 }
 
 pub spec fn Chain.ends_with(self, line: Placed) -> Bool { @last.is_from(line) }
@@ -99,17 +95,13 @@ pub fn Chain.judge(edit self, line: Placed) -> Outcome {
     if (old self).ends_with(above) and result is :follows { not has_other_numbers(above, line) }
   }
 
-  // A substitution that goes back is unchecked, unless it divides by zero. So is calculus after the
-  // value is put in, and a derivative by another letter.
   claim every letter: Text {
     @has_valued(letter) == ((old self).has_valued(letter) or gives_value(line.step, letter))
   }
 
+  // A step that a rule overrides is unchecked, unless it divides by zero.
   claim every above: Placed {
-    if (old self).ends_with(above)
-        and ((old self).sees_going_back(above, line)
-          or (old self).sees_value_gone(above, line)
-          or needs_chain_rule(line)) {
+    if (old self).ends_with(above) and is_overridden(above, line, (old self).had_value(line.step)) {
       result is :unknown(_) or (result is :wrong(_) and divides_by_zero(line))
     }
   }
@@ -127,7 +119,7 @@ pub fn Chain.judge(edit self, line: Placed) -> Outcome {
           or (is_right(above, line) == true and has_doubtful_left(above, line))
           or (is_right(above, line) == true and has_other_numbers(above, line))
           or needs_chain_rule(line)
-          or (old self).sees_value_gone(above, line)
+          or is_calculus_after_value(above, line, (old self).had_value(line.step))
           or line.step is :substitute(_)
           or (@has_names() and (line.step.is_calculus() or (old self).needs_meanings(above, line)))
       }
@@ -150,7 +142,9 @@ fn Chain.apply_rules(self, next: Reading, context: Context) -> Outcome {
   if next.line.step is :start { return :given }
 
   // Some steps are left to the lecturer whatever their line says.
-  if context.doubt is some(reason) { return :unknown(reasons.with_note(reason, next.problem())) }
+  if context.overriding is some(reason) {
+    return :unknown(reasons.with_note(reason, next.problem()))
+  }
 
   // Any other is compared with the line above, unless something is in the way.
   transition = @transition_to(next, context) catch Obstacle(obstacle) {
@@ -205,7 +199,7 @@ fn unread(next: Reading) -> Obstacle {
 
 // How a step stands with the lines and substitutions above it.
 data Context {
-  doubt: Text?,           // why it's left to the lecturer whatever its line says
+  overriding: Text?,      // why it's left to the lecturer whatever its line says
   new_names: List<Text>,  // the names that it brings in
   clashes: Bool,          // whether it's a substitution that may go against an earlier one
   has_tied_letter: Bool,  // whether it would take a tied letter in the line above for a constant
@@ -215,7 +209,8 @@ data Context {
 // learned afterwards, since a substitution can't vouch for itself.
 fn Chain.take_in(edit self, next: Reading) -> Context {
   step = next.line.step
-  doubt = @doubt_about(next)
+  had_value = step.letters().any(letter => @valued.has(letter))
+  overriding = overrides.reason(@last, next, had_value)
   new_names = names_brought_in(next, @last)
   clashes = next.operation is :done(:substitute(values))
     and @last.statement() is some(above)
@@ -224,7 +219,7 @@ fn Chain.take_in(edit self, next: Reading) -> Context {
   @names.add(step.letters().filter(letter => not @last.has_letter(letter)), new_names, step)
   if step is :substitute(_) { @valued.extend(step.letters()) }
   is_tied = @last.statement() is some(above) and has_tied_letter(step, above, @names)
-  Context { doubt, new_names, clashes, has_tied_letter: is_tied }
+  Context { overriding, new_names, clashes, has_tied_letter: is_tied }
 }
 
 fn Chain.move_on(edit self, next: Reading, context: Context) {
@@ -232,91 +227,11 @@ fn Chain.move_on(edit self, next: Reading, context: Context) {
     @names.learn(context.new_names, values)
   }
 
-  is_direct = context.doubt is none
+  is_direct = context.overriding is none
     and context.new_names.is_empty()
     and not context.has_tied_letter
     and next.line.step is not :reject  // It could drop any root.
   @last = @last.followed_by(next, is_direct)
-}
-
-// Some steps may not be meant to follow from the line above as it's written, so nothing on their
-// own line shows them to be right or wrong. For those, this says what the lecturer has to check.
-fn Chain.doubt_about(self, next: Reading) -> Text? {
-  claim if needs_chain_rule(next.line) { result is not none }
-  claim if next.line.step is :start { result is none }
-  claim every above: Placed {
-    if @ends_with(above) and can_be_read(above) {
-      (if @sees_going_back(above, next.line) or @sees_value_gone(above, next.line) {
-        result is not none
-      })
-        and (if result is not none {
-          next.line.step is :substitute(_)
-            or @sees_value_gone(above, next.line)
-            or needs_chain_rule(next.line)
-        })
-    }
-  }
-
-  if @is_left_behind_by(next) { return reasons.going_back }
-
-  if @lost_variable(next.line) is some(letter) { return reasons.calculus_after_value(letter) }
-
-  (worked, labeled) = try crossed_variables(next.line)
-  reasons.chain_rule(worked, labeled)
-}
-
-// The letter that the step's derivative is by, and the one that its label says, if they differ.
-fn crossed_variables(line: Placed) -> (Text, Text)? {
-  claim (result is not none) == needs_chain_rule(line)
-
-  labeled = try line.left().derivative_by()
-  worked: Text = match line.step {
-    :differentiate(differentiation) => differentiation.variable
-    :rearrange | :substitute(_) => try line.left_above.derivative_by()
-    :start | :integrate(_) | :equate(_) | :reject => return none
-  }
-
-  if worked == labeled { none } else { (worked, labeled) }
-}
-
-// The next line's variable, if that's calculus after the value is put in. If the last line can't be
-// read, this goes by what it's worth, or failing that, by the letters that are typed on it.
-fn Chain.lost_variable(self, line: Placed) -> Text? {
-  if not line.step.is_calculus() or not line.expression.has('=') { return none }
-  letter = line.step.letters()[0]
-  is_above = @last.statement()?.value.has_letter(letter) else @last.typed_letters.has(letter)
-  if @valued.has(letter) and not is_above { letter } else { none }
-}
-
-// Whether the next line is a substitution that goes back. If the last line can't be read, this goes
-// by what it's worth. If the next one can't, it goes by the letters that are typed on it.
-fn Chain.is_left_behind_by(self, next: Reading) -> Bool {
-  claim if result { next.line.step is :substitute(_) }
-  claim every above: Placed {
-    if @ends_with(above) and can_be_read(above) and can_be_read(next.line) {
-      result == @sees_going_back(above, next.line)
-    }
-  }
-
-  if next.line.step is not :substitute(_)
-      or not @last.has_equals
-      or not next.line.expression.has('=') {
-    return false
-  }
-
-  above = @last.statement() else return false
-  letters = next.line.step.letters()
-  written = if next.statement is :done(said) { said.value.letters() } else { next.typed_letters() }
-
-  if letters.any(letter => written.has(letter)) { return false }
-  if letters.any(letter => @valued.has(letter))
-      and not letters.any(letter => above.value.has_letter(letter)) {
-    return true
-  }
-
-  if written.is_empty() or not above.is_equation() { return false }
-  :done(operation) = next.operation else return false
-  operation.worked_on(above.value) is :done(rest) and rest.is_zero()
 }
 
 // What a mistake's effect on the line above has become in the line that was just judged, if that

@@ -132,63 +132,22 @@ pub spec fn integrates_by_name(lines: [Line], at: Int) -> Bool {
   }
 }
 
-// Whether it's a substitution in an earlier equation than the line above, by the rule in README.md.
-// This speaks only of two lines that can be read.
-pub spec fn goes_back(lines: [Line], at: Int) -> Bool {
-  opaque
-  if not (1 <= at < lines.size) { return false }
-  is_repeat = any letter in lines[at].step.letters() { was_given_value(lines, at, letter) }
-  leaves_behind(place(lines, at - 1), place(lines, at), is_repeat)
+pub spec fn can_be_read(line: Placed) -> Bool { read_line(line) is :done(_) }
+
+pub spec fn divides_by_zero(line: Placed) -> Bool {
+  read_line(line) is :undefined or read_step(line) is :undefined
 }
 
-// Whether it's calculus after the value is put in, by the rule in README.md. This speaks only of a
-// line above that can be read.
-pub spec fn follows_value(lines: [Line], at: Int) -> Bool {
-  opaque
-  if not (1 <= at < lines.size) { return false }
-  letter = variable_gone(place(lines, at - 1), place(lines, at)) else return false
-  was_given_value(lines, at, letter)
+// Whether a rule leaves the step to the lecturer whatever its line says.
+pub spec fn is_overridden(above: Placed, line: Placed, had_value: Bool) -> Bool {
+  goes_back(above, line, had_value)
+    or is_calculus_after_value(above, line, had_value)
+    or needs_chain_rule(line)
 }
 
-// The variable of calculus on a line with an equals sign, if the line above doesn't have it.
-pub spec fn variable_gone(above: Placed, line: Placed) -> Text? {
-  :done(before) = read_line(above) else return none
-  letter: Text = match line.step {
-    :differentiate(differentiation) => differentiation.variable
-    :integrate(integration) => integration.variable
-    else => return none
-  }
-
-  if line.expression.has('=') and not before.value.has_letter(letter) { letter } else { none }
-}
-
-// Its label is a derivative by one letter, and it differentiates by another, or rearranges or
-// substitutes in a derivative by another.
-pub spec fn needs_chain_rule(line: Placed) -> Bool {
-  opaque
-  line.left().derivative_by() is some(letter)
-    and ((line.step is :differentiate(by) and by.variable != letter)
-      or (line.step is :rearrange | :substitute(_)
-        and line.left_above.derivative_by() is some(other)
-        and other != letter))
-}
-
-// Whether the step is one that's unchecked whatever its line says.
-pub spec fn is_for_lecturer(lines: [Line], at: Int) -> Bool {
-  goes_back(lines, at)
-    or follows_value(lines, at)
-    or (1 <= at < lines.size and needs_chain_rule(place(lines, at)))
-}
-
-pub spec fn was_given_value(lines: [Line], at: Int, letter: Str) -> Bool {
-  any earlier in 0..min(at, lines.size) { gives_value(lines[earlier].step, letter) }
-}
-
-pub spec fn gives_value(step: Step, letter: Str) -> Bool {
-  step is :substitute(substitution) and substitution.values.has(letter)
-}
-
-pub spec fn leaves_behind(above: Placed, line: Placed, is_repeat: Bool) -> Bool {
+// It's a substitution in an earlier equation than the line above. This speaks only of two lines
+// that can be read.
+pub spec fn goes_back(above: Placed, line: Placed, had_value: Bool) -> Bool {
   opaque
 
   claim if result {
@@ -208,11 +167,43 @@ pub spec fn leaves_behind(above: Placed, line: Placed, is_repeat: Bool) -> Bool 
     and line.expression.has('=')
     and not letters.any(letter => after.value.letters().has(letter))
     and ((is_root and not after.value.letters().is_empty())
-      or (is_repeat and not letters.any(letter => before.value.has_letter(letter))))
+      or (had_value and not letters.any(letter => before.value.has_letter(letter))))
 }
 
-pub spec fn can_be_read(line: Placed) -> Bool { read_line(line) is :done(_) }
+// This speaks only of a line above that can be read.
+pub spec fn is_calculus_after_value(above: Placed, line: Placed, had_value: Bool) -> Bool {
+  :done(before) = read_line(above) else return false
+  variable: Text = match line.step {
+    :differentiate(differentiation) => differentiation.variable
+    :integrate(integration) => integration.variable
+    else => return false
+  }
 
-pub spec fn divides_by_zero(line: Placed) -> Bool {
-  read_line(line) is :undefined or read_step(line) is :undefined
+  had_value and line.expression.has('=') and not before.value.has_letter(variable)
+}
+
+// Its label is a derivative by one letter, and it differentiates by another, or rearranges or
+// substitutes in a derivative by another.
+pub spec fn needs_chain_rule(line: Placed) -> Bool {
+  opaque
+  line.left().derivative_by() is some(letter)
+    and ((line.step is :differentiate(by) and by.variable != letter)
+      or (line.step is :rearrange | :substitute(_)
+        and line.left_above.derivative_by() is some(other)
+        and other != letter))
+}
+
+// Whether an earlier substitution gave a value to one of the letters of the step to `lines[at]`.
+pub spec fn had_value_before(lines: [Line], at: Int) -> Bool {
+  opaque
+  0 <= at < lines.size
+    and any letter in lines[at].step.letters() { was_given_value(lines, at, letter) }
+}
+
+pub spec fn was_given_value(lines: [Line], at: Int, letter: Str) -> Bool {
+  any earlier in 0..min(at, lines.size) { gives_value(lines[earlier].step, letter) }
+}
+
+pub spec fn gives_value(step: Step, letter: Str) -> Bool {
+  step is :substitute(substitution) and substitution.values.has(letter)
 }
