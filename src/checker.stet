@@ -6,7 +6,7 @@ import ./solution { Line, Solution, place }
 import ./steps { Chain, chain_of }
 import ./steps/definitions {
   brings_in, can_be_read, divides_by_zero, had_value_before, has_doubtful_left, has_other_numbers,
-  integrates_by_name, is_overridden, is_right, may_change_roots, needs_chain_rule, needs_imaginary,
+  is_overridden, is_right, may_change_roots, needs_approval, needs_chain_rule, needs_imaginary,
   was_given_value,
 }
 import ./steps/outcomes { Outcome }
@@ -35,14 +35,10 @@ pub spec fn is_fair(verdict: Verdict, lines: [Line], at: Int) -> Bool {
   match verdict {
     :given => false
 
-    // A wrong step is never passed. Nor is one that may lose or gain a root, a false equation with
-    // other numbers, an integration by a name, a doubtful left side or a step for the lecturer.
+    // A wrong step is never passed. Nor is one that may lose or gain a root, or needs an approval.
     :correct | :inherited => is_right(above, line) == true
       and not may_change_roots(above, line)
-      and not integrates_by_name(lines, at)
-      and not has_doubtful_left(above, line)
-      and not has_other_numbers(above, line)
-      and not is_overridden(above, line, had_value_before(lines, at))
+      and not needs_approval(lines, at)
 
     // Correct work is never blamed, however wrong the line above is. Nor is work on another line.
     :mistake => (is_right(above, line) == false

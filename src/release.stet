@@ -8,9 +8,7 @@ import ./checker { Rechecked }
 import ./draft { Draft }
 import ./schedule { Schedule }
 import ./solution { Line, Step, place }
-import ./steps/definitions {
-  had_value_before, has_other_numbers, integrates_by_name, is_overridden, is_right,
-}
+import ./steps/definitions { is_right, needs_approval }
 
 pub type Release { draft: Draft, pub readonly schedule: Schedule }
   // allow(slow-guard): a solution has at most 100 lines
@@ -40,34 +38,10 @@ pub fn Release.new(take draft: Draft, fresh: Rechecked, schedule: Schedule) -> R
     }
   }
 
-  // An integration by a name never reaches students without an approval.
+  // Some kinds of step have been approved even if they're right.
   claim if succeeds {
     every at in 1..lines.size {
-      if integrates_by_name(lines, at) { draft.approved.has(at + 1) }
-    }
-  }
-
-  // Nor does a step that rejects roots.
-  claim if succeeds {
-    every at in 1..lines.size {
-      if lines[at].step is :reject { draft.approved.has(at + 1) }
-    }
-  }
-
-  // Nor does a substitution that goes back, calculus after the value is put in, or a derivative by
-  // another letter.
-  claim if succeeds {
-    every at in 1..lines.size {
-      if is_overridden(place(lines, at - 1), place(lines, at), had_value_before(lines, at)) {
-        draft.approved.has(at + 1)
-      }
-    }
-  }
-
-  // Nor does a false equation whose numbers aren't those that its step gives.
-  claim if succeeds {
-    every at in 1..lines.size {
-      if has_other_numbers(place(lines, at - 1), place(lines, at)) { draft.approved.has(at + 1) }
+      if needs_approval(lines, at) { draft.approved.has(at + 1) }
     }
   }
 

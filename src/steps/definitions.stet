@@ -138,6 +138,17 @@ pub spec fn divides_by_zero(line: Placed) -> Bool {
   read_line(line) is :undefined or read_step(line) is :undefined
 }
 
+// Whether the step to `lines[at]` is of a kind that never passes, however right it is as written.
+pub spec fn needs_approval(lines: [Line], at: Int) -> Bool {
+  if not (1 <= at < lines.size) { return false }
+  (above, line) = (place(lines, at - 1), place(lines, at))
+  is_overridden(above, line, had_value_before(lines, at))
+    or line.step is :reject
+    or has_doubtful_left(above, line)
+    or integrates_by_name(lines, at)
+    or has_other_numbers(above, line)
+}
+
 // Whether a rule leaves the step to the lecturer whatever its line says.
 pub spec fn is_overridden(above: Placed, line: Placed, had_value: Bool) -> Bool {
   goes_back(above, line, had_value)
