@@ -9,7 +9,7 @@ pub fn Meanings.new() -> Meanings { Meanings {} }
 
 // Whether the two are the same once each letter's meaning is put in. It's false if that's too much
 // to work out.
-pub fn Meanings.equate(self, one: Polynomial, other: Polynomial, edit budget: Budget) -> Bool {
+pub fn Meanings.are_equal(self, one: Polynomial, other: Polynomial, edit budget: Budget) -> Bool {
   gap = @gap_between(one, other, edit budget) catch TooLarge {} { return false }
   gap.is_zero()
 }
@@ -23,8 +23,13 @@ fn Meanings.gap_between(
   one.minus(other, edit budget).substituted(@by_letter, edit budget)
 }
 
-// The same as `equate`, if the square of the letter `unit` is -1.
-pub fn Meanings.equate_if_imaginary(self, unit: Str, one: Polynomial, other: Polynomial) -> Bool {
+// The same as `are_equal`, if the square of the letter `unit` is -1.
+pub fn Meanings.are_equal_if_imaginary(
+  self,
+  unit: Str,
+  one: Polynomial,
+  other: Polynomial,
+) -> Bool {
   is_used = one.has_letter(unit)
     or other.has_letter(unit)
     or @by_letter.any((_, meaning) => meaning.has_letter(unit))
@@ -48,7 +53,7 @@ fn Meanings.complex_gap(
 
 // Whether two equations are equivalent once each letter's meaning is put in. A meaning may have i
 // or j, and real roots then say nothing, so one has to be a multiple of the other.
-pub fn Meanings.link(self, before: Polynomial, after: Polynomial) -> Bool {
+pub fn Meanings.are_equivalent(self, before: Polynomial, after: Polynomial) -> Bool {
   (one, other) = @put_into(before, after) else return false
   equations.compare(one, other) is :equivalent
     or are_multiples_if_imaginary("i", one, other)

@@ -90,26 +90,26 @@ pub spec fn Names.show_equivalent(self, before: Polynomial, after: Polynomial) -
 }
 
 // Whether two equations that differ are equivalent, given what their letters stand for.
-pub fn Names.link(self, before: Polynomial, after: Polynomial) -> Bool {
+pub fn Names.are_equivalent_by_meaning(self, before: Polynomial, after: Polynomial) -> Bool {
   claim if result { not @is_empty() and @show_equivalent(before, after) }
 
-  not @dependents.is_empty() and @meanings.link(before, after)
+  not @dependents.is_empty() and @meanings.are_equivalent(before, after)
 }
 
 // Whether two lines that differ are the same, given what their letters stand for.
-pub fn Names.equate(self, one: Polynomial, other: Polynomial) -> Bool {
+pub fn Names.are_equal_by_meaning(self, one: Polynomial, other: Polynomial) -> Bool {
   claim if result { not @is_empty() and @show_equal(one, other) }
 
   var budget = Budget()
-  not @dependents.is_empty() and @meanings.equate(one, other, edit budget)
+  not @dependents.is_empty() and @meanings.are_equal(one, other, edit budget)
 }
 
 // The letter, i or j, whose square has to be -1 for two lines that differ to be the same.
 pub fn Names.imaginary_unit(self, one: Polynomial, other: Polynomial) -> Text? {
   claim if result is not none { @show_equal_if_imaginary(one, other) }
 
-  if @meanings.equate_if_imaginary("i", one, other) { return "i" }
-  if @meanings.equate_if_imaginary("j", one, other) { return "j" }
+  if @meanings.are_equal_if_imaginary("i", one, other) { return "i" }
+  if @meanings.are_equal_if_imaginary("j", one, other) { return "j" }
   none
 }
 
@@ -130,7 +130,7 @@ pub fn Names.clash(
 
     _ = involved.add(letter)
     involved.add_all(value.letters())
-    if @is_tied(letter) and not @meanings.equate(Polynomial.letter(letter), value, edit budget) {
+    if @is_tied(letter) and not @meanings.are_equal(Polynomial.letter(letter), value, edit budget) {
       if @names.has(letter) and not @meanings.varies(letter) { return true }
       says_more = true
     }
@@ -143,7 +143,7 @@ pub fn Names.clash(
 
 // Whether the step would take a letter in `value` for a constant, when it may not be one. If u
 // stands for x + 1, then the derivative of u^2 by x isn't 0, and that of ux by u isn't x.
-pub fn Names.confuse(self, step: Step, value: Polynomial) -> Bool {
+pub fn Names.takes_tied_letter_for_constant(self, step: Step, value: Polynomial) -> Bool {
   letters = step.letters()
   if letters.is_empty() { return false }
   if has_other(value, @names, letters) { return true }

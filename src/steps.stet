@@ -251,7 +251,7 @@ pub fn Chain.carry(self, effect: Effect, edit budget: Budget) -> Effect? {
 
 fn Chain.carried(self, value: Polynomial, edit budget: Budget) -> Polynomial? {
   operation = try @last.operation
-  if @names.confuse(@last.step, value) { return none }
+  if @names.takes_tied_letter_for_constant(@last.step, value) { return none }
   match operation {
     :keep | :equate(_) => value.copied(edit budget)
     else => operation.apply(value, edit budget)
@@ -304,5 +304,5 @@ fn names_brought_in(next: Reading, above: LastLine) -> List<Text> {
 }
 
 fn has_tied_letter(step: Step, statement: Statement, names: Names) -> Bool {
-  input(step, statement) is some(value) and names.confuse(step, value)
+  input(step, statement) is some(value) and names.takes_tied_letter_for_constant(step, value)
 }

@@ -64,12 +64,12 @@ fn compare_expressions(transition: Transition, found: Polynomial, expected: Poly
   }
 
   claim if result is :wrong(_) {
-    not transition.names.equate(found, expected)
+    not transition.names.are_equal_by_meaning(found, expected)
       and transition.names.imaginary_unit(found, expected) is none
   }
 
   if found == expected { return :follows }
-  if transition.names.equate(found, expected) { return :unknown(reasons.by_meaning) }
+  if transition.names.are_equal_by_meaning(found, expected) { return :unknown(reasons.by_meaning) }
   if transition.names.imaginary_unit(found, expected) is some(unit) {
     return :unknown(reasons.imaginary_square(unit))
   }
@@ -103,7 +103,10 @@ fn compare_equations(transition: Transition, found: Polynomial, expected: Polyno
     }
   }
 
-  if transition.names.link(expected, found) { return :unknown(reasons.by_meaning) }
+  if transition.names.are_equivalent_by_meaning(expected, found) {
+    return :unknown(reasons.by_meaning)
+  }
+
   reason = "{does_not_follow(transition)}: {what_differs(expected, found)}"
   :wrong(Slip { reason, effect: :replaces(expected) })
 }
