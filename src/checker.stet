@@ -151,7 +151,7 @@ pub fn check(solution: Solution) -> Checked {
     prove if at > 0 and outcome is :follows { is_fair(:inherited, solution.lines, at) }
     follow(edit mistakes, chain)
     if outcome is :wrong(slip) { mistakes.push(Mistake { line: at + 1, effect: slip.effect }) }
-    settle(edit mistakes, chain)
+    settle(edit mistakes, chain.last)
     findings.push(finding(outcome, mistakes.map(each => each.line).filter(number => number <= at)))
     proof stays_fair(findings, solution.lines, at)
   }

@@ -1,7 +1,6 @@
 // Judges each step against the line above it as that's written, whether or not it's right.
 import ./algebra/equations
-import ./algebra/polynomial { Budget, Polynomial, TooLarge }
-import ./algebra/statement { Formula, Statement }
+import ./algebra/statement { Statement }
 import ./names { Names }
 import ./solution { Line, Placed, Step, place }
 import ./steps/comparisons
@@ -12,15 +11,15 @@ import ./steps/definitions {
 }
 import ./steps/hold_ups
 import ./steps/last_line { LastLine }
-import ./steps/outcomes { Effect, Outcome, Slip }
+import ./steps/outcomes { Outcome, Slip }
 import ./steps/overrides
 import ./steps/readings { Reading, Transition, input }
 import ./steps/reasons
 
 // The lines that have been judged so far.
 pub type Chain {
-  last: LastLine = LastLine(),
-  names: Names = Names(),
+  pub readonly last: LastLine = LastLine(),
+  pub readonly names: Names = Names(),
   valued: Set<Text> = Set(),  // the letters that substitutions have given values to
 }
 
@@ -232,54 +231,6 @@ fn Chain.move_on(edit self, next: Reading, context: Context) {
     and not context.has_tied_letter
     and next.line.step is not :reject  // It could drop any root.
   @last = @last.followed_by(next, is_direct)
-}
-
-// What a mistake's effect on the line above has become in the line that was just judged, if that
-// can be told. Every operation is linear, so it acts on an error separately from the rest of the
-// line.
-pub fn Chain.carry(self, effect: Effect, edit budget: Budget) -> Effect? {
-  claim if result is some(:adds(carried) | :replaces(carried)) {
-    budget.has_paid_for(carried, old budget)
-  }
-
-  match effect {
-    :adds(error) => :adds(try @carried(error, edit budget))
-    :replaces(_) if @last.step is not :rearrange | :substitute(_) => none
-    :replaces(equation) => :replaces(try @carried(equation, edit budget))
-  }
-}
-
-fn Chain.carried(self, value: Polynomial, edit budget: Budget) -> Polynomial? {
-  operation = try @last.operation
-  if @names.takes_tied_letter_for_constant(@last.step, value) { return none }
-  match operation {
-    :keep | :equate(_) => value.copied(edit budget)
-    else => operation.apply(value, edit budget)
-  } catch TooLarge {} {
-    return none
-  }
-}
-
-// What the line that was just judged says, or is worth if it can't be read.
-pub fn Chain.statement(self) -> read Statement? { @last.statement() }
-
-// The formula above that line, if its step works on just the right side.
-pub fn Chain.formula_used(self) -> Formula? {
-  :formula(formula) = (try @last.above).form else return none
-  takes_right = @last.step is :equate(_)
-    or (@last.step.is_calculus() and not @last.step.letters().has(formula.letter))
-  if takes_right { formula } else { none }
-}
-
-// If its step makes an equation from an expression, this is that expression less the other side.
-pub fn Chain.equation_made(self, edit budget: Budget) -> Polynomial? {
-  if @last.operation is some(:equate(other)) {
-    return (try input(@last.step, try @last.above)).minus(other, edit budget)
-  }
-
-  :formula(formula) = (try @last.statement()).form else return none
-  if not @last.step.is_calculus() or @last.step.letters().has(formula.letter) { return none }
-  formula.right.minus(Polynomial.letter(formula.letter), edit budget)
 }
 
 // A line that can't be read may have any letter.
