@@ -14,27 +14,31 @@ pub fn explains(changes: Changes, was: Sheet, now: Sheet) -> Bool {
     and explains_list(changes.lines, was.lines, now.lines, without_number)
 }
 
-// Whether the sheets can be set side by side so that each line that differs is quoted. The changes
-// may quote more, as they do when a line has only been made a hint.
+// Whether `was` can be turned into `now` by removing only lines that the changes quote as `before`,
+// and adding only lines that they quote as `after`. Unlike in `explains`, a quoted line may also
+// stay where it is, as it does when it has only been made a hint. So this tries every choice.
 pub fn covers_lines(changes: Changes, was: Sheet, now: Sheet) -> Bool {
-  others = now.lines.map(without_number)
-  is_added = now.lines.map(line => changes.lines.any(change => change.after == line))
+  targets = now.lines.map(without_number)
+  may_add = now.lines.map(line => changes.lines.any(change => change.after == line))
 
-  // `fits[count]` is whether the lines of `was` so far go beside the first `count` of `now`.
-  var fits = List.filled_by(others.size + 1, count => not is_added[..count].has(false))
+  // `reaches[count]` is whether the lines of `was` so far can be turned into the first `count` of
+  // `now`. With none so far, all of those have to be added.
+  var reaches = List.filled_by(targets.size + 1, count => not may_add[..count].has(false))
   for line in was.lines {
-    (text, is_removed) = (without_number(line), changes.lines.any(change => change.before == line))
-    var next: List<Bool> = [is_removed and fits[0]]
-    for at, other in others {
-      next.push(
-        (fits[at] and other == text) or (is_removed and fits[at + 1]) or (is_added[at] and next[at])
-      )
+    text = without_number(line)
+    may_remove = changes.lines.any(change => change.before == line)
+    var next: List<Bool> = [may_remove and reaches[0]]
+    for at, target in targets {
+      by_keeping = reaches[at] and target == text
+      by_removing = may_remove and reaches[at + 1]
+      by_adding = may_add[at] and next[at]
+      next.push(by_keeping or by_removing or by_adding)
     }
 
-    fits = next
+    reaches = next
   }
 
-  fits[others.size]
+  reaches[targets.size]
 }
 
 fn without_number(line: SheetLine) -> SheetLine { SheetLine { ..line, number: 0 } }
