@@ -1,8 +1,8 @@
 // The letters that substitutions have tied together. One may bring in a name, as u = x + 1 does in
 // going from (x + 1)^2 to u^2, or replace a letter, as x = 2t does in going from x^2 to 4t^2. The
 // algebra takes all letters to be independent, and these aren't.
-import ./algebra/notation
 import ./algebra/polynomial { Budget, Polynomial }
+import ./algebra/words
 import ./meanings { Meanings }
 import ./solution { Step }
 
@@ -43,7 +43,7 @@ pub fn Names.add(edit self, new_letters: [Text], new_names: [Text], step: Step) 
       if substitution.values.has(name) and not _rest.has(name) { @names.has(name) }
     }
 
-    parts = notation.letters_in(meaning)
+    parts = words.letters_in(meaning)
     if new_names.has(letter) {
       _ = @names.add(letter)
       @meanings.forget(letter)

@@ -1,7 +1,7 @@
 // A worked solution, as a tutor writes it.
 import json { Json }
-import ./algebra/notation
 import ./algebra/statement { Left }
+import ./algebra/words
 
 pub type Title = Text where not it.is_blank() and it.size <= 200, "must have 1 to 200 bytes of text"
 pub type Prose = Text where it.size <= 4_000
@@ -9,7 +9,7 @@ pub type Prose = Text where it.size <= 4_000
 pub type Expression = Text
   where not it.is_blank() and it.size <= 500, "must have 1 to 500 bytes of text"
 
-pub type Letter = Text where notation.is_letter(it), "must be one letter, such as x or v_0"
+pub type Letter = Text where words.is_letter(it), "must be one letter, such as x or v_0"
 
 // How a line comes from the one above it.
 pub type Step =

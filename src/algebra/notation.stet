@@ -4,19 +4,11 @@ import big { Integer }
 import scan { Scanner }
 import ./fraction { Fraction }
 import ./polynomial { Budget, Polynomial, TooLarge }
+import ./words { digits, doubtful_product, eat_letter, first_word, is_letter, starts_letter }
 
 // The text may be good mathematics, but it isn't a polynomial that this module can read.
 pub data Unreadable { reason: Text }
 pub data DivisionByZero {}
-
-const digits = ascii_set("0123456789")
-const max_subscript_digits = 3
-
-// Without these, "sin(x)" would be the product of s, i, n and x. Any longer run is a word too.
-const short_words: List<Text> = [
-  "abs", "arg", "cos", "cot", "csc", "det", "erf", "exp", "gcd", "inf", "int", "lcm", "lg", "lim",
-  "ln", "log", "max", "min", "mod", "pi", "sec", "sgn", "sin", "sum", "tan",
-]
 
 pub fn read_polynomial(text: Str, edit budget: Budget) -> Polynomial {
   if first_word(text) is some(word) {
@@ -31,94 +23,10 @@ pub fn read_polynomial(text: Str, edit budget: Budget) -> Polynomial {
   value
 }
 
-fn first_word(text: Str) -> Str? {
-  var input = scan.new(text)
-  while not input.is_at_end() {
-    _ = input.eat_chars_while(char => not starts_letter(char))
-    run = input.eat_chars_while(starts_letter)
-    if is_word(run) { return run }
-  }
-
-  none
-}
-
-// The text with a space in place of each word, such as "sqrt".
-pub fn without_words(text: Str) -> Text {
-  var input = scan.new(text), rest = ""
-  while not input.is_at_end() {
-    rest.add(input.eat_chars_while(char => not starts_letter(char)))
-    run = input.eat_chars_while(starts_letter)
-    rest.add(if is_word(run) { " " } else { run })
-  }
-
-  rest
-}
-
-fn is_word(run: Str) -> Bool {
-  run.char_count() > 3 or short_words.any(word => run.lower_ascii().contains(word))
-}
-
-// If the text can't be read because it has something like f(x) or dx, this says how to write that
-// as a product. It doesn't take mg(h + 1) for a function, nor the word "radius" for a differential.
-pub fn doubtful_product(text: Str) -> Text? {
-  if first_word(text) is not none { return none }
-  var input = scan.new(text)
-  while not input.is_at_end() {
-    _ = input.eat_chars_while(char => not starts_letter(char))
-    var run = List<Text>()
-    while eat_letter(edit input) is some(letter) {
-      if run.last() == "d" {
-        return "'d{letter}' looks like a differential, so leave it out, or write a product as d*{letter}"
-      }
-
-      run.push(letter)
-    }
-
-    if run is [letter] and letter is "f" | "g" and input.peek() == '(' {
-      return "'{letter}(' looks like a function, so write a product as {letter}*(x+y)"
-    }
-  }
-
-  none
-}
-
 // If a plus touches a minus in the text, which may be a keyboard's ±, this says what to write.
 pub fn doubtful_signs(text: Str) -> Text? {
   signs = try ["+-", "-+", "+−", "−+"].first_where(pair => text.contains(pair))
   "'{signs}' could mean two things, so write ±, or put in a space"
-}
-
-// Whether the text is one variable, such as "x", "θ" or "v_0".
-pub fn is_letter(text: Str) -> Bool {
-  var input = scan.new(text)
-  eat_letter(edit input) is not none and input.is_at_end()
-}
-
-// Every letter in the text, whether or not it's a polynomial.
-pub fn letters_in(text: Str) -> List<Text> {
-  var input = scan.new(text), letters = List<Text>()
-  while not input.is_at_end() {
-    _ = input.eat_chars_while(char => not starts_letter(char))
-    if eat_letter(edit input) is some(letter) { letters.push(letter) }
-  }
-
-  letters
-}
-
-// The parts of the text on either side of each word "or".
-pub fn alternatives(text: Str) -> List<Str> {
-  var input = scan.new(text), parts = List<Str>(), start = 0
-  while not input.is_at_end() {
-    _ = input.eat_chars_while(char => not starts_letter(char))
-    before = input.text_since(start)
-    if input.eat_chars_while(starts_letter) == "or" {
-      parts.push(before)
-      start = input.offset()
-    }
-  }
-
-  parts.push(input.text_since(start))
-  parts
 }
 
 // If the text is a derivative such as dy/dx or y', or a value of f or g, this gives it in one
@@ -172,17 +80,6 @@ fn is_function_value(text: Str) -> Bool {
   }
 
   input.is_at_end()
-}
-
-fn starts_letter(char: Char) -> Bool { char is 'a'..='z' | 'A'..='Z' | 'α'..='ω' }
-
-fn eat_letter(edit input: Scanner) -> Text? {
-  first = try input.peek()
-  if not starts_letter(first) { return none }
-  _ = input.eat("{first}")
-  if not input.eat("_") { return "{first}" }
-  subscript = input.eat_while(digits)
-  if 1 <= subscript.size <= max_subscript_digits { "{first}_{subscript}" } else { none }
 }
 
 fn unreadable(input: Scanner, problem: Str) -> Unreadable {

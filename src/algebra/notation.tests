@@ -78,10 +78,6 @@ test "a zero is a divisor only where another number would be, whichever mark fol
   }
 }
 
-expect ["x", "θ", "C_12"].all(is_letter)
-expect not ["", "xy", "x_", "x_1234", " x", "2"].any(is_letter)
-expect letters_in("2θ/v_0 − ln(x_)") == ["θ", "v_0", "l", "n"]
-
 type Token = x | y | two | zero | point | plus | minus | times | over | power | open | close | space
 
 test "what's read from any run of tokens is written so that it reads back" (tokens: List<Token>) {

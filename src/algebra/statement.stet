@@ -1,6 +1,7 @@
 // What a line says: an expression, which may have a label, or equations joined by "or".
 import ./notation { Unreadable }
 import ./polynomial { Budget, Polynomial, TooLarge }
+import ./words
 
 // For equations, `value` is left minus right, multiplied over the alternatives.
 pub data Statement { value: Polynomial, form: Form }
@@ -29,7 +30,7 @@ pub fn Statement.as_expression(self, variables: [Text]) -> Polynomial? {
 // The formula with these sides, if they make one.
 pub fn formula_with(left: Left, right: Polynomial) -> Statement? {
   :side(letter) = left else return none
-  if not notation.is_letter(letter) or right.has_letter(letter) { return none }
+  if not words.is_letter(letter) or right.has_letter(letter) { return none }
   var budget = Budget()
   value = Polynomial.letter(letter).minus(right, edit budget) catch TooLarge {} { return none }
   Statement { value, form: :formula(Formula { letter, right }) }
@@ -39,7 +40,7 @@ pub fn formula_with(left: Left, right: Polynomial) -> Statement? {
 pub fn equation_with(left: Left, value: Polynomial) -> Statement {
   plain = Statement { value, form: :equation }
   :side(letter) = left else return plain
-  if not notation.is_letter(letter) { return plain }
+  if not words.is_letter(letter) { return plain }
   var budget = Budget()
   right = value.solved_for(letter, edit budget) catch TooLarge {} { return plain }
   Statement { value, form: :formula(Formula { letter, right: right else return plain }) }
@@ -113,9 +114,7 @@ pub fn typed_letters(text: Str, above: Left) -> Set<Text> {
     else => "{text}"
   }
 
-  Set.of(
-    notation.alternatives(sides).flat_map(part => notation.letters_in(notation.without_words(part)))
-  )
+  Set.of(words.alternatives(sides).flat_map(part => words.letters_in(words.without_words(part))))
 }
 
 fn with_left_side(text: Str, above: Left) -> Text {
@@ -133,7 +132,7 @@ data Sides { left: Text, right: Text }
 
 fn equations_in(text: Str) -> List<Sides> {
   var equations = List<Sides>()
-  for alternative in notation.alternatives(text) {
+  for alternative in words.alternatives(text) {
     match alternative.count("±") {
       0 => equations.push(sides_of(alternative))
       1 => for sign in ["+", "-"] { equations.push(sides_of(alternative.replace("±", sign))) }
@@ -165,7 +164,7 @@ fn read_equation(sides: Sides, edit budget: Budget) -> Statement {
   left = read_side(sides.left, edit budget)
   right = read_side(sides.right, edit budget)
   value = left.minus(right, edit budget)
-  is_formula = notation.is_letter(sides.left) and not right.has_letter(sides.left)
+  is_formula = words.is_letter(sides.left) and not right.has_letter(sides.left)
   form: Form = if is_formula { :formula(Formula { letter: sides.left, right }) } else { :equation }
   Statement { value, form }
 }

@@ -1,6 +1,6 @@
 // What's kept of the line that was judged last, for judging the next and for following mistakes.
-import ../algebra/notation
 import ../algebra/statement { Statement }
+import ../algebra/words
 import ../solution { Placed, Step }
 import ./comparisons
 import ./readings { Operation, Reading, input, read_line }
@@ -82,5 +82,5 @@ fn Known.carried_through(self, line: Placed, operation: Operation) -> Known? {
 fn advice_on(reading: Reading) -> Text? {
   :stuck(reason) = reading.statement else return none
   text = reading.line.expression
-  if text.has('=') { reason } else { notation.doubtful_product(text) }
+  if text.has('=') { reason } else { words.doubtful_product(text) }
 }
