@@ -4,7 +4,7 @@ import big { Integer }
 import scan { Scanner }
 import ./fraction { Fraction }
 import ./polynomial { Budget, Polynomial, TooLarge }
-import ./words { digits, doubtful_product, eat_letter, first_word, is_letter, starts_letter }
+import ./words { digits, doubtful_product, eat_letter, first_word, starts_letter }
 
 // The text may be good mathematics, but it isn't a polynomial that this module can read.
 pub data Unreadable { reason: Text }
@@ -27,59 +27,6 @@ pub fn read_polynomial(text: Str, edit budget: Budget) -> Polynomial {
 pub fn doubtful_signs(text: Str) -> Text? {
   signs = try ["+-", "-+", "+−", "−+"].first_where(pair => text.contains(pair))
   "'{signs}' could mean two things, so write ±, or put in a space"
-}
-
-// If the text is a derivative such as dy/dx or y', or a value of f or g, this gives it in one
-// spelling.
-pub fn as_label(text: Str) -> Text? {
-  typed = text.trim().replace("′", "'")
-  compact = typed.words().list().join("")
-  if is_primed_letter(compact) or quotient_by(compact) is not none or is_function_value(typed) {
-    compact
-  } else {
-    none
-  }
-}
-
-// If the text is a label such as dy/dx or f'(x), this gives the letter that it's a derivative by.
-pub fn derivative_by(text: Str) -> Text? {
-  label = try as_label(text)
-  quotient_by(label) else primed_function_by(label)
-}
-
-fn is_primed_letter(text: Str) -> Bool {
-  text.ends_with("'") and is_letter(text.trim_chars("'")) and not text.starts_with("'")
-}
-
-// The x of dy/dx, or of d^2y/dx^2.
-fn quotient_by(text: Str) -> Text? {
-  var input = scan.new(text)
-  if not input.eat("d") { return none }
-  power = if input.eat("^") { "^{input.eat_while(digits)}" } else { "" }
-  if power == "^" or eat_letter(edit input) is none or not input.eat("/d") { return none }
-  letter = eat_letter(edit input)
-  if input.rest == power { letter } else { none }
-}
-
-// The x of f'(x), or of g''(x).
-fn primed_function_by(label: Str) -> Text? {
-  argument = try (try label.cut_text("'(").1).strip_suffix(")")
-  if is_letter(argument) { argument } else { none }
-}
-
-// The first bracket has to close at the end, unlike in f(x) + g(x).
-fn is_function_value(text: Str) -> Bool {
-  var input = scan.new(text), depth = 1
-  if not (input.eat("f") or input.eat("g")) { return false }
-  input.skip_while("'")
-  if not input.eat("(") or input.eat_token(")") { return false }
-  while depth > 0 {
-    char = input.next() else return false
-    if char == '(' { depth += 1 }
-    if char == ')' { depth -= 1 }
-  }
-
-  input.is_at_end()
 }
 
 fn unreadable(input: Scanner, problem: Str) -> Unreadable {

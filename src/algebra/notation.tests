@@ -184,9 +184,9 @@ test "letters and signs are read however they're put together, unless they make 
 fn has_function_or_differential(pieces: [Text]) -> Bool {
   for at in 1..pieces.size {
     (before, piece) = (pieces[at - 1], pieces[at])
-    is_joined = at > 1 and is_letter(pieces[at - 2])
+    is_joined = at > 1 and words.is_letter(pieces[at - 2])
     if before is "f" | "g" and piece == "(x+f)" and not is_joined { return true }
-    if before == "d" and is_letter(piece) { return true }
+    if before == "d" and words.is_letter(piece) { return true }
   }
 
   false

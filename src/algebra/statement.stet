@@ -1,4 +1,5 @@
 // What a line says: an expression, which may have a label, or equations joined by "or".
+import ./labels { Label, read_label }
 import ./notation { Unreadable }
 import ./polynomial { Budget, Polynomial, TooLarge }
 import ./words
@@ -6,7 +7,7 @@ import ./words
 // For equations, `value` is left minus right, multiplied over the alternatives.
 pub data Statement { value: Polynomial, form: Form }
 
-pub type Form = expression | labeled(Text) | formula(Formula) | equation
+pub type Form = expression | labeled(Label) | formula(Formula) | equation
 
 // One equation whose left side is a lone letter that isn't on its right.
 pub data Formula { letter: Text, right: Polynomial }
@@ -63,7 +64,7 @@ pub type Left = absent | side(Text) | unclear
 pub fn Left.starts_equation(self) -> Bool {
   match self {
     :absent => false
-    :side(text) => notation.as_label(text) is none
+    :side(text) => read_label(text) is none
     :unclear => true
   }
 }
@@ -71,7 +72,7 @@ pub fn Left.starts_equation(self) -> Bool {
 // The letter that it's a derivative by, if it's a label that says so.
 pub fn Left.derivative_by(self) -> Text? {
   :side(text) = self else return none
-  notation.derivative_by(text)
+  read_label(text)?.derivative_by
 }
 
 pub fn left_of(text: Str, above: Left) -> Left {
@@ -91,7 +92,7 @@ pub fn read(text: Str, above: Left, edit budget: Budget) -> Statement {
   if notation.doubtful_signs(whole) is some(reason) { fail Unreadable { reason } }
   equations = equations_in(whole)
   if equations is [only] { return read_one(only, edit budget) }
-  if equations.any(each => notation.as_label(each.left) is not none) {
+  if equations.any(each => read_label(each.left) is not none) {
     fail Unreadable { reason: "a line with a label can't have alternatives" }
   }
 
@@ -109,7 +110,7 @@ pub fn typed_letters(text: Str, above: Left) -> Set<Text> {
   sides = match left_of(text, above) {
     :side(left) => {
       right = text.cut('=').1 else ""
-      if notation.as_label(left) is none { "{left} = {right}" } else { "{right}" }
+      if read_label(left) is none { "{left} = {right}" } else { "{right}" }
     }
     else => "{text}"
   }
@@ -151,7 +152,7 @@ fn sides_of(equation: Str) -> Sides {
 }
 
 fn read_one(sides: Sides, edit budget: Budget) -> Statement {
-  form: Form = match notation.as_label(sides.left) {
+  form: Form = match read_label(sides.left) {
     some(label) => :labeled(label)
     none if sides.left.is_empty() => :expression
     none => return read_equation(sides, edit budget)

@@ -7,7 +7,7 @@ fn said(lines: [Str]) -> Text {
   statement = read(lines[lines.size - 1], above, edit budget)
   match statement.form {
     :expression => "{statement.value}"
-    :labeled(label) => "{label}: {statement.value}"
+    :labeled(label) => "{label.spelling}: {statement.value}"
     :formula(formula) => "{formula.letter} is {formula.right}"
     :equation => "{statement.value} = 0"
   }

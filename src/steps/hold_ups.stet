@@ -19,8 +19,9 @@ pub fn reason(transition: Transition) -> Text? {
 pub fn doubtful_left(step: Step, above: Statement, written: Statement) -> Text? {
   match (above.form, written.form) {
     (:labeled(was), :labeled(now)) if step is :rearrange and was != now =>
-      reasons.changed_label(was, now)
-    (:labeled(was), :labeled(now)) if step.is_calculus() and was == now => reasons.kept_left(now)
+      reasons.changed_label(was.spelling, now.spelling)
+    (:labeled(was), :labeled(now)) if step.is_calculus() and was == now =>
+      reasons.kept_left(now.spelling)
     (:formula(was), :formula(now)) if step.is_calculus() and was.letter == now.letter =>
       reasons.kept_left(now.letter)
     else => none
