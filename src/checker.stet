@@ -126,7 +126,7 @@ pub fn check(solution: Solution) -> Checked {
 
     spec before = chain
     line = place(solution.lines, at)
-    prove had_value_before(solution.lines, at) == chain.had_value(line.step)
+    prove had_value_before(solution.lines, at) == chain.has_valued_any(line.step)
     outcome = chain.judge(line)
     prove if at > 0
         and is_overridden(

@@ -1,4 +1,11 @@
 // Judges each step against the line above it as that's written, whether or not it's right.
+//
+// `Chain.apply_rules` has the rules in order. A new rule goes in steps/overrides.stet if it applies
+// whatever the line says, in steps/comparisons.stet if it excuses a wrong line, and in
+// steps/hold_ups.stet if it holds up a right one. Its wording goes in steps/reasons.stet, and its
+// spec in steps/definitions.stet.
+part steps/chain_terms
+
 import ./algebra/equations
 import ./algebra/statement { Statement }
 import ./names { Names }
@@ -30,47 +37,6 @@ pub fn Chain.new() -> Chain {
   Chain {}
 }
 
-pub spec fn Chain.has_names(self) -> Bool { not @names.is_empty() }
-
-pub spec fn Chain.has_name(self, letter: Str) -> Bool { @names.has(letter) }
-
-pub spec fn Chain.has_valued(self, letter: Str) -> Bool { @valued.has(letter) }
-
-// Whether a substitution has given a value to one of the step's letters.
-pub spec fn Chain.had_value(self, step: Step) -> Bool {
-  step.letters().any(letter => @valued.has(letter))
-}
-
-pub spec fn Chain.ends_with(self, line: Placed) -> Bool { @last.is_from(line) }
-
-// It's wrong as written, but shown to be right by what the chain's letters stand for, with or
-// without a square that's -1.
-pub spec fn Chain.needs_meanings(self, above: Placed, line: Placed) -> Bool {
-  opaque
-  if line.step is :reject { return false }
-  (found, expected) = sides(above, line) else return false
-  if compares_equations(above, line) {
-    return equations.are_equivalent(expected, found) == false
-      and @names.show_equivalent(expected, found)
-  }
-
-  found != expected
-    and (@names.show_equal(found, expected) or @names.show_equal_if_imaginary(found, expected))
-}
-
-// The chain of the first `count` lines.
-pub spec fn chain_of(lines: [Line], count: Int) -> Chain? {
-  if not (1 <= count <= lines.size) { return Chain() }
-  chain_of(lines, count - 1)?.followed_by(lines, count - 1)
-}
-
-// Only claims use this, since they can't edit a chain.
-fn Chain.followed_by(self, lines: [Line], at: Int) -> Chain? {
-  var next = copy self
-  _ = next.judge(place(lines, at))
-  next
-}
-
 pub fn Chain.judge(edit self, line: Placed) -> Outcome {
   claim @ends_with(line)
   claim if @has_names() { (old self).has_names() or line.step is :substitute(_) }
@@ -100,7 +66,8 @@ pub fn Chain.judge(edit self, line: Placed) -> Outcome {
 
   // A step that a rule overrides is unchecked, unless it divides by zero.
   claim every above: Placed {
-    if (old self).ends_with(above) and is_overridden(above, line, (old self).had_value(line.step)) {
+    if (old self).ends_with(above)
+        and is_overridden(above, line, (old self).has_valued_any(line.step)) {
       result is :unknown(_) or (result is :wrong(_) and divides_by_zero(line))
     }
   }
@@ -118,7 +85,7 @@ pub fn Chain.judge(edit self, line: Placed) -> Outcome {
           or (is_right(above, line) == true and has_doubtful_left(above, line))
           or (is_right(above, line) == true and has_other_numbers(above, line))
           or needs_chain_rule(line)
-          or is_calculus_after_value(above, line, (old self).had_value(line.step))
+          or is_calculus_after_value(above, line, (old self).has_valued_any(line.step))
           or line.step is :substitute(_)
           or (@has_names() and (line.step.is_calculus() or (old self).needs_meanings(above, line)))
       }
