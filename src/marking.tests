@@ -7,6 +7,11 @@ pub fn checked(first: Str, rest: List<Line>) -> Checked {
   check(Solution { title: "Test", lines: [given(first)] + rest })
 }
 
+// The reason that a single step is given, or "" if it has none.
+pub fn reason_for(above: Str, line: Line) -> Text {
+  checked(above, [line]).findings[1].reason else ""
+}
+
 // The verdicts after the first line's, each with the mistakes that it inherits.
 pub fn verdicts(first: Str, rest: List<Line>) -> Text {
   checked(first, rest).findings[1..]

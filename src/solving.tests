@@ -2,10 +2,8 @@
 import ./drafting {
   differentiated, equated, integrated, integrated_between, rearranged, rejected, substituted,
 }
-import ./marking { checked, verdicts }
+import ./marking { checked, reason_for, verdicts }
 import ./solution { Line }
-
-fn reason(above: Str, line: Line) -> Text { checked(above, [line]).findings[1].reason else "" }
 
 test "a rearrangement that keeps the real roots is correct" {
   (above, below) = each(
@@ -22,7 +20,7 @@ test "a rearrangement that keeps the real roots is correct" {
   expect verdicts(above, [rearranged(below)]) == "correct"
 }
 
-test "a wrong one is a mistake, whose reason says if a root is lost or gained" {
+test "a wrong rearrangement is a mistake, whose reason says if a root is lost or gained" {
   (above, below, is_lost, is_gained) = each(
     ("x^2 = 3x", "x = 3", true, false),
     ("(x-1)(x^2-2) = 0", "x = 1", true, false),
@@ -35,19 +33,19 @@ test "a wrong one is a mistake, whose reason says if a root is lost or gained" {
   )
 
   expect verdicts(above, [rearranged(below)]) == "mistake"
-  text = reason(above, rearranged(below))
+  text = reason_for(above, rearranged(below))
   expect (text.contains("lost"), text.contains("gained")) == (is_lost, is_gained)
 }
 
-test "if neither divides the other, it's a mistake even if the roots are too large to compare" {
+test "if neither equation divides the other, that's a mistake even with roots too large to count" {
   above = "(x^2 - 2)(x - 1 - 10^-12)((x - 1)^2 + 10^-12)(x - 1) = 0"
   below = rearranged("(x^2 + x + 1)^2 = 0")
-  expect verdicts(above, [below]) == "mistake" and reason(above, below).contains("too large")
+  expect verdicts(above, [below]) == "mistake" and reason_for(above, below).contains("too large")
 }
 
 expect verdicts("2x = 1", [rearranged("x = 1/0")]) == "mistake"
 
-test "any other is unchecked, and says what to look at" {
+test "a rearrangement that can't be settled is unchecked, and says what to look at" {
   (above, below, advice) = each(
     ("mgh = mv^2/2", "2gh = v^2", "factor"),
     ("2x + y = 7", "3x = 9", "other equation"),
@@ -63,7 +61,7 @@ test "any other is unchecked, and says what to look at" {
   )
 
   expect verdicts(above, [rearranged(below)]) == "unchecked"
-  expect reason(above, rearranged(below)).contains(advice)
+  expect reason_for(above, rearranged(below)).contains(advice)
 }
 
 test "a substitution acts on both sides, and may bring in a name and put it back" {
@@ -77,7 +75,7 @@ test "a substitution acts on both sides, and may bring in a name and put it back
     substituted([("u", "x^2")], "x^2 = 1 or x^2 = 4"),
     rearranged("x = ±1 or x = ±2"),
   ]) == "correct, correct, correct, correct"
-  expect reason("x^4 - 5x^2 + 4 = 0", substituted([("u", "x^2")], "u = 1")).contains("lost")
+  expect reason_for("x^4 - 5x^2 + 4 = 0", substituted([("u", "x^2")], "u = 1")).contains("lost")
 }
 
 test "the rules on names hold for equations" {
@@ -118,7 +116,7 @@ test "an equation that can't be read doesn't hide a mistake" {
     == "unchecked, {verdict}"
 }
 
-test "but nothing is carried through the wrong kind of line" {
+test "nothing is carried through an unreadable line of the wrong kind" {
   expect verdicts("x^2 = 4", [rearranged("x < 3"), rearranged("x = 2")]) == "unchecked, unchecked"
   expect verdicts("x^2", [rearranged("y = sin(x)"), rearranged("x")]) == "unchecked, unchecked"
 }
@@ -156,7 +154,7 @@ test "a formula from an integral is an equation for the next step" {
   ]) == "correct, correct"
 }
 
-test "other calculus on equations is unchecked" {
+test "calculus on an equation that isn't a formula is unchecked" {
   (above, below) = each(
     ("x^2 + y^2 = 25", "2x = 0"),
     ("2y = x^2", "dy/dx = x"),
@@ -168,7 +166,7 @@ test "other calculus on equations is unchecked" {
   )
 
   expect verdicts(above, [differentiated("x", below)]) == "unchecked"
-  expect reason(above, differentiated("x", below)).contains("formula")
+  expect reason_for(above, differentiated("x", below)).contains("formula")
 }
 
 test "calculus that keeps its left side is unchecked if it's otherwise right" {
@@ -179,7 +177,7 @@ test "calculus that keeps its left side is unchecked if it's otherwise right" {
   expect verdicts("x^3", [differentiated("x", "= 3x^2")]) == "correct"
 }
 
-test "so is a rearrangement from one label to another" {
+test "a rearrangement from one label to another is unchecked if it's otherwise right" {
   (below, verdict) = each(
     ("g(x) = x + x", "unchecked"),
     ("g(x) = x", "mistake"),
@@ -260,7 +258,7 @@ test "reject is unchecked if its line divides the one above, and otherwise a mis
 
 expect verdicts("x^2 = 4", [rejected("x = sqrt(4)"), rearranged("x = 2")]) == "unchecked, unchecked"
 
-test "either is unchecked on the wrong kind of line" {
+test "equate and reject are unchecked on the wrong kind of line" {
   (above, line) = each(
     (each("2y = x", "y = ±x", "x = 2x"), equated("0", "x = 0")),
     ("x - 1", equated("0", each("x - 1", "f(x) = 0", "= 0"))),
@@ -269,7 +267,7 @@ test "either is unchecked on the wrong kind of line" {
   )
 
   expect verdicts(above, [line]) == "unchecked"
-  expect reason(above, line).contains("it should go from")
+  expect reason_for(above, line).contains("it should go from")
 }
 
 test "equate uses what a name stands for as a rearrangement does" {
@@ -332,7 +330,7 @@ test "a mistake in an equation can vanish" {
   expect verdicts(first, [wrong, last]) == "mistake, correct"
 }
 
-test "or it can last through the same steps" {
+test "a mistake in an equation can last through a substitution, calculus or equate" {
   (first, wrong, last) = each(
     ("2y = 2x + 4a", rearranged("y = x + a"), substituted([("a", "1")], "y = x + 1")),
     ("2y = 4x + 2", rearranged("y = 4x + 1"), differentiated("x", "m = 4")),
@@ -362,7 +360,7 @@ test "each of two mistakes in equations is followed by itself" {
     == "mistake, mistake 2, {verdict}"
 }
 
-test "an equation inherits wherever that can't be told" {
+test "an equation inherits wherever it can't be told whether the mistake has gone" {
   (first, wrong, next, last, verdict) = each(
     ("t^2 = 4t - 3", "(t-1)(t+3) = 0", rejected("t = 1"), "t - 1 = 0", "unchecked 2"),
     ("x^2 = 4", "x^2 = 9", substituted([("u", "x^2")], "u = 9"), "u - 9 = 0", "inherited 2"),
@@ -376,149 +374,11 @@ test "an equation inherits wherever that can't be told" {
     == "mistake, {verdict}, inherited 2"
 }
 
-// Finds how high a ball rises, with these as the last three lines.
-fn highest_point(time: Str, value: Str, height: Str) -> Text {
-  verdicts("s = 20t - 5t^2", [
-    differentiated("t", "v = 20 - 10t"),
-    equated("0", "10t = 20"),
-    rearranged(time),
-    substituted([("t", value)], "s = 20({value}) - 5({value})^2"),
-    rearranged(height),
-  ])
-}
-
-test "a value that's put back is unchecked, and the lines below are checked from it" {
-  expect highest_point("t = 2", "2", "s = 20") == "correct, correct, correct, unchecked, correct"
-  expect highest_point("t = 2", "2", "s = 30") == "correct, correct, correct, unchecked, mistake"
-  expect reason("t = 2", substituted([("t", "2")], "s = 20")).contains("the earlier equation")
-}
-
-test "a wrong value that's put back is inherited, and one that wasn't found is a mistake" {
-  expect highest_point("t = 3", "3", "s = 15")
-    == "correct, correct, mistake, unchecked 4, inherited 4"
-  expect highest_point("t = 2", "3", "s = 15") == "correct, correct, correct, mistake, inherited 5"
-}
-
-test "simultaneous equations go back twice" {
-  expect verdicts("2x + y = 7", [
-    rearranged("y = 7 - 2x"),
-    substituted([("y", "7 - 2x")], "3x + 2(7 - 2x) = 12"),
-    rearranged("x = 2"),
-    substituted([("x", "2")], "y = 7 - 2(2)"),
-    rearranged("y = 3"),
-  ]) == "correct, unchecked, correct, unchecked, correct"
-}
-
-test "each root goes back in turn, even from a line that can't be read" {
-  (roots, verdict) = each(("x = 1 or x = 3", "correct"), ("x = 1, x = 3", "unchecked"))
-  expect verdicts("y = x^3 - 6x^2 + 9x", [
-    differentiated("x", "dy/dx = 3x^2 - 12x + 9"),
-    equated("0", roots),
-    substituted([("x", "1")], "y = 4"),
-    substituted([("x", "3")], "y = 0"),
-  ]) == "correct, {verdict}, unchecked, unchecked"
-}
-
-test "a second value goes back, whatever its line says" {
-  expect verdicts("f(x) = x^2 + 1", [
-    substituted([("x", "1")], "f(1) = 2"),
-    substituted([("x", "2")], each("f(2) = 5", "f(2) = 2")),
-  ]) == "correct, unchecked"
-}
-
-test "but only if its line and the one above both have an equals sign" {
-  (first, second) = each(("2", "5"), ("2", "f(2) = 5"), ("f(1) = 2", "5"))
-  expect verdicts("x^2 + 1", [substituted([("x", "1")], first), substituted([("x", "2")], second)])
-    == "correct, mistake"
-}
-
-test "any other substitution is judged against the line above" {
-  (below, verdict) =
-    each((each("x = 5", "3(2) + 1 = 8", "y = 1/0"), "mistake"), ("3(2) + 1 = 7", "correct"))
-
-  expect verdicts("x = 2", [substituted([("x", "2")], below)]) == verdict
-  expect verdicts("y = 3x + 1", [
-    differentiated("x", "dy/dx = 3"),
-    substituted([("x", "2")], "dy/dx = 6"),
-  ]) == "correct, mistake"
-}
-
-test "a step that comes close to going back is judged as usual" {
-  (first, middle, last, verdict) = each(
-    ("x = 2", rearranged("2x = 4"), substituted([("x", "2")], "x^2 = 5"), "mistake"),
-    ("f(x) = x - 2", rearranged("= -2 + x"), substituted([("x", "2")], "f(2) = k"), "mistake"),
-    ("y = 3", substituted([("a", "1")], "y = 3"), substituted([("x", "1")], "y = 4"), "mistake"),
-    (
-      "y = ax",
-      substituted([("a", "1")], "y = x"),
-      substituted([("a", "2"), ("x", "3")], "y = 3"),
-      "correct",
-    ),
-  )
-
-  expect verdicts(first, [middle, last]) == "correct, {verdict}"
-}
-
-test "so is one that was meant for an earlier line, if the rule doesn't cover it" {
-  expect verdicts("f(x) = x^2", [
-    differentiated("x", "f'(x) = 2x"),
-    substituted([("x", "3")], "f(3) = 9"),
-  ]) == "correct, mistake"
-  expect verdicts("3x = 1", [substituted([("x", "0.33")], "y = 0.66")]) == "mistake"
-}
-
-test "one letter that had a value is enough, however it got it" {
-  (first, earlier) = each(
-    ("y = x^2", substituted([("x", "1"), ("b", "1")], "y = 1")),
-    ("y = x^2", substituted([("x", "t")], "y = t^2")),
-    ("y = x^2", substituted([("x", "sqrt(2)")], "y = 2")),
-  )
-
-  last = checked(first, [earlier, substituted([("a", "1"), ("x", "3")], "y = 9")]).findings[2]
-  expect last.verdict is :unchecked and last.reason?.contains("the earlier equation") == true
-}
-
-test "a mistake is inherited past a step that goes back, even where the value would remove it" {
-  expect verdicts("x^2 = x", [
-    rearranged("x^2 = 2x"),
-    substituted([("x", "0")], "y = 1"),
-    rearranged("2y = 2"),
-    differentiated("t", "0"),
-  ]) == "mistake, unchecked 2, inherited 2, unchecked 2"
-}
-
-test "a step that goes back is a mistake only if it divides by zero" {
-  (value, below, verdict) = each(
-    ("1/0", "f(2) = 5", "mistake"),
-    (each("2", "sqrt(2)"), "f(2) = 1/0", "mistake"),
-    ("sqrt(2)", "f(sqrt(2)) = 3", "unchecked"),
-    ("2", "f(2) = sqrt(25)", "unchecked"),
-  )
-
-  last = checked("f(x) = x^2 + 1", [
-    substituted([("x", "1")], "f(1) = 2"),
-    substituted([("x", value)], below),
-  ]).findings[2]
-
-  expect last.verdict.name == verdict
-  expect last.reason?.contains("the earlier equation") == (verdict == "unchecked")
-}
-
-test "a line that can't be read goes back by the letters that are typed on it" {
-  (unread, verdict) = each(
-    (each("h = sqrt(3^2 + 4^2)", "2h = 10sin(pi/2)"), "unchecked"),
-    (each("h = sqrt(t^2 + 4^2)", "sqrt(9) = 3", "= sqrt(9)"), "mistake"),
-  )
-
-  expect verdicts("t = 3", [substituted([("t", "3")], unread), rearranged("h = 5")])
-    == "unchecked, {verdict}"
-}
-
 test "+- isn't taken for a minus on a line with an equals sign" {
   above = each("x^2 = 9", "x^2 + 6x + 9 = 0")
   below = rearranged("x = {each("+-", "-+", "+−", "−+")}3")
   expect verdicts(above, [below]) == "unchecked"
-  expect reason(above, below).contains("±") and reason(above, below).contains("space")
+  expect reason_for(above, below).contains("±") and reason_for(above, below).contains("space")
 }
 
 expect verdicts("x + 3 = 0", [rearranged("x = 0 + -3")]) == "correct"
@@ -530,174 +390,13 @@ test "a line with +- doesn't hide a root that's lost" {
     == "unchecked, {verdict}"
 }
 
-test "the reason is passed on from a first line with +-" {
-  expect reason("x = +-3", rearranged("x^2 = 9")).contains("write ±")
+test "a first line with +- passes its reason on to the second" {
+  expect reason_for("x = +-3", rearranged("x^2 = 9")).contains("write ±")
 }
 
 test "+- is still a minus in a step's own expressions" {
   expect verdicts("y = x", [substituted([("x", "+-3")], "y = -3")]) == "correct"
   expect verdicts("y = x", [equated("+-3", "x = -3")]) == "correct"
-}
-
-test "a false equation with no letters passes only with the numbers that its step gives" {
-  (above, line, verdict) = each(
-    ("x^3 - 2x + 5 = 0", substituted([("x", "2")], "7 = 0"), "unchecked"),
-    ("x^3 - 2x + 5 = 0", substituted([("x", "2")], "0 = 0"), "mistake"),
-    ("h(t) = 20t - 5t^2 + 2", substituted([("t", "0")], "h(0) = 2"), "correct"),
-    ("h(t) = 20t - 5t^2 + 2", substituted([("t", "0")], "h(0) = 7"), "unchecked"),
-    ("x^2 = 4", substituted([("x", "3")], each("9 = 4", "5 = 0")), "correct"),
-    ("x^2 = 4", substituted([("x", "3")], "8 = 4"), "unchecked"),
-    ("z^2 + 4 = 0", substituted([("z", "2i")], "4 + 4 = 0"), "unchecked"),
-    ("2x + 3 = 2x + 5", rearranged("3 = 5"), "correct"),
-    ("x = 2", substituted([("x", "2")], "3(2) + 2 = 8"), "correct"),
-    ("x^2 + 1 = 0", rearranged("1 = 0"), "unchecked"),
-    ("1 = 0", rearranged("x^2 + 1 = 0"), "correct"),
-  )
-
-  expect verdicts(above, [line]) == verdict
-  expect reason(above, line).contains("check its numbers") == (verdict == "unchecked")
-}
-
-test "and with the same sign" {
-  (last, verdict) = each(("9 = 0", "correct"), (each("7 = 0", "-9 = 0", "0 = 9"), "unchecked"))
-  expect verdicts("x^3 - 2x + 5 = 0", [
-    substituted([("x", "2")], "8 - 4 + 5 = 0"),
-    rearranged(last),
-  ]) == "correct, {verdict}"
-}
-
-test "the reason gives both numbers" {
-  expect reason("x^2 = 4", substituted([("x", "3")], "8 = 4"))
-    .starts_with("its left minus right is 4, where the step gives 5")
-}
-
-test "a wrong number inherits just the mistakes that change it" {
-  (value, numbers, verdict) = each(
-    ("2", "8 + 4 + 3 = 0", "inherited 2 3"),
-    ("0", "3 = 0", "inherited 3"),
-    ("-1", "-1 - 2 + 3 = 0", "inherited 3"),  // It's true, so only the roots count.
-    ("-2", "-8 - 4 + 3 = 0", "correct"),
-  )
-
-  expect verdicts("x^3 + x + 1 = 0", [
-    rearranged("x^3 + 2x + 1 = 0"),
-    rearranged("x^3 + 2x + 3 = 0"),
-    substituted([("x", value)], numbers),
-  ]) == "mistake, mistake 2, {verdict}"
-}
-
-test "a wrong number that comes from a mistake inherits it" {
-  (height, verdict) = each(("7", "inherited 2"), ("2", "unchecked"))
-  expect verdicts("h(t) = 20t - 5t^2 + 2", [
-    rearranged("h(t) = 5t(4 - t) + 7"),
-    substituted([("t", "0")], "h(0) = {height}"),
-  ]) == "mistake, {verdict}"
-}
-
-// Finds the slope of a tangent, with these as the last three lines.
-fn tangent(height: Str, slope: Str, answer: Str) -> Text {
-  verdicts("y = x^2", [
-    substituted([("x", "2")], height),
-    differentiated("x", slope),
-    substituted([("x", "2")], answer),
-  ])
-}
-
-test "calculus after the value is put in is unchecked, and the lines below are checked from it" {
-  expect tangent("y = 4", "dy/dx = 2x", "dy/dx = 4") == "correct, unchecked, correct"
-  expect tangent("y = 4", "dy/dx = 2x", "dy/dx = 5") == "correct, unchecked, mistake"
-  expect tangent("y = 5", "dy/dx = 2x", "dy/dx = 4") == "mistake, unchecked 2, inherited 2"
-}
-
-test "that's whatever its line says, unless it divides by zero" {
-  (first, value, line, verdict) = each(
-    ("y = x^2", "y = 4", differentiated("x", each("dy/dx = 0", "= 0", "y' = sin(x)")), "unchecked"),
-    ("y = x^2", "y = 4", differentiated("x", "dy/dx = x/0"), "mistake"),
-    ("f(x) = x^2", "f(2) = 4", differentiated("x", "f'(2) = 0"), "unchecked"),
-    ("v = 3x^2", "v = 12", integrated("x", each("s = 12x + C", "s = x^3 + C")), "unchecked"),
-    ("v = 3x^2", "v = 12", integrated_between("x", "0", each("2", "pi"), "s = 8"), "unchecked"),
-    ("v = 3x^2", "v = 12", integrated_between("x", "0", "1/0", "s = 8"), "mistake"),
-  )
-
-  findings = checked(first, [substituted([("x", "2")], value), line]).findings
-  expect findings[1].verdict is :correct and findings[2].verdict.name == verdict
-  expect findings[2].reason?.contains("before x was given a value") == (verdict == "unchecked")
-}
-
-test "other calculus is judged against the line above" {
-  (first, middle, last) = each(
-    ("z = x^2 y", substituted([("x", "2")], "z = 4y"), differentiated("y", "dz/dy = 4")),
-    ("y = 3x", differentiated("x", "dy/dx = 3"), differentiated("x", "d^2y/dx^2 = 0")),
-    (each("x^2", "f(x) = x^2"), substituted([("x", "2")], "4"), differentiated("x", "0")),
-    ("y = x^2", substituted([("x", "2x")], "y = 4x^2"), differentiated("x", "dy/dx = 8x")),
-  )
-
-  expect verdicts(first, [middle, last]) == "correct, correct"
-}
-
-test "below a line that can't be read, that goes by what it's worth, or else by what's typed" {
-  (first, letter, value, unread, is_doubted) = each(
-    ("y = x^2", "x", "2", "y = sqrt(16)", true),
-    ("y = x^2", "x", "2x", "y = sqrt(16x^4)", false),
-    ("y = sin(x)", "x", "2", "y = sin(2)", true),
-    ("y = sin(2x)", "u", "2x", "y = sin(u)", false),
-  )
-
-  last = checked(first, [
-    substituted([(letter, value)], unread),
-    differentiated(letter, "y' = 0"),
-  ]).findings[2]
-  expect last.reason?.contains("was given a value") == is_doubted
-}
-
-// The verdicts on the lines after y = (2x + 1)^2 has become y = u^2.
-fn after_naming(lines: List<Line>) -> Text {
-  verdicts("y = (2x + 1)^2", [substituted([("u", "2x + 1")], "y = u^2")] + lines)
-    .trim_prefix("correct, ")
-}
-
-test "a differentiation is unchecked if its label is a derivative by another letter" {
-  (below, verdict) = each(
-    (each("dy/dx = 2u", "dy/dx = 4u", "f'(x) = 2u", "d^2y/dx^2 = 2u"), "unchecked"),
-    (each("dy/du = 2u", "y' = 2u", "f'(u) = 2u", "f'(2) = 2u", "f(x) = 2u"), "correct"),
-    (each("dy/du = 3u", "dy/dx = u/0"), "mistake"),
-  )
-
-  expect after_naming([differentiated("u", below)]) == verdict
-}
-
-test "so is a rearrangement or a substitution below a derivative by another letter" {
-  by_u = differentiated("u", "dy/du = 2u")
-  put_back = substituted([("u", "2x + 1")], "dy/dx = 8x + 4")
-  expect after_naming([by_u, rearranged("dy/dx = 4u"), put_back]) == "correct, unchecked, correct"
-
-  (left, verdict) = each(("dy/dx", "unchecked"), (each("dy/du", "", "y'"), "correct"))
-  expect after_naming([by_u, substituted([("u", "2x + 1")], "{left} = 2(2x + 1)")])
-    == "correct, {verdict}"
-}
-
-test "the reason names both letters, even if either line can't be read" {
-  (above, line) = each(
-    ("y = u^2", differentiated("u", each("dy/dx = 2u", "dy/dx = sin(u)"))),
-    ("dy/dx = u^2", differentiated("u", "= u")),
-    (each("dy/du = 2u", "dy/du = cos(u)"), rearranged("dy/dx = 4u")),
-    ("g''(u) = 2u", substituted([("u", each("x", "ln(x)"))], "g''(x) = 2x")),
-  )
-
-  text = reason(above, line)
-  expect verdicts(above, [line]) == "unchecked"
-  expect text.contains("by x") and text.contains("by u") and text.contains("chain rule")
-}
-
-test "an integration or an equate may go from a derivative by any letter" {
-  expect verdicts("d^2y/du^2 = 2u", [integrated("u", "dy/dx = u^2")]) == "correct"
-  expect verdicts("dy/du = 2u", [equated("2", "u = 1")]) == "correct"
-}
-
-test "the chain rule is only asked about where the labels show it" {
-  expect after_naming([differentiated("u", "y' = 4u")]) == "mistake"
-  expect after_naming([differentiated("u", "2u"), rearranged("dy/dx = 2u")]) == "correct, correct"
-  expect verdicts("f'(x) = 2x", [substituted([("x", "a")], "f'(a) = 2a")]) == "unchecked"
 }
 
 test "only the difference between the sides is checked, and only f and g are functions" {

@@ -1,13 +1,12 @@
 // Whole solutions with equations, against models that share no algebra with the checker.
 import ./checker { Verdict }
-import ./drafting {
-  differentiated, equated, integrated, integrated_between, rearranged, rejected, substituted,
-}
+import ./drafting { differentiated, equated, integrated, rearranged, rejected, substituted }
 import ./marking { checked }
 import ./paper { Letter, Ratio, Sum, Term, constant }
 import ./solution { Line }
+import ./verdicts/drawing { Layout }
 
-// In the first model, an equation in x is a list of factors that can't be factored further. So one
+// In this model, an equation in x is a list of factors that can't be factored further. So one
 // divides another if the other has all of its factors, and no two factors share a root.
 table Factor | typed: Str          | has_roots: Bool {
   one        | "x - 1"             | true
@@ -16,8 +15,6 @@ table Factor | typed: Str          | has_roots: Bool {
   complex    | "x^2 + x + 1"       | false
   near_miss  | "(x - 1)^2 + 10^-4" | false
 }
-
-type Layout = product | alternatives | both_sides
 
 fn typed(factors: [Factor], layout: Layout) -> Text {
   product = "-2/3*" + factors.map(factor => "({factor.typed})").join("")
@@ -97,7 +94,7 @@ test "equations in one letter get the verdicts that their factors call for" (
   }
 }
 
-// In the second model, each line is a formula, and the right side is worked twice: as the tutor
+// In this model, each line is a formula, and the right side is worked twice: as the tutor
 // wrote it, and without the mistakes.
 type Method = tidy | differentiate | integrate | evaluate(Ratio)
 data Turn { method: Method, slip: Term?, repeats_left: Bool }
@@ -180,242 +177,4 @@ test "formulas get the verdicts of working their right sides twice" (
   is_right = page.written == page.right and not page.is_lost
   expect findings[1..].map(finding => finding.verdict)
     == page.wanted + [if is_right { Verdict.correct } else { :inherited }]
-}
-
-// In the third model, a tutor finds some roots, and puts each into a formula that's further up or
-// in the problem. Any answer may be the right one or a wrong one, so only a lecturer can judge it.
-table Naming | left: Str {
-  letter     | "y"
-  multiple   | "2θ"
-  label      | "f(k)"
-}
-
-type Tidying = well | badly
-
-data Answer {
-  root: Ratio,
-  naming: Naming,
-  value: Ratio,
-  has_surd: Bool,
-  tidying: Tidying?,  // whether a rearrangement comes next
-}
-
-test "whatever a root is put back into, that's unchecked, and the work below it is judged fairly" (
-  first: Answer,
-  others: List<Answer>,
-  layout: Layout,
-  has_wrong_root: Bool,
-) {
-  answers = [first] + copy others.first_items(4)
-  factors = answers.map(answer => "(t - ({answer.root.value()}))")
-  roots = match layout {
-    :product => "{factors.join("")} = 0"
-    :alternatives => factors.map(factor => "{factor} = 0").join(" or ")
-    :both_sides => "t + {factors.join("")} = t"
-  }
-
-  var lines: List<Line> = [rearranged(roots)], mistakes = List<Int>()
-  var wanted: List<(Verdict, List<Int>)> = [(if has_wrong_root { :mistake } else { :correct }, [])]
-  if has_wrong_root { mistakes.push(2) }
-  for answer in answers {
-    side = "{answer.naming.left} = {answer.value.value()}"
-    values: List<(Text, Text)> = [("t", "{answer.root.value()}")]
-    lines.push(substituted(values, if answer.has_surd { "{side}*sqrt(1)" } else { side }))
-    wanted.push((:unchecked, mistakes))
-
-    tidying = answer.tidying else continue
-    lines.push(rearranged(if tidying is :well { "{side} + 0" } else { "{side} + 1" }))
-    verdict: Verdict = match tidying {
-      _ if answer.has_surd => :unchecked
-      :badly => :mistake
-      :well => if mistakes.is_empty() { :correct } else { :inherited }
-    }
-
-    wanted.push((verdict, mistakes))
-    if verdict is :mistake { mistakes.push(lines.size + 1) }
-  }
-
-  start = if has_wrong_root { "t = 7" } else { "0 = {factors.join("")}" }
-  findings = checked(start, lines).findings[1..]
-  expect findings.map(finding => (finding.verdict, finding.inherits)) == wanted
-}
-
-// In the fourth model, a tutor puts a number into a cubic, and works out both sides. Students read
-// those numbers, so it isn't enough that the equation stays false.
-type Sums = exact | scaled(Ratio) | shifted(Ratio)
-data Tally { sums: Sums, right: Ratio }
-type Evaluation = substitute | equate | cancel
-
-fn Sums.applied_to(self, gap: Sum) -> Sum {
-  match self {
-    :exact => gap
-    :scaled(factor) => gap.times(constant(factor.value()))
-    :shifted(error) => gap.plus(constant(error.value()))
-  }
-}
-
-test "numbers pass only if they're the ones that the work gives, and inherit a mistake in it" (
-  lower: [Ratio; 2],
-  slip: Ratio?,
-  value: Ratio,
-  evaluation: Evaluation,
-  tallies: [Tally; 2],
-) {
-  x = Letter.x.sum()
-  cubic = x.times(x).plus(constant(lower[0].value())).times(x).plus(constant(lower[1].value()))
-  copied = cubic.plus(slip.map(error => constant(error.value())) else Sum {})
-  var gap = copied.replaced([(Letter.x, constant(value.value()))])
-  values: List<(Text, Text)> = [("x", "{value.value()}")]
-
-  // Each way leaves the next step to give `gap` as left minus right.
-  (left, right) = if evaluation is :equate { ("f(x) = ", "") } else { ("", " = 0") }
-  var lines: List<Line> = [rearranged("{left}{copied.typed()}{right}")]
-  match evaluation {
-    :substitute => {}
-    :equate => lines.push(substituted(values, gap.typed()))
-    :cancel => lines.push(substituted(values, "θ + {gap.typed()} = θ"))
-  }
-
-  skipped = lines.size + 1
-  var wanted = List<Verdict>()
-  for at, tally in tallies {
-    written = tally.sums.applied_to(gap)
-    side = constant(tally.right.value())
-    text = "{written.plus(side).typed()} = {side.typed()}"
-    lines.push(match evaluation {
-      :substitute if at == 0 => substituted(values, text)
-      :equate if at == 0 => equated("0", text)
-      else => rearranged(text)
-    })
-
-    if written != gap {
-      wanted.push(if written == Sum {} or gap == Sum {} { :mistake } else { :unchecked })
-      break
-    }
-
-    wanted.push(if copied == cubic { :correct } else { :inherited })
-  }
-
-  findings = checked("{left}{cubic.typed()}{right}", lines).findings[skipped..]
-  expect findings.map(finding => finding.verdict) == wanted
-}
-
-// In the fifth model, a tutor finds a formula's value at some x, and then does calculus by x. The
-// right line comes from the formula and a wrong one from its value, so only a lecturer can judge
-// it.
-type Calculus = differentiate | integrate | integrate_to(Ratio)
-type Source = formula | value | guess(Term)
-
-table Sides | first: Str | at_value: Str | last: Str {
-  letters   | "y"        | "y"           | "m"
-  labels    | "f(x)"     | "f(k)"        | "g(x)"
-  kept      | "y"        | ""            | ""
-}
-
-fn Calculus.applied_to(self, right: Sum) -> Sum {
-  match self {
-    :differentiate => right.derivative(:x)
-    :integrate => right.integral(:x)
-    :integrate_to(limit) => right.integral(:x).replaced([(Letter.x, constant(limit.value()))])
-  }
-}
-
-fn Calculus.line(self, expression: Str) -> Line {
-  match self {
-    :differentiate => differentiated("x", expression)
-    :integrate => integrated("x", expression)
-    :integrate_to(limit) => integrated_between("x", "0", "{limit.value()}", expression)
-  }
-}
-
-// The last line has to be unchecked, and a rearrangement of it has to be judged as usual. Both
-// inherit the mistake on line 2, if there is one.
-fn expect_left_to_lecturer(first: Str, lines: List<Line>, has_mistake: Bool, tidying: Tidying) {
-  text = lines[lines.size - 1].expression
-  below: Verdict = match tidying {
-    _ if text.contains("sqrt") => :unchecked
-    :badly => :mistake
-    :well => if has_mistake { :inherited } else { :correct }
-  }
-
-  tidied = rearranged(if tidying is :well { "{text} + 0" } else { "{text} + 1" })
-  findings = checked(first, lines + [tidied]).findings[lines.size..]
-  expect findings.map(finding => finding.verdict) == [:unchecked, below]
-  expect findings.all(finding => finding.inherits == if has_mistake { [2] } else { [] })
-}
-
-test "calculus on a value is neither passed nor blamed, and the work below it is judged fairly" (
-  start: [Term; 3],
-  sides: Sides,
-  value: Ratio,
-  has_wrong_value: Bool,
-  is_restated: Bool,
-  calculus: Calculus,
-  source: Source,
-  has_surd: Bool,
-  tidying: Tidying,
-) {
-  formula = paper.sum_of(start)
-  at_value = formula.replaced([(Letter.x, constant(value.value()))])
-  text = "{sides.at_value} = {at_value.typed()} + {if has_wrong_value { 1 } else { 0 }}"
-  var lines: List<Line> = [substituted([("x", "{value.value()}")], text)]
-  if is_restated { lines.push(rearranged(text)) }
-
-  written = match source {
-    :formula => calculus.applied_to(formula)
-    :value => calculus.applied_to(at_value)
-    :guess(term) => term.sum()
-  }
-
-  surd = if has_surd { " + sqrt(0)" } else { "" }
-  lines.push(calculus.line("{sides.last} = {written.typed()}{surd}"))
-  expect_left_to_lecturer("{sides.first} = {formula.typed()}", lines, has_wrong_value, tidying)
-}
-
-// In the sixth model, a tutor differentiates by u, and at some step calls that the derivative by
-// x. It's right only with the factor du/dx, which the lines alone needn't show.
-table Notation | by_x: Str   | by_u: Str {
-  quotient     | "dy/dx"     | "dy/du"
-  spaced       | "dx_1 / dx" | "dx / du"
-  second       | "d^2u/dx^2" | "d^2y/du^2"
-  primed       | "f'(x)"     | "f'(u)"
-  curly        | "g′′( x )"  | "g′′(u)"
-  subscripted  | "dy/dx_1"   | "dy/dx_2"
-}
-
-type Crossing = differentiate | rearrange | put_back
-
-test "a derivative by another letter is neither passed nor blamed, and the work below it is judged" (
-  lower: [Ratio; 2],
-  inner: [Ratio; 2],
-  has_mistake: Bool,
-  crossing: Crossing,
-  notations: [Notation; 2],
-  has_factor: Bool,
-  has_surd: Bool,
-  tidying: Tidying,
-) {
-  (u, slope) = (Letter.u.sum(), constant(inner[0].value()))
-  meaning = slope.times(Letter.x.sum()).plus(constant(inner[1].value()))
-  formula = u.plus(constant(lower[0].value())).times(u).plus(constant(lower[1].value()))
-
-  // The mistake is one that reaches the line above the crossing.
-  slip = if crossing is :differentiate { constant(paper.ratio(1, 1)) } else { u }
-  copied = if has_mistake { formula.plus(slip) } else { formula }
-  var lines: List<Line> = [rearranged("y = {copied.typed()}")], written = copied.derivative(:u)
-  if crossing is not :differentiate {
-    lines.push(differentiated("u", "y' = {written.typed()}"))
-    lines.push(rearranged("{notations[0].by_u} = {written.typed()}"))
-  }
-
-  if has_factor { written = written.times(slope) }
-  if crossing is :put_back { written = written.replaced([(Letter.u, meaning)]) }
-  text = "{notations[1].by_x} = {written.typed()}{if has_surd { " + sqrt(0)" } else { "" }}"
-  lines.push(match crossing {
-    :differentiate => differentiated("u", text)
-    :rearrange => rearranged(text)
-    :put_back => substituted([("u", meaning.typed())], text)
-  })
-
-  expect_left_to_lecturer("y = {formula.typed()}", lines, has_mistake, tidying)
 }
