@@ -19,3 +19,9 @@ test "what's expected is a line that would be right" {
   expect checked(above, [line]).findings[1].expected == expected
   expect verdicts(above, [Line { ..line, expression: expected }]) == "correct"
 }
+
+test "what's expected is left out if it's too long to help" {
+  (above, size) = each(("(x+1)^30", some(418)), ("(x+1)^60", none))
+  last = checked(above, [rearranged("x")]).findings[1]
+  expect last.verdict is :mistake and last.expected?.size == size
+}

@@ -1,6 +1,9 @@
 // Lines that can't be read, or could mean two things, and the steps around them.
-import ../drafting { differentiated, equated, rearranged, substituted }
-import ../marking { reason_for, verdicts }
+import ../drafting {
+  differentiated, equated, integrated, integrated_between, rearranged, substituted,
+}
+import ../marking { checked, reason_for, verdicts }
+import ../solution { Line }
 
 test "an equation that can't be read doesn't hide a mistake" {
   (below, verdict) = each(("x = ±2", "unchecked"), ("x = 2", "mistake"))
@@ -48,3 +51,47 @@ test "+- is still a minus in a step's own expressions" {
   expect verdicts("y = x", [substituted([("x", "+-3")], "y = -3")]) == "correct"
   expect verdicts("y = x", [equated("+-3", "x = -3")]) == "correct"
 }
+
+test "a mistake below a line that can't be read is traced to the last line that can" {
+  lines: List<Line> = [rearranged("x^2 + 2x + 1)"), rearranged("x^2 + 3x + 1")]
+  expect verdicts("(x+1)^2", lines) == "unchecked, mistake"
+  last = checked("(x+1)^2", lines).findings[2]
+  expect last.reason
+    == "it doesn't follow from line 1, so this step or an unchecked one between them is wrong"
+  expect last.expected == "x^2 + 2*x + 1"
+}
+
+test "a function or a differential isn't read as a product" {
+  expect verdicts("f(x+y)", [rearranged("f(x)+f(y)")]) == "unchecked"
+  expect verdicts("f(x+h) - f(x)", [rearranged("(x+h)^2 - x^2"), rearranged("h(2x+h)")])
+    == "unchecked, correct"
+  expect verdicts("x^2 dx", [integrated("x", "x^3/3")]) == "unchecked"
+}
+
+test "f, g and d are letters wherever they can't be a function or a differential" {
+  (above, line) = each(
+    ("f*(x+y)", rearranged("fx+fy")),
+    ("mg(h+1)", rearranged("mgh + mg")),
+    ("(a+b)(c+d)", rearranged("ac+ad+bc+bd")),
+    ("d*x + πd^2/4", differentiated("x", "d")),
+    ("h(x) + xf(x)", rearranged("hx + fx^2")),
+  )
+
+  expect verdicts(above, [line]) == "correct"
+}
+
+test "the reason says how to write the product, wherever it's needed" {
+  (text, product) = each(("f(x+y)", "f*("), ("2g(y)", "g*("), ("x^2 dx", "d*x"), ("dθ_1", "d*θ_1"))
+  for (first, rest) in [
+    (text, [rearranged("x"), rearranged("x")]),
+    ("x", [rearranged(text), rearranged("x")]),
+    ("x", [substituted([("x", text)], "1"), integrated_between("x", "0", text, "1")]),
+  ] {
+    findings = checked(first, copy rest[..]).findings
+    expect findings[1].reason?.contains(product) == true
+    if first == "x" { expect findings[2].reason?.contains(product) == true }
+  }
+}
+
+// A draft whose findings change has to be saved again before it can be released.
+expect checked("sin(x)", [rearranged("x")]).findings[1].reason == "the line above can't be read"
