@@ -2,7 +2,7 @@
 import ../drafting {
   differentiated, equated, integrated, integrated_between, rearranged, substituted,
 }
-import ../marking { checked, reason_for, verdicts }
+import ../marking { checked, judged, reason_for, verdicts }
 import ../solution { Line }
 
 test "an equation that can't be read doesn't hide a mistake" {
@@ -95,3 +95,20 @@ test "the reason says how to write the product, wherever it's needed" {
 
 // A draft whose findings change has to be saved again before it can be released.
 expect checked("sin(x)", [rearranged("x")]).findings[1].reason == "the line above can't be read"
+
+test "steps to and from a line that can't be read are unknown" {
+  expect judged("sin(x)", [differentiated("x", "cos(x)"), substituted([("x", "0")], "1")])
+    == "unknown, unknown"
+  expect judged("x + 1", [
+    rearranged("(x^2 - 1)/(x - 1)"),
+    rearranged("1 + x"),
+    rearranged("x + 1"),
+  ]) == "unknown, unknown, follows"
+  expect judged("2x", [integrated("x", "x^2 + ln(2)"), substituted([("x", "0")], "5")])
+    == "unknown, unknown"
+}
+
+test "a line that can't be read doesn't hide a mistake" {
+  expect judged("x + 1", [rearranged("(x^2 - 1)/(x - 1)"), differentiated("x", "2")])
+    == "unknown, not 1"
+}
