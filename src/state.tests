@@ -238,7 +238,7 @@ test "after the clock is set back, a solution changes just if students are told 
   expect broken == if lines.any(line => line.changes_unseen()) { set_back } else { none }
 }
 
-test "nor does a line that's held back change places with a hint" {
+test "after the clock is set back, a line that's held back doesn't change places with a hint" {
   (hint, hidden) = (noted("a", true), noted("b", false))
   expect rule_broken_after_set_back([hint, hidden], [hidden, hint], each("Test", "Other"))
     == set_back

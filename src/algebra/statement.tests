@@ -72,7 +72,7 @@ test "a line that starts with = keeps the left side above, even of a line that c
   expect said(["= 2x"]) == "2*x"
 }
 
-test "it can't be read below alternatives" {
+test "a line that starts with = can't be read below alternatives" {
   above = each("x = 1 or x = 2", "x = ±1", "= ±1", "a = b = c")
   expect said(["x = 1", above, "= 1"]) fails Unreadable { .. }
   expect said(["x = 1", above, "= 1", "= 1"]) fails Unreadable { .. }
