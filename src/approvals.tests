@@ -1,51 +1,127 @@
 // Which steps need a lecturer's approval before they reach students.
-import server/scenarios { kill, start }
-import ./campus { open_class, with_server, worked }
+import server/scenarios { Reply, kill, start }
+import ./campus { Class, open_class, with_server, worked }
 import ./drafting { differentiated, equated, given, integrated, rearranged, rejected, substituted }
-import ./solution { Solution }
+import ./solution { Line, Solution }
 
 with scenarios
 
-test "an integral that lacks its half isn't released without an approval" {
-  with_server(() => {
-    class = open_class("ann")
-    id = class.write(Solution {
-      title: "Integral",
+type Kind =
+  | integration_by_name
+  | factor_of_du
+  | rejection
+  | going_back
+  | other_numbers
+  | calculus_after_value
+  | chain_rule
+
+// `unchecked` has the number of each line that needs an approval, with some words of its reason.
+data Example { lines: List<Line>, unchecked: List<(Int, Text)> }
+
+fn Kind.example(self) -> Example {
+  match self {
+    :integration_by_name => Example {
       lines: [
         given("(2x+1)^2"),
         substituted([("u", "2x+1")], "u^2"),
         integrated("u", "u^3/3 + C"),
         substituted([("u", "2x+1")], "(2x+1)^3/3 + C"),
       ],
-    })
-
-    refusal = class.release(id, 1, "now", "now")
-    expect refusal.status() == 409 and refusal.text_at("error") == "needs_approval"
-    expect class.tutor.get("{class.path}/drafts/{id}").text_at("findings.2.reason").contains("du")
-  })
-}
-
-test "the textbook's substitution is released once both of its steps are approved" {
-  (first, second) = each((2, 3), (3, 2))
-  with_server(() => {
-    class = open_class("ann")
-    id = class.write(Solution {
-      title: "Integral",
+      unchecked: [(3, "du")],
+    }
+    :factor_of_du => Example {
       lines: [
         given("2x(x^2+1)^3"),
         substituted([("u", "x^2+1")], "u^3"),
         integrated("u", "u^4/4 + C"),
         substituted([("u", "x^2+1")], "(x^2+1)^4/4 + C"),
       ],
-    })
+      unchecked: [(2, "du/dx"), (3, "the name u")],
+    }
+    :rejection => Example { lines: thrown_ball("t = 1").lines, unchecked: [(3, "rejects roots")] }
+    :going_back => Example {
+      lines: [
+        given("s = 20t - 5t^2"),
+        differentiated("t", "v = 20 - 10t"),
+        equated("0", "10t = 20"),
+        rearranged("t = 2"),
+        substituted([("t", "2")], "s = 20(2) - 5(2)^2"),
+        rearranged("s = 20"),
+      ],
+      unchecked: [(5, "puts a value back")],
+    }
+    :other_numbers => Example {
+      lines: [
+        given("x^3 - 2x + 5 = 0"),
+        substituted([("x", "2")], "8 - 4 + 5 = 0"),
+        rearranged("7 = 0"),
+      ],
+      unchecked: [(3, "check its numbers")],
+    }
+    :calculus_after_value => Example {
+      lines: [
+        given("y = x^2"),
+        substituted([("x", "2")], "y = 4"),
+        differentiated("x", "dy/dx = 2x"),
+      ],
+      unchecked: [(3, "was given a value")],
+    }
+    :chain_rule => Example {
+      lines: [
+        given("y = (2x+1)^2"),
+        substituted([("u", "2x+1")], "y = u^2"),
+        differentiated("u", "dy/dx = 4u"),
+      ],
+      unchecked: [(3, "chain rule")],
+    }
+  }
+}
 
-    for line in [first, second] {
-      expect class.release(id, 1, "now", "now").text_at("error") == "needs_approval"
-      expect class.approve(id, 1, line).text_at("findings.1.reason").contains("du/dx")
+// Sends the draft to students at once. At revision 2, that's as a correction.
+fn put_out(class: Class, id: Str, revision: Int) -> Reply {
+  if revision == 1 { class.release(id, 1, "now", "now") } else { class.correct(id, revision) }
+}
+
+test "each kind of unchecked step is released or put out as a correction only once it's approved" {
+  Example { lines, unchecked } = each(Kind.all).example()
+  is_last_first = unchecked.size > 1 and each(false, true)
+  is_correction = each(false, true)
+  with_server(() => {
+    class = open_class("ann")
+    solution = Solution { title: "Test", lines }
+    id = class.write(if is_correction { worked() } else { solution })
+    if is_correction {
+      expect put_out(class, id, 1).status() == 200 and class.revise(id, 1, solution).status() == 200
     }
 
-    expect class.release(id, 1, "now", "now").status() == 200
-    expect class.read(id).int_at("lines.size") == 4
+    (revision, path) = (if is_correction { 2 } else { 1 }, "{class.path}/drafts/{id}")
+    (checked, seen) = (class.tutor.get(path), class.read(id))
+    expect seen.status() == if is_correction { 200 } else { 404 }
+    for at in 1..lines.size {
+      verdict = if unchecked.any(((line, _)) => line == at + 1) { "unchecked" } else { "correct" }
+      expect checked.text_at("findings.{at}.verdict") == verdict
+    }
+
+    for (line, words) in if is_last_first { unchecked.reversed() } else { unchecked } {
+      refusal = put_out(class, id, revision)
+      expect refusal.status() == 409 and refusal.text_at("error") == "needs_approval"
+      expect class.read(id).body == seen.body
+      approval = class.approve(id, revision, line)
+      expect approval.status() == 200 and approval.body == class.tutor.get(path).body
+      expect approval.text_at("findings.{line - 1}.reason").contains(words)
+    }
+
+    report = class.tutor.get(path)
+    expect put_out(class, id, revision).status() == 200
+    sheet = class.read(id)
+    expect sheet.int_at("lines.size") == lines.size
+    for at, line in lines {
+      expect sheet.text_at("lines.{at}.expression") == line.expression
+    }
+
+    kill()
+    start([])
+    expect class.tutor.get(path).body == report.body and class.read(id).body == sheet.body
   })
 }
 
@@ -74,30 +150,13 @@ fn thrown_ball(answer: Str) -> Solution {
   }
 }
 
-test "a rejected root is released once it's approved, and reads the same after a restart" {
-  with_server(() => {
-    class = open_class("ann")
-    id = class.write(thrown_ball("t = 1"))
-    expect class.release(id, 1, "now", "now").text_at("error") == "needs_approval"
-    report = class.approve(id, 1, 3)
-    expect report.text_at("findings.1.verdict") == "correct"
-    expect class.release(id, 1, "now", "now").status() == 200
-    sheet = class.read(id)
-    expect sheet.json_at("lines.2.step") == `{"type":"reject"}`
-
-    kill()
-    start([])
-    expect class.read(id).body == sheet.body
-    expect class.tutor.get("{class.path}/drafts/{id}").body == report.body
-  })
-}
-
 test "a correction that keeps another root needs its own approval, and a wrong root gets none" {
   with_server(() => {
     class = open_class("ann")
     id = class.write(thrown_ball("t = 1"))
     _ = class.approve(id, 1, 3)
     expect class.release(id, 1, "now", "now").status() == 200
+    expect class.read(id).json_at("lines.2.step") == `{"type":"reject"}`
 
     expect class.revise(id, 1, thrown_ball("t = 2")).int_at("first_mistake") == 3
     expect class.approve(id, 2, 3).status() == 409
@@ -107,29 +166,6 @@ test "a correction that keeps another root needs its own approval, and a wrong r
     expect class.correct(id, 3).text_at("error") == "needs_approval"
     expect class.approve(id, 3, 3).status() == 200 and class.correct(id, 3).status() == 200
     expect class.notices(id).text_at("items.0.changes.lines.0.after.expression") == "t = 3"
-  })
-}
-
-test "a value that's put back is released once it's approved, and not before" {
-  with_server(() => {
-    class = open_class("ann")
-    id = class.write(Solution {
-      title: "How high does it rise?",
-      lines: [
-        given("s = 20t - 5t^2"),
-        differentiated("t", "v = 20 - 10t"),
-        equated("0", "10t = 20"),
-        rearranged("t = 2"),
-        substituted([("t", "2")], "s = 20(2) - 5(2)^2"),
-        rearranged("s = 20"),
-      ],
-    })
-
-    expect class.release(id, 1, "now", "now").text_at("error") == "needs_approval"
-    expect class.read(id).status() == 404
-    expect class.approve(id, 1, 5).status() == 200
-    expect class.release(id, 1, "now", "now").status() == 200
-    expect class.read(id).text_at("lines.5.expression") == "s = 20"
   })
 }
 
@@ -149,29 +185,6 @@ test "a solved equation needs no approval, and students get its lines as they we
     sheet = class.read(id)
     for at, line in lines {
       expect sheet.text_at("lines.{at}.expression") == line.expression
-    }
-  })
-}
-
-test "doubtful numbers and derivatives are released or put out as corrections only once approved" {
-  (first, second, last) = each(
-    ("x^3 - 2x + 5 = 0", substituted([("x", "2")], "8 - 4 + 5 = 0"), rearranged("7 = 0")),
-    ("y = x^2", substituted([("x", "2")], "y = 4"), differentiated("x", "dy/dx = 2x")),
-    ("y = (2x+1)^2", substituted([("u", "2x+1")], "y = u^2"), differentiated("u", "dy/dx = 4u")),
-  )
-
-  is_correction = each(false, true)
-  with_server(() => {
-    class = open_class("ann")
-    id = class.write(worked())
-    if is_correction { expect class.release(id, 1, "now", "now").status() == 200 }
-    _ = class.revise(id, 1, Solution { title: "Tangent", lines: [given(first), second, last] })
-    for is_approved in [false, true] {
-      if is_approved { expect class.approve(id, 2, 3).status() == 200 }
-      reply = if is_correction { class.correct(id, 2) } else { class.release(id, 2, "now", "now") }
-      expect reply.status() == if is_approved { 200 } else { 409 }
-      expect reply.contains("needs_approval") != is_approved
-      expect class.read(id).contains(last.expression) == is_approved
     }
   })
 }
