@@ -1,30 +1,17 @@
-fn line(number: Int, expression: Str) -> SheetLine {
-  SheetLine { number, step: :rearrange, expression, note: "" }
-}
-
-fn sheet_of(lines: List<SheetLine>) -> Sheet {
-  Sheet {
-    title: "Test",
-    problem: "",
-    hints: ["Expand."],
-    lines,
-    solution_at: Moment.epoch(),
-    is_complete: false,
-  }
-}
+import ./releasing { sheet_line, sheet_of }
 
 test "whatever changes has to be told" {
-  was = sheet_of([line(1, "a"), line(3, "b")])
+  was = sheet_of([sheet_line(1, "a"), sheet_line(3, "b")])
   now = each(
     Sheet { ..was, title: "Other" },
     Sheet { ..was, problem: "Other" },
     Sheet { ..was, hints: [] },
     Sheet { ..was, hints: ["Other"] },
-    sheet_of([line(1, "a")]),
-    sheet_of([line(1, "b"), line(3, "a")]),
-    sheet_of([line(1, "a"), line(2, "c"), line(3, "b")]),
-    sheet_of([line(1, "a"), SheetLine { ..line(3, "b"), note: "Other" }]),
-    sheet_of([line(1, "a"), SheetLine { ..line(3, "b"), step: :start }]),
+    sheet_of([sheet_line(1, "a")]),
+    sheet_of([sheet_line(1, "b"), sheet_line(3, "a")]),
+    sheet_of([sheet_line(1, "a"), sheet_line(2, "c"), sheet_line(3, "b")]),
+    sheet_of([sheet_line(1, "a"), SheetLine { ..sheet_line(3, "b"), note: "Other" }]),
+    sheet_of([sheet_line(1, "a"), SheetLine { ..sheet_line(3, "b"), step: :start }]),
   )
 
   expect not explains(Changes {}, was, now)
@@ -33,19 +20,19 @@ test "whatever changes has to be told" {
   expect not explains(changes.between(now, was), was, now)
 }
 
-expect explains(Changes {}, sheet_of([line(2, "a")]), sheet_of([line(3, "a")]))
+expect explains(Changes {}, sheet_of([sheet_line(2, "a")]), sheet_of([sheet_line(3, "a")]))
 
 test "a correction that leaves out a change, or has one too many, is refused" {
-  was = sheet_of([line(1, "a"), line(3, "b"), line(4, "c")])
-  now = sheet_of([line(1, "x"), line(3, "b"), line(4, "y")])
+  was = sheet_of([sheet_line(1, "a"), sheet_line(3, "b"), sheet_line(4, "c")])
+  now = sheet_of([sheet_line(1, "x"), sheet_line(3, "b"), sheet_line(4, "y")])
   told = changes.between(was, now).lines
   expect explains(Changes { lines: told }, was, now)
   expect not explains(Changes { lines: copy told[1..] }, was, now)
 
   extra = each(
     told[0],
-    Change<SheetLine> { before: line(3, "b"), after: line(3, "b") },
-    Change<SheetLine> { before: none, after: line(2, "held back") },
+    Change<SheetLine> { before: sheet_line(3, "b"), after: sheet_line(3, "b") },
+    Change<SheetLine> { before: none, after: sheet_line(2, "held back") },
     Change<SheetLine> { before: none, after: none },
   )
   expect not explains(Changes { lines: told + [extra] }, was, now)
@@ -60,7 +47,7 @@ fn Drawn.sheet(self) -> Sheet {
   sheet.hints = @hints.map(word => "{word.name}")
   for at, drawn in @lines {
     (expression, note) = drawn else continue
-    sheet.lines.push(SheetLine { ..line(at + 1, expression.name), note: note.name })
+    sheet.lines.push(SheetLine { ..sheet_line(at + 1, expression.name), note: note.name })
   }
 
   sheet

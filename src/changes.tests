@@ -1,19 +1,12 @@
-fn sheet_of(expressions: [Text]) -> Sheet {
-  Sheet {
-    title: "Test",
-    problem: "",
-    hints: [],
-    lines: List.filled_by(expressions.size, at => {
-      SheetLine { number: at + 1, step: :rearrange, expression: expressions[at], note: "" }
-    }),
-    solution_at: Moment.epoch(),
-    is_complete: true,
-  }
+import ./releasing { sheet_line, sheet_of }
+
+fn lines_of(expressions: [Text]) -> List<SheetLine> {
+  List.filled_by(expressions.size, at => sheet_line(at + 1, expressions[at]))
 }
 
 // Each letter is a line, and each dot is one that's held back.
 fn drawn(letters: Str) -> Sheet {
-  var sheet = sheet_of(letters.char_list().map(c => "{c}"))
+  var sheet = sheet_of(lines_of(letters.char_list().map(c => "{c}")))
   sheet.lines.retain(line => line.expression != ".")
   sheet
 }
@@ -40,7 +33,7 @@ expect told(".ab.", "..bc") == "2>0 0>4"
 expect told(".aa", "..a") == "2>0"
 
 test "changes to a step, a note, a hint and the problem are told too" {
-  was = Sheet { ..sheet_of(["a", "b", "c"]), hints: ["Expand.", "Collect."] }
+  was = Sheet { ..sheet_of(lines_of(["a", "b", "c"])), hints: ["Expand.", "Collect."] }
   var now = Sheet { ..was, problem: "Simplify.", hints: ["Collect."] }
   now.lines[0].step = :start
   now.lines[2].note = "By the chain rule"
@@ -57,7 +50,7 @@ test "a student who follows a correction ends up with the new solution" (
   now: List<Word>,
 ) {
   (earlier, later) = (was.map(word => "{word.name}"), now.map(word => "{word.name}"))
-  changes = between(sheet_of(earlier), sheet_of(later)).lines
+  changes = between(sheet_of(lines_of(earlier)), sheet_of(lines_of(later))).lines
   var mended = copy earlier
   for change in reverse changes {
     line = change.before else continue

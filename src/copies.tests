@@ -38,7 +38,7 @@ fn count_drafts(class: Class) -> Int {
   class.lecturer.get("{class.path}/drafts").int_at("items.size")
 }
 
-fn verdicts(report: Reply) -> Text {
+fn verdicts_in(report: Reply) -> Text {
   List
     .filled_by(report.int_at("findings.size"), at => report.text_at("findings.{at}.verdict"))
     .join(", ")
@@ -55,7 +55,7 @@ test "a lecturer's copy has the solution and its approvals, and can be released 
     id = made.text_at("id")
     expect made.status() == 201 and id != original and made.int_at("revision") == 1
     expect made.json_at("solution") == json.encode(ball())
-    expect verdicts(made) == "given, correct, correct, unchecked" and is_last_approved(made)
+    expect verdicts_in(made) == "given, correct, correct, unchecked" and is_last_approved(made)
     expect spring.tutor.get("{spring.path}/drafts").text_at("items.0.id") == id
     expect spring.release(id, 1, "now", "now").status() == 200
 
@@ -112,7 +112,7 @@ test "a draft with a mistake can be copied" {
     original = autumn.write(worked("x^2 + 6x + 9", "2x + 6"))
     made = autumn.copy_draft(autumn.tutor, original, 1, spring.id())
     expect made.status() == 201 and made.int_at("first_mistake") == 2
-    expect verdicts(made) == "given, mistake, inherited"
+    expect verdicts_in(made) == "given, mistake, inherited"
   })
 }
 
@@ -252,7 +252,7 @@ test "a copy that races an edit is of the revision that it names, or is refused"
     for at, made in replies[1..] {
       if made.status() == 201 {
         expect made.json_at("solution") == named.json_at("solution")
-        expect verdicts(made) == verdicts(named)
+        expect verdicts_in(made) == verdicts_in(named)
         expect is_last_approved(made) == (revision == 1 and at == 0)
       } else {
         expect made.status() == 409 and made.text_at("error") == "stale_revision"

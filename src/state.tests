@@ -2,7 +2,7 @@
 // would notice if a rule were weakened or removed.
 import ./checker
 import ./drafting { given, rearranged }
-import ./release { Sheet }
+import ./releasing { draft_of, released }
 import ./schedule { Schedule }
 import ./solution { Line, Solution }
 
@@ -42,19 +42,17 @@ test "only another of its lecturers changes who is in a course" {
   expect not is_allowed(before, "lecturer", state => state.enrolments.remove(("c", "lecturer")))
 }
 
-fn draft_of(answer: Str) -> Draft {
-  Draft(checker.check(Solution { title: "Test", lines: [given("x + x"), rearranged(answer)] }))
-}
+fn answered(answer: Str) -> Draft { draft_of("x + x", [rearranged(answer)]) }
 
 test "only a course's staff change its drafts" {
   member = each("lecturer", "tutor", "student", "outsider")
-  row = Private("c", draft_of("2x"))
+  row = Private("c", answered("2x"))
   expect is_allowed(one_course(), member, state => state.drafts.put(("c", "s"), row))
     == (member is "lecturer" | "tutor")
 }
 
 test "only a lecturer approves a step" {
-  var before = one_course(), draft = draft_of("2x^2/x")
+  var before = one_course(), draft = answered("2x^2/x")
   before.drafts.put(("c", "s"), Private("c", draft))
   expect draft.approve(2)
   member = each("lecturer", "tutor")
@@ -62,15 +60,10 @@ test "only a lecturer approves a step" {
     == (member == "lecturer")
 }
 
-fn released(answer: Str, times: Schedule) -> Release {
-  draft = draft_of(answer)
-  Release(draft, checker.recheck(draft.checked.solution), times)
-}
-
 // The tests' changes are made at the epoch, so it's out if `delay` is 0.
 fn release_of(answer: Str, delay: Duration) -> Private<Release> {
   times = Schedule { hints_at: Moment.epoch() + delay, solution_at: Moment.epoch() + delay }
-  Private("c", released(answer, times))
+  Private("c", released(answered(answer), times))
 }
 
 test "only a lecturer changes a release" {
@@ -96,13 +89,11 @@ test "what students have seen changes only by a correction" {
   })
 }
 
-fn sheet_of(answer: Str) -> Sheet {
-  now = Moment.epoch()
-  released(answer, schedule.plan(now, now, now)).sheet(now) else panic("it's out")
-}
-
 fn correction_of(was: Str, now: Str, made_at: Moment = Moment.epoch()) -> Private<Correction> {
-  made = Correction.between(sheet_of(was), sheet_of(now), "Tidier", made_at)
+  at_once = Schedule { hints_at: Moment.epoch(), solution_at: Moment.epoch() }
+  seen = released(answered(was), at_once).sheet(Moment.epoch()) else panic("it's out")
+  shown = released(answered(now), at_once).sheet(Moment.epoch()) else panic("it's out")
+  made = Correction.between(seen, shown, "Tidier", made_at)
   Private("c", made else panic("the answers differ"))
 }
 
@@ -131,9 +122,9 @@ test "a correction says just what changed for students" {
 test "a correction can't quote a line that's held back" {
   times = Schedule { hints_at: Moment.epoch(), solution_at: Moment.epoch() + 1h }
   var before = one_course()
-  before.releases.put(("c", "s"), Private("c", released("2x", times)))
+  before.releases.put(("c", "s"), Private("c", released(answered("2x"), times)))
   expect not is_allowed(before, "lecturer", state => {
-    state.releases.put(("c", "s"), Private("c", released("2*x", times)))
+    state.releases.put(("c", "s"), Private("c", released(answered("2*x"), times)))
     state.corrections.put(("c", "s", "1"), correction_of("2x", "2*x"))
   })
 }
@@ -141,7 +132,7 @@ test "a correction can't quote a line that's held back" {
 test "bringing the solution forward is no cover for changing it" {
   times = Schedule { hints_at: Moment.epoch(), solution_at: Moment.epoch() + 1h }
   var before = one_course()
-  before.releases.put(("c", "s"), Private("c", released("2x", times)))
+  before.releases.put(("c", "s"), Private("c", released(answered("2x"), times)))
   answer = each("2x", "2*x")
   row = release_of(answer, 0s)
   expect is_allowed(before, "lecturer", state => state.releases.put(("c", "s"), row))
@@ -161,7 +152,7 @@ test "only a lecturer adds a correction, and nobody removes one" {
 test "a change to one solution leaves the others alone" {
   original = ("c", "s")
   other = ("c", "t")
-  row = Private("c", draft_of("2x"))
+  row = Private("c", answered("2x"))
   var before = one_course()
   before.drafts.put(original, row)
   expect is_allowed(before, "lecturer", state => state.drafts.put(other, row))
@@ -169,7 +160,7 @@ test "a change to one solution leaves the others alone" {
   broken = broken_rule(before, "lecturer", state => {
     state.drafts.put(other, row)
     match harm {
-      "edit" => state.drafts.put(original, Private("c", draft_of("2*x")))
+      "edit" => state.drafts.put(original, Private("c", answered("2*x")))
       "remove" => state.drafts.remove(original)
       else => state.releases.put(original, release_of("2x", 1h))
     }
@@ -180,7 +171,7 @@ test "a change to one solution leaves the others alone" {
 
 test "a new draft has no release" {
   broken = broken_rule(one_course(), "lecturer", state => {
-    state.drafts.put(("c", "s"), Private("c", draft_of("2x")))
+    state.drafts.put(("c", "s"), Private("c", answered("2x")))
     state.releases.put(("c", "s"), release_of("2x", 0s))
   })
 
@@ -201,7 +192,7 @@ fn rule_broken_after_set_back(was: List<Line>, now: List<Line>, title: Str) -> T
   times = Schedule { hints_at: Moment.epoch(), solution_at: Moment.epoch() + 1h }
   [earlier, later] = [("Test", was), ("{title}", now)].map(((named, lines)) => {
     solution = Solution { title: named, lines: [given("x"), rearranged("x")] + lines }
-    Release(Draft(checker.check(solution)), checker.recheck(solution), times)
+    released(Draft(checker.check(solution)), times)
   }) else panic("there are two")
 
   var before = one_course()
