@@ -74,118 +74,173 @@ fn expect_reasons(report: Report, words: Str) {
   }
 }
 
-fn put(api: web.Client, path: Url, body: Str) {
-  _ = api.request(path, web.Request { method: "PUT", body: :bytes("application/json", body) })
-}
+// The administrator's course, in which they're the lecturer.
+data Course { api: web.Client, id: Text }
 
-fn main() {
+fn open_course() -> Course {
   url = settings.url("URL") else panic("URL isn't set")
-  var api = web.Client { site: web.site(url) }, server = start()
+  var api = web.Client { site: web.site(url) }
   token = api.post_json<Session>("/login", login).token
   api.auth = web.bearer_from_secret(copy token, url)
-  course = api.post_json<Made>("/courses", `{"title":"Calculus","lecturer":"dean"}`).id
-  drafts: Url = "/courses/{course}/drafts"
+  id = api.post_json<Made>("/courses", `{"title":"Calculus","lecturer":"dean"}`).id
+  Course { api, id }
+}
 
-  // Wide terms, each line using most of its budget, and all wrong.
+fn Course.draft_path(self, id: Str) -> Url { "/courses/{@id}/drafts/{id}" }
+
+// Saves a draft, in which every step has to get the verdict.
+fn Course.write(self, solution: Str, verdict: Str) -> Report {
+  report = @api.post_json<Report>("/courses/{@id}/drafts", solution)
+  expect_verdicts(report, verdict)
+  report
+}
+
+// The same, for a copy in this course.
+fn Course.copy_draft(self, id: Str, verdict: Str) -> Report {
+  body = json.object().put("revision", 1).put("to", @id).finish()
+  report = @api.post_json<Report>("{@draft_path(id)}/copies", body)
+  expect_verdicts(report, verdict)
+  report
+}
+
+fn Course.put(self, path: Url, body: Str) {
+  _ = @api.request(path, web.Request { method: "PUT", body: :bytes("application/json", body) })
+}
+
+fn Course.release(self, id: Str) {
+  @put("{@draft_path(id)}/release", `{"revision":1,"hints_at":"now","solution_at":"now"}`)
+}
+
+// Each line uses most of its budget and is wrong, or else needs more than its budget.
+fn try_wide_terms(course: Course) {
   letters = List.filled_by(70, at => "x_{at}").join("*")
-  expect_verdicts(
-    api.post_json<Report>(drafts, largest(at => "{letters}(a+b+c+{at})^9")),
-    "mistake",
-  )
-  expect_verdicts(api.post_json<Report>(drafts, largest(_ => "(a+b+c+d)^999")), "unchecked")
+  _ = course.write(largest(at => "{letters}(a+b+c+{at})^9"), "mistake")
+  _ = course.write(largest(_ => "(a+b+c+d)^999"), "unchecked")
+}
 
-  // Each mistake has thousands of terms to be followed down the lines.
-  many_terms = largest(at => sum_of("x", 18) + sum_of("y", 18) + sum_of(["p", "q"][at % 2], 18))
-  expect_verdicts(api.post_json<Report>(drafts, many_terms), "mistake")
+// Each mistake has thousands of terms to be followed down the lines.
+fn try_large_mistakes(course: Course) {
+  solution = largest(at => sum_of("x", 18) + sum_of("y", 18) + sum_of(["p", "q"][at % 2], 18))
+  _ = course.write(solution, "mistake")
+}
 
-  // Thousands of terms are each given a long value, after a 0 has wiped them out.
+// Thousands of terms are each given a long value, after a 0 has wiped them out.
+fn try_long_values(course: Course) {
   long = sum_of("p", 40) + sum_of("q", 40)
   values: Map<Text, Text> = Map.of_pairs([("a", "0"), ("b", long), ("c", long), ("d", long)])
-  wiped_out = largest_by(Step { type: "substitute", values }, 0, _ => {
+  solution = largest_by(Step { type: "substitute", values }, 0, _ => {
     "a*b*c*d" + sum_of("x", 45) + sum_of("y", 45)
   })
 
-  expect_verdicts(api.post_json<Report>(drafts, wiped_out), "unchecked")
+  _ = course.write(solution, "unchecked")
+}
 
-  // Each mistake is tried with its name's derivative, and with both i and j, on thousands of terms.
+// Each mistake is tried with its name's derivative, and with both i and j, on thousands of terms.
+// That's the slowest to check, and a copy is checked again.
+fn try_every_reading(course: Course) {
   wide = sum_of("a", 20) + sum_of("b", 20) + sum_of("c", 20)
   renaming = Step { type: "substitute", values: Map.of_pairs([("u", wide)]) }
-  every_reading = largest_by(renaming, 0, at => {
+  solution = largest_by(renaming, 0, at => {
     "i+j+" + sum_of("x", 15) + sum_of("y", 15) + sum_of(["p", "q"][at % 2], 15)
   })
 
-  slow = api.post_json<Report>(drafts, every_reading)
-  expect_verdicts(slow, "mistake")
+  _ = course.copy_draft(course.write(solution, "mistake").id, "mistake")
+}
 
-  // A copy is checked again.
-  to_same_course = json.object().put("revision", 1).put("to", course).finish()
-  expect_verdicts(api.post_json<Report>("{drafts}/{slow.id}/copies", to_same_course), "mistake")
+// Each wrong equation has thousands of terms, and is compared with the first as well.
+fn try_large_equations(course: Course) {
+  solution = largest(at => sum_of("x", 18) + sum_of("y", 18) + sum_of("p", 18) + " = {at + 1}")
+  _ = course.write(solution, "mistake")
+}
 
-  // Each wrong equation has thousands of terms, and is compared with the first as well.
-  equations = largest(at => sum_of("x", 18) + sum_of("y", 18) + sum_of("p", 18) + " = {at + 1}")
-  expect_verdicts(api.post_json<Report>(drafts, equations), "mistake")
+// Counting the roots runs out of budget.
+fn try_many_roots(course: Course) {
+  solution = largest(at => if at % 2 == 0 { "x = 1" } else { "x^{1000 - at} = 1" })
+  _ = course.write(solution, "unchecked")
+}
 
-  // Counting the roots runs out of budget.
-  many_roots = largest(at => if at % 2 == 0 { "x = 1" } else { "x^{1000 - at} = 1" })
-  expect_verdicts(api.post_json<Report>(drafts, many_roots), "unchecked")
+const many_terms = sum_of("x", 15) + sum_of("y", 15) + sum_of("p", 8)
 
-  // A root goes into thousands of terms, and every step after it goes back as well.
-  terms = sum_of("x", 15) + sum_of("y", 15) + sum_of("p", 8)
-  put_back = largest_by(Step { type: "substitute", values: Map.of_pairs([("t", "2")]) }, 0, at => {
-    if at == 0 { "t{terms} = 2{terms}" } else { "{terms} = {at}" }
+// A root goes into thousands of terms, and every step after it goes back as well.
+fn try_going_back(course: Course) {
+  solution = largest_by(Step { type: "substitute", values: Map.of_pairs([("t", "2")]) }, 0, at => {
+    if at == 0 { "t{many_terms} = 2{many_terms}" } else { "{many_terms} = {at}" }
   })
 
-  gone_back = api.post_json<Report>(drafts, put_back)
-  expect_verdicts(gone_back, "unchecked")
-  expect_reasons(gone_back, "earlier equation")
+  expect_reasons(course.write(solution, "unchecked"), "earlier equation")
+}
 
-  // Thousands of terms cancel, and leave a false equation with other numbers.
-  numbers = api.post_json<Report>(drafts, largest(at => "{terms} = {terms} + {at + 1}"))
-  expect_verdicts(numbers, "unchecked")
-  expect_reasons(numbers, "check its numbers")
+// Thousands of terms cancel, and leave a false equation with other numbers.
+fn try_other_numbers(course: Course) {
+  solution = largest(at => "{many_terms} = {many_terms} + {at + 1}")
+  expect_reasons(course.write(solution, "unchecked"), "check its numbers")
+}
 
-  // Each derivative of thousands of terms is labeled with another letter.
+// Each derivative of thousands of terms is labeled with another letter.
+fn try_chain_rule(course: Course) {
   by_u = Step { type: "differentiate", variable: "u" }
-  crossed = api.post_json<Report>(drafts, largest_by(by_u, 2_000, _ => "dy/dx = u{terms}"))
-  expect_verdicts(crossed, "unchecked")
-  expect_reasons(crossed, "chain rule")
+  solution = largest_by(by_u, 2_000, _ => "dy/dx = u{many_terms}")
+  expect_reasons(course.write(solution, "unchecked"), "chain rule")
+}
 
-  // Every step is approved, and a copy of them all is released as it is.
-  unreadable = api.post_json<Report>(drafts, largest(at => "sin({at}x)"))
+// Every step is approved, and a copy of them all is released as it is.
+fn try_most_approvals(course: Course) {
+  id = course.write(largest(at => "sin({at}x)"), "unchecked").id
   for line in 2..=most_lines {
     approval = json.object().put("revision", 1).put("line", line).finish()
-    _ = api.post_json<Report>("{drafts}/{unreadable.id}/approvals", approval)
+    _ = course.api.post_json<Report>("{course.draft_path(id)}/approvals", approval)
   }
 
-  variant = api.post_json<Report>("{drafts}/{unreadable.id}/copies", to_same_course)
-  expect_verdicts(variant, "unchecked")
-  put(api, "{drafts}/{variant.id}/release", `{"revision":1,"hints_at":"now","solution_at":"now"}`)
+  course.release(course.copy_draft(id, "unchecked").id)
+}
 
-  // As many alternatives as fit on a line are released, which checks them again.
-  alternatives = largest(_ => List.filled_by(45, at => "x=±{at}").join(" or "))
-  solved = api.post_json<Report>(drafts, alternatives)
-  expect_verdicts(solved, "correct")
-  put(api, "{drafts}/{solved.id}/release", `{"revision":1,"hints_at":"now","solution_at":"now"}`)
+// As many alternatives as fit on a line are released, which checks them again.
+fn try_most_alternatives(course: Course) {
+  solution = largest(_ => List.filled_by(45, at => "x=±{at}").join(" or "))
+  course.release(course.write(solution, "correct").id)
+}
 
-  report = api.post_json<Report>(drafts, largest(_ => "(x + 1)^100"))
-  expect_verdicts(report, "correct")
-  draft: Url = "{drafts}/{report.id}"
-  put(api, "{draft}/release", `{"revision":1,"hints_at":"now","solution_at":"now"}`)
-  put(api, draft, `{"revision":1,"solution":` + largest(_ => "(1 + x)^100") + "}")
-  _ = api.post_json<json.Tree>("{draft}/corrections", `{"revision":2,"reason":"Reordered"}`)
+// Releases a solution and corrects all of its lines, and returns its id.
+fn correct_every_line(course: Course) -> Text {
+  id = course.write(largest(_ => "(x + 1)^100"), "correct").id
+  course.release(id)
+  path = course.draft_path(id)
+  course.put(path, `{"revision":1,"solution":` + largest(_ => "(1 + x)^100") + "}")
+  _ = course.api.post_json<json.Tree>("{path}/corrections", `{"revision":2,"reason":"Reordered"}`)
+  id
+}
 
-  _ = exec.stop(server, :kill, 0s)
-  server = start()
-  solution: Url = "/courses/{course}/solutions/{report.id}"
-  sheet = api.get_json<Sheet>(solution)
+fn expect_every_line_corrected(course: Course, id: Str) {
+  path: Url = "/courses/{course.id}/solutions/{id}"
+  sheet = course.api.get_json<Sheet>(path)
   if sheet.lines.count(line => line.expression.starts_with("(1 + x)")) != most_lines {
     panic("the corrected solution is lost")
   }
 
-  notices = api.get_json<json.Tree>("{solution}/corrections")
+  notices = course.api.get_json<json.Tree>("{path}/corrections")
   if notices.at("items").item(0).at("changes").at("lines").items().count() != most_lines {
     panic("the correction is lost")
   }
+}
 
+fn main() {
+  var server = start()
+  course = open_course()
+  try_wide_terms(course)
+  try_large_mistakes(course)
+  try_long_values(course)
+  try_every_reading(course)
+  try_large_equations(course)
+  try_many_roots(course)
+  try_going_back(course)
+  try_other_numbers(course)
+  try_chain_rule(course)
+  try_most_approvals(course)
+  try_most_alternatives(course)
+
+  corrected = correct_every_line(course)
+  _ = exec.stop(server, :kill, 0s)
+  server = start()
+  expect_every_line_corrected(course, corrected)
   if exec.stop(server, :term, 10s) is not :exited(0) { panic("the server didn't stop cleanly") }
 }
