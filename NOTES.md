@@ -33,7 +33,7 @@ There are none.
 Checking
 - Letters are independent variables, unless a substitution ties them. `x^2n` is `x^2` times n, and
   `x^1/2` is half of x.
-- Decimals are exact, so 0.333 in place of 1/3 is a mistake. So is dividing by zero.
+- Decimals are exact, so 0.333 in place of 1/3 is a mistake.
 - A line with a typing error, or with notation that could mean two things (`1/2x`, `e^2x`, `1e-3`),
   makes the steps to it and from it unchecked. `1/2 x` and `1/2*x` are half of x.
 - Four or more letters in a row, or a run that contains a name such as `ln` or `pi`, is a word and
@@ -46,22 +46,23 @@ Checking
 - A letter is a name even if its own line doesn't have it, if the line above lacks it too and the
   substitution ties it to other letters. So `3`, then `3` with `u = 2x + 1`, then `3u` needs approval.
 - While a line has a letter that a substitution brought in, a step that acts on a different letter
-  is unchecked. So is one substitution that both replaces a letter and brings one in.
+  is unchecked.
 - `u = x + 1` and `x = 2t` tie their letters together for the rest of the solution. `x = 2`,
   `x = x + h` and a swap don't. Calculus by one such letter is unchecked on a line that has the other,
   and so is an antiderivative by either that has the other, which wouldn't be a constant. After
   several substitutions, a letter of one may be taken to be tied to a letter of another.
-- A substitution that's right by itself is unchecked if it may go against an earlier one. After
-  `u = x + 1`, that's `u = x - 1`, or `u = 3` on a line that still has x. A name may be brought in
-  again for something else.
-- A step that only follows by what a letter stands for, such as `u(x + 1)` to `u^2`, is unchecked.
-  If that meaning can't be read, as in `u = sqrt(2)`, it's a mistake.
+- After `u = x + 1`, putting `u = 3` into a line that still has x may go against it. A name may be
+  brought in again for something else.
+- After `x = 2t`, an integration by t is judged as it's written. So is a derivative by a name, unless
+  it comes under the chain rule.
+- A step that only follows by a meaning that can't be read, as in `u = sqrt(2)`, is a mistake.
 - What a letter stands for may be used with a square that's -1, so after `z = 1 + i`, `z^2` to `2i` is
   unchecked. A step between expressions that needs the squares of both i and j, or one of them and a
   factor of du/dx, is a mistake.
-- A step that's wrong as written stays a mistake if its other reading is too large to work out.
+- A step that's wrong as written stays a mistake if its other reading is too large to work out. If
+  another reading excuses it, no line inherits from it.
 - A letter's subscript is part of it, so `m_1g(h + 1)` and `d_1x` are products, and `i_1` is never
-  imaginary. `f (x)`, `f[x]` and `d x` are products too.
+  imaginary. `f (x)`, `f[x]`, `xf(x)` and `d x` are products too.
 - Two mistakes that cancel both block release. A line stops inheriting a mistake once its effect has
   gone, or all the mistakes so far have canceled out. It's taken to inherit it wherever that can't
   be told: after a naming, a step that can't be read, or one that acts on tied letters, and
@@ -69,7 +70,8 @@ Checking
 - A draft is checked when it's saved, and again when it's released or put out as a correction. If the
   checker has changed so that the findings differ, that gets 409 until the draft is saved again. Such
   a draft can still be copied, and only the copy gets the new findings.
-- `expected` is left out if it's over 1,000 bytes. For an antiderivative, it has no constant.
+- `expected` is a line that would be right, and is left out if it's over 1,000 bytes. For an
+  antiderivative, it has no constant.
 
 Equations
 - `or` joins equations only on a line that has an equals sign, and only as a word by itself. Each
@@ -80,14 +82,14 @@ Equations
 - Two labels are the same if they're typed the same, apart from spaces and `′` for `'`. So `y'` and
   `dy/dx` differ. `y'(2)` and `d/dx(x^2)` aren't labels, and can't be read.
 - A line that starts with `=` can't be read either if the left side that it keeps has `+-` or `-+`.
-- `+-` isn't refused in a step's values. So substituting x = `+-3` puts in -3, and students see `+-3`
-  in the step.
-- A line that can't be read goes back by the letters that are typed on it. So after `t = 3`, putting
-  3 into `h = sqrt(3^2 + 4^2)` goes back, and a right `h = 5` below it isn't blamed.
-- Calculus after the value is put in goes by what the checker has worked on past a line above that
-  can't be read. If it has nothing, as from `y = sin(x)` to `y = sin(2)`, it goes by the typed letters.
+- A line that can't be read goes back by the letters that are typed on it, outside its label and any
+  word. So after `t = 3`, putting 3 into `h = sqrt(3^2 + 4^2)` goes back, and a right `h = 5` below it
+  is unchecked.
+- Going back, and calculus after the value is put in, go by what the checker has worked on past a line
+  above that can't be read. If it has nothing, as from `y = sin(x)` to `y = sin(2)`, the rule on
+  calculus goes by the typed letters.
 - A label says which letter its derivative is by even if its line can't be read, or starts with `=`.
-  `f''(x)` and `g'(x)` are by x, and `f'(2x)` and `f'(x + h)` aren't by any letter.
+  `f''(x)` and `g'(x)` are by x, and `y'`, `f'(2)`, `f'(2x)` and `f'(x + h)` aren't by any letter.
 - A line has a letter only if its polynomial does, so `x + y = y + 1` has just x, and `dy/dx = 3`
   has none.
 - Any earlier substitution counts as giving its letters values, even one that's wrong, can't be read
@@ -100,15 +102,12 @@ Equations
   false ones covers `x + 1 = x`, whose letters cancel, and `x^2 + 1 = 0` to `1 = 0`.
 - If neither polynomial divides the other, a step in one letter is a mistake even if its roots are
   too large to compare, and its reason says so.
-- A step between equations that's a mistake as written is unchecked if it's correct once what its
-  letters stand for is put in.
 - The checker works on past an equation that it can't read, unless that's a `reject`, an
-  antiderivative, one of the first three steps in rule 2, or the wrong kind of line. So `x^2 = 4`,
-  `x = sqrt(4)`, `x = 2` has a mistake on line 3, and a tutor who means to drop a root has to say
-  `reject`.
+  antiderivative, a step that's unchecked whatever its line says, or the wrong kind of line. So
+  `x^2 = 4`, `x = sqrt(4)`, `x = 2` has a mistake on line 3, and a tutor who means to drop a root has to
+  say `reject`.
 - An equation also stops inheriting one of several mistakes once that one's effect has gone. It
-  can't be told whether it has after one of the first four steps in rule 2, or one on the wrong
-  kind of line.
+  can't be told whether it has after a step on the wrong kind of line.
 - A false equation with no letters inherits each mistake that changes its numbers. So after
   `h(t) = t + 2` and the wrong `h(t) = t + 7`, `h(0) = 7` is inherited.
 - `expected` for an equation is solved for the line's left side if that's a letter and it can be, and
@@ -116,10 +115,9 @@ Equations
   none for a `reject`.
 
 Releasing
-- A hint is a sentence of advice, or a line that's marked to come out on the hints' date. Such a line
-  shows its number, so students can tell how many hidden lines are above it.
-- A release isn't looked at again when the checker changes, even if its time hasn't come. Releasing
-  it again before its hints are out checks it afresh.
+- A line that comes out with the hints shows its number, so students can tell how many hidden lines
+  are above it.
+- Releasing a solution again before its hints are out checks it afresh.
 - A release is a copy, so later edits to the draft reach students only by a new release or a
   correction. Students see nothing of a solution, even its title, until its hints are out.
 - Hints may come out with the solution, but not after it. A time in the past is refused, and one that
@@ -137,16 +135,19 @@ Releasing
 - A lecturer may approve a step that they wrote, and approvals stand after that lecturer has left.
 - A lecturer who copies a draft into their course takes on its approvals, whoever gave them, and even
   if they're only a tutor in the original's course.
+- A refused copy saves nothing, and the first fault decides its reply: 400 for a bad body, 404 or 403
+  if the caller can't read the original, 404 if they aren't in the course `to`, 403 if they're a student
+  there, 409 `stale_revision`, and 409 `too_many`.
 
 People
-- An administrator opens a course and names its lecturer, who enrols everyone else. Anyone can sign
-  up under any free name without `@`, and there's no password reset.
+- Anyone can sign up under any free name without `@`, and there's no password reset.
 - An account that was saved under an address still logs in, but can't be enrolled unless it's the
   administrator's. One such as `@sam`, which doesn't look like an address, still can.
 - Only another lecturer can change a lecturer's role or remove them. The administrator sees inside
   a course only if they're enrolled.
 
 Sizes
-- A solution has 2 to 100 lines, expressions of up to 500 bytes, 20 hints, 10 letters in a
-  substitution, and 256 KiB in all. A course has up to 10,000 members and 1,000 solutions, and a
-  solution up to 1,000 corrections. A page has up to 100 items, or 10 corrections.
+- A solution has 2 to 100 lines, 20 hints, 10 letters in a substitution, and 256 KiB in all. A title has
+  up to 200 bytes, an expression 500, and a problem, a hint, a note or a correction's reason 4,000.
+- A course has up to 10,000 members and 1,000 solutions, and a solution up to 1,000 corrections. A page
+  has up to 100 items, or 10 corrections.
