@@ -41,26 +41,31 @@ pub fn LastLine.has_letter(self, letter: Str) -> Bool {
 }
 
 // `is_direct` says whether the next step only applies its operation to this line.
-pub fn LastLine.followed_by(self, next: Reading, is_direct: Bool) -> LastLine {
+pub fn LastLine.followed_by(take self, next: Reading, is_direct: Bool) -> LastLine {
   claim result.is_from(next.line)
 
-  line = next.line
+  (line, number) = (next.line, @number + 1)
   operation: Operation? = match next.operation {
     :done(operation) if is_direct => operation
     else => none
   }
 
   known: Known? = match next.statement {
-    :done(statement) => Known { statement, read_at: @number + 1 }
+    :done(statement) => Known { statement, read_at: number }
     :stuck(_) if operation is some(applied) => @known?.carried_through(line, applied)
     else => none
   }
 
+  above: Statement? = match take @known {
+    some(earlier) => take earlier.statement
+    none => none
+  }
+
   LastLine {
-    number: @number + 1,
+    number,
     step: line.step,
     operation,
-    above: @statement(),
+    above,
     known,
     has_equals: line.expression.has('='),
     typed_letters: if next.statement is :done(_) { Set() } else { next.typed_letters() },
